@@ -1,0 +1,62 @@
+// Who is calling, and which tables they may reach. A statement can't name a table, and has to take
+// it from one of these functions, each of which asks for a caller in the right role.
+
+import json { Json }
+import keys
+import sql { Row }
+import server/auth
+import server/http { SignedIn }
+import server/row_ids
+import server/tables
+import server/verbs
+
+// ## Callers
+
+// In order of rank, since the library knows a role by its number. Each may do what those before it
+// may.
+pub type Role = investor | bookkeeper | founder
+pub Role is Json
+pub Role is Row
+
+pub check Founder {}
+
+pub Founder is verbs.Caller<Text> {
+  checks = ["bookkeeper", "founder"]
+  role = Int(Role.founder)
+  fn admit(take _by: SignedIn<Text>, _given: (), edit _tx: verbs.NoDatabase) -> Founder {
+    Founder {}
+  }
+}
+
+// The first migration adds this account, which is a founder's.
+const admin_id: Str = "1"
+
+data TokenOwner is Row { id: Int, role: Role }
+
+// The admin's token is a setting. Every other is stored, as its hash.
+pub fn sign_in(request: http.SignInRequest, admin_token: keys.Key) -> auth.SignIn<Text> {
+  proof = auth.verify_key("ADMIN_TOKEN", request.bearer(), admin_token) catch e {
+    return auth.key_unavailable(e)
+  }
+
+  if proof is not none {
+    return auth.by_proof_lookup(proof, _ => :found(copy admin_id, Int(Role.founder)))
+  }
+
+  auth.by_hash(request.bearer(), hash => {
+    owner = Accounts.whole().find_by_token<TokenOwner>("token_hash", hash) else return :unknown
+    :found("{owner.id}", Int(owner.role))
+  })
+}
+
+// ## The founders' tables
+
+pub type Accounts {}
+Accounts is tables.Shared { name = "account" }
+
+pub Accounts is row_ids.Table {
+  Key = Int
+  fn column() -> row_ids.Column { Accounts.whole().ids_in("id") }
+}
+
+pub fn accounts(_: Founder) -> sql.Writable<Accounts, sql.Everyone> { Accounts.rows() }

@@ -1,0 +1,8 @@
+// The types of input that several routes take.
+import server/owned
+
+pub type Name = Text
+  where not it.is_blank() and it.char_count() <= 200, "must have 1 to 200 characters"
+
+// A list's `after` and `limit`, from the query string.
+pub type Paging = owned.Wanted<200>

@@ -1,0 +1,37 @@
+// Helpers for tests that run the real server beside an empty database, on a simulated network and
+// clock. The clock starts on Monday 2027-03-01, at 06:00 in Buenos Aires.
+import json
+import keys { FakeKeys }
+import server/db { Schema }
+import server/scenarios { TestClient, as_user }
+import server/test_db
+import ./access { Role }
+import ./database
+import ./main
+
+const admin_token: Str = "the admin's token for tests"
+
+// The test database accepts any client, so its password is empty.
+pub fn test_keys() -> FakeKeys {
+  FakeKeys.with_keys([("DATABASE_URL", "".bytes), ("ADMIN_TOKEN", admin_token.bytes)])
+}
+
+pub fn with_server(scene: fn()) { test_db.run(main.main, database.Migrations.steps, scene) }
+
+pub fn with_token(name: Str, token: Str) -> TestClient {
+  as_user(name).with_header("authorization", "Bearer {token}")
+}
+
+pub fn admin() -> TestClient { with_token("admin", admin_token) }
+
+// Posts a new row, which has to be accepted, and returns its id.
+pub fn add(client: TestClient, path: Str, body: Str) -> Int {
+  reply = client.post(path, body)
+  expect reply.status() == 201
+  reply.int_at("id")
+}
+
+pub fn join(name: Str, role: Role) -> TestClient {
+  id = add(admin(), "/accounts", json.object().put("name", name).put("role", role).finish())
+  with_token(name, admin().post("/accounts/{id}/token", "").text_at("token"))
+}
