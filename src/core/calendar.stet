@@ -1,0 +1,16 @@
+// The company's days and weeks. A week runs from Monday to Sunday.
+import time { Date }
+
+// A date that may be entered. The range catches a mistyped year.
+pub type Day = Date where 2000 <= it.year <= 2099, "must be in the years 2000 to 2099"
+
+pub fn days_after(day: Date, days: Int) -> Date {
+  claim result.day_number() == day.day_number() + days
+
+  proof time.date_round_trip_from_day(day.day_number() + days)
+  day.plus_days(days) else panic("entered dates are far from the ends of the calendar")
+}
+
+pub fn is_in_week(day: Date, monday: Date) -> Bool {
+  0 <= day.day_number() - monday.day_number() < 7
+}

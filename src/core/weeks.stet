@@ -1,0 +1,98 @@
+// The weekly table, with its running balances.
+import json { Json }
+import time { Date }
+import ./calendar { days_after, is_in_week }
+import ./flows { Flow }
+import ./money { Cash, Currency, Money }
+
+pub const week_count = 13
+
+pub data Week {
+  starts_on: Date,
+  opening: Cash,
+  receipts: Cash = Cash {},
+  bills: Cash = Cash {},
+  payroll: Cash = Cash {},
+  exchange: Cash = Cash {},
+  other: Cash = Cash {},
+  closing: Cash,
+}
+
+pub Week is Json
+
+// Whether someone who adds up the row by hand gets its closing amount.
+spec fn Week.adds_up(self, currency: Currency) -> Bool {
+  @closing.get(currency)
+    == @opening.get(currency)
+      + @receipts.get(currency)
+      + @bills.get(currency)
+      + @payroll.get(currency)
+      + @exchange.get(currency)
+      + @other.get(currency)
+}
+
+// Whether the balance moves by just those flows that fall in the week's seven days.
+spec fn Week.counts(self, flows: [Flow], currency: Currency) -> Bool {
+  first = @starts_on.day_number()
+  @closing.get(currency).units
+    == @opening.get(currency).units + flows.sum(flow => {
+      if first <= flow.day.day_number() <= first + 6 { flow.amount.get(currency).units } else { 0 }
+    })
+}
+
+spec fn Week.is_right(self, flows: [Flow]) -> Bool {
+  @adds_up(:ars) and @adds_up(:usd) and @counts(flows, :ars) and @counts(flows, :usd)
+}
+
+// Whether there are thirteen weeks, each opening with exactly what the last one closed with.
+pub spec fn carries_over(weeks: [Week]) -> Bool {
+  weeks.size == 13 and every i in 1..weeks.size { weeks[i].opening == weeks[i - 1].closing }
+}
+
+pub fn one_week(monday: Date, opening: Cash, flows: [Flow]) -> Week {
+  claim if succeeds { result.starts_on == monday and result.opening == opening }
+  claim if succeeds { result.is_right(flows) }
+
+  var week = Week { starts_on: monday, opening, closing: opening }
+  for at, flow in flows {
+    invariant week.starts_on == monday and week.opening == opening and week.is_right(flows[..at])
+
+    if not is_in_week(flow.day, monday) { continue }
+    week.closing = week.closing.plus(flow.amount)
+    match flow.category {
+      :receipts => week.receipts = week.receipts.plus(flow.amount)
+      :bills => week.bills = week.bills.plus(flow.amount)
+      :payroll => week.payroll = week.payroll.plus(flow.amount)
+      :exchange => week.exchange = week.exchange.plus(flow.amount)
+      :other => week.other = week.other.plus(flow.amount)
+    }
+  }
+
+  week
+}
+
+pub fn tabulate(monday: Date, opening: Cash, flows: [Flow]) -> List<Week> {
+  claim if succeeds { carries_over(result) and result[0].opening == opening }
+  claim if succeeds {
+    every i in 0..result.size {
+      result[i].starts_on.day_number() == monday.day_number() + 7 * i and result[i].is_right(flows)
+    }
+  }
+
+  var weeks = List<Week>(), balance = opening
+  for index in 0..week_count {
+    invariant weeks.size == index
+    invariant balance == if index == 0 { opening } else { weeks[index - 1].closing }
+    invariant if index > 0 { weeks[0].opening == opening }
+    invariant every i in 1..index { weeks[i].opening == weeks[i - 1].closing }
+    invariant every i in 0..index {
+      weeks[i].starts_on.day_number() == monday.day_number() + 7 * i and weeks[i].is_right(flows)
+    }
+
+    week = one_week(days_after(monday, 7 * index), balance, flows)
+    balance = week.closing
+    weeks.push(week)
+  }
+
+  weeks
+}
