@@ -18,6 +18,17 @@ pub type Role = investor | bookkeeper | founder
 pub Role is Json
 pub Role is Row
 
+// A bookkeeper, or a founder.
+pub check Bookkeeper {}
+
+pub Bookkeeper is verbs.Caller<Text> {
+  checks = ["bookkeeper"]
+  role = Int(Role.bookkeeper)
+  fn admit(take _by: SignedIn<Text>, _given: (), edit _tx: verbs.NoDatabase) -> Bookkeeper {
+    Bookkeeper {}
+  }
+}
+
 pub check Founder {}
 
 pub Founder is verbs.Caller<Text> {
@@ -49,7 +60,7 @@ pub fn sign_in(request: http.SignInRequest, admin_token: keys.Key) -> auth.SignI
   })
 }
 
-// ## The founders' tables
+// ## Accounts
 
 pub type Accounts {}
 Accounts is tables.Shared { name = "account" }
@@ -60,3 +71,25 @@ pub Accounts is row_ids.Table {
 }
 
 pub fn accounts(_: Founder) -> sql.Writable<Accounts, sql.Everyone> { Accounts.rows() }
+
+// ## The books
+
+pub type Parties {}
+Parties is tables.Shared { name = "party" }
+
+pub Parties is row_ids.Table {
+  Key = Int
+  fn column() -> row_ids.Column { Parties.whole().ids_in("id") }
+}
+
+pub fn parties(_: Bookkeeper) -> sql.Writable<Parties, sql.Everyone> { Parties.rows() }
+
+pub type Invoices {}
+Invoices is tables.Shared { name = "invoice" }
+
+pub Invoices is row_ids.Table {
+  Key = Int
+  fn column() -> row_ids.Column { Invoices.whole().ids_in("id") }
+}
+
+pub fn invoices(_: Bookkeeper) -> sql.Writable<Invoices, sql.Everyone> { Invoices.rows() }

@@ -22,5 +22,28 @@ pub Migrations is db.Schema {
         insert into account (name, role) values ('admin', 'founder')
         """,
     ),
+    db.step(
+      "create_party",
+      """
+        create table party (
+          id bigserial primary key,
+          name text not null,
+          kind text not null check (kind in ('customer', 'supplier', 'payroll')),
+          unique (kind, name))
+        """,
+    ),
+    db.step(
+      "create_invoice",
+      """
+        create table invoice (
+          id bigserial primary key,
+          party_id bigint not null references party,
+          number text not null,
+          currency text not null check (currency in ('ars', 'usd')),
+          amount numeric(14, 2) not null check (amount >= 0),
+          due_on date not null,
+          unique (party_id, number))
+        """,
+    ),
   ]
 }

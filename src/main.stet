@@ -11,9 +11,13 @@ import server/http
 import ./access
 import ./accounts
 import ./database
+import ./invoices
+import ./parties
 
 fn add_routes(edit router: http.Router<Text>) {
   accounts.add_routes(edit router)
+  parties.add_routes(edit router)
+  invoices.add_routes(edit router)
   router.health("/healthz", () => true)
 }
 

@@ -6,6 +6,8 @@ import server/db { Schema }
 import server/scenarios { TestClient, as_user }
 import server/test_db
 import ./access { Role }
+import ./core/flows { PartyKind }
+import ./core/money { Currency, Money }
 import ./database
 import ./main
 
@@ -34,4 +36,23 @@ pub fn add(client: TestClient, path: Str, body: Str) -> Int {
 pub fn join(name: Str, role: Role) -> TestClient {
   id = add(admin(), "/accounts", json.object().put("name", name).put("role", role).finish())
   with_token(name, admin().post("/accounts/{id}/token", "").text_at("token"))
+}
+
+pub fn add_party(name: Str, kind: PartyKind) -> Int {
+  add(admin(), "/parties", json.object().put("name", name).put("kind", kind).finish())
+}
+
+pub fn invoice(
+  party_id: Int,
+  number: Str,
+  currency: Currency,
+  amount: Money,
+  due_on: Str,
+) -> json.Writer {
+  json.object()
+    .put("party_id", party_id)
+    .put("number", number)
+    .put("currency", currency)
+    .put("amount", amount)
+    .put("due_on", due_on)
 }

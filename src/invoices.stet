@@ -1,0 +1,88 @@
+// Invoices: what a customer owes us, or what we owe a supplier or for a payroll run.
+import error
+import json { Json }
+import sql { Row }
+import time { Date }
+import server/db { Page, Tx }
+import server/http { Created }
+import server/row_ids { Id }
+import server/verbs { Verbs }
+import ./access { Bookkeeper, Invoices }
+import ./core/calendar { Day }
+import ./core/money { Amount, Currency, Money }
+import ./inputs { Name, Paging }
+import ./parties
+
+pub fn add_routes(edit router: http.Router<Text>) {
+  router.read("GET /invoices", list_invoices)
+  router.query("GET /invoices/:id", find_invoice)
+  router.change("POST /invoices", add_invoice)
+  router.change("PATCH /invoices/:id", correct_invoice)
+  router.change("DELETE /invoices/:id", delete_invoice)
+}
+
+data Invoice is Json, Row {
+  id: Id<Invoices>,
+  party_id: Int,
+  number: Text,
+  currency: Currency,
+  amount: Money,
+  due_on: Date,
+}
+
+fn all_invoices(keeper: Bookkeeper) -> sql.Rows<Invoice> {
+  "select * from {access.invoices(keeper)}"
+}
+
+data Filter is http.Query { party_id: Int? = none }
+
+fn list_invoices(keeper: Bookkeeper, filter: Filter, paging: Paging) -> Page<Invoice> {
+  var rows = all_invoices(keeper)
+  if filter.party_id is some(party_id) { rows = rows.where("party_id = {party_id}") }
+  db.page<Invoice>(rows, "id", paging.page())
+}
+
+fn find_invoice(keeper: Bookkeeper, edit tx: Tx, id: Int) -> Invoice {
+  error.found(tx.find<Invoice>(all_invoices(keeper), id))
+}
+
+data NewInvoice is Json {
+  party_id: Int,
+  number: Name,
+  currency: Currency,
+  amount: Amount,
+  due_on: Day,
+}
+
+fn add_invoice(keeper: Bookkeeper, edit tx: Tx, new: NewInvoice) -> Created<Invoice> {
+  party = parties.named(keeper, edit tx, new.party_id)
+  id = tx.execute_one<Int>("""
+    insert into {access.invoices(keeper)} (party_id, number, currency, amount, due_on)
+    values ({party.id}, {new.number}, {new.currency}, {new.amount}, {new.due_on})
+    on conflict (party_id, number) do nothing returning id
+    """)
+    else fail error.conflict("that invoice has already been entered", code: "number_taken")
+  Created(find_invoice(keeper, edit tx, id))
+}
+
+data Correction is Json, Row { number: Name, amount: Amount, due_on: Day }
+data Correctable is Row { id: Int, fields: Correction }
+
+fn correct_invoice(
+  keeper: Bookkeeper,
+  edit tx: Tx,
+  id: Int,
+  patch: http.Patch<Correction>,
+) -> Invoice {
+  before = error.found(tx.find<Correctable>(access.invoices(keeper), id))
+  tx.save(access.invoices(keeper), before, Correctable {
+    id,
+    fields: patch.applied_to(before.fields),
+  })
+
+  find_invoice(keeper, edit tx, id)
+}
+
+fn delete_invoice(keeper: Bookkeeper, edit tx: Tx, id: Int) {
+  tx.must_change("delete from {access.invoices(keeper)} where id = {id}")
+}

@@ -1,0 +1,47 @@
+// The people and firms that money comes from and goes to.
+import error
+import json { Json }
+import sql { Row }
+import server/db { Page, Tx }
+import server/http { Created }
+import server/row_ids { Id }
+import server/verbs { Verbs }
+import ./access { Bookkeeper, Parties }
+import ./core/flows { PartyKind }
+import ./inputs { Name, Paging }
+
+pub fn add_routes(edit router: http.Router<Text>) {
+  router.read("GET /parties", list_parties)
+  router.change("POST /parties", add_party)
+  router.change("PATCH /parties/:id", rename_party)
+}
+
+data NewParty is Json { name: Name, kind: PartyKind }
+data NewName is Json { name: Name }
+pub data Party is Json, Row { id: Id<Parties>, name: Text, kind: PartyKind }
+
+fn list_parties(keeper: Bookkeeper, paging: Paging) -> Page<Party> {
+  db.page<Party>(access.parties(keeper), "id", paging.page())
+}
+
+fn add_party(keeper: Bookkeeper, edit tx: Tx, new: NewParty) -> Created<Party> {
+  party = tx.execute_one<Party>("""
+    insert into {access.parties(keeper)} (name, kind) values ({new.name}, {new.kind})
+    on conflict (kind, name) do nothing returning *
+    """)
+    else fail error.conflict("there's already a party of that name", code: "name_taken")
+  Created(party)
+}
+
+fn rename_party(keeper: Bookkeeper, edit tx: Tx, id: Int, new: NewName) -> Party {
+  error.found(
+    tx.execute_one<Party>(
+      "update {access.parties(keeper)} set name = {new.name} where id = {id} returning *"
+    )
+  )
+}
+
+// Finds the party that a request's `party_id` names.
+pub fn named(keeper: Bookkeeper, edit tx: Tx, party_id: Int) -> Party {
+  error.check_field("party_id", tx.find<Party>(access.parties(keeper), party_id), "isn't a party")
+}
