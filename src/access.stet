@@ -93,3 +93,8 @@ pub Invoices is row_ids.Table {
 }
 
 pub fn invoices(_: Bookkeeper) -> sql.Writable<Invoices, sql.Everyone> { Invoices.rows() }
+
+pub type Payments {}
+Payments is tables.Shared { name = "payment" }
+
+pub fn payments(_: Bookkeeper) -> sql.Writable<Payments, sql.Everyone> { Payments.rows() }

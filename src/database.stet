@@ -1,5 +1,6 @@
 // The tables, and the rules that the database keeps.
 import server/db
+import server/db_rules
 import server/idempotency_sql
 
 pub type Migrations {}
@@ -44,6 +45,24 @@ pub Migrations is db.Schema {
           due_on date not null,
           unique (party_id, number))
         """,
+    ),
+    db.step(
+      "create_payment",
+      """
+        create table payment (
+          id bigserial primary key,
+          invoice_id bigint not null references invoice,
+          amount numeric(14, 2) not null check (amount > 0),
+          paid_on date not null);
+        create index payment_by_invoice on payment (invoice_id, id);
+        create index payment_by_day on payment (paid_on)
+        """,
+    ),
+    db_rules.always(
+      "invoice_is_not_overpaid",
+      "invoice",
+      "amount >= (select coalesce(sum(amount), 0) from payment where invoice_id = invoice.id)",
+      message: "the invoice's payments would add up to more than its amount",
     ),
   ]
 }

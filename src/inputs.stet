@@ -1,8 +1,22 @@
-// The types of input that several routes take.
+// The inputs that several routes take.
+import error
+import time { Date }
 import server/owned
+import ./core/calendar
 
 pub type Name = Text
   where not it.is_blank() and it.char_count() <= 200, "must have 1 to 200 characters"
 
 // A list's `after` and `limit`, from the query string.
 pub type Paging = owned.Wanted<200>
+
+pub fn today() -> Date { calendar.day_at(Clock.now()) }
+
+// Refuses a record of something that hasn't happened yet, since it would be counted as cash.
+pub fn check_has_come(field: Str, day: Date) {
+  if day > today() { fail invalid(field, "can't be in the future") }
+}
+
+pub fn invalid(field: Str, reason: error.Sentence) -> error.Error {
+  error.with_field(error.bad_request(reason), field)
+}

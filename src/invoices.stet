@@ -9,9 +9,10 @@ import server/row_ids { Id }
 import server/verbs { Verbs }
 import ./access { Bookkeeper, Invoices }
 import ./core/calendar { Day }
-import ./core/money { Amount, Currency, Money }
+import ./core/money { Amount, Currency, Money, PositiveAmount }
 import ./inputs { Name, Paging }
 import ./parties
+import ./payments { NewPayment }
 
 pub fn add_routes(edit router: http.Router<Text>) {
   router.read("GET /invoices", list_invoices)
@@ -27,18 +28,25 @@ data Invoice is Json, Row {
   number: Text,
   currency: Currency,
   amount: Money,
+  paid: Money,
   due_on: Date,
 }
 
 fn all_invoices(keeper: Bookkeeper) -> sql.Rows<Invoice> {
-  "select * from {access.invoices(keeper)}"
+  """
+    select invoice.*,
+      (select coalesce(sum(payment.amount), 0) from {access.payments(keeper)}
+       where payment.invoice_id = invoice.id) as paid
+    from {access.invoices(keeper)}
+    """
 }
 
-data Filter is http.Query { party_id: Int? = none }
+data Filter is http.Query { party_id: Int? = none, is_open: Bool? = none }
 
 fn list_invoices(keeper: Bookkeeper, filter: Filter, paging: Paging) -> Page<Invoice> {
   var rows = all_invoices(keeper)
   if filter.party_id is some(party_id) { rows = rows.where("party_id = {party_id}") }
+  if filter.is_open is some(is_open) { rows = rows.where("(paid < amount) = {is_open}") }
   db.page<Invoice>(rows, "id", paging.page())
 }
 
@@ -52,6 +60,7 @@ data NewInvoice is Json {
   currency: Currency,
   amount: Amount,
   due_on: Day,
+  paid_on: Day? = none,  // It was paid in full on this day.
 }
 
 fn add_invoice(keeper: Bookkeeper, edit tx: Tx, new: NewInvoice) -> Created<Invoice> {
@@ -62,6 +71,11 @@ fn add_invoice(keeper: Bookkeeper, edit tx: Tx, new: NewInvoice) -> Created<Invo
     on conflict (party_id, number) do nothing returning id
     """)
     else fail error.conflict("that invoice has already been entered", code: "number_taken")
+  if new.paid_on is some(paid_on) {
+    amount = error.check_field("amount", PositiveAmount.of(new.amount), "can't be 0 if it's paid")
+    _ = payments.add_payment(keeper, edit tx, id, NewPayment { amount, paid_on })
+  }
+
   Created(find_invoice(keeper, edit tx, id))
 }
 
@@ -83,6 +97,7 @@ fn correct_invoice(
   find_invoice(keeper, edit tx, id)
 }
 
+// One that has payments gets 409, from their foreign key.
 fn delete_invoice(keeper: Bookkeeper, edit tx: Tx, id: Int) {
   tx.must_change("delete from {access.invoices(keeper)} where id = {id}")
 }

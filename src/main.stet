@@ -13,11 +13,13 @@ import ./accounts
 import ./database
 import ./invoices
 import ./parties
+import ./payments
 
 fn add_routes(edit router: http.Router<Text>) {
   accounts.add_routes(edit router)
   parties.add_routes(edit router)
   invoices.add_routes(edit router)
+  payments.add_routes(edit router)
   router.health("/healthz", () => true)
 }
 

@@ -3,7 +3,7 @@
 import json
 import keys { FakeKeys }
 import server/db { Schema }
-import server/scenarios { TestClient, as_user }
+import server/scenarios { Reply, TestClient, as_user }
 import server/test_db
 import ./access { Role }
 import ./core/flows { PartyKind }
@@ -55,4 +55,9 @@ pub fn invoice(
     .put("currency", currency)
     .put("amount", amount)
     .put("due_on", due_on)
+}
+
+pub fn pay(invoice_id: Int, amount: Money, paid_on: Str) -> Reply {
+  body = json.object().put("amount", amount).put("paid_on", paid_on).finish()
+  admin().post("/invoices/{invoice_id}/payments", body)
 }

@@ -1,8 +1,14 @@
 // The company's days and weeks. A week runs from Monday to Sunday.
 import time { Date }
+import tzdata
 
 // A date that may be entered. The range catches a mistyped year.
 pub type Day = Date where 2000 <= it.year <= 2099, "must be in the years 2000 to 2099"
+
+const buenos_aires =
+  tzdata.load("America/Argentina/Buenos_Aires") else panic("that zone is built in")
+
+pub fn day_at(moment: Moment) -> Date { buenos_aires.to_local(moment).date }
 
 pub fn days_after(day: Date, days: Int) -> Date {
   claim result.day_number() == day.day_number() + days

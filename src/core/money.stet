@@ -12,6 +12,7 @@ pub type Money = Decimal(2)
 // What may be entered. It has at most 15 digits, which any client's JSON keeps exactly.
 pub type SignedAmount = Money where -1_000_000_000_000 < it < 1_000_000_000_000
 pub type Amount = Money where 0 <= it < 1_000_000_000_000
+pub type PositiveAmount = Amount where it > 0
 
 // Pesos and dollars side by side. They're never added to each other.
 pub data Cash { ars: Money = 0, usd: Money = 0 }
