@@ -98,3 +98,18 @@ pub type Payments {}
 Payments is tables.Shared { name = "payment" }
 
 pub fn payments(_: Bookkeeper) -> sql.Writable<Payments, sql.Everyone> { Payments.rows() }
+
+pub type CashCounts {}
+CashCounts is tables.Shared { name = "cash_count" }
+
+pub fn cash_counts(_: Bookkeeper) -> sql.Writable<CashCounts, sql.Everyone> { CashCounts.rows() }
+
+pub type Movements {}
+Movements is tables.Shared { name = "movement" }
+
+pub Movements is row_ids.Table {
+  Key = Int
+  fn column() -> row_ids.Column { Movements.whole().ids_in("id") }
+}
+
+pub fn movements(_: Bookkeeper) -> sql.Writable<Movements, sql.Everyone> { Movements.rows() }

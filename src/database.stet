@@ -64,5 +64,21 @@ pub Migrations is db.Schema {
       "amount >= (select coalesce(sum(amount), 0) from payment where invoice_id = invoice.id)",
       message: "the invoice's payments would add up to more than its amount",
     ),
+    db.step(
+      "create_cash",
+      """
+        create table cash_count (
+          day date primary key,
+          ars numeric(14, 2) not null,
+          usd numeric(14, 2) not null);
+        create table movement (
+          id bigserial primary key,
+          day date not null,
+          note text not null,
+          ars numeric(14, 2) not null,
+          usd numeric(14, 2) not null);
+        create index movement_by_day on movement (day)
+        """,
+    ),
   ]
 }

@@ -10,6 +10,7 @@ import server/db { Db }
 import server/http
 import ./access
 import ./accounts
+import ./cash
 import ./database
 import ./invoices
 import ./parties
@@ -20,6 +21,7 @@ fn add_routes(edit router: http.Router<Text>) {
   parties.add_routes(edit router)
   invoices.add_routes(edit router)
   payments.add_routes(edit router)
+  cash.add_routes(edit router)
   router.health("/healthz", () => true)
 }
 

@@ -61,3 +61,8 @@ pub fn pay(invoice_id: Int, amount: Money, paid_on: Str) -> Reply {
   body = json.object().put("amount", amount).put("paid_on", paid_on).finish()
   admin().post("/invoices/{invoice_id}/payments", body)
 }
+
+pub fn count_cash(day: Str, ars: Money, usd: Money) {
+  body = json.object().put("ars", ars).put("usd", usd).finish()
+  expect admin().put("/cash/counts/{day}", body).status() == 204
+}

@@ -2,7 +2,7 @@
 import json { Json }
 import sql { Row }
 import time { Date }
-import ./money { Cash }
+import ./money { Cash, Currency, Money }
 
 pub type Category = receipts | bills | payroll | exchange | other
 pub Category is Json
@@ -17,11 +17,85 @@ pub table PartyKind | category: Category {
 pub PartyKind is Json
 pub PartyKind is Row
 
+// What a flow is for. It's the same when the money is expected and when it has moved.
+pub type Source = invoice(RowId) | movement(RowId) | exchange | cash_count
+pub data RowId { id: Int }
+pub Source is Json { tag = :member("type") }
+
 pub data Flow {
   day: Date,
   category: Category,
+  source: Source,
   label: Text,
   amount: Cash,  // It's negative for money that goes out.
 }
 
 pub Flow is Json
+
+// ## Totals
+// A period includes its `first` day, and stops before its `end`.
+
+pub fn Flow.is_between(self, first: Date, end: Date) -> Bool {
+  first.day_number() <= @day.day_number() < end.day_number()
+}
+
+// The net amount of a period's flows, in cents.
+pub spec fn net_between(flows: [Flow], first: Date, end: Date, currency: Currency) -> Int {
+  flows.sum(flow => {
+    is_inside = first.day_number() <= flow.day.day_number() < end.day_number()
+    if is_inside { flow.amount.get(currency).units } else { 0 }
+  })
+}
+
+pub fn total_between(flows: [Flow], first: Date, end: Date) -> Cash {
+  claim if succeeds { result.ars.units == net_between(flows, first, end, :ars) }
+  claim if succeeds { result.usd.units == net_between(flows, first, end, :usd) }
+
+  var total = Cash {}
+  for at, flow in flows {
+    invariant total.ars.units == net_between(flows[..at], first, end, :ars)
+    invariant total.usd.units == net_between(flows[..at], first, end, :usd)
+
+    if flow.is_between(first, end) { total = total.plus(flow.amount) }
+  }
+
+  total
+}
+
+// ## Where flows come from
+
+// What a flow needs to know of its invoice, and of the party that it's with.
+pub data InvoiceRef {
+  invoice_id: Int,
+  number: Text,
+  currency: Currency,
+  name: Text,
+  kind: PartyKind,
+}
+
+pub InvoiceRef is Row
+
+pub fn InvoiceRef.flow(self, day: Date, amount: Money) -> Flow {
+  Flow {
+    day,
+    category: @kind.category,
+    source: :invoice(RowId { id: @invoice_id }),
+    label: "{@name}: {@number}",
+    amount: Cash.of(@currency, if @kind == :customer { amount } else { -amount }),
+  }
+}
+
+// Money that moved with no invoice, such as a bank's fee, an investment or a purchase of dollars.
+pub data Movement { id: Int, day: Date, note: Text, amount: Cash }
+pub Movement is Row
+
+pub fn Movement.flow(self) -> Flow {
+  is_exchange = @amount.ars < 0 < @amount.usd or @amount.usd < 0 < @amount.ars
+  Flow {
+    day: @day,
+    category: if is_exchange { :exchange } else { :other },
+    source: if is_exchange { :exchange } else { :movement(RowId { id: @id }) },
+    label: @note,
+    amount: @amount,
+  }
+}

@@ -48,3 +48,14 @@ pub fn Cash.plus(self, other: Cash) -> Cash {
     usd: @usd.checked_add(other.usd) else fail too_large(),
   }
 }
+
+pub fn Cash.minus(self, other: Cash) -> Cash {
+  claim if succeeds {
+    result.ars == @ars - other.ars and result.usd == @usd - other.usd
+  }
+
+  Cash {
+    ars: @ars.checked_sub(other.ars) else fail too_large(),
+    usd: @usd.checked_sub(other.usd) else fail too_large(),
+  }
+}
