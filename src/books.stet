@@ -3,7 +3,9 @@ import sql { Row }
 import time { Date }
 import server/db { Tx }
 import ./access { Bookkeeper }
+import ./core/calendar { days_after }
 import ./core/flows { Flow, InvoiceRef, Movement }
+import ./core/habits { Habits, Settlement }
 import ./core/ledger { Count, Ledger }
 import ./core/money { Money }
 
@@ -34,4 +36,17 @@ pub fn ledger_from(keeper: Bookkeeper, edit tx: Tx, first: Date) -> Ledger? {
   counts = tx.all<Count>("select * from {all_counts} where day >= {since}")
   if counts.is_empty() { return none }
   Ledger { counts, recorded: recorded_since(keeper, edit tx, since) }
+}
+
+pub fn habits_on(keeper: Bookkeeper, edit tx: Tx, today: Date) -> Habits {
+  Habits(tx.all<Settlement>("""
+    select invoice.party_id, invoice.due_on, max(payment.paid_on) as paid_on
+    from {access.invoices(keeper)}
+    join {access.parties(keeper)} on party.id = invoice.party_id
+    join {access.payments(keeper)} on payment.invoice_id = invoice.id
+    where party.kind = 'customer'
+    group by invoice.id, invoice.party_id, invoice.due_on, invoice.amount
+    having sum(payment.amount) = invoice.amount
+      and max(payment.paid_on) >= {days_after(today, -habits.history_days)}
+    """))
 }

@@ -7,13 +7,16 @@ import server/http { Created }
 import server/row_ids { Id }
 import server/verbs { Verbs }
 import ./access { Bookkeeper, Parties }
+import ./books
 import ./core/flows { PartyKind }
+import ./core/habits { Habit }
 import ./inputs { Name, Paging }
 
 pub fn add_routes(edit router: http.Router<Text>) {
   router.read("GET /parties", list_parties)
   router.change("POST /parties", add_party)
   router.change("PATCH /parties/:id", rename_party)
+  router.query("GET /habits", show_habits)
 }
 
 data NewParty is Json { name: Name, kind: PartyKind }
@@ -39,6 +42,22 @@ fn rename_party(keeper: Bookkeeper, edit tx: Tx, id: Int, new: NewName) -> Party
       "update {access.parties(keeper)} set name = {new.name} where id = {id} returning *"
     )
   )
+}
+
+data CustomerHabit { party_id: Int, name: Text, habit: Habit }
+data HabitReport is Json { typical_days_late: Int, customers: List<CustomerHabit> }
+
+fn show_habits(keeper: Bookkeeper, edit tx: Tx) -> HabitReport {
+  known = books.habits_on(keeper, edit tx, inputs.today())
+  customers =
+    tx.all<Party>("select * from {access.parties(keeper)} where kind = 'customer' order by id")
+  HabitReport {
+    typical_days_late: known.typical,
+    customers: customers.map(customer => {
+      party_id = customer.id.value
+      CustomerHabit { party_id, name: customer.name, habit: known.of_customer(party_id) }
+    }),
+  }
 }
 
 // Finds the party that a request's `party_id` names.
