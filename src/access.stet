@@ -113,3 +113,15 @@ pub Movements is row_ids.Table {
 }
 
 pub fn movements(_: Bookkeeper) -> sql.Writable<Movements, sql.Everyone> { Movements.rows() }
+
+pub type RecurringBills {}
+RecurringBills is tables.Shared { name = "recurring" }
+
+pub RecurringBills is row_ids.Table {
+  Key = Int
+  fn column() -> row_ids.Column { RecurringBills.whole().ids_in("id") }
+}
+
+pub fn recurring_bills(_: Bookkeeper) -> sql.Writable<RecurringBills, sql.Everyone> {
+  RecurringBills.rows()
+}

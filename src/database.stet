@@ -80,5 +80,20 @@ pub Migrations is db.Schema {
         create index movement_by_day on movement (day)
         """,
     ),
+    db.step(
+      "create_recurring",
+      """
+        create table recurring (
+          id bigserial primary key,
+          party_id bigint not null references party,
+          title text not null,
+          currency text not null check (currency in ('ars', 'usd')),
+          amount numeric(14, 2) not null check (amount > 0),
+          repeats text not null,
+          first_due_on date not null,
+          ends_on date check (ends_on >= first_due_on),
+          unique (party_id, id))
+        """,
+    ),
   ]
 }

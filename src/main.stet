@@ -15,6 +15,7 @@ import ./database
 import ./invoices
 import ./parties
 import ./payments
+import ./recurring
 
 fn add_routes(edit router: http.Router<Text>) {
   accounts.add_routes(edit router)
@@ -22,6 +23,7 @@ fn add_routes(edit router: http.Router<Text>) {
   invoices.add_routes(edit router)
   payments.add_routes(edit router)
   cash.add_routes(edit router)
+  recurring.add_routes(edit router)
   router.health("/healthz", () => true)
 }
 

@@ -66,3 +66,14 @@ pub fn count_cash(day: Str, ars: Money, usd: Money) {
   body = json.object().put("ars", ars).put("usd", usd).finish()
   expect admin().put("/cash/counts/{day}", body).status() == 204
 }
+
+pub fn monthly(party_id: Int, currency: Currency, amount: Money, first_due_on: Str) -> Text {
+  json.object()
+    .put("party_id", party_id)
+    .put("title", "monthly")
+    .put("repeats", "monthly")
+    .put("currency", currency)
+    .put("amount", amount)
+    .put("first_due_on", first_due_on)
+    .finish()
+}

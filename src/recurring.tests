@@ -1,0 +1,28 @@
+import keys
+import server/scenarios
+import ./scene { add, add_party, admin, monthly, with_server }
+
+with scenarios
+with Keys, keys.KeyChecks = scene.test_keys()
+
+test "a recurring bill can be raised, ended and deleted" {
+  with_server(() => {
+    id = add(admin(), "/recurring", monthly(add_party("Team", :payroll), :ars, 900, "2027-03-31"))
+    expect admin().patch("/recurring/{id}", `{"ends_on":"2027-03-30"}`).text_at("field")
+      == "ends_on"
+    expect admin().patch("/recurring/{id}", `{"amount":990,"ends_on":"2027-06-30"}`).status() == 200
+    listed = admin().get("/recurring")
+    expect listed.json_at("items.0.amount") == "990.00"
+    expect listed.text_at("items.0.ends_on") == "2027-06-30"
+    expect admin().delete("/recurring/{id}").status() == 204
+  })
+}
+
+test "a recurring bill isn't owed to a customer, or for years back" {
+  with_server(() => {
+    (acme, cloud) = (add_party("Acme", :customer), add_party("Cloud", :supplier))
+    expect admin().post("/recurring", monthly(acme, :usd, 9, "2027-03-31")).status() == 400
+    expect admin().post("/recurring", monthly(cloud, :usd, 9, "2026-02-28")).status() == 400
+    expect admin().post("/recurring", monthly(cloud, :usd, 9, "2026-03-01")).status() == 201
+  })
+}
