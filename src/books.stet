@@ -14,7 +14,7 @@ data PaymentRow is Row { invoice: InvoiceRef, paid_on: Date, amount: Money }
 fn recorded_since(keeper: Bookkeeper, edit tx: Tx, since: Date) -> List<Flow> {
   payments = tx.all<PaymentRow>("""
     select payment.invoice_id, party.name, party.kind, invoice.number, invoice.currency,
-      payment.paid_on, payment.amount
+      invoice.recurring_id, invoice.replaces, payment.paid_on, payment.amount
     from {access.payments(keeper)}
     join {access.invoices(keeper)} on invoice.id = payment.invoice_id
     join {access.parties(keeper)} on party.id = invoice.party_id

@@ -95,5 +95,16 @@ pub Migrations is db.Schema {
           unique (party_id, id))
         """,
     ),
+    db.step(
+      "let_invoice_replace_recurring",
+      """
+        alter table invoice
+          add recurring_id bigint,
+          add replaces date,
+          add foreign key (party_id, recurring_id) references recurring (party_id, id),
+          add check ((recurring_id is null) = (replaces is null)),
+          add constraint replaced_once unique (recurring_id, replaces)
+        """,
+    ),
   ]
 }

@@ -10,9 +10,10 @@ import server/verbs { Verbs }
 import ./access { Bookkeeper, Invoices }
 import ./core/calendar { Day }
 import ./core/money { Amount, Currency, Money, PositiveAmount }
-import ./inputs { Name, Paging }
+import ./inputs { Name, Paging, invalid }
 import ./parties
 import ./payments { NewPayment }
+import ./recurring
 
 pub fn add_routes(edit router: http.Router<Text>) {
   router.read("GET /invoices", list_invoices)
@@ -30,6 +31,8 @@ data Invoice is Json, Row {
   amount: Money,
   paid: Money,
   due_on: Date,
+  recurring_id: Int?,
+  replaces: Date?,
 }
 
 fn all_invoices(keeper: Bookkeeper) -> sql.Rows<Invoice> {
@@ -60,14 +63,55 @@ data NewInvoice is Json {
   currency: Currency,
   amount: Amount,
   due_on: Day,
-  paid_on: Day? = none,  // It was paid in full on this day.
+  paid_on: Day? = none,       // It was paid in full on this day.
+  recurring_id: Int? = none,  // It's the real invoice for this recurring bill.
+  replaces: Day? = none,      // The bill's due date that it's for. The default is the nearest.
+  is_one_off: Bool = false,   // It's on top of the party's recurring bills.
+}
+
+// Returns the due date of the recurring bill that a new invoice replaces, if it replaces one.
+fn replaced_date(keeper: Bookkeeper, edit tx: Tx, new: NewInvoice) -> Date? {
+  recurring_id = new.recurring_id else {
+    if new.replaces is not none { fail invalid("replaces", "needs a recurring_id") }
+
+    // A wrong guess here would either count a bill twice or hide it.
+    if not new.is_one_off and recurring.has_bills(keeper, edit tx, new.party_id) {
+      fail invalid(
+        "recurring_id",
+        "is needed for a party with recurring bills, unless is_one_off is true",
+      )
+    }
+
+    return none
+  }
+
+  if new.is_one_off { fail invalid("is_one_off", "can't go with a recurring_id") }
+  schedule = recurring.schedule_of(keeper, edit tx, new.party_id, recurring_id)
+    else fail invalid("recurring_id", "isn't one of this party's recurring bills")
+  nearest = schedule.due_date_nearest(new.replaces else new.due_on)
+  if new.replaces is some(named) and named != nearest {
+    fail invalid("replaces", "isn't one of that bill's due dates")
+  }
+
+  earlier = tx.one<Int>("""
+    select id from {access.invoices(keeper)}
+    where recurring_id = {recurring_id} and replaces = {nearest}
+    """)
+  if earlier is some(id) {
+    fail error.conflict("invoice {id} already replaces that due date", code: "already_replaced")
+  }
+
+  nearest
 }
 
 fn add_invoice(keeper: Bookkeeper, edit tx: Tx, new: NewInvoice) -> Created<Invoice> {
   party = parties.named(keeper, edit tx, new.party_id)
+  replaces = replaced_date(keeper, edit tx, new)
   id = tx.execute_one<Int>("""
-    insert into {access.invoices(keeper)} (party_id, number, currency, amount, due_on)
-    values ({party.id}, {new.number}, {new.currency}, {new.amount}, {new.due_on})
+    insert into {access.invoices(keeper)}
+      (party_id, number, currency, amount, due_on, recurring_id, replaces)
+    values ({party.id}, {new.number}, {new.currency}, {new.amount}, {new.due_on},
+      {new.recurring_id}, {replaces})
     on conflict (party_id, number) do nothing returning id
     """)
     else fail error.conflict("that invoice has already been entered", code: "number_taken")

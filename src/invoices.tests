@@ -1,6 +1,7 @@
 import keys
+import tasks
 import server/scenarios
-import ./scene { add, add_party, invoice, join, with_server }
+import ./scene { add, add_party, admin, invoice, join, monthly, with_server }
 
 with scenarios
 with Keys, keys.KeyChecks = scene.test_keys()
@@ -47,5 +48,50 @@ test "two customers can't share a name" {
     expect bea.patch("/parties/{bolt}", `{"name":"Acme"}`).status() == 409
     expect bea.patch("/parties/{bolt}", `{"name":"Bolt SA"}`).status() == 200
     expect bea.get("/parties").text_at("items.1.name") == "Bolt SA"
+  })
+}
+
+test "a real invoice replaces one due date of its own party's recurring bill" {
+  with_server(() => {
+    (cloud, other) = (add_party("Cloud", :supplier), add_party("Other", :supplier))
+    bill = add(admin(), "/recurring", monthly(cloud, :usd, 90, "2027-03-05"))
+    first = invoice(cloud, "C-1", :usd, 97, "2027-04-09").put("recurring_id", bill)
+    expect admin().post("/invoices", first.finish()).text_at("replaces") == "2027-04-05"
+
+    second = invoice(cloud, "C-2", :usd, 97, "2027-04-01").put("recurring_id", bill)
+    expect admin().post("/invoices", second.finish()).text_at("code") == "already_replaced"
+    expect admin().post("/invoices", second.put("replaces", "2027-03-06").finish()).status() == 400
+    expect admin().post("/invoices", second.put("replaces", "2027-03-05").finish()).status() == 201
+
+    stranger = invoice(other, "O-1", :usd, 97, "2027-05-05").put("recurring_id", bill)
+    expect admin().post("/invoices", stranger.finish()).text_at("field") == "recurring_id"
+    expect admin().delete("/recurring/{bill}").status() == 409
+  })
+}
+
+test "an invoice from a party with recurring bills has to say whether it's one of them" {
+  with_server(() => {
+    cloud = add_party("Cloud", :supplier)
+    bill = add(admin(), "/recurring", monthly(cloud, :usd, 90, "2027-03-05"))
+    body = invoice(cloud, "C-1", :usd, 97, "2027-03-05")
+    expect admin().post("/invoices", body.finish()).text_at("field") == "recurring_id"
+
+    extra = body.put("is_one_off", true)
+    expect admin().post("/invoices", extra.put("recurring_id", bill).finish()).status() == 400
+    expect admin().post("/invoices", extra.put("replaces", "2027-03-05").finish()).status() == 400
+    expect admin().post("/invoices", extra.finish()).status() == 201
+  })
+}
+
+test "of two invoices entered at once for one due date, one replaces it" {
+  with_server(() => {
+    cloud = add_party("Cloud", :supplier)
+    bill = add(admin(), "/recurring", monthly(cloud, :usd, 90, "2027-03-05"))
+    statuses = tasks.map_index(2, i => {
+      body = invoice(cloud, "C-{i}", :usd, 97, "2027-03-05").put("recurring_id", bill)
+      admin().post("/invoices", body.finish()).status()
+    })
+
+    expect statuses.sorted() == [201, 409]
   })
 }

@@ -11,7 +11,7 @@ import server/verbs { Verbs }
 import ./access { Bookkeeper, RecurringBills }
 import ./core/calendar { Day, days_after }
 import ./core/money { Currency, Money, PositiveAmount }
-import ./core/schedules { Period }
+import ./core/schedules { Period, Schedule }
 import ./inputs { Name, Paging, invalid }
 import ./parties
 
@@ -88,4 +88,16 @@ fn change_bill(keeper: Bookkeeper, edit tx: Tx, id: Int, patch: http.Patch<Chang
 // One that an invoice refers to gets 409, from that foreign key. It can be ended instead.
 fn delete_bill(keeper: Bookkeeper, edit tx: Tx, id: Int) {
   tx.must_change("delete from {access.recurring_bills(keeper)} where id = {id}")
+}
+
+// ## For real invoices
+
+pub fn has_bills(keeper: Bookkeeper, edit tx: Tx, party_id: Int) -> Bool {
+  bills = access.recurring_bills(keeper)
+  tx.one<Int>("select id from {bills} where party_id = {party_id} limit 1") is not none
+}
+
+pub fn schedule_of(keeper: Bookkeeper, edit tx: Tx, party_id: Int, id: Int) -> Schedule? {
+  bills = access.recurring_bills(keeper)
+  tx.one<Schedule>("select * from {bills} where party_id = {party_id} and id = {id}")
 }

@@ -17,9 +17,12 @@ pub table PartyKind | category: Category {
 pub PartyKind is Json
 pub PartyKind is Row
 
-// What a flow is for. It's the same when the money is expected and when it has moved.
-pub type Source = invoice(RowId) | movement(RowId) | exchange | cash_count
+// What a flow is for. It's the same when the money is expected and when it has moved. So
+// a real invoice keeps the source of the recurring bill that it replaces.
+pub type Source = invoice(RowId) | recurring(Occurrence) | movement(RowId) | exchange | cash_count
 pub data RowId { id: Int }
+pub data Occurrence { id: Int, due_on: Date }  // One due date of one recurring bill.
+pub Occurrence is Row
 pub Source is Json { tag = :member("type") }
 
 pub data Flow {
@@ -71,15 +74,25 @@ pub data InvoiceRef {
   currency: Currency,
   name: Text,
   kind: PartyKind,
+  recurring_id: Int? = none,
+  replaces: Date? = none,
 }
 
 pub InvoiceRef is Row
+
+fn InvoiceRef.source(self) -> Source {
+  if @recurring_id is some(id) and @replaces is some(due_on) {
+    return :recurring(Occurrence { id, due_on })
+  }
+
+  :invoice(RowId { id: @invoice_id })
+}
 
 pub fn InvoiceRef.flow(self, day: Date, amount: Money) -> Flow {
   Flow {
     day,
     category: @kind.category,
-    source: :invoice(RowId { id: @invoice_id }),
+    source: @source(),
     label: "{@name}: {@number}",
     amount: Cash.of(@currency, if @kind == :customer { amount } else { -amount }),
   }
