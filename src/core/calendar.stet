@@ -20,3 +20,7 @@ pub fn days_after(day: Date, days: Int) -> Date {
 pub fn is_in_week(day: Date, monday: Date) -> Bool {
   0 <= day.day_number() - monday.day_number() < 7
 }
+
+pub fn later_of(a: Date, b: Date) -> Date {
+  if a.day_number() < b.day_number() { b } else { a }
+}
