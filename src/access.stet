@@ -39,6 +39,8 @@ pub Founder is verbs.Caller<Text> {
   }
 }
 
+pub fn Founder.as_bookkeeper(self) -> Bookkeeper { Bookkeeper {} }
+
 // The first migration adds this account, which is a founder's.
 const admin_id: Str = "1"
 

@@ -4,7 +4,9 @@ import time { Date }
 import server/db { Tx }
 import ./access { Bookkeeper }
 import ./core/calendar { days_after }
-import ./core/flows { Flow, InvoiceRef, Movement }
+import ./core/expected { OpenInvoice, RecurringBill }
+import ./core/flows { Flow, InvoiceRef, Movement, Occurrence }
+import ./core/forecast { Books }
 import ./core/habits { Habits, Settlement }
 import ./core/ledger { Count, Ledger }
 import ./core/money { Money }
@@ -49,4 +51,35 @@ pub fn habits_on(keeper: Bookkeeper, edit tx: Tx, today: Date) -> Habits {
     having sum(payment.amount) = invoice.amount
       and max(payment.paid_on) >= {days_after(today, -habits.history_days)}
     """))
+}
+
+fn open_invoices(keeper: Bookkeeper, edit tx: Tx) -> List<OpenInvoice> {
+  tx.all<OpenInvoice>("""
+    select invoice.id as invoice_id, party.name, party.kind, invoice.number, invoice.currency,
+      invoice.recurring_id, invoice.replaces, invoice.party_id, invoice.due_on,
+      invoice.amount - coalesce(paid.amount, 0) as unpaid
+    from {access.invoices(keeper)}
+    join {access.parties(keeper)} on party.id = invoice.party_id
+    left join (
+      select invoice_id, sum(amount) as amount from {access.payments(keeper)} group by invoice_id
+    ) paid on paid.invoice_id = invoice.id
+    where invoice.amount > coalesce(paid.amount, 0) order by invoice.due_on, invoice.id
+    """)
+}
+
+// Returns all that today's forecast is made from, or none if the cash has never been counted.
+pub fn read(keeper: Bookkeeper, edit tx: Tx, today: Date) -> Books? {
+  Books {
+    ledger: try ledger_from(keeper, edit tx, today.monday()),
+    habits: habits_on(keeper, edit tx, today),
+    open_invoices: open_invoices(keeper, edit tx),
+    recurring_bills: tx.all<RecurringBill>("""
+      select recurring.*, party.name, party.kind from {access.recurring_bills(keeper)}
+      join {access.parties(keeper)} on party.id = recurring.party_id order by recurring.id
+      """),
+    invoiced: Set.of(tx.all<Occurrence>("""
+      select recurring_id as id, replaces as due_on from {access.invoices(keeper)}
+      where recurring_id is not null and replaces is not null
+      """)),
+  }
 }

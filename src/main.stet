@@ -12,6 +12,7 @@ import ./access
 import ./accounts
 import ./cash
 import ./database
+import ./forecasts
 import ./invoices
 import ./parties
 import ./payments
@@ -24,6 +25,7 @@ fn add_routes(edit router: http.Router<Text>) {
   payments.add_routes(edit router)
   cash.add_routes(edit router)
   recurring.add_routes(edit router)
+  forecasts.add_routes(edit router)
   router.health("/healthz", () => true)
 }
 

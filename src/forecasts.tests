@@ -1,0 +1,82 @@
+import keys
+import server/scenarios { Reply }
+import ./scene { add, add_party, admin, count_cash, invoice, monthly, pay, skip_days, with_server }
+
+with scenarios
+with Keys, keys.KeyChecks = scene.test_keys()
+
+fn shown() -> Reply { admin().get("/forecast") }
+
+test "a recurring bill is counted once, as an estimate, then an invoice, then a payment" {
+  with_server(() => {
+    expect shown().text_at("code") == "no_cash_count"
+    count_cash("2027-03-01", 0, 1000)
+    cloud = add_party("Cloud", :supplier)
+    bill = add(admin(), "/recurring", monthly(cloud, :usd, 90, "2027-03-05"))
+    expect shown().json_at("weeks.0.bills.usd") == "-90.00"
+    expect shown().json_at("weeks.12.closing.usd") == "730.00"
+
+    real = invoice(cloud, "C-1", :usd, 97, "2027-03-09").put("recurring_id", bill).finish()
+    id = add(admin(), "/invoices", real)
+    expect shown().json_at("weeks.0.bills.usd") == "0.00"
+    expect shown().json_at("weeks.1.bills.usd") == "-97.00"
+    expect shown().json_at("weeks.12.closing.usd") == "723.00"
+
+    _ = admin().delete("/invoices/{id}")
+    expect shown().json_at("weeks.12.closing.usd") == "730.00"
+
+    _ = pay(add(admin(), "/invoices", real), 97, "2027-03-01")
+    expect shown().json_at("cash.usd") == "903.00" and shown().int_at("expected.size") == 2
+    expect shown().json_at("weeks.12.closing.usd") == "723.00"
+  })
+}
+
+test "a receipt is shifted by its customer's habit, and leaves the balances once it misses that" {
+  with_server(() => {
+    count_cash("2027-03-01", 1000, 0)
+    (slow, prompt) = (add_party("Slow", :customer), add_party("Prompt", :customer))
+    for i in 0..7 {
+      (party, paid_on) = if i < 3 { (slow, "2027-01-21") } else { (prompt, "2027-01-03") }
+      _ = pay(
+        add(admin(), "/invoices", invoice(party, "{i}", :ars, 1, "2027-01-01").finish()),
+        1,
+        paid_on,
+      )
+    }
+
+    sale = add(admin(), "/invoices", invoice(slow, "S", :ars, 500, "2027-03-02").finish())
+    _ = add(
+      admin(),
+      "/invoices",
+      invoice(add_party("New", :customer), "N", :ars, 70, "2027-03-02").finish(),
+    )
+    _ = pay(sale, 200, "2027-03-01")
+    expect shown().text_at("expected.0.day") == "2027-03-04"
+    expect shown().text_at("expected.1.day") == "2027-03-22"
+    expect shown().json_at("weeks.3.receipts.ars") == "300.00"
+    expect shown().json_at("weeks.12.closing.ars") == "1570.00"
+
+    skip_days(22)
+    late = shown()
+    expect late.text_at("weeks.0.starts_on") == "2027-03-22"
+    expect late.json_at("cash.ars") == "1200.00"
+      and late.json_at("weeks.12.closing.ars") == "1200.00"
+    expect late.json_at("overdue.0.unpaid") == "300.00" and late.int_at("overdue.size") == 2
+  })
+}
+
+test "payroll that nobody has marked as paid is still owed, until an invoice for 0 waives it" {
+  with_server(() => {
+    count_cash("2027-03-01", 1000, 0)
+    team = add_party("Team", :payroll)
+    wages = add(admin(), "/recurring", monthly(team, :ars, 400, "2027-02-25"))
+    expect shown().json_at("weeks.0.payroll.ars") == "-400.00"
+
+    _ = add(
+      admin(),
+      "/invoices",
+      invoice(team, "Feb", :ars, 0, "2027-02-25").put("recurring_id", wages).finish(),
+    )
+    expect shown().json_at("weeks.0.payroll.ars") == "0.00"
+  })
+}
