@@ -42,22 +42,29 @@ pub fn Flow.is_between(self, first: Date, end: Date) -> Bool {
   first.day_number() <= @day.day_number() < end.day_number()
 }
 
-// The net amount of a period's flows, in cents.
-pub spec fn net_between(flows: [Flow], first: Date, end: Date, currency: Currency) -> Int {
+// The net amount of the flows between two day numbers, in cents.
+pub spec fn net_between(flows: [Flow], first: Int, end: Int, currency: Currency) -> Int {
   flows.sum(flow => {
-    is_inside = first.day_number() <= flow.day.day_number() < end.day_number()
+    is_inside = first <= flow.day.day_number() < end
     if is_inside { flow.amount.get(currency).units } else { 0 }
   })
 }
 
 pub fn total_between(flows: [Flow], first: Date, end: Date) -> Cash {
-  claim if succeeds { result.ars.units == net_between(flows, first, end, :ars) }
-  claim if succeeds { result.usd.units == net_between(flows, first, end, :usd) }
+  claim if succeeds {
+    result.ars.units == net_between(flows, first.day_number(), end.day_number(), :ars)
+  }
+
+  claim if succeeds {
+    result.usd.units == net_between(flows, first.day_number(), end.day_number(), :usd)
+  }
 
   var total = Cash {}
   for at, flow in flows {
-    invariant total.ars.units == net_between(flows[..at], first, end, :ars)
-    invariant total.usd.units == net_between(flows[..at], first, end, :usd)
+    invariant total.ars.units
+      == net_between(flows[..at], first.day_number(), end.day_number(), :ars)
+    invariant total.usd.units
+      == net_between(flows[..at], first.day_number(), end.day_number(), :usd)
 
     if flow.is_between(first, end) { total = total.plus(flow.amount) }
   }

@@ -37,8 +37,8 @@ pub fn Ledger.cash_at_start_of(self, day: Date) -> Cash {
     if succeeds {
       result.get(currency).units
         == count.cash.get(currency).units
-          + net_between(@recorded, count.day, day, currency)
-          - net_between(@recorded, day, count.day, currency)
+          + net_between(@recorded, count.day.day_number(), day.day_number(), currency)
+          - net_between(@recorded, day.day_number(), count.day.day_number(), currency)
     }
   }
 

@@ -1,0 +1,132 @@
+// A forecast under one path of exchange rates: when dollars must be bought, and when cash runs out.
+// It goes a day at a time, because Friday's receipt can't pay Tuesday's payroll.
+import json { Json }
+import time { Date }
+import ./calendar { days_after }
+import ./flows { Flow, net_between, total_between }
+import ./forecast { Forecast, last_day }
+import ./money { Cash, Money }
+import ./rates { Rate, RatePoint, covering_trade, covers, is_rate_on, rate_on, worth }
+import ./weeks { Week, carries_over, tabulate }
+
+// `usd` is positive for a purchase of dollars, and negative for a sale.
+pub data Exchange { day: Date, rate: Rate, amount: Cash }
+
+// The first day that ends with more paid than there was to pay it with. Weeks count from 1.
+pub data Shortfall { day: Date, week: Int, missing_ars: Money }
+pub Shortfall is Json
+
+pub data Outlook { shortfall: Shortfall?, exchanges: List<Exchange>, weeks: List<Week> }
+pub Outlook is Json { writes_null = true }
+
+// `balance` is after the day's flows, and `closing` is after its trade too.
+data PlannedDay { day: Date, rate: Rate, balance: Cash, trade: Cash, closing: Cash }
+
+spec fn PlannedDay.can_pay(self) -> Bool { worth(@balance, @rate) >= 0 }
+
+spec fn PlannedDay.is_covered(self) -> Bool {
+  covers(@trade, @balance, @rate)
+    and @closing.ars == @balance.ars + @trade.ars
+    and @closing.usd == @balance.usd + @trade.usd
+}
+
+// Whether the day starts from `opening`, and has its own flows and its own rate.
+spec fn PlannedDay.follows(self, opening: Cash, expected: [Flow], path: [RatePoint]) -> Bool {
+  day = @day.day_number()
+  is_rate_on(@rate, path, @day)
+    and @balance.ars.units == opening.ars.units + net_between(expected, day, day + 1, :ars)
+    and @balance.usd.units == opening.usd.units + net_between(expected, day, day + 1, :usd)
+}
+
+// Whether these are the days from today on, each starting with what the last one left.
+spec fn is_plan(days: [PlannedDay], base: Forecast, path: [RatePoint]) -> Bool {
+  every i in 0..days.size {
+    opening = if i == 0 { base.cash } else { days[i - 1].closing }
+    days[i].day.day_number() == base.today.day_number() + i
+      and days[i].follows(opening, base.expected, path)
+      and days[i].is_covered()
+  }
+}
+
+fn plan_day(day: Date, opening: Cash, expected: [Flow], path: [RatePoint]) -> PlannedDay {
+  claim if succeeds {
+    result.day == day and result.follows(opening, expected, path) and result.is_covered()
+  }
+
+  rate = rate_on(path, day) else panic("a path is only saved once its first rate has begun")
+  balance = opening.plus(total_between(expected, day, days_after(day, 1)))
+  trade = covering_trade(balance, rate)
+  PlannedDay { day, rate, balance, trade, closing: balance.plus(trade) }
+}
+
+// Returns each day from today to the end of the last week.
+fn plan(base: Forecast, path: [RatePoint]) -> List<PlannedDay> {
+  claim if succeeds { is_plan(result, base, path) }
+  claim if succeeds {
+    base.today.day_number() + result.size == base.today.monday().day_number() + 91
+  }
+
+  var days = List<PlannedDay>(), cash = base.cash
+  for offset in 0..time.days_between(base.today, last_day(base.today)) + 1 {
+    invariant days.size == offset and is_plan(days, base, path)
+    invariant cash == if offset == 0 { base.cash } else { days[offset - 1].closing }
+
+    planned = plan_day(days_after(base.today, offset), cash, base.expected, path)
+    cash = planned.closing
+    days.push(planned)
+  }
+
+  days
+}
+
+spec fn is_first_shortfall(shortfall: Shortfall?, days: [PlannedDay]) -> Bool {
+  found = shortfall else return every planned in days { planned.can_pay() }
+  (any planned in days { planned.day == found.day and not planned.can_pay() })
+    and every planned in days {
+      planned.can_pay() or planned.day.day_number() >= found.day.day_number()
+    }
+}
+
+fn first_shortfall(days: [PlannedDay], today: Date) -> Shortfall? {
+  proved require every i in 0..days.size {
+    days[i].day.day_number() == today.day_number() + i and days[i].is_covered()
+  }
+
+  claim if succeeds { is_first_shortfall(result, days) }
+
+  short = days[try days.find_where(planned => planned.closing.ars < 0)]
+  Shortfall {
+    day: short.day,
+    week: time.days_between(today.monday(), short.day) / 7 + 1,
+    missing_ars: Cash {}.minus(short.closing).ars,
+  }
+}
+
+pub fn Exchange.flow(self) -> Flow {
+  Flow {
+    day: @day,
+    category: :exchange,
+    source: :exchange,
+    label: "Planned exchange",
+    amount: @amount,
+  }
+}
+
+pub fn under(base: Forecast, path: [RatePoint]) -> Outlook {
+  claim if succeeds {
+    carries_over(result.weeks) and result.weeks[0].opening == base.weeks[0].opening
+  }
+
+  claim if succeeds { is_first_shortfall(result.shortfall, plan(base, path)) }
+
+  days = plan(base, path)
+  exchanges = days
+    .filter(planned => planned.trade != Cash {})
+    .map(planned => Exchange { day: planned.day, rate: planned.rate, amount: planned.trade })
+  all_flows = base.recorded + base.expected + exchanges.map(exchange => exchange.flow())
+  Outlook {
+    shortfall: first_shortfall(days, base.today),
+    exchanges,
+    weeks: tabulate(base.today.monday(), base.weeks[0].opening, all_flows),
+  }
+}
