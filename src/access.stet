@@ -127,3 +127,22 @@ pub RecurringBills is row_ids.Table {
 pub fn recurring_bills(_: Bookkeeper) -> sql.Writable<RecurringBills, sql.Everyone> {
   RecurringBills.rows()
 }
+
+// ## The founders' plans
+
+pub type Scenarios {}
+Scenarios is tables.Shared { name = "scenario" }
+
+pub Scenarios is row_ids.Table {
+  Key = Int
+  fn column() -> row_ids.Column { Scenarios.whole().ids_in("id") }
+}
+
+pub fn scenarios(_: Founder) -> sql.Writable<Scenarios, sql.Everyone> { Scenarios.rows() }
+
+pub type ScenarioRates {}
+ScenarioRates is tables.Shared { name = "scenario_rate" }
+
+pub fn scenario_rates(_: Founder) -> sql.Writable<ScenarioRates, sql.Everyone> {
+  ScenarioRates.rows()
+}

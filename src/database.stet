@@ -106,5 +106,16 @@ pub Migrations is db.Schema {
           add constraint replaced_once unique (recurring_id, replaces)
         """,
     ),
+    db.step(
+      "create_scenario",
+      """
+        create table scenario (id bigserial primary key, name text not null unique);
+        create table scenario_rate (
+          scenario_id bigint not null references scenario on delete cascade,
+          starts_on date not null,
+          rate numeric(11, 4) not null check (rate between 1 and 1000000),
+          primary key (scenario_id, starts_on))
+        """,
+    ),
   ]
 }

@@ -16,6 +16,7 @@ import ./forecasts
 import ./invoices
 import ./parties
 import ./payments
+import ./rate_paths
 import ./recurring
 
 fn add_routes(edit router: http.Router<Text>) {
@@ -26,6 +27,7 @@ fn add_routes(edit router: http.Router<Text>) {
   cash.add_routes(edit router)
   recurring.add_routes(edit router)
   forecasts.add_routes(edit router)
+  rate_paths.add_routes(edit router)
   router.health("/healthz", () => true)
 }
 

@@ -8,6 +8,7 @@ import server/test_db
 import ./access { Role }
 import ./core/flows { PartyKind }
 import ./core/money { Currency, Money }
+import ./core/rates { PesosPerDollar }
 import ./database
 import ./main
 
@@ -83,4 +84,11 @@ pub fn monthly(party_id: Int, currency: Currency, amount: Money, first_due_on: S
     .put("amount", amount)
     .put("first_due_on", first_due_on)
     .finish()
+}
+
+data SentRate is json.Json { starts_on: Text, rate: PesosPerDollar }
+
+pub fn scenario(name: Str, points: [(Str, PesosPerDollar)]) -> Text {
+  sent = points.map(((starts_on, rate)) => SentRate { starts_on, rate })
+  json.object().put("name", name).put("rates", sent).finish()
 }

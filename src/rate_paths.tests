@@ -1,0 +1,47 @@
+import keys
+import server/scenarios
+import ./scene { add, add_party, admin, count_cash, monthly, scenario, with_server }
+
+with scenarios
+with Keys, keys.KeyChecks = scene.test_keys()
+
+test "each scenario has its own purchases and its own shortfall" {
+  with_server(() => {
+    count_cash("2027-03-01", 200_000, 150)
+    _ = add(admin(), "/recurring", monthly(add_party("Cloud", :supplier), :usd, 100, "2027-03-05"))
+    steady = add(admin(), "/scenarios", scenario("steady", [("2027-03-01", 1000)]))
+    jump =
+      add(admin(), "/scenarios", scenario("jump", [("2027-05-05", 1600), ("2027-01-01", 1000)]))
+
+    seen = admin().get("/forecast")
+    expect seen.json_at("weeks.12.closing") == `{"ars":200000.00,"usd":-150.00}`
+    expect seen.json_at("scenarios.0.shortfall") == "null"
+    expect seen.json_at("scenarios.0.exchanges.0")
+      == `{"day":"2027-04-05","rate":1000.0000,"amount":{"ars":-50000.00,"usd":50.00}}`
+    expect seen.json_at("scenarios.0.weeks.12.closing") == `{"ars":50000.00,"usd":0.00}`
+    expect seen.json_at("scenarios.1.shortfall")
+      == `{"day":"2027-05-05","week":10,"missing_ars":10000.00}`
+
+    expect admin().put("/scenarios/{jump}", scenario("crash", [("2027-03-01", 5000)])).status()
+      == 200
+    expect admin().delete("/scenarios/{steady}").status() == 204
+    expect admin().get("/forecast").text_at("scenarios.0.shortfall.day") == "2027-04-05"
+    expect admin().get("/scenarios").int_at("items.0.rates.size") == 1
+    expect admin().put("/scenarios/{steady}", scenario("gone", [("2027-03-01", 1)])).status() == 404
+  })
+}
+
+test "a path has to give each day exactly one rate" {
+  with_server(() => {
+    for body in [
+      scenario("empty", []),
+      scenario("starts late", [("2027-03-02", 1000)]),
+      scenario("two minds", [("2027-03-01", 1000), ("2027-03-01", 1100)]),
+      scenario("upside down", [("2027-03-01", 0.001)]),
+    ] {
+      expect admin().post("/scenarios", body).status() == 400
+    }
+
+    expect admin().get("/scenarios").int_at("items.size") == 0
+  })
+}
