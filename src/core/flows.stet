@@ -110,7 +110,7 @@ pub data Movement { id: Int, day: Date, note: Text, amount: Cash }
 pub Movement is Row
 
 pub fn Movement.flow(self) -> Flow {
-  is_exchange = @amount.ars < 0 < @amount.usd or @amount.usd < 0 < @amount.ars
+  is_exchange = @amount.is_exchange()
   Flow {
     day: @day,
     category: if is_exchange { :exchange } else { :other },

@@ -38,6 +38,9 @@ pub fn Cash.get(self, currency: Currency) -> Money {
   }
 }
 
+// Whether one currency goes out as the other comes in.
+pub fn Cash.is_exchange(self) -> Bool { @ars < 0 < @usd or @usd < 0 < @ars }
+
 pub fn Cash.plus(self, other: Cash) -> Cash {
   claim if succeeds {
     result.ars == @ars + other.ars and result.usd == @usd + other.usd

@@ -2,7 +2,7 @@
 import json { Json }
 import time { Date }
 import ./calendar { days_after, is_in_week }
-import ./flows { Flow }
+import ./flows { Flow, net_between }
 import ./money { Cash, Currency, Money }
 
 pub const week_count = 13
@@ -31,13 +31,14 @@ spec fn Week.adds_up(self, currency: Currency) -> Bool {
       + @other.get(currency)
 }
 
-// Whether the balance moves by just those flows that fall in the week's seven days.
+// The net amount of the flows that fall in a week's seven days, in cents.
+pub spec fn net_in_week(flows: [Flow], monday: Date, currency: Currency) -> Int {
+  net_between(flows, monday.day_number(), monday.day_number() + 7, currency)
+}
+
 spec fn Week.counts(self, flows: [Flow], currency: Currency) -> Bool {
-  first = @starts_on.day_number()
   @closing.get(currency).units
-    == @opening.get(currency).units + flows.sum(flow => {
-      if first <= flow.day.day_number() <= first + 6 { flow.amount.get(currency).units } else { 0 }
-    })
+    == @opening.get(currency).units + net_in_week(flows, @starts_on, currency)
 }
 
 spec fn Week.is_right(self, flows: [Flow]) -> Bool {

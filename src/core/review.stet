@@ -1,0 +1,165 @@
+// Why a week didn't close as it was forecast to.
+import json { Json }
+import time { Date }
+import ./calendar { is_in_week }
+import ./flows { Category, Flow, Source }
+import ./ledger { Actuals }
+import ./money { Cash, Currency }
+import ./rates { PesosPerDollar }
+import ./weeks { Week, one_week }
+
+// What was believed about a week. `flows` goes on into the weeks after it.
+pub data Prediction { monday: Date, opening: Cash, flows: List<Flow>, overdue: Set<Source> }
+
+pub type Reason =
+  | not_received
+  | not_paid
+  | settled_before_the_week
+  | different_amount
+  | earlier_than_forecast
+  | overdue_collected
+  | not_in_forecast
+  | exchange_differed
+  | cash_count_differed
+
+pub data Cause {
+  reason: Reason,
+  source: Source,
+  label: Text,
+  forecast: Cash,
+  actual: Cash,
+  difference: Cash,
+  forecast_rate: PesosPerDollar?,
+  actual_rate: PesosPerDollar?,
+}
+
+// A miss or a difference is the actual amount less the forecast, so it's negative if cash is lower.
+pub data Review {
+  forecast: Week,
+  actual: Week,
+  miss: Cash,
+  opening_difference: Cash,  // It comes from later corrections to earlier weeks' books.
+  causes: List<Cause>,
+}
+
+pub Review is Json
+
+// ## Matching what was forecast with what happened
+
+data Tally { category: Category, label: Text, forecast: Cash = Cash {}, actual: Cash = Cash {} }
+type Side = forecast | actual
+
+spec fn net_difference(tallies: Map<Source, Tally>, currency: Currency) -> Int {
+  tallies.values()
+    .sum(tally => tally.actual.get(currency).units - tally.forecast.get(currency).units)
+}
+
+spec fn net_of_side(flows: [Flow], monday: Date, side: Side, currency: Currency) -> Int {
+  net = weeks.net_in_week(flows, monday, currency)
+  if side == :actual { net } else { -net }
+}
+
+fn add_side(edit tallies: Map<Source, Tally>, side: Side, flows: [Flow], monday: Date) {
+  claim every currency: Currency {
+    if succeeds {
+      net_difference(tallies, currency)
+        == net_difference(old tallies, currency) + net_of_side(flows, monday, side, currency)
+    }
+  }
+
+  for at, flow in flows {
+    invariant every currency: Currency {
+      net_difference(tallies, currency)
+        == net_difference(old tallies, currency) + net_of_side(flows[..at], monday, side, currency)
+    }
+
+    if not is_in_week(flow.day, monday) { continue }
+    edit tally =
+      tallies.get_or_insert(flow.source, Tally { category: flow.category, label: flow.label })
+    match side {
+      :forecast => tally.forecast = tally.forecast.plus(flow.amount)
+      :actual => tally.actual = tally.actual.plus(flow.amount)
+    }
+  }
+}
+
+// ## Naming the reasons
+
+// What else is known of a source that's on only one side.
+data Hints { expected_later: Set<Source>, overdue: Set<Source>, settled_before: Set<Source> }
+
+fn reason_for(source: Source, tally: Tally, hints: Hints) -> Reason {
+  if source == :exchange { return :exchange_differed }
+  if source == :cash_count { return :cash_count_differed }
+  if tally.forecast == Cash {} {
+    if hints.expected_later.has(source) { return :earlier_than_forecast }
+    return if hints.overdue.has(source) { :overdue_collected } else { :not_in_forecast }
+  }
+
+  if tally.actual != Cash {} { return :different_amount }
+  if hints.settled_before.has(source) { return :settled_before_the_week }
+  if tally.category == :receipts { :not_received } else { :not_paid }
+}
+
+// The rate of a week's exchanges taken together.
+fn net_rate(amount: Cash) -> PesosPerDollar? {
+  if not amount.is_exchange() { return none }
+  (try PesosPerDollar.from_ratio(amount.ars.units, amount.usd.units, :half_even)).abs()
+}
+
+fn cause_of(source: Source, tally: Tally, hints: Hints) -> Cause {
+  Cause {
+    reason: reason_for(source, tally, hints),
+    source,
+    label: tally.label,
+    forecast: tally.forecast,
+    actual: tally.actual,
+    difference: tally.actual.minus(tally.forecast),
+    forecast_rate: net_rate(tally.forecast),
+    actual_rate: net_rate(tally.actual),
+  }
+}
+
+spec fn explained(causes: [Cause], currency: Currency) -> Int {
+  causes.sum(cause => cause.difference.get(currency).units)
+}
+
+fn causes_of(tallies: Map<Source, Tally>, hints: Hints) -> List<Cause> {
+  claim if succeeds { explained(result, :ars) == net_difference(tallies, :ars) }
+  claim if succeeds { explained(result, :usd) == net_difference(tallies, :usd) }
+
+  var causes = List<Cause>()
+  for source, tally in tallies {
+    if tally.actual != tally.forecast { causes.push(cause_of(source, tally, hints)) }
+  }
+
+  causes
+}
+
+spec fn Review.adds_up(self, currency: Currency) -> Bool {
+  miss = @miss.get(currency)
+  miss == @actual.closing.get(currency) - @forecast.closing.get(currency)
+    and miss.units == @opening_difference.get(currency).units + explained(@causes, currency)
+}
+
+// `settled_before` has the invoices that turn out to have been paid before the week began.
+pub fn compare(predicted: Prediction, happened: Actuals, settled_before: Set<Source>) -> Review {
+  claim if succeeds { result.adds_up(:ars) and result.adds_up(:usd) }
+
+  monday = predicted.monday
+  var tallies = Map<Source, Tally>()
+  add_side(edit tallies, :forecast, predicted.flows, monday)
+  add_side(edit tallies, :actual, happened.flows, monday)
+
+  later = predicted.flows.filter(flow => not is_in_week(flow.day, monday)).map(flow => flow.source)
+  hints = Hints { expected_later: Set.of(later), overdue: predicted.overdue, settled_before }
+  forecast = one_week(monday, predicted.opening, predicted.flows)
+  actual = one_week(monday, happened.opening, happened.flows)
+  Review {
+    forecast,
+    actual,
+    miss: actual.closing.minus(forecast.closing),
+    opening_difference: actual.opening.minus(forecast.opening),
+    causes: causes_of(tallies, hints),
+  }
+}

@@ -1,0 +1,62 @@
+import ./flows { RowId }
+import ./money { Money }
+import ./samples { date, flow }
+
+fn invoice(id: Int) -> Source { :invoice(RowId { id }) }
+
+fn of_invoice(id: Int, day: Str, ars: Money) -> Flow {
+  Flow { ..flow(day, if ars > 0 { :receipts } else { :bills }, ars), source: invoice(id) }
+}
+
+fn reviewed(forecast: [Flow], actual: [Flow]) -> Review {
+  predicted = Prediction {
+    monday: date("2027-03-01"),
+    opening: Cash {},
+    flows: forecast,
+    overdue: Set.of([invoice(5)]),
+  }
+
+  compare(predicted, Actuals { opening: Cash {}, flows: actual, closing: Cash {} }, Set.of([
+    invoice(7),
+  ]))
+}
+
+test "each difference has its reason, and what only moved within the week has none" {
+  found = reviewed(
+    [
+      of_invoice(0, "2027-03-01", 9),
+      of_invoice(1, "2027-03-02", 100),
+      of_invoice(2, "2027-03-02", -20),
+      of_invoice(3, "2027-03-02", 50),
+      of_invoice(4, "2027-03-08", 4),
+      of_invoice(7, "2027-03-02", 7),
+    ],
+    [
+      of_invoice(0, "2027-03-07", 9),
+      of_invoice(3, "2027-03-02", 10),
+      of_invoice(3, "2027-03-03", 10),
+      of_invoice(4, "2027-03-03", 4),
+      of_invoice(5, "2027-03-03", 5),
+      of_invoice(6, "2027-03-03", -6),
+    ],
+  )
+  expect found.causes.map(cause => "{cause.reason.name} {cause.difference.ars}") == [
+    "not_received -100.00",
+    "not_paid 20.00",
+    "different_amount -30.00",
+    "settled_before_the_week -7.00",
+    "earlier_than_forecast 4.00",
+    "overdue_collected 5.00",
+    "not_in_forecast -6.00",
+  ]
+  expect found.miss == Cash { ars: -114 }
+}
+
+test "dearer dollars show both rates" {
+  planned = Flow { ..flow("2027-03-02", :exchange, -10_000, 10), source: :exchange }
+  found = reviewed([planned], [Flow { ..planned, amount: Cash { ars: -12_500, usd: 10 } }])
+  expect found.causes is [cause]
+    and cause.reason == :exchange_differed
+    and cause.forecast_rate == 1000
+    and cause.actual_rate == 1250
+}
