@@ -41,6 +41,9 @@ pub Founder is verbs.Caller<Text> {
 
 pub fn Founder.as_bookkeeper(self) -> Bookkeeper { Bookkeeper {} }
 
+// A job has no caller. package.stet lets only reviews.stet call this.
+pub fn founder_for_job() -> Founder { Founder {} }
+
 // The first migration adds this account, which is a founder's.
 const admin_id: Str = "1"
 
@@ -146,3 +149,8 @@ ScenarioRates is tables.Shared { name = "scenario_rate" }
 pub fn scenario_rates(_: Founder) -> sql.Writable<ScenarioRates, sql.Everyone> {
   ScenarioRates.rows()
 }
+
+pub type Snapshots {}
+Snapshots is tables.Shared { name = "snapshot" }
+
+pub fn snapshots(_: Founder) -> sql.Writable<Snapshots, sql.Everyone> { Snapshots.rows() }

@@ -5,7 +5,7 @@ import server/db { Tx }
 import ./access { Bookkeeper }
 import ./core/calendar { days_after }
 import ./core/expected { OpenInvoice, RecurringBill }
-import ./core/flows { Flow, InvoiceRef, Movement, Occurrence }
+import ./core/flows { Flow, InvoiceRef, Movement, Occurrence, Source }
 import ./core/forecast { Books }
 import ./core/habits { Habits, Settlement }
 import ./core/ledger { Count, Ledger }
@@ -82,4 +82,21 @@ pub fn read(keeper: Bookkeeper, edit tx: Tx, today: Date) -> Books? {
       where recurring_id is not null and replaces is not null
       """)),
   }
+}
+
+// Returns the invoices that were paid in full in the year before `day`.
+pub fn settled_before(keeper: Bookkeeper, edit tx: Tx, day: Date) -> Set<Source> {
+  settled = tx.all<InvoiceRef>("""
+    select invoice.id as invoice_id, party.name, party.kind, invoice.number, invoice.currency,
+      invoice.recurring_id, invoice.replaces
+    from {access.invoices(keeper)}
+    join {access.parties(keeper)} on party.id = invoice.party_id
+    join (
+      select invoice_id, sum(amount) as amount, max(paid_on) as last_day
+      from {access.payments(keeper)} group by invoice_id
+    ) paid on paid.invoice_id = invoice.id
+    where paid.amount = invoice.amount
+      and paid.last_day >= {days_after(day, -365)} and paid.last_day < {day}
+    """)
+  Set.of(settled.map(invoice => invoice.source()))
 }

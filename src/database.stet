@@ -2,6 +2,7 @@
 import server/db
 import server/db_rules
 import server/idempotency_sql
+import server/jobs_sql
 
 pub type Migrations {}
 
@@ -115,6 +116,13 @@ pub Migrations is db.Schema {
           starts_on date not null,
           rate numeric(11, 4) not null check (rate between 1 and 1000000),
           primary key (scenario_id, starts_on))
+        """,
+    ),
+    jobs_sql.create_calls_table,
+    db.step(
+      "create_snapshot",
+      """
+        create table snapshot (monday date primary key, forecast jsonb not null)
         """,
     ),
   ]

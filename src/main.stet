@@ -18,6 +18,7 @@ import ./parties
 import ./payments
 import ./rate_paths
 import ./recurring
+import ./reviews
 
 fn add_routes(edit router: http.Router<Text>) {
   accounts.add_routes(edit router)
@@ -28,6 +29,7 @@ fn add_routes(edit router: http.Router<Text>) {
   recurring.add_routes(edit router)
   forecasts.add_routes(edit router)
   rate_paths.add_routes(edit router)
+  reviews.add_routes(edit router)
   router.health("/healthz", () => true)
 }
 

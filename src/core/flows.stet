@@ -87,7 +87,7 @@ pub data InvoiceRef {
 
 pub InvoiceRef is Row
 
-fn InvoiceRef.source(self) -> Source {
+pub fn InvoiceRef.source(self) -> Source {
   if @recurring_id is some(id) and @replaces is some(due_on) {
     return :recurring(Occurrence { id, due_on })
   }

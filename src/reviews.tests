@@ -1,0 +1,71 @@
+import keys
+import server/scenarios { Reply, wait }
+import ./scene { add, add_party, admin, count_cash, invoice, monthly, pay, skip_days, with_server }
+
+with scenarios
+with Keys, keys.KeyChecks = scene.test_keys()
+
+fn reasons(reply: Reply) -> List<Text> {
+  List.filled_by(reply.int_at("causes.size"), i => reply.text_at("causes.{i}.reason"))
+}
+
+test "last week's forecast is saved unasked, and its miss is explained" {
+  with_server(() => {
+    count_cash("2027-03-01", 500_000, 0)
+    (acme, cloud) = (add_party("Acme", :customer), add_party("Cloud", :supplier))
+    _ = add(admin(), "/invoices", invoice(acme, "A-1", :ars, 80_000, "2027-03-03").finish())
+    bill = add(admin(), "/recurring", monthly(cloud, :usd, 100, "2027-03-05"))
+    steady = add(admin(), "/scenarios", scene.scenario("steady", [("2027-03-01", 1000)]))
+    wait(61m)
+
+    // Acme doesn't pay, the bill and the dollar are both dearer, and a fee goes unrecorded.
+    skip_days(5)
+    real = invoice(cloud, "C-1", :usd, 110, "2027-03-05").put("recurring_id", bill)
+    _ = add(admin(), "/invoices", real.put("paid_on", "2027-03-05").finish())
+    _ = add(
+      admin(),
+      "/cash/movements",
+      `{"day":"2027-03-05","note":"Bought","ars":-132000,"usd":110}`,
+    )
+    _ = admin().delete("/scenarios/{steady}")
+    wait(61m)
+    skip_days(2)
+    count_cash("2027-03-08", 367_500, 0)
+
+    found = admin().get("/forecast/review?scenario_id={steady}")
+    expect found.json_at("forecast.closing") == `{"ars":480000.00,"usd":0.00}`
+    expect found.json_at("miss") == `{"ars":-112500.00,"usd":0.00}`
+    expect reasons(found)
+      == ["not_received", "different_amount", "exchange_differed", "cash_count_differed"]
+    expect found.json_at("causes.2.difference") == `{"ars":-32000.00,"usd":10.00}`
+    expect found.json_at("causes.2.actual_rate") == "1200.0000"
+    expect found.json_at("actual.closing") == admin().get("/forecast").json_at("weeks.0.opening")
+
+    expect admin().get("/forecast/review").json_at("miss") == `{"ars":-212500.00,"usd":100.00}`
+    expect admin().get("/forecast/review?scenario_id=99").status() == 400
+  })
+}
+
+test "a payment that's entered late corrects the opening, and isn't called missing" {
+  with_server(() => {
+    count_cash("2027-02-22", 1000, 0)
+    expect admin().post("/forecast/snapshot", "").status() == 204
+    sale = add(
+      admin(),
+      "/invoices",
+      invoice(add_party("Acme", :customer), "A-1", :ars, 70, "2027-03-03").finish(),
+    )
+    expect admin().post("/forecast/snapshot", "").status() == 204
+    _ = pay(sale, 70, "2027-02-26")
+
+    skip_days(6)
+    expect admin().get("/forecast/review?week=2027-03-03").status() == 400
+    expect admin().get("/forecast/review").status() == 404
+
+    skip_days(1)
+    found = admin().get("/forecast/review?week=2027-03-03")
+    expect reasons(found) == ["settled_before_the_week"]
+    expect found.json_at("opening_difference.ars") == "70.00"
+      and found.json_at("miss.ars") == "0.00"
+  })
+}
