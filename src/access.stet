@@ -154,3 +154,18 @@ pub type Snapshots {}
 Snapshots is tables.Shared { name = "snapshot" }
 
 pub fn snapshots(_: Founder) -> sql.Writable<Snapshots, sql.Everyone> { Snapshots.rows() }
+
+// ## What's published
+
+pub type Summaries {}
+Summaries is tables.Shared { name = "summary" }
+
+pub Summaries is row_ids.Table {
+  Key = Int
+  fn column() -> row_ids.Column { Summaries.whole().ids_in("id") }
+}
+
+pub fn summaries(_: Founder) -> sql.Writable<Summaries, sql.Everyone> { Summaries.rows() }
+
+// This is all that an investor can reach.
+pub fn published(_: SignedIn<Text>) -> sql.Rows<Summaries> { Summaries.rows().read_only() }

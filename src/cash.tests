@@ -34,6 +34,8 @@ test "a count can be corrected or taken back" {
     count_cash("2027-03-01", -3, 3)
     expect admin().get("/cash").body == `{"ars":-3.00,"usd":3.00}`
     expect admin().get("/cash/counts").int_at("items.size") == 2
+    next = admin().get("/cash/counts?limit=1").text_at("next")
+    expect admin().get("/cash/counts?after={next}").text_at("items.0.day") == "2027-02-20"
     expect admin().delete("/cash/counts/2027-03-01").status() == 204
     expect admin().get("/cash").body == `{"ars":1.00,"usd":1.00}`
   })

@@ -125,5 +125,16 @@ pub Migrations is db.Schema {
         create table snapshot (monday date primary key, forecast jsonb not null)
         """,
     ),
+    db.step(
+      "create_summary",
+      """
+        create table summary (
+          id bigserial primary key,
+          scenario text not null,
+          note text not null,
+          figures jsonb not null)
+        """,
+    ),
+    db_rules.on_update("summary_is_final", "summary", "false"),
   ]
 }

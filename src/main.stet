@@ -19,6 +19,7 @@ import ./payments
 import ./rate_paths
 import ./recurring
 import ./reviews
+import ./summaries
 
 fn add_routes(edit router: http.Router<Text>) {
   accounts.add_routes(edit router)
@@ -30,6 +31,7 @@ fn add_routes(edit router: http.Router<Text>) {
   forecasts.add_routes(edit router)
   rate_paths.add_routes(edit router)
   reviews.add_routes(edit router)
+  summaries.add_routes(edit router)
   router.health("/healthz", () => true)
 }
 
