@@ -21,8 +21,9 @@ pub fn current(founder: Founder, edit tx: Tx) -> Report {
   today = inputs.today()
   entered = books.read(founder.as_bookkeeper(), edit tx, today) else fail cash.never_counted()
   base = entered.forecast(today)
+  totals = base.totals_only()
   scenarios = rate_paths.read_all(founder, edit tx).map(scenario => {
-    seen = outlook.under(base, scenario.rates)
+    seen = outlook.under(totals, scenario.rates)
     ScenarioOutlook { id: scenario.id.value, name: scenario.name, outlook: Flat(seen) }
   })
 

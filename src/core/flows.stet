@@ -72,6 +72,35 @@ pub fn total_between(flows: [Flow], first: Date, end: Date) -> Cash {
   total
 }
 
+spec fn have_same_totals(a: [Flow], b: [Flow]) -> Bool {
+  every first: Int {
+    every end: Int {
+      net_between(a, first, end, :ars) == net_between(b, first, end, :ars)
+        and net_between(a, first, end, :usd) == net_between(b, first, end, :usd)
+    }
+  }
+}
+
+// Merges the flows that share a day and a category. The result is only good for totals, since each
+// has the source and the label of just one of its parts.
+pub fn merged_by_day(flows: [Flow]) -> List<Flow> {
+  claim if succeeds { have_same_totals(result, flows) }
+
+  var merged = List<Flow>()
+  for at, flow in flows {
+    invariant have_same_totals(merged, flows[..at])
+
+    match merged.find_last_where(
+      other => other.day == flow.day and other.category == flow.category
+    ) {
+      some(index) => merged[index].amount = merged[index].amount.plus(flow.amount)
+      none => merged.push(flow)
+    }
+  }
+
+  merged
+}
+
 // ## Where flows come from
 
 // What a flow needs to know of its invoice, and of the party that it's with.

@@ -3,7 +3,7 @@ import json { Json }
 import time { Date }
 import ./calendar { days_after }
 import ./expected { OpenInvoice, Overdue, RecurringBill }
-import ./flows { Flow, Occurrence }
+import ./flows { Flow, Occurrence, merged_by_day }
 import ./habits { Habits }
 import ./ledger { Ledger }
 import ./money { Cash }
@@ -60,5 +60,18 @@ pub fn Books.forecast(self, today: Date) -> Forecast {
     recorded: so_far.flows.sorted_by(flow => flow.day),
     expected: coming,
     overdue: @open_invoices.filter_map(invoice => invoice.overdue(@habits, today)),
+  }
+}
+
+// Returns the same balances from a few hundred flows at most, so that a scenario takes no longer
+// with large books than with small ones.
+pub fn Forecast.totals_only(self) -> Forecast {
+  Forecast {
+    today: @today,
+    cash: @cash,
+    weeks: @weeks,
+    recorded: merged_by_day(@recorded),
+    expected: merged_by_day(@expected),
+    overdue: [],
   }
 }
