@@ -1,5 +1,6 @@
 import keys
 import server/scenarios { anonymous }
+import server/test_db
 import ./scene { add, add_party, admin, count_cash, join, monthly, scenario, with_server }
 
 with scenarios
@@ -35,5 +36,22 @@ test "an investor sees a summary as it was published, with no names, until it's 
 
     expect admin().delete("/summaries/{id}").status() == 204
     expect ivo.get("/summaries/{id}").status() == 404
+  })
+}
+
+test "the database itself refuses to change a summary" {
+  with_server(() => {
+    count_cash("2027-03-01", 1000, 0)
+    steady = add(admin(), "/scenarios", scenario("steady", [("2027-03-01", 1000)]))
+    id = add(admin(), "/summaries", json.object().put("scenario_id", steady).finish())
+    with db.Pool = db.new_pool(), db.Db = test_db.of_scene() {
+      expect db.transaction(
+        tx => tx.execute("update summary set note = 'rewritten'")
+      ) fails error.Error { status: 500, .. }
+      expect admin().get("/summaries/{id}").text_at("note") == ""
+
+      // The same connection can write, so it was the rule that refused.
+      db.transaction(tx => tx.must_change("delete from summary"))
+    }
   })
 }
