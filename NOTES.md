@@ -13,3 +13,18 @@
 5. The shortfall that we're told of is the first day on which we can't pay, even if that week ends well.
 6. The reasons given for a missed forecast add up to the miss, to the cent.
 7. Investors see only what a founder has published, and it doesn't change afterward.
+
+## Other rules
+- An early payment counts as 0 days late, and of two middle values the median is the later. With no history at all, the delay is 0.
+- Weekends and holidays don't move a date. Money that arrives on a day can pay that same day's bills.
+- A payment, a movement or a count can't be dated after today. Dates are in the years 2000 to 2099.
+- A payment is in its invoice's currency. A dollar invoice that's paid in pesos is an exchange and a payment.
+- If a count disagrees with the records, the count wins, and the difference is shown as a flow. A Monday's count puts it in the week before.
+- A party's invoice numbers are unique. An invoice with payments can't be deleted, so to write off the rest, lower its amount.
+- A recurring bill's `first_due_on` is its first date with no invoice yet, and is at most 365 days ago. An invoice for 0 waives a due date, and deleting an invoice brings its estimate back.
+- A new amount applies to all of a bill's due dates that have no invoice. For a later raise or another day, end it and enter a new one. A bill with invoices can be ended, but not deleted.
+- A bill for the 31st falls on the last day of a shorter month.
+- A rate is from 1 to 1,000,000, and holds until the next. A path's first rate can't start in the future. There are at most 50 scenarios, of 400 rates each.
+- After a shortfall, a scenario goes on buying the dollars that it needs, so the gap is always in pesos.
+- A week's forecast is saved at the first full hour of that week at which the server is up and cash has been counted. A week with none saved has no review. A review uses the books as they are now.
+- Bookkeepers see payroll, but not forecasts or scenarios. `ADMIN_TOKEN` is revoked only by changing that setting.
