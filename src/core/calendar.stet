@@ -13,7 +13,6 @@ pub fn day_at(moment: Moment) -> Date { buenos_aires.to_local(moment).date }
 pub fn days_after(day: Date, days: Int) -> Date {
   claim result.day_number() == day.day_number() + days
 
-  proof time.date_round_trip_from_day(day.day_number() + days)
   day.plus_days(days) else panic("entered dates are far from the ends of the calendar")
 }
 

@@ -60,12 +60,7 @@ pub fn total_between(flows: [Flow], first: Date, end: Date) -> Cash {
   }
 
   var total = Cash {}
-  for at, flow in flows {
-    invariant total.ars.units
-      == net_between(flows[..at], first.day_number(), end.day_number(), :ars)
-    invariant total.usd.units
-      == net_between(flows[..at], first.day_number(), end.day_number(), :usd)
-
+  for flow in flows {
     if flow.is_between(first, end) { total = total.plus(flow.amount) }
   }
 

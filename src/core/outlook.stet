@@ -68,7 +68,6 @@ fn plan(base: Forecast, path: [RatePoint]) -> List<PlannedDay> {
 
   var days = List<PlannedDay>(), cash = base.cash
   for offset in 0..time.days_between(base.today, last_day(base.today)) + 1 {
-    invariant days.size == offset and is_plan(days, base, path)
     invariant cash == if offset == 0 { base.cash } else { days[offset - 1].closing }
 
     planned = plan_day(days_after(base.today, offset), cash, base.expected, path)

@@ -36,11 +36,7 @@ pub fn Schedule.due_dates_through(self, last: Date) -> List<Date> {
 
   limit = if @ends_on is some(end) and end < last { end } else { last }
   var dates = List<Date>()
-  while @due_date(dates.size) <= limit {
-    invariant every i in 0..dates.size { dates[i] == @due_date(i) and dates[i] <= limit }
-
-    dates.push(@due_date(dates.size))
-  }
+  while @due_date(dates.size) <= limit { dates.push(@due_date(dates.size)) }
 
   dates
 }

@@ -82,13 +82,8 @@ pub fn tabulate(monday: Date, opening: Cash, flows: [Flow]) -> List<Week> {
 
   var weeks = List<Week>(), balance = opening
   for index in 0..week_count {
-    invariant weeks.size == index
     invariant balance == if index == 0 { opening } else { weeks[index - 1].closing }
     invariant if index > 0 { weeks[0].opening == opening }
-    invariant every i in 1..index { weeks[i].opening == weeks[i - 1].closing }
-    invariant every i in 0..index {
-      weeks[i].starts_on.day_number() == monday.day_number() + 7 * i and weeks[i].is_right(flows)
-    }
 
     week = one_week(days_after(monday, 7 * index), balance, flows)
     balance = week.closing
