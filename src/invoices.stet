@@ -71,6 +71,18 @@ data NewInvoice is Json {
 
 // Returns the due date of the recurring bill that a new invoice replaces, if it replaces one.
 fn replaced_date(keeper: Bookkeeper, edit tx: Tx, new: NewInvoice) -> Date? {
+  // An estimate gives way only to an invoice that names its date, or is due within three days of it.
+  claim if succeeds and result is some(replaced) {
+    if new.replaces is some(named) {
+      replaced == named
+    } else {
+      -3 <= replaced.day_number() - new.due_on.day_number() <= 3
+    }
+  }
+
+  // A bill's own invoice is never counted on top of all its estimates.
+  claim if succeeds { (result is none) == (new.recurring_id is none) }
+
   recurring_id = new.recurring_id else {
     if new.replaces is not none { fail invalid("replaces", "needs a recurring_id") }
 

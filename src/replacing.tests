@@ -1,18 +1,34 @@
 // Which due date of a recurring bill an invoice replaces, and what the forecast then expects.
 import json
 import keys
+import time { Date }
 import server/scenarios { Reply }
+import ./core/calendar { days_after }
 import ./core/money { Money }
-import ./scene { add, add_party, admin, count_cash, invoice, monthly, scenario, with_server }
+import ./core/samples { date }
+import ./core/schedules { Period, Schedule }
+import ./scene { add, add_party, admin, count_cash, invoice, scenario, with_server }
 
 with scenarios
 with Keys, keys.KeyChecks = scene.test_keys()
 
 data Bill { party_id: Int, id: Int }
 
-// The invoice's due date is also its number.
-fn Bill.invoice(self, amount: Money, due_on: Str) -> json.Writer {
-  invoice(@party_id, due_on, :ars, amount, due_on).put("recurring_id", @id)
+fn add_bill(repeats: Period, first_due_on: Date, ends_on: Date? = none) -> Bill {
+  party_id = add_party("Landlord", :supplier)
+  body = json.object()
+    .put("party_id", party_id)
+    .put("title", "rent")
+    .put("currency", "ars")
+    .put("amount", 400_000)
+    .put("repeats", repeats)
+    .put("first_due_on", first_due_on)
+    .put("ends_on", ends_on)
+  Bill { party_id, id: add(admin(), "/recurring", body.finish()) }
+}
+
+fn Bill.invoice(self, number: Str, amount: Money, due_on: Str) -> json.Writer {
+  invoice(@party_id, number, :ars, amount, due_on).put("recurring_id", @id)
 }
 
 fn enter(take body: json.Writer) -> Reply { admin().post("/invoices", body.finish()) }
@@ -25,10 +41,12 @@ fn expect_asks_for_replaces(reply: Reply, nearest: Str) {
   }
 }
 
+fn is_estimate(flow: json.Node) -> Bool { flow.at("label").text().ends_with("(estimate)") }
+
 // Returns a line for each flow that the forecast expects.
 fn expected_flows() -> List<Text> {
   json.parse(admin().get("/forecast").body).at("expected").items().map(flow => {
-    kind = if flow.at("label").text().ends_with("(estimate)") { "estimate" } else { "invoice" }
+    kind = if is_estimate(flow) { "estimate" } else { "invoice" }
     "{flow.at("day").text()} {flow.at("amount").at("ars").json()} {kind}"
   })
 }
@@ -39,9 +57,7 @@ fn with_rent(steps: fn(Bill)) {
     scenarios.move_clock(24h * -52)
     count_cash("2027-01-08", 1_000_000, 0)
     _ = add(admin(), "/scenarios", scenario("steady", [("2027-01-08", 1500)]))
-    party_id = add_party("Landlord", :supplier)
-    id = add(admin(), "/recurring", monthly(party_id, :ars, 400_000, "2027-01-15"))
-    steps(Bill { party_id, id })
+    steps(add_bill(:monthly, date("2027-01-15")))
   })
 }
 
@@ -53,17 +69,106 @@ test "December's invoice doesn't take the place of January's rent" {
       "2027-03-15 -400000.00 estimate",
     ]
 
-    december = rent.invoice(380_000, "2026-12-15")
+    december = rent.invoice("Dec", 380_000, "2026-12-15")
     expect_asks_for_replaces(enter(december), "2027-01-15")
     expect_asks_for_replaces(enter(december.put("paid_on", "2027-01-08")), "2027-01-15")
     expect admin().get("/invoices").int_at("items.size") == 0
     expect admin().get("/forecast").json_at("cash.ars") == "1000000.00"
     expect expected_flows() == estimates
 
-    one_off = invoice(rent.party_id, "2026-12-15", :ars, 380_000, "2026-12-15")
+    one_off = invoice(rent.party_id, "Dec", :ars, 380_000, "2026-12-15")
     expect enter(one_off.put("is_one_off", true)).status() == 201
     expect expected_flows() == ["2027-01-08 -380000.00 invoice"] + estimates
     expect admin().get("/forecast").json_at("scenarios.0.shortfall")
       == `{"day":"2027-02-15","week":7,"missing_ars":180000.00}`
+  })
+}
+
+// ## Any bill and any invoices, against a plain list
+
+type Index = Int where -1 <= it <= 3  // Of a due date, where -1 is a period before the first.
+type Times = Int where 1 <= it <= 4   // How often a bill falls due before it ends.
+type Days = Int where -40 <= it <= 40
+
+type Step =
+  | enter(near: Index, off_by: Days)
+  | enter_naming(named: Index, off_by: Days)
+  | move_oldest(to: Index)
+  | delete_oldest
+
+type Steps = List<Step> where it.size <= 8
+
+data Entered { id: Int, replaces: Date }
+data Model { due_dates: List<Date>, entered: List<Entered> = [] }
+
+fn Model.is_replaced(self, due: Date) -> Bool { @entered.any(saved => saved.replaces == due) }
+
+fn Model.expect_taken_for(edit self, reply: Reply, due: Date) {
+  if @is_replaced(due) {
+    expect reply.status() == 409 and reply.text_at("code") == "already_replaced"
+  } else {
+    expect reply.status() == 201 and reply.text_at("replaces") == "{due}"
+    @entered.push(Entered { id: reply.int_at("id"), replaces: due })
+  }
+}
+
+fn estimated_due_dates() -> List<Date> {
+  json.parse(admin().get("/forecast").body)
+    .at("expected")
+    .items()
+    .filter(flow => is_estimate(flow))
+    .map(flow => date(flow.at("source").at("due_on").text()))
+}
+
+test "an estimate gives way just to an invoice that named its date or was due within three days" (
+  repeats: Period,
+  starts_in: Days,
+  times: Times?,
+  steps: Steps,
+) {
+  set_time_limit(120s)
+  with_server(() => {
+    // Only the calendar is shared with the server.
+    calendar = Schedule { repeats, first_due_on: days_after(date("2027-03-01"), starts_in) }
+    ends_on = times.map(count => calendar.due_date(count - 1))
+    bill = add_bill(repeats, calendar.first_due_on, ends_on)
+    count: Int = times else 30  // Thirty reach past the forecast and every invoice.
+    var model = Model { due_dates: List.filled_by(count, index => calendar.due_date(index)) }
+    for number, step in steps {
+      match step {
+        :enter(near, off_by) => {
+          due_on = days_after(calendar.due_date(near), off_by)
+          reply = enter(bill.invoice("{number}", 5, "{due_on}"))
+          nearest = model.due_dates.min_by(due => time.days_between(due, due_on).abs())
+            else panic("a bill has a due date")
+          if days_after(due_on, -3) <= nearest <= days_after(due_on, 3) {
+            model.expect_taken_for(reply, nearest)
+          } else {
+            expect_asks_for_replaces(reply, "{nearest}")
+          }
+        }
+        :enter_naming(index, off_by) => {
+          named = calendar.due_date(index)
+          body = bill.invoice("{number}", 5, "{days_after(named, off_by)}")
+          reply = enter(body.put("replaces", named))
+          if model.due_dates.has(named) {
+            model.expect_taken_for(reply, named)
+          } else {
+            expect reply.status() == 400 and reply.text_at("field") == "replaces"
+          }
+        }
+        :move_oldest(to) => if model.entered.first() is some(oldest) {
+          body = json.object().put("due_on", calendar.due_date(to)).finish()
+          expect admin().patch("/invoices/{oldest.id}", body).status() == 200
+        }
+        :delete_oldest => if not model.entered.is_empty() {
+          expect admin().delete("/invoices/{model.entered.remove(0).id}").status() == 204
+        }
+      }
+
+      expect admin().get("/invoices").int_at("items.size") == model.entered.size
+      expect estimated_due_dates()
+        == model.due_dates.filter(due => due <= date("2027-05-30") and not model.is_replaced(due))
+    }
   })
 }
