@@ -13,6 +13,8 @@
 5. The shortfall that we're told of is the first day on which we can't pay, even if that week ends well.
 6. The reasons given for a missed forecast add up to the miss, to the cent.
 7. Investors see only what a founder has published, and it doesn't change afterward.
+8. A recurring bill's estimate gives way only to an invoice that named its due date, or was due within three days of it when entered.
+9. A refused invoice changes nothing.
 
 ## Other rules
 - An early payment counts as 0 days late, and of two middle values the median is the later. With no history at all, the delay is 0.
@@ -22,6 +24,7 @@
 - If a count disagrees with the records, the count wins, and the difference is shown as a flow. A Monday's count puts it in the week before.
 - A party's invoice numbers are unique. An invoice with payments can't be deleted, so to write off the rest, lower its amount.
 - A recurring bill's `first_due_on` is its first date with no invoice yet, and is at most 365 days ago. An invoice for 0 waives a due date, and deleting an invoice brings its estimate back.
+- An invoice for a due date that's already replaced gets 409 `already_replaced`. But one with no `replaces` that's over three days from the nearest due date gets 400, even if that date is replaced.
 - A new amount applies to all of a bill's due dates that have no invoice. For a later raise or another day, end it and enter a new one. A bill with invoices can be ended, but not deleted.
 - A bill for the 31st falls on the last day of a shorter month.
 - A rate is from 1 to 1,000,000, and holds until the next. A path's first rate can't start in the future. There are at most 50 scenarios, of 400 rates each.

@@ -57,7 +57,11 @@ Everyone who's signed in can `GET /summaries` and `GET /summaries/:id`, and inve
 - **Cash on hand** is the latest count, plus the payments and movements recorded for that day or later.
 - **A receipt** is expected on its due date plus its customer's usual lateness. That's the median over the invoices that they finished paying in the last 365 days. With fewer than three, it's the median over all customers' invoices. Once that day has passed, the invoice is in no balance until it's paid.
 - **What we owe** is expected on its due date, or today if that has passed.
-- **A recurring bill** is an estimate for each due date, until an invoice `replaces` that date. By default, that's the one nearest to the invoice's own due date. A payroll run is entered as an invoice in the same way.
+- **A recurring bill** is an estimate for each due date, until an invoice `replaces` that date. A payroll run is entered as an invoice in the same way.
+  - An invoice with a `recurring_id` and no `replaces` takes the bill's nearest due date only if that's at most three days before or after its own `due_on`, however often the bill repeats.
+  - Otherwise it gets 400 on `replaces`, with the nearest due date in the message, and nothing is saved. Send `replaces`, which works whatever the invoice's own due date is. If it's for none of the bill's dates, send `is_one_off` instead of `recurring_id`.
+  - **An invoice that falls due near another period's date needs `replaces`.** If rent is due on the 15th and January's invoice is due on February 14, it's otherwise taken for February's.
+  - A saved invoice keeps the date that it replaces, even when its `due_on` is corrected. To change that date, delete the invoice and enter it again.
 - **A scenario** goes day by day. It buys dollars on the day that they're missing, and sells them if pesos are missing. The shortfall is the first day that ends with both together not being enough. The top-level `weeks` has no planned exchanges, so its dollars may be negative.
 
 ## What's checked
@@ -65,6 +69,7 @@ Everyone who's signed in can `GET /summaries` and `GET /summaries/:id`, and inve
 Proved for all inputs, whenever an answer is given:
 - There are thirteen weeks, and each opens with exactly the last one's closing in each currency, with or without a scenario. A row adds up, and moves by just those of the table's flows that are dated in its week.
 - A recurring bill has no estimate for a due date that has an invoice, and has one for each of its other due dates. An unpaid debt of ours is always given a day, for all that's unpaid.
+- The due date that's chosen for a recurring bill's new invoice is the one that it names, or if it names none, is within three days of its own.
 - Cash on hand comes from a count and recorded flows alone. Unpaid money is never dated in the past, and a receipt that has missed its usual day gets no date.
 - A receipt is shifted by exactly its customer's lateness, which is the median of a history of three or more, and otherwise the typical delay.
 - A planned exchange buys just the missing dollars, creates no money, and loses less than a centavo. The shortfall is the first day of the thirteen weeks that can't be paid for, and there's none only if every day can be.
@@ -72,6 +77,7 @@ Proved for all inputs, whenever an answer is given:
 
 Only tested:
 - All that feeds those rules: the SQL, sorting payments into each customer's history and the company's, the calendar of due dates, and gathering flows into a forecast. test/large_books.py compares the built server with a separate model.
+- That the date chosen for an invoice is one of its bill's, and is saved and kept. That an invoice within three days of a free date is accepted, and that a refused one changes nothing.
 - That a scenario's weekly table agrees with its daily plan, a shortfall's amount, and which reason a cause is given.
 - That answers are given at all. Sums too large to hold get 422.
 - Roles, retries, simultaneous writes, and what a summary shows.

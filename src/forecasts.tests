@@ -16,7 +16,7 @@ test "a recurring bill is counted once, as an estimate, then an invoice, then a 
     expect shown().json_at("weeks.0.bills.usd") == "-90.00"
     expect shown().json_at("weeks.12.closing.usd") == "730.00"
 
-    real = invoice(cloud, "C-1", :usd, 97, "2027-03-09").put("recurring_id", bill).finish()
+    real = invoice(cloud, "C-1", :usd, 97, "2027-03-08").put("recurring_id", bill).finish()
     id = add(admin(), "/invoices", real)
     expect shown().json_at("weeks.0.bills.usd") == "0.00"
     expect shown().json_at("weeks.1.bills.usd") == "-97.00"

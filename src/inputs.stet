@@ -20,3 +20,16 @@ pub fn check_has_come(field: Str, day: Date) {
 pub fn invalid(field: Str, reason: error.Sentence) -> error.Error {
   error.with_field(error.bad_request(reason), field)
 }
+
+// Writes a date as 2027-01-05 for an error's message, which can hold numbers but not a Date.
+pub fn date_in_message(date: Date) -> error.Sentence {
+  "{date.year}-{two_digits(date.month)}-{two_digits(date.day)}"
+}
+
+fn two_digits(number: Int) -> error.Sentence {
+  if number < 10 { "0{number}" } else { "{number}" }
+}
+
+test "a message writes a date as the API does" (date: calendar.Day) {
+  expect "{date_in_message(date)}" == "{date}"
+}

@@ -65,13 +65,23 @@ data NewInvoice is Json {
   due_on: Day,
   paid_on: Day? = none,       // It was paid in full on this day.
   recurring_id: Int? = none,  // It's the real invoice for this recurring bill.
-  replaces: Day? = none,      // The bill's due date that it's for. The default is the nearest.
+  replaces: Day? = none,      // The bill's due date that it's for, if due_on isn't close to it.
   is_one_off: Bool = false,   // It's on top of the party's recurring bills.
+}
+
+// It's under half of the shortest period, so no invoice is this close to two of a bill's due dates.
+const max_days_off = 3
+
+fn needs_replaces(nearest: Date) -> error.Error {
+  due = inputs.date_in_message(nearest)
+  advice: error.Sentence =
+    "send replaces, or is_one_off instead of recurring_id if it's for none of the bill's dates"
+  invalid("replaces", "the nearest due date, {due}, is over {max_days_off} days away, so {advice}")
 }
 
 // Returns the due date of the recurring bill that a new invoice replaces, if it replaces one.
 fn replaced_date(keeper: Bookkeeper, edit tx: Tx, new: NewInvoice) -> Date? {
-  // An estimate gives way only to an invoice that names its date, or is due within three days of it.
+  // An estimate gives way only to an invoice that names its date, or is due within 3 days of it.
   claim if succeeds and result is some(replaced) {
     if new.replaces is some(named) {
       replaced == named
@@ -103,6 +113,10 @@ fn replaced_date(keeper: Bookkeeper, edit tx: Tx, new: NewInvoice) -> Date? {
   nearest = schedule.due_date_nearest(new.replaces else new.due_on)
   if new.replaces is some(named) and named != nearest {
     fail invalid("replaces", "isn't one of that bill's due dates")
+  }
+
+  if new.replaces is none and time.days_between(new.due_on, nearest).abs() > max_days_off {
+    fail needs_replaces(nearest)
   }
 
   earlier = tx.one<Int>("""

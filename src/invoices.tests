@@ -55,10 +55,10 @@ test "a real invoice replaces one due date of its own party's recurring bill" {
   with_server(() => {
     (cloud, other) = (add_party("Cloud", :supplier), add_party("Other", :supplier))
     bill = add(admin(), "/recurring", monthly(cloud, :usd, 90, "2027-03-05"))
-    first = invoice(cloud, "C-1", :usd, 97, "2027-04-09").put("recurring_id", bill)
+    first = invoice(cloud, "C-1", :usd, 97, "2027-04-08").put("recurring_id", bill)
     expect admin().post("/invoices", first.finish()).text_at("replaces") == "2027-04-05"
 
-    second = invoice(cloud, "C-2", :usd, 97, "2027-04-01").put("recurring_id", bill)
+    second = invoice(cloud, "C-2", :usd, 97, "2027-04-02").put("recurring_id", bill)
     expect admin().post("/invoices", second.finish()).text_at("code") == "already_replaced"
     expect admin().post("/invoices", second.put("replaces", "2027-03-06").finish()).status() == 400
     expect admin().post("/invoices", second.put("replaces", "2027-03-05").finish()).status() == 201

@@ -14,11 +14,11 @@ with Keys, keys.KeyChecks = scene.test_keys()
 
 data Bill { party_id: Int, id: Int }
 
-fn add_bill(repeats: Period, first_due_on: Date, ends_on: Date? = none) -> Bill {
-  party_id = add_party("Landlord", :supplier)
+fn add_bill(supplier: Str, repeats: Period, first_due_on: Date, ends_on: Date? = none) -> Bill {
+  party_id = add_party(supplier, :supplier)
   body = json.object()
     .put("party_id", party_id)
-    .put("title", "rent")
+    .put("title", "fee")
     .put("currency", "ars")
     .put("amount", 400_000)
     .put("repeats", repeats)
@@ -51,13 +51,21 @@ fn expected_flows() -> List<Text> {
   })
 }
 
+fn estimated_due_dates() -> List<Date> {
+  json.parse(admin().get("/forecast").body)
+    .at("expected")
+    .items()
+    .filter(flow => is_estimate(flow))
+    .map(flow => date(flow.at("source").at("due_on").text()))
+}
+
 // It's 2027-01-08, we have a million pesos, and rent of 400,000 is due each month from the 15th.
 fn with_rent(steps: fn(Bill)) {
   with_server(() => {
     scenarios.move_clock(24h * -52)
     count_cash("2027-01-08", 1_000_000, 0)
     _ = add(admin(), "/scenarios", scenario("steady", [("2027-01-08", 1500)]))
-    steps(add_bill(:monthly, date("2027-01-15")))
+    steps(add_bill("Landlord", :monthly, date("2027-01-15")))
   })
 }
 
@@ -81,6 +89,70 @@ test "December's invoice doesn't take the place of January's rent" {
     expect expected_flows() == ["2027-01-08 -380000.00 invoice"] + estimates
     expect admin().get("/forecast").json_at("scenarios.0.shortfall")
       == `{"day":"2027-02-15","week":7,"missing_ars":180000.00}`
+  })
+}
+
+test "an invoice takes a due date up to three days away, and keeps it when it's corrected" {
+  with_rent(rent => {
+    january = enter(rent.invoice("Jan", 410_000, "2027-01-12"))
+    expect january.text_at("replaces") == "2027-01-15"
+    expect enter(rent.invoice("Feb", 420_000, "2027-02-18")).text_at("replaces") == "2027-02-15"
+    expect_asks_for_replaces(enter(rent.invoice("Mar", 430_000, "2027-03-11")), "2027-03-15")
+    expect_asks_for_replaces(enter(rent.invoice("Mar", 430_000, "2027-03-19")), "2027-03-15")
+    expect estimated_due_dates() == [date("2027-03-15")]
+
+    again = enter(rent.invoice("Again", 410_000, "2027-01-16"))
+    expect again.status() == 409 and again.text_at("code") == "already_replaced"
+    expect_asks_for_replaces(enter(rent.invoice("Again", 410_000, "2027-01-25")), "2027-01-15")
+
+    moved = admin().patch("/invoices/{january.int_at("id")}", `{"due_on":"2027-03-15"}`)
+    expect moved.text_at("due_on") == "2027-03-15" and moved.text_at("replaces") == "2027-01-15"
+    expect estimated_due_dates() == [date("2027-03-15")]
+  })
+}
+
+test "an invoice that's due nearer to the next period's date has to name its own" {
+  with_rent(rent => {
+    january = rent.invoice("Jan", 410_000, "2027-02-04")
+    expect_asks_for_replaces(enter(january), "2027-02-15")
+    expect enter(january.put("replaces", "2027-01-15")).status() == 201
+    expect expected_flows() == [
+      "2027-02-04 -410000.00 invoice",
+      "2027-02-15 -400000.00 estimate",
+      "2027-03-15 -400000.00 estimate",
+    ]
+
+    february = rent.invoice("Feb", 420_000, "2027-03-15").put("replaces", "2027-02-15")
+    expect enter(february).text_at("replaces") == "2027-02-15"
+    expect estimated_due_dates() == [date("2027-03-15")]
+  })
+}
+
+test "a weekly bill takes no invoice from the week before it starts or after it ends" {
+  with_rent(_ => {
+    bill = add_bill("Cleaner", :weekly, date("2027-01-15"), date("2027-01-22"))
+    expect_asks_for_replaces(enter(bill.invoice("0", 5, "2027-01-08")), "2027-01-15")
+    expect_asks_for_replaces(enter(bill.invoice("3", 5, "2027-01-29")), "2027-01-22")
+    expect enter(bill.invoice("1", 5, "2027-01-18")).text_at("replaces") == "2027-01-15"
+    expect enter(bill.invoice("2", 5, "2027-01-19")).text_at("replaces") == "2027-01-22"
+  })
+}
+
+test "a refused invoice changes nothing, whatever it's refused for" {
+  with_rent(rent => {
+    expect enter(rent.invoice("Jan", 410_000, "2027-01-15")).status() == 201
+    (invoices, forecast) = (admin().get("/invoices").body, admin().get("/forecast").body)
+    for (status, body) in [
+      (400, rent.invoice("Too far", 5, "2027-02-19").put("paid_on", "2027-01-08")),
+      (409, rent.invoice("Replaced", 5, "2027-01-15").put("paid_on", "2027-01-08")),
+      (409, rent.invoice("Jan", 5, "2027-02-15").put("paid_on", "2027-01-08")),
+      (400, rent.invoice("Paid tomorrow", 5, "2027-02-15").put("paid_on", "2027-01-09")),
+      (400, rent.invoice("Paid nothing", 0, "2027-02-15").put("paid_on", "2027-01-08")),
+    ] {
+      expect enter(body).status() == status
+      expect admin().get("/invoices").body == invoices
+      expect admin().get("/forecast").body == forecast
+    }
   })
 }
 
@@ -112,14 +184,6 @@ fn Model.expect_taken_for(edit self, reply: Reply, due: Date) {
   }
 }
 
-fn estimated_due_dates() -> List<Date> {
-  json.parse(admin().get("/forecast").body)
-    .at("expected")
-    .items()
-    .filter(flow => is_estimate(flow))
-    .map(flow => date(flow.at("source").at("due_on").text()))
-}
-
 test "an estimate gives way just to an invoice that named its date or was due within three days" (
   repeats: Period,
   starts_in: Days,
@@ -128,10 +192,12 @@ test "an estimate gives way just to an invoice that named its date or was due wi
 ) {
   set_time_limit(120s)
   with_server(() => {
+    count_cash("2027-03-01", 0, 0)
+
     // Only the calendar is shared with the server.
     calendar = Schedule { repeats, first_due_on: days_after(date("2027-03-01"), starts_in) }
     ends_on = times.map(count => calendar.due_date(count - 1))
-    bill = add_bill(repeats, calendar.first_due_on, ends_on)
+    bill = add_bill("Supplier", repeats, calendar.first_due_on, ends_on)
     count: Int = times else 30  // Thirty reach past the forecast and every invoice.
     var model = Model { due_dates: List.filled_by(count, index => calendar.due_date(index)) }
     for number, step in steps {
