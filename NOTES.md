@@ -1,16 +1,11 @@
 # Notes
 
-## Open questions
-- **Should an invoice that's past due still be expected?** The spec shifts receipts by lateness, and also says that overdue money is never treated as received. Here a past-due invoice is never part of cash on hand, but it's still expected on its customer's usual day. Once that day has passed too, it leaves every balance until it's paid.
-- **Has cash run out if there are no pesos, but there are dollars?** Here it hasn't. A scenario sells dollars to cover pesos, and lists those sales. It buys and sells at one rate, with no spread, tax or exchange control.
-- **What are "usual" and "too little history"?** Here they're the median of the last 365 days, and fewer than three invoices paid in full in that time.
-
 ## Rules that must always hold
 1. Each week opens with exactly what the last one closed with, in pesos and in dollars.
 2. A recurring bill is counted once: as an estimate until its real invoice is entered, and then as that invoice. Nothing that we owe drops out because it's late.
-3. Money that a customer hasn't paid is never counted as cash that we have.
-4. A receipt is expected as late as its customer usually pays, or as late as our customers typically do if we know too little about this one.
-5. The shortfall that we're told of is the first day on which we can't pay, even if that week ends well.
+3. Money that a customer hasn't paid is never counted as cash that we have. A past-due invoice is still expected until its customer's usual day has passed, and then it leaves every balance until it's paid.
+4. A receipt is expected as late as its customer usually pays, or as late as our customers typically do if we know too little about this one. Usual lateness is the median of the last 365 days, from at least three invoices paid in full.
+5. The shortfall that we're told of is the first day on which we can't pay, even if that week ends well. Dollars are sold to cover pesos before a shortfall is called.
 6. The reasons given for a missed forecast add up to the miss, to the cent.
 7. Investors see only what a founder has published, and it doesn't change afterward.
 8. A recurring bill's estimate gives way only to an invoice that named its due date, or was due within three days of it when entered.
@@ -28,6 +23,7 @@
 - A new amount applies to all of a bill's due dates that have no invoice. For a later raise or another day, end it and enter a new one. A bill with invoices can be ended, but not deleted.
 - A bill for the 31st falls on the last day of a shorter month.
 - A rate is from 1 to 1,000,000, and holds until the next. A path's first rate can't start in the future. There are at most 50 scenarios, of 400 rates each.
+- A scenario buys and sells dollars at one rate, with no spread, tax or exchange control.
 - After a shortfall, a scenario goes on buying the dollars that it needs, so the gap is always in pesos.
 - A week's forecast is saved at the first full hour of that week at which the server is up and cash has been counted. A week with none saved has no review. A review uses the books as they are now.
 - Bookkeepers see payroll, but not forecasts or scenarios. `ADMIN_TOKEN` is revoked only by changing that setting.
