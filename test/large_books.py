@@ -38,9 +38,9 @@ def add_all(path, rows):
     return rows
 
 
-def timed(method, path, body=None):
+def timed(method, path, body=None, status=None):
     began = time.monotonic()
-    reply = call(method, path, body)
+    reply = call(method, path, body, status)
     print(f"{method} {path}: {time.monotonic() - began:.2f} s")
     return reply
 
@@ -73,10 +73,14 @@ class Books:
 
         invoices = [{**money(rng.choice(parties)), "due_on": day(-120, 100), "is_one_off": True} for _ in range(4000 * SCALE)]
         for bill in self.bills:
-            replaces = due_date(bill, rng.randint(0, 3))
+            replaces, unnamed = (due_date(bill, index) for index in rng.sample(range(4), 2))
             invoices.append({
                 "party_id": bill["party_id"], "currency": bill["currency"], "amount": rng.randint(1, 500),
                 "due_on": replaces + timedelta(10), "recurring_id": bill["id"], "replaces": replaces,
+            })
+            invoices.append({
+                "party_id": bill["party_id"], "currency": bill["currency"], "amount": rng.randint(1, 500),
+                "due_on": unnamed + timedelta(rng.randint(-3, 3)), "recurring_id": bill["id"],
             })
         for number, invoice in enumerate(invoices):
             invoice["number"] = str(number)
@@ -117,6 +121,10 @@ class Books:
                 expected[max(invoice["due_on"], today), invoice["currency"]] += cents
 
         replaced = {(invoice.get("recurring_id"), invoice.get("replaces")) for invoice in self.invoices}
+        replaced |= {
+            (invoice.get("recurring_id"), invoice["due_on"] + timedelta(days))
+            for invoice in self.invoices if "replaces" not in invoice for days in range(-3, 4)
+        }
         for bill in self.bills:
             for due in (due_date(bill, index) for index in range(20)):
                 if (bill["id"], due) not in replaced:
@@ -148,6 +156,13 @@ def main():
     call("PUT", "/cash/counts/2000-01-01", {"ars": 0, "usd": 0})
     books = Books(date.fromisoformat(call("GET", "/forecast")["today"]))
     call("POST", "/scenarios", {"name": "One too many", "rates": books.scenarios[0]["rates"]}, status=409)
+
+    # These are as far from the first due date as can be. They're refused, so the model leaves them out.
+    weekly = next(bill for bill in books.bills if bill["repeats"] == "weekly")
+    call("PATCH", f"/recurring/{weekly['id']}", {"ends_on": "2099-12-24"})
+    stray = {"party_id": weekly["party_id"], "recurring_id": weekly["id"], "number": "stray", "currency": "ars", "amount": 1}
+    for due_on in ["2000-01-01", "2099-12-31"]:
+        assert timed("POST", "/invoices", {**stray, "due_on": due_on}, status=400)["field"] == "replaces"
 
     forecast = timed("GET", "/forecast")
     today = date.fromisoformat(forecast["today"])  # Midnight may have passed.
