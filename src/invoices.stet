@@ -92,6 +92,14 @@ fn replaced_date(keeper: Bookkeeper, edit tx: Tx, new: NewInvoice) -> Date? {
 
   // A bill's own invoice is never counted on top of all its estimates.
   claim if succeeds { (result is none) == (new.recurring_id is none) }
+  claim if succeeds and result is some(replaced) {
+    any recurring.schedule_of(party_id: party, id: bill) returned found {
+      party == new.party_id
+        and bill == new.recurring_id
+        and found is some(dates)
+        and dates.is_due_on(replaced)
+    }
+  }
 
   recurring_id = new.recurring_id else {
     if new.replaces is not none { fail invalid("replaces", "needs a recurring_id") }
