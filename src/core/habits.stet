@@ -20,7 +20,15 @@ pub Habit is Json
 pub type Habits { pub readonly typical: DaysLate, by_customer: Map<Int, Habit> }
 
 // An early payment counts as on time, so that no receipt is ever expected before it's due.
-fn Settlement.days_late(self) -> DaysLate { max(time.days_between(@due_on, @paid_on), 0) }
+fn Settlement.days_late(self) -> DaysLate {
+  claim @due_on.day_number() + result == max(@due_on.day_number(), @paid_on.day_number())
+
+  max(time.days_between(@due_on, @paid_on), 0)
+}
+
+spec fn lateness_of(settlements: [Settlement]) -> [DaysLate] {
+  settlements.map(paid => paid.days_late())
+}
 
 // Of two middle values, this is the later.
 spec fn is_median(days: Int, history: [DaysLate]) -> Bool {
@@ -36,12 +44,17 @@ fn median(history: [DaysLate]) -> DaysLate {
   history.sorted()[history.size / 2]
 }
 
+spec fn Habit.fits(self, history: [DaysLate], typical: Int) -> Bool {
+  @invoices_paid == history.size
+    and if history.size < 3 {
+      @basis == :company_typical and @days_late == typical
+    } else {
+      @basis == :own_history and is_median(@days_late, history)
+    }
+}
+
 fn habit_from(history: [DaysLate], typical: DaysLate) -> Habit {
-  claim if history.size < 3 {
-    result.days_late == typical
-  } else {
-    is_median(result.days_late, history)
-  }
+  claim result.fits(history, typical)
 
   invoices_paid = history.size
   if invoices_paid < least_history {
@@ -52,6 +65,19 @@ fn habit_from(history: [DaysLate], typical: DaysLate) -> Habit {
 }
 
 pub fn Habits.new(settlements: [Settlement]) -> Habits {
+  // The typical delay is the median over all customers' invoices.
+  claim if settlements.is_empty() {
+    result.typical == 0
+  } else {
+    is_median(result.typical, lateness_of(settlements))
+  }
+
+  // Each customer is judged by all of their own invoices and nobody else's, even if they have none.
+  claim every customer: Int {
+    history = lateness_of(settlements.filter(paid => paid.party_id == customer))
+    result.of_customer(customer).fits(history, result.typical)
+  }
+
   everyone = settlements.map(paid => paid.days_late())
   typical = if everyone.is_empty() { 0 } else { median(everyone) }
   var by_customer = Map<Int, Habit>()
