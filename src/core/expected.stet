@@ -3,7 +3,7 @@ import json { Json }
 import sql { Row }
 import time { Date }
 import ./calendar { days_after }
-import ./flows { Flow, InvoiceRef, Occurrence, PartyKind }
+import ./flows { Flow, InvoiceRef, Occurrence, PartyKind, Source }
 import ./habits { Habits }
 import ./money { Cash, Currency, Money }
 import ./schedules { Schedule }
@@ -13,24 +13,34 @@ import ./schedules { Schedule }
 pub data OpenInvoice { invoice: InvoiceRef, party_id: Int, due_on: Date, unpaid: Money }
 pub OpenInvoice is Row
 
+// The number of the day on which it should be paid. For a receipt, that may have passed.
+pub spec fn OpenInvoice.usual_day(self, habits: Habits, today: Date) -> Int {
+  if @invoice.kind == :customer {
+    @due_on.day_number() + habits.of_customer(@party_id).days_late
+  } else {
+    max(@due_on.day_number(), today.day_number())
+  }
+}
+
 // Returns none for a receipt that has missed even its customer's usual day, since nothing then says
 // when it will come. What we owe is never left out, and if it's late it's to be paid today.
 fn OpenInvoice.expected_on(self, habits: Habits, today: Date) -> Date? {
   claim if result is some(day) { day.day_number() >= today.day_number() }
-  claim if @invoice.kind == :customer {
-    usual = @due_on.day_number() + habits.of_customer(@party_id).days_late
-    if usual < today.day_number() {
-      result is none
-    } else {
-      result is some(day) and day.day_number() == usual
-    }
+  claim if @usual_day(habits, today) < today.day_number() {
+    result is none
   } else {
-    result is some(day) and day.day_number() == max(@due_on.day_number(), today.day_number())
+    result is some(day) and day.day_number() == @usual_day(habits, today)
   }
 
   if @invoice.kind != :customer { return calendar.later_of(@due_on, today) }
   usual = days_after(@due_on, habits.of_customer(@party_id).days_late)
   if usual.day_number() < today.day_number() { none } else { usual }
+}
+
+pub spec fn OpenInvoice.is_expected_as(self, flow: Flow, habits: Habits, today: Date) -> Bool {
+  flow.source == @invoice.source()
+    and flow.day.day_number() == @usual_day(habits, today)
+    and flow.pays(@invoice.kind, @invoice.currency, @unpaid)
 }
 
 pub fn OpenInvoice.flow(self, habits: Habits, today: Date) -> Flow? {
@@ -41,6 +51,8 @@ pub fn OpenInvoice.flow(self, habits: Habits, today: Date) -> Flow? {
   }
 
   claim result?.day == @expected_on(habits, today)
+  claim (result is none) == (@usual_day(habits, today) < today.day_number())
+  claim if result is some(flow) { @is_expected_as(flow, habits, today) }
 
   @invoice.flow(try @expected_on(habits, today), @unpaid)
 }
@@ -59,6 +71,19 @@ pub data Overdue {
 pub Overdue is Json { writes_null = true }
 
 pub fn OpenInvoice.overdue(self, habits: Habits, today: Date) -> Overdue? {
+  claim (result is not none)
+    == (@invoice.kind == :customer and @due_on.day_number() < today.day_number())
+  claim if result is some(late) {
+    late.invoice_id == @invoice.invoice_id
+      and late.currency == @invoice.currency
+      and late.unpaid == @unpaid
+  }
+
+  // A receipt that leaves the balances is never lost from sight.
+  claim if @usual_day(habits, today) < today.day_number() {
+    result is some(late) and late.expected_on is none
+  }
+
   if @invoice.kind != :customer or @due_on >= today { return none }
   Overdue {
     invoice_id: @invoice.invoice_id,
@@ -84,6 +109,28 @@ pub data RecurringBill {
 }
 
 pub RecurringBill is Row
+
+// Whether `source` is one of its due dates up to `last`, and has no invoice.
+pub spec fn RecurringBill.awaits_invoice(
+  self,
+  source: Source,
+  invoiced: Set<Occurrence>,
+  last: Int,
+) -> Bool {
+  source is :recurring(due)
+    and due.id == @id
+    and @schedule.is_due_on(due.due_on)
+    and due.due_on.day_number() <= last
+    and not invoiced.has(due)
+}
+
+pub spec fn RecurringBill.is_estimated_as(self, flow: Flow, today: Date) -> Bool {
+  flow.source is :recurring(due)
+    and due.id == @id
+    and flow.day.day_number() == max(due.due_on.day_number(), today.day_number())
+    and flow.category == @kind.category
+    and flow.amount.is_just(@currency, -@amount.units)
+}
 
 fn RecurringBill.estimate(self, due_on: Date, today: Date) -> Flow {
   Flow {
@@ -115,7 +162,43 @@ pub fn RecurringBill.estimates(
     invoiced.has(due) or result.any(flow => flow.source == :recurring(due))
   }
 
-  @schedule.due_dates_through(last)
-    .filter(due_on => not invoiced.has(Occurrence { id: @id, due_on }))
-    .map(due_on => @estimate(due_on, today))
+  // No date has two estimates, and none is made up.
+  claim every source: Source {
+    result.count(flow => flow.source == source)
+      == Int(@awaits_invoice(source, invoiced, last.day_number()))
+  }
+
+  claim every flow in result { @is_estimated_as(flow, today) }
+
+  dates = @schedule.due_dates_through(last)
+  waiting = dates.filter(due_on => not invoiced.has(Occurrence { id: @id, due_on }))
+  estimated = waiting.map(due_on => @estimate(due_on, today))
+  proof calendar.ordered_by_day_number()
+  prove every day: Date {
+    waiting.count_of(day)
+      == if invoiced.has(Occurrence { id: @id, due_on: day }) { 0 } else { dates.count_of(day) }
+  }
+
+  prove every source: Source {
+    estimated.count(flow => flow.source == source)
+      == if source is :recurring(due) and due.id == @id { waiting.count_of(due.due_on) } else { 0 }
+  } by {
+    one_for_each_date(estimated, waiting, @id, source)
+  }
+
+  estimated
+}
+
+proof fn one_for_each_date(estimated: [Flow], dates: [Date], id: Int, source: Source) {
+  require estimated.size == dates.size
+  require every i in 0..dates.size {
+    estimated[i].source is :recurring(due) and due.id == id and due.due_on == dates[i]
+  }
+
+  claim estimated.count(flow => flow.source == source)
+    == if source is :recurring(due) and due.id == id { dates.count_of(due.due_on) } else { 0 }
+
+  if dates.size > 0 {
+    one_for_each_date(estimated[..dates.size - 1], dates[..dates.size - 1], id, source)
+  }
 }

@@ -112,6 +112,12 @@ pub data InvoiceRef {
 pub InvoiceRef is Row
 
 pub fn InvoiceRef.source(self) -> Source {
+  claim match result {
+    :recurring(due) => @recurring_id == due.id and @replaces == due.due_on
+    :invoice(row) => row.id == @invoice_id and (@recurring_id is none or @replaces is none)
+    else => false
+  }
+
   if @recurring_id is some(id) and @replaces is some(due_on) {
     return :recurring(Occurrence { id, due_on })
   }
@@ -119,7 +125,18 @@ pub fn InvoiceRef.source(self) -> Source {
   :invoice(RowId { id: @invoice_id })
 }
 
+// Whether it's this amount in this currency, coming in from a customer or going out to anyone else.
+pub spec fn Flow.pays(self, kind: PartyKind, currency: Currency, amount: Money) -> Bool {
+  match kind {
+    :customer => @category == :receipts and @amount.is_just(currency, amount.units)
+    :supplier => @category == :bills and @amount.is_just(currency, -amount.units)
+    :payroll => @category == :payroll and @amount.is_just(currency, -amount.units)
+  }
+}
+
 pub fn InvoiceRef.flow(self, day: Date, amount: Money) -> Flow {
+  claim result.day == day and result.source == @source() and result.pays(@kind, @currency, amount)
+
   Flow {
     day,
     category: @kind.category,
@@ -134,6 +151,13 @@ pub data Movement { id: Int, day: Date, note: Text, amount: Cash }
 pub Movement is Row
 
 pub fn Movement.flow(self) -> Flow {
+  claim result.day == @day and result.amount == @amount
+  claim if @amount.ars.units * @amount.usd.units < 0 {
+    result.category == :exchange and result.source == :exchange
+  } else {
+    result.category == :other and result.source is :movement(row) and row.id == @id
+  }
+
   is_exchange = @amount.is_exchange()
   Flow {
     day: @day,

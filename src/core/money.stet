@@ -24,6 +24,15 @@ pub fn too_large() -> error.Error {
   error.new(422, "the amounts are too large to add up", code: "too_large")
 }
 
+// Whether it has these cents in one currency, and none in the other.
+pub spec fn Cash.is_just(self, currency: Currency, cents: Int) -> Bool {
+  if currency == :ars {
+    @ars.units == cents and @usd == 0
+  } else {
+    @usd.units == cents and @ars == 0
+  }
+}
+
 pub fn Cash.of(currency: Currency, amount: Money) -> Cash {
   match currency {
     :ars => Cash { ars: amount }
@@ -32,6 +41,8 @@ pub fn Cash.of(currency: Currency, amount: Money) -> Cash {
 }
 
 pub fn Cash.get(self, currency: Currency) -> Money {
+  claim result == if currency == :usd { @usd } else { @ars }
+
   match currency {
     :ars => @ars
     :usd => @usd
