@@ -168,7 +168,9 @@ pub fn RecurringBill.estimates(
       == Int(@awaits_invoice(source, invoiced, last.day_number()))
   }
 
-  claim every flow in result { @is_estimated_as(flow, today) }
+  claim every flow in result {
+    @awaits_invoice(flow.source, invoiced, last.day_number()) and @is_estimated_as(flow, today)
+  }
 
   dates = @schedule.due_dates_through(last)
   waiting = dates.filter(due_on => not invoiced.has(Occurrence { id: @id, due_on }))

@@ -50,6 +50,31 @@ pub spec fn net_between(flows: [Flow], first: Int, end: Int, currency: Currency)
   })
 }
 
+// The same, for just one category.
+pub spec fn net_of_category(
+  flows: [Flow],
+  category: Category,
+  first: Int,
+  end: Int,
+  currency: Currency,
+) -> Int {
+  flows.sum(flow => {
+    is_inside = flow.category == category and first <= flow.day.day_number() < end
+    if is_inside { flow.amount.get(currency).units } else { 0 }
+  })
+}
+
+pub spec fn are_between(flows: [Flow], first: Int, end: Int) -> Bool {
+  every flow in flows { first <= flow.day.day_number() < end }
+}
+
+// Whether the flows are all in the period, and take the cash from `opening` to `closing`.
+pub spec fn leads_to(opening: Cash, flows: [Flow], first: Int, end: Int, closing: Cash) -> Bool {
+  are_between(flows, first, end)
+    and closing.ars.units == opening.ars.units + net_between(flows, first, end, :ars)
+    and closing.usd.units == opening.usd.units + net_between(flows, first, end, :usd)
+}
+
 pub fn total_between(flows: [Flow], first: Date, end: Date) -> Cash {
   claim if succeeds {
     result.ars.units == net_between(flows, first.day_number(), end.day_number(), :ars)
@@ -67,11 +92,17 @@ pub fn total_between(flows: [Flow], first: Date, end: Date) -> Cash {
   total
 }
 
-spec fn have_same_totals(a: [Flow], b: [Flow]) -> Bool {
+pub spec fn have_same_totals(a: [Flow], b: [Flow]) -> Bool {
   every first: Int {
     every end: Int {
       net_between(a, first, end, :ars) == net_between(b, first, end, :ars)
         and net_between(a, first, end, :usd) == net_between(b, first, end, :usd)
+        and every category: Category {
+          every currency: Currency {
+            net_of_category(a, category, first, end, currency)
+              == net_of_category(b, category, first, end, currency)
+          }
+        }
     }
   }
 }
@@ -166,4 +197,16 @@ pub fn Movement.flow(self) -> Flow {
     label: @note,
     amount: @amount,
   }
+}
+
+// ## Lemmas
+
+pub proof fn reordering_keeps_totals(a: [Flow], b: [Flow]) {
+  require is_permutation(a, b)
+  claim have_same_totals(a, b)
+}
+
+pub proof fn joining_keeps_totals(a: [Flow], b: [Flow], more_a: [Flow], more_b: [Flow]) {
+  require have_same_totals(a, b), have_same_totals(more_a, more_b)
+  claim have_same_totals(a + more_a, b + more_b)
 }

@@ -3,7 +3,7 @@ import json { Json }
 import sql { Row }
 import time { Date }
 import ./calendar { days_after }
-import ./flows { Flow, net_between, total_between }
+import ./flows { Flow, leads_to, net_between, total_between }
 import ./money { Cash, Currency }
 
 // What the company held at the start of a day, before any of that day's payments.
@@ -23,6 +23,10 @@ fn Ledger.count_for(self, day: Date) -> Count {
     if count.day.day_number() <= day.day_number() {
       count.day.day_number() <= result.day.day_number() <= day.day_number()
     }
+  }
+
+  claim if result.day.day_number() > day.day_number() {
+    every count in @counts { result.day.day_number() <= count.day.day_number() }
   }
 
   earlier = @counts.filter(count => count.day.day_number() <= day.day_number())
@@ -47,11 +51,33 @@ pub fn Ledger.cash_at_start_of(self, day: Date) -> Cash {
   count.cash.plus(since).minus(total_between(@recorded, day, count.day))
 }
 
+// Whether `shown` has each flow that was recorded between two day numbers, as often as it was, and
+// nothing else but what a count found.
+pub spec fn Ledger.is_shown_by(self, shown: [Flow], first: Int, end: Int) -> Bool {
+  every flow: Flow {
+    times = if first <= flow.day.day_number() < end { @recorded.count_of(flow) } else { 0 }
+    flow.source == :cash_count or shown.count_of(flow) == times
+  }
+}
+
 // If a count disagrees with what was recorded, the count wins, and the difference is one more flow
 // on the last day. So the period closes with exactly what the next one opens with.
 pub fn Ledger.actuals(self, first: Date, last: Date) -> Actuals {
   claim if succeeds { result.opening == @cash_at_start_of(first) }
   claim if succeeds { result.closing == @cash_at_start_of(days_after(last, 1)) }
+  claim if succeeds {
+    @is_shown_by(result.flows, first.day_number(), last.day_number() + 1)
+  }
+
+  claim if succeeds and first.day_number() <= last.day_number() {
+    leads_to(
+      result.opening,
+      result.flows,
+      first.day_number(),
+      last.day_number() + 1,
+      result.closing,
+    )
+  }
 
   end = days_after(last, 1)
   (opening, closing) = (@cash_at_start_of(first), @cash_at_start_of(end))

@@ -2,7 +2,7 @@
 import json { Json }
 import time { Date }
 import ./calendar { days_after, is_in_week }
-import ./flows { Flow, net_between }
+import ./flows { Category, Flow, have_same_totals, net_between, net_of_category }
 import ./money { Cash, Currency, Money }
 
 pub const week_count = 13
@@ -41,6 +41,26 @@ spec fn Week.counts(self, flows: [Flow], currency: Currency) -> Bool {
     == @opening.get(currency).units + net_in_week(flows, @starts_on, currency)
 }
 
+spec fn Week.column(self, category: Category) -> Cash {
+  match category {
+    :receipts => @receipts
+    :bills => @bills
+    :payroll => @payroll
+    :exchange => @exchange
+    :other => @other
+  }
+}
+
+spec fn Week.has_columns_of(self, flows: [Flow]) -> Bool {
+  monday = @starts_on.day_number()
+  every category: Category {
+    every currency: Currency {
+      @column(category).get(currency).units
+        == net_of_category(flows, category, monday, monday + 7, currency)
+    }
+  }
+}
+
 spec fn Week.is_right(self, flows: [Flow]) -> Bool {
   @adds_up(:ars) and @adds_up(:usd) and @counts(flows, :ars) and @counts(flows, :usd)
 }
@@ -50,13 +70,23 @@ pub spec fn carries_over(weeks: [Week]) -> Bool {
   weeks.size == 13 and every i in 1..weeks.size { weeks[i].opening == weeks[i - 1].closing }
 }
 
+// Whether these are the thirteen weeks from `monday`, with each flow in its own row and column.
+pub spec fn is_table_of(weeks: [Week], monday: Date, flows: [Flow]) -> Bool {
+  carries_over(weeks) and every i in 0..weeks.size {
+    weeks[i].starts_on.day_number() == monday.day_number() + 7 * i
+      and weeks[i].is_right(flows)
+      and weeks[i].has_columns_of(flows)
+  }
+}
+
 pub fn one_week(monday: Date, opening: Cash, flows: [Flow]) -> Week {
   claim if succeeds { result.starts_on == monday and result.opening == opening }
-  claim if succeeds { result.is_right(flows) }
+  claim if succeeds { result.is_right(flows) and result.has_columns_of(flows) }
 
   var week = Week { starts_on: monday, opening, closing: opening }
   for at, flow in flows {
     invariant week.starts_on == monday and week.opening == opening and week.is_right(flows[..at])
+    invariant week.has_columns_of(flows[..at])
 
     if not is_in_week(flow.day, monday) { continue }
     week.closing = week.closing.plus(flow.amount)
@@ -74,11 +104,7 @@ pub fn one_week(monday: Date, opening: Cash, flows: [Flow]) -> Week {
 
 pub fn tabulate(monday: Date, opening: Cash, flows: [Flow]) -> List<Week> {
   claim if succeeds { carries_over(result) and result[0].opening == opening }
-  claim if succeeds {
-    every i in 0..result.size {
-      result[i].starts_on.day_number() == monday.day_number() + 7 * i and result[i].is_right(flows)
-    }
-  }
+  claim if succeeds { is_table_of(result, monday, flows) }
 
   var weeks = List<Week>(), balance = opening
   for index in 0..week_count {
@@ -91,4 +117,9 @@ pub fn tabulate(monday: Date, opening: Cash, flows: [Flow]) -> List<Week> {
   }
 
   weeks
+}
+
+pub proof fn same_totals_give_same_table(weeks: [Week], monday: Date, a: [Flow], b: [Flow]) {
+  require have_same_totals(a, b)
+  claim if is_table_of(weeks, monday, a) { is_table_of(weeks, monday, b) }
 }
