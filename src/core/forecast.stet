@@ -3,7 +3,7 @@ import json { Json }
 import time { Date }
 import ./calendar { days_after }
 import ./expected { OpenInvoice, Overdue, RecurringBill }
-import ./flows { Flow, Occurrence, are_between, leads_to, merged_by_day }
+import ./flows { Flow, Occurrence, Source, are_between, leads_to, merged_by_day }
 import ./habits { Habits }
 import ./ledger { Ledger }
 import ./money { Cash }
@@ -39,14 +39,93 @@ pub spec fn Forecast.adds_up(self) -> Bool {
 
 pub fn last_day(today: Date) -> Date { days_after(today.monday(), 7 * week_count - 1) }
 
-fn Books.expected_flows(self, today: Date) -> List<Flow> {
-  claim are_between(result, today.day_number(), today.monday().day_number() + 91)
+// ## What has to be expected
 
-  proof calendar.ordered_by_day_number()
+// The number of the last week's Sunday.
+spec fn horizon(today: Date) -> Int { today.monday().day_number() + 90 }
+
+spec fn times_invoiced(invoices: [OpenInvoice], source: Source, known: Habits, today: Date) -> Int {
+  invoices.count(open => {
+    open.invoice.source() == source
+      and today.day_number() <= open.usual_day(known, today) <= horizon(today)
+  })
+}
+
+spec fn times_estimated(
+  bills: [RecurringBill],
+  source: Source,
+  invoiced: Set<Occurrence>,
+  today: Date,
+) -> Int {
+  bills.count(bill => bill.awaits_invoice(source, invoiced, horizon(today)))
+}
+
+// Whether there's one flow for each open invoice that falls in the thirteen weeks, one for each due
+// date that has no invoice, and no other.
+spec fn Books.are_counted_once_in(self, coming: [Flow], today: Date) -> Bool {
+  every source: Source {
+    coming.count(flow => flow.source == source)
+      == times_invoiced(@open_invoices, source, @habits, today)
+        + times_estimated(@recurring_bills, source, @invoiced, today)
+  }
+}
+
+// Whether a flow has the day, the amount and the column of its invoice or its bill.
+spec fn Books.explain(self, flow: Flow, today: Date) -> Bool {
+  (any open in @open_invoices { open.is_expected_as(flow, @habits, today) })
+    or any bill in @recurring_bills {
+      bill.awaits_invoice(flow.source, @invoiced, horizon(today))
+        and bill.is_estimated_as(flow, today)
+    }
+}
+
+// ## The forecast
+
+fn Books.invoice_flows(self, today: Date) -> List<Flow> {
+  claim are_between(result, today.day_number(), horizon(today) + 1)
+  claim every flow in result { @explain(flow, today) }
+  claim every source: Source {
+    result.count(flow => flow.source == source)
+      == times_invoiced(@open_invoices, source, @habits, today)
+  }
+
   last = last_day(today)
-  var coming = @open_invoices.filter_map(invoice => invoice.flow(@habits, today))
-  coming.retain(flow => flow.day <= last)
-  for bill in @recurring_bills { coming.append(bill.estimates(@invoiced, today, last)) }
+  var coming = List<Flow>()
+  for at, invoice in @open_invoices {
+    invariant are_between(coming, today.day_number(), horizon(today) + 1)
+    invariant every flow in coming { @explain(flow, today) }
+    invariant every source: Source {
+      coming.count(flow => flow.source == source)
+        == times_invoiced(@open_invoices[..at], source, @habits, today)
+    }
+
+    if invoice.flow(@habits, today) is some(flow) and flow.day.day_number() <= last.day_number() {
+      coming.push(flow)
+    }
+  }
+
+  coming
+}
+
+fn Books.expected_flows(self, today: Date) -> List<Flow> {
+  claim are_between(result, today.day_number(), horizon(today) + 1)
+  claim @are_counted_once_in(result, today)
+  claim every flow in result { @explain(flow, today) }
+
+  last = last_day(today)
+  var coming = @invoice_flows(today)
+  for at, bill in @recurring_bills {
+    invariant are_between(coming, today.day_number(), horizon(today) + 1)
+    invariant every flow in coming { @explain(flow, today) }
+    invariant every source: Source {
+      coming.count(flow => flow.source == source)
+        == times_invoiced(@open_invoices, source, @habits, today)
+          + times_estimated(@recurring_bills[..at], source, @invoiced, today)
+    }
+
+    coming.append(bill.estimates(@invoiced, today, last))
+  }
+
   coming.sort_by(flow => flow.day)
   coming
 }
@@ -66,6 +145,20 @@ pub fn Books.forecast(self, today: Date) -> Forecast {
   claim if succeeds { result.adds_up() }
   claim if succeeds {
     @ledger.is_shown_by(result.recorded, today.monday().day_number(), today.day_number() + 1)
+  }
+
+  claim if succeeds { @are_counted_once_in(result.expected, today) }
+  claim if succeeds {
+    every flow in result.expected { @explain(flow, today) }
+  }
+
+  // A receipt that's too late for the balances is still shown.
+  claim every open in @open_invoices {
+    if succeeds and open.usual_day(@habits, today) < today.day_number() {
+      any late in result.overdue {
+        late.invoice_id == open.invoice.invoice_id and late.unpaid == open.unpaid
+      }
+    }
   }
 
   so_far = @ledger.actuals(today.monday(), today)
@@ -94,5 +187,50 @@ pub fn Forecast.totals_only(self) -> Forecast {
     recorded: merged_by_day(@recorded),
     expected: merged_by_day(@expected),
     overdue: [],
+  }
+}
+
+// ## What must never happen
+
+// The database's keys make this true of the books that are read from it.
+pub spec fn Books.are_consistent(self) -> Bool {
+  @open_invoices.all_distinct(open => open.invoice.source())
+    and @recurring_bills.all_distinct(bill => bill.id)
+    and every open in @open_invoices {
+      if open.invoice.source() is :recurring(due) { @invoiced.has(due) }
+    }
+}
+
+pub proof fn nothing_is_expected_twice(books: Books, today: Date, source: Source) {
+  require books.are_consistent()
+  claim if books.forecast(today) returns seen {
+    seen.expected.count(flow => flow.source == source) <= 1
+  }
+
+  prove times_invoiced(books.open_invoices, source, books.habits, today) <= 1
+  prove times_estimated(books.recurring_bills, source, books.invoiced, today) <= 1
+}
+
+pub proof fn no_debt_is_lost(books: Books, today: Date, debt: OpenInvoice) {
+  require books.are_consistent(), books.open_invoices.has(debt)
+  require debt.invoice.kind != :customer,
+    debt.due_on.day_number() < today.monday().day_number() + 91
+  claim if books.forecast(today) returns seen {
+    any flow in seen.expected {
+      flow.source == debt.invoice.source()
+        and flow.amount.get(debt.invoice.currency) == -debt.unpaid
+    }
+  }
+
+  prove times_invoiced(books.open_invoices, debt.invoice.source(), books.habits, today) >= 1
+
+  source = debt.invoice.source()
+  prove every open in books.open_invoices { open.invoice.source() != source or open == debt }
+  if books.forecast(today) returns seen {
+    prove seen.expected.count(flow => flow.source == source) >= 1
+    prove any flow in seen.expected { flow.source == source }
+    prove every flow in seen.expected {
+      if flow.source == source { debt.is_expected_as(flow, books.habits, today) }
+    }
   }
 }
