@@ -10,22 +10,49 @@ import ./cash
 import ./core/forecast { Forecast }
 import ./core/outlook { Outlook }
 import ./inputs
-import ./rate_paths
+import ./rate_paths { Scenario }
 
 pub fn add_routes(edit router: http.Router<Text>) { router.query("GET /forecast", current) }
 
 pub data ScenarioOutlook { id: Int, name: Text, outlook: Flat<Outlook> }
 pub data Report is Json { base: Flat<Forecast>, scenarios: List<ScenarioOutlook> }
 
+spec fn are_outlooks_for(shown: [ScenarioOutlook], base: Forecast, scenarios: [Scenario]) -> Bool {
+  shown.size == scenarios.size and every i, scenario in scenarios {
+    shown[i].id == scenario.id.value
+      and shown[i].name == scenario.name
+      and shown[i].outlook.value.is_right_for(base, scenario.rates)
+  }
+}
+
+fn outlooks_for(base: Forecast, scenarios: [Scenario]) -> List<ScenarioOutlook> {
+  claim if succeeds { are_outlooks_for(result, base, scenarios) }
+
+  totals = base.totals_only()
+  scenarios.map(scenario => {
+    seen = outlook.under(totals, scenario.rates)
+    proof outlook.totals_are_enough(seen, totals, base, scenario.rates)
+    ScenarioOutlook { id: scenario.id.value, name: scenario.name, outlook: Flat(seen) }
+  })
+}
+
 pub fn current(founder: Founder, edit tx: Tx) -> Report {
+  // What's sent is the forecast of the books that were read, under each scenario that was read.
+  claim if succeeds {
+    any books.read(today: day) returned found {
+      found is some(entered) and result.base.value == entered.forecast(day)
+    }
+  }
+
+  claim if succeeds {
+    any rate_paths.read_all returned saved {
+      are_outlooks_for(result.scenarios, result.base.value, saved)
+    }
+  }
+
   today = inputs.today()
   entered = books.read(founder.as_bookkeeper(), edit tx, today) else fail cash.never_counted()
   base = entered.forecast(today)
-  totals = base.totals_only()
-  scenarios = rate_paths.read_all(founder, edit tx).map(scenario => {
-    seen = outlook.under(totals, scenario.rates)
-    ScenarioOutlook { id: scenario.id.value, name: scenario.name, outlook: Flat(seen) }
-  })
-
+  scenarios = outlooks_for(base, rate_paths.read_all(founder, edit tx))
   Report { base: Flat(base), scenarios }
 }

@@ -3,7 +3,7 @@ import json { Json }
 import time { Date }
 import ./calendar { days_after }
 import ./expected { OpenInvoice, Overdue, RecurringBill }
-import ./flows { Flow, Occurrence, Source, are_between, leads_to, merged_by_day }
+import ./flows { Flow, Occurrence, Source, are_between, have_same_totals, leads_to, merged_by_day }
 import ./habits { Habits }
 import ./ledger { Ledger }
 import ./money { Cash }
@@ -177,9 +177,19 @@ pub fn Books.forecast(self, today: Date) -> Forecast {
   }
 }
 
+pub spec fn Forecast.has_totals_of(self, other: Forecast) -> Bool {
+  @today == other.today
+    and @cash == other.cash
+    and @weeks == other.weeks
+    and have_same_totals(@recorded, other.recorded)
+    and have_same_totals(@expected, other.expected)
+}
+
 // Returns the same balances from a few hundred flows at most, so that a scenario takes no longer
 // with large books than with small ones.
 pub fn Forecast.totals_only(self) -> Forecast {
+  claim if succeeds { result.has_totals_of(self) }
+
   Forecast {
     today: @today,
     cash: @cash,

@@ -7,7 +7,7 @@ import ./flows { Flow, net_between, total_between }
 import ./forecast { Forecast, last_day }
 import ./money { Cash, Money }
 import ./rates { Rate, RatePoint, covering_trade, covers, is_rate_on, rate_on, worth }
-import ./weeks { Week, carries_over, tabulate }
+import ./weeks { Week, carries_over, is_table_of, tabulate }
 
 // `usd` is positive for a purchase of dollars, and negative for a sale.
 pub data Exchange { day: Date, rate: Rate, amount: Cash }
@@ -86,12 +86,23 @@ spec fn is_first_shortfall(shortfall: Shortfall?, days: [PlannedDay]) -> Bool {
     }
 }
 
+// Whether it's in the week that it names, and lacks just the pesos that would have paid its day.
+spec fn Shortfall.is_measured_by(self, days: [PlannedDay], today: Date) -> Bool {
+  week_starts = today.monday().day_number() + 7 * (@week - 1)
+  week_starts <= @day.day_number() < week_starts + 7 and any planned in days {
+    planned.day == @day
+      and @missing_ars == -planned.closing.ars
+      and 0 <= worth(planned.balance, planned.rate) + 10_000 * @missing_ars.units < 10_000
+  }
+}
+
 fn first_shortfall(days: [PlannedDay], today: Date) -> Shortfall? {
   proved require every i in 0..days.size {
     days[i].day.day_number() == today.day_number() + i and days[i].is_covered()
   }
 
   claim if succeeds { is_first_shortfall(result, days) }
+  claim if succeeds and result is some(found) { found.is_measured_by(days, today) }
 
   short = days[try days.find_where(planned => planned.closing.ars < 0)]
   Shortfall {
@@ -102,6 +113,8 @@ fn first_shortfall(days: [PlannedDay], today: Date) -> Shortfall? {
 }
 
 pub fn Exchange.flow(self) -> Flow {
+  claim result.day == @day and result.category == :exchange and result.amount == @amount
+
   Flow {
     day: @day,
     category: :exchange,
@@ -111,21 +124,73 @@ pub fn Exchange.flow(self) -> Flow {
   }
 }
 
+spec fn trades_in(days: [PlannedDay]) -> [Exchange] {
+  days
+    .filter(planned => planned.trade != Cash {})
+    .map(planned => Exchange { day: planned.day, rate: planned.rate, amount: planned.trade })
+}
+
+// Whether its shortfall and its exchanges are those of `days`, which plan all thirteen weeks.
+spec fn Outlook.reports(self, days: [PlannedDay], base: Forecast, path: [RatePoint]) -> Bool {
+  is_plan(days, base, path)
+    and base.today.day_number() + days.size == base.today.monday().day_number() + 91
+    and is_first_shortfall(@shortfall, days)
+    and (if @shortfall is some(found) { found.is_measured_by(days, base.today) } else { true })
+    and @exchanges == trades_in(days)
+}
+
+// Whether its weeks are made of the forecast's flows and its own exchanges.
+spec fn Outlook.adds_up(self, base: Forecast) -> Bool {
+  traded = @exchanges.map(exchange => exchange.flow())
+  is_table_of(@weeks, base.today.monday(), base.recorded + base.expected + traded)
+    and @weeks[0].opening == base.weeks.first()?.opening
+}
+
+pub spec fn Outlook.is_right_for(self, base: Forecast, path: [RatePoint]) -> Bool {
+  @adds_up(base) and any days: List<PlannedDay> { @reports(days, base, path) }
+}
+
 pub fn under(base: Forecast, path: [RatePoint]) -> Outlook {
   claim if succeeds {
     carries_over(result.weeks) and result.weeks[0].opening == base.weeks[0].opening
   }
 
   claim if succeeds { is_first_shortfall(result.shortfall, plan(base, path)) }
+  claim if succeeds { result.is_right_for(base, path) }
 
   days = plan(base, path)
   exchanges = days
     .filter(planned => planned.trade != Cash {})
     .map(planned => Exchange { day: planned.day, rate: planned.rate, amount: planned.trade })
   all_flows = base.recorded + base.expected + exchanges.map(exchange => exchange.flow())
-  Outlook {
+  seen = Outlook {
     shortfall: first_shortfall(days, base.today),
     exchanges,
     weeks: tabulate(base.today.monday(), base.weeks[0].opening, all_flows),
+  }
+
+  prove seen.adds_up(base)
+  prove seen.reports(days, base, path)
+  seen
+}
+
+// A scenario is worked out from the forecast's totals, and holds for the whole forecast too.
+pub proof fn totals_are_enough(seen: Outlook, totals: Forecast, base: Forecast, path: [RatePoint]) {
+  require totals.has_totals_of(base), seen.is_right_for(totals, path)
+  claim seen.is_right_for(base, path)
+
+  traded = seen.exchanges.map(exchange => exchange.flow())
+  (merged, whole) = (totals.recorded + totals.expected, base.recorded + base.expected)
+  flows.joining_keeps_totals(totals.recorded, base.recorded, totals.expected, base.expected)
+  flows.joining_keeps_totals(merged, whole, traded, traded)
+  weeks.same_totals_give_same_table(
+    seen.weeks,
+    base.today.monday(),
+    merged + traded,
+    whole + traded,
+  )
+  prove seen.adds_up(base)
+  prove every days: List<PlannedDay> {
+    if seen.reports(days, totals, path) { seen.reports(days, base, path) }
   }
 }

@@ -51,7 +51,11 @@ pub spec fn covers(trade: Cash, balance: Cash, rate: Rate) -> Bool {
 
   // Pesos are still missing only if both currencies together aren't enough.
   is_enough = (balance.ars + trade.ars < 0) == (worth(balance, rate) < 0)
-  is_needed and is_fair and is_enough
+
+  // No dollar is kept while pesos are missing, and no cent is sold that isn't needed.
+  is_sold_first = balance.ars + trade.ars >= 0 or balance.usd + trade.usd == 0
+  is_least = trade.usd >= 0 or balance.ars.units * 10_000 + (-trade.usd.units - 1) * rate.units < 0
+  is_needed and is_fair and is_enough and is_sold_first and is_least
 }
 
 // Dollars are bought even when there are no pesos for them, so a shortfall is always in pesos.
