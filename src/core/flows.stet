@@ -210,3 +210,9 @@ pub proof fn joining_keeps_totals(a: [Flow], b: [Flow], more_a: [Flow], more_b: 
   require have_same_totals(a, b), have_same_totals(more_a, more_b)
   claim have_same_totals(a + more_a, b + more_b)
 }
+
+pub proof fn periods_add_up(flows: [Flow], first: Int, middle: Int, end: Int, currency: Currency) {
+  require first <= middle <= end
+  claim net_between(flows, first, end, currency)
+    == net_between(flows, first, middle, currency) + net_between(flows, middle, end, currency)
+}

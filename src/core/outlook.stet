@@ -1,11 +1,13 @@
 // A forecast under one path of exchange rates: when dollars must be bought, and when cash runs out.
 // It goes a day at a time, because Friday's receipt can't pay Tuesday's payroll.
+part proofs/outlook
+
 import json { Json }
 import time { Date }
 import ./calendar { days_after }
 import ./flows { Flow, net_between, total_between }
 import ./forecast { Forecast, last_day }
-import ./money { Cash, Money }
+import ./money { Cash, Currency, Money }
 import ./rates { Rate, RatePoint, covering_trade, covers, is_rate_on, rate_on, worth }
 import ./weeks { Week, carries_over, is_table_of, tabulate }
 
@@ -193,4 +195,41 @@ pub proof fn totals_are_enough(seen: Outlook, totals: Forecast, base: Forecast, 
   prove every days: List<PlannedDay> {
     if seen.reports(days, totals, path) { seen.reports(days, base, path) }
   }
+}
+
+// Each week closes with what the plan leaves on its Sunday.
+proof fn weeks_follow_the_plan(
+  seen: Outlook,
+  days: [PlannedDay],
+  base: Forecast,
+  path: [RatePoint],
+  week: Int,
+) {
+  require base.adds_up(), seen.adds_up(base), seen.reports(days, base, path), 0 <= week < 13
+  claim seen.weeks[week].closing == days[days.size - 1 - 7 * (12 - week)].closing
+
+  week_closes_as_planned(seen, days, base, path, week, :ars)
+  week_closes_as_planned(seen, days, base, path, week, :usd)
+}
+
+// No week closes owing dollars, or owing pesos that no shortfall has warned of by then.
+pub proof fn no_week_is_short_unwarned(
+  seen: Outlook,
+  base: Forecast,
+  path: [RatePoint],
+  week: Int,
+) {
+  require base.adds_up(), seen.is_right_for(base, path), 0 <= week < 13
+  claim seen.is_fair_warning(week)
+
+  prove every days: List<PlannedDay> {
+    if seen.reports(days, base, path) { seen.is_fair_warning(week) }
+  } by {
+    weeks_follow_the_plan(seen, days, base, path, week)
+  }
+}
+
+spec fn Outlook.is_fair_warning(self, week: Int) -> Bool {
+  closing = @weeks.get(week)?.closing else return false
+  closing.usd >= 0 and (closing.ars >= 0 or @shortfall is some(found) and found.week <= week + 1)
 }

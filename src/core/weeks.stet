@@ -2,7 +2,7 @@
 import json { Json }
 import time { Date }
 import ./calendar { days_after, is_in_week }
-import ./flows { Category, Flow, have_same_totals, net_between, net_of_category }
+import ./flows { Category, Flow, have_same_totals, net_between, net_of_category, periods_add_up }
 import ./money { Cash, Currency, Money }
 
 pub const week_count = 13
@@ -119,7 +119,30 @@ pub fn tabulate(monday: Date, opening: Cash, flows: [Flow]) -> List<Week> {
   weeks
 }
 
+// ## Lemmas
+
 pub proof fn same_totals_give_same_table(weeks: [Week], monday: Date, a: [Flow], b: [Flow]) {
   require have_same_totals(a, b)
   claim if is_table_of(weeks, monday, a) { is_table_of(weeks, monday, b) }
+}
+
+pub proof fn closing_is_running_total(
+  weeks: [Week],
+  monday: Date,
+  flows: [Flow],
+  at: Int,
+  currency: Currency,
+) {
+  require is_table_of(weeks, monday, flows), 0 <= at < 13
+  decreases at
+
+  spec first = monday.day_number()
+  claim weeks[at].closing.get(currency).units
+    == weeks[0].opening.get(currency).units
+      + net_between(flows, first, first + 7 * (at + 1), currency)
+
+  periods_add_up(flows, first, first + 7 * at, first + 7 * (at + 1), currency)
+  if at > 0 {
+    closing_is_running_total(weeks, monday, flows, at - 1, currency)
+  }
 }
