@@ -40,7 +40,9 @@ pub fn current(founder: Founder, edit tx: Tx) -> Report {
   // What's sent is the forecast of the books that were read, under each scenario that was read.
   claim if succeeds {
     any books.read(today: day) returned found {
-      found is some(entered) and result.base.value == entered.forecast(day)
+      (inputs.today returned day)
+        and found is some(entered)
+        and result.base.value == entered.forecast(day)
     }
   }
 

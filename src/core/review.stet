@@ -59,6 +59,50 @@ spec fn net_of_side(flows: [Flow], monday: Date, side: Side, currency: Currency)
   if side == :actual { net } else { -net }
 }
 
+spec fn net_for(source: Source, flows: [Flow], monday: Date, currency: Currency) -> Int {
+  flows.sum(flow => {
+    is_inside = monday.day_number() <= flow.day.day_number() < monday.day_number() + 7
+    if is_inside and flow.source == source { flow.amount.get(currency).units } else { 0 }
+  })
+}
+
+spec fn is_total_for(total: Cash, source: Source, flows: [Flow], monday: Date) -> Bool {
+  total.ars.units == net_for(source, flows, monday, :ars)
+    and total.usd.units == net_for(source, flows, monday, :usd)
+}
+
+spec fn tallied(
+  tallies: Map<Source, Tally>,
+  source: Source,
+  side: Side,
+  currency: Currency,
+) -> Int {
+  tally = tallies.get(source) else return 0
+  if side == :actual {
+    tally.actual.get(currency).units
+  } else {
+    tally.forecast.get(currency).units
+  }
+}
+
+// Whether each of the week's flows was added to its own source, on this side alone.
+spec fn are_tallied(
+  flows: [Flow],
+  monday: Date,
+  side: Side,
+  before: Map<Source, Tally>,
+  after: Map<Source, Tally>,
+) -> Bool {
+  other: Side = if side == :actual { :forecast } else { :actual }
+  every source: Source {
+    every currency: Currency {
+      tallied(after, source, side, currency)
+          == tallied(before, source, side, currency) + net_for(source, flows, monday, currency)
+        and tallied(after, source, other, currency) == tallied(before, source, other, currency)
+    }
+  }
+}
+
 fn add_side(edit tallies: Map<Source, Tally>, side: Side, flows: [Flow], monday: Date) {
   claim every currency: Currency {
     if succeeds {
@@ -67,7 +111,10 @@ fn add_side(edit tallies: Map<Source, Tally>, side: Side, flows: [Flow], monday:
     }
   }
 
+  claim if succeeds { are_tallied(flows, monday, side, old tallies, tallies) }
+
   for at, flow in flows {
+    invariant are_tallied(flows[..at], monday, side, old tallies, tallies)
     invariant every currency: Currency {
       net_difference(tallies, currency)
         == net_difference(old tallies, currency) + net_of_side(flows[..at], monday, side, currency)
@@ -124,9 +171,23 @@ spec fn explained(causes: [Cause], currency: Currency) -> Int {
   causes.sum(cause => cause.difference.get(currency).units)
 }
 
+spec fn Cause.is_a_difference(self) -> Bool {
+  @difference != Cash {}
+    and @difference.ars == @actual.ars - @forecast.ars
+    and @difference.usd == @actual.usd - @forecast.usd
+}
+
 fn causes_of(tallies: Map<Source, Tally>, hints: Hints) -> List<Cause> {
   claim if succeeds { explained(result, :ars) == net_difference(tallies, :ars) }
   claim if succeeds { explained(result, :usd) == net_difference(tallies, :usd) }
+  claim if succeeds {
+    every cause in result {
+      tallies.get(cause.source) is some(tally)
+        and cause.forecast == tally.forecast
+        and cause.actual == tally.actual
+        and cause.is_a_difference()
+    }
+  }
 
   var causes = List<Cause>()
   for source, tally in tallies {
@@ -145,6 +206,28 @@ spec fn Review.adds_up(self, currency: Currency) -> Bool {
 // `settled_before` has the invoices that turn out to have been paid before the week began.
 pub fn compare(predicted: Prediction, happened: Actuals, settled_before: Set<Source>) -> Review {
   claim if succeeds { result.adds_up(:ars) and result.adds_up(:usd) }
+
+  // The miss is between the week that was forecast and the one that happened.
+  claim if succeeds {
+    result.forecast == one_week(predicted.monday, predicted.opening, predicted.flows)
+  }
+
+  claim if succeeds {
+    result.actual == one_week(predicted.monday, happened.opening, happened.flows)
+  }
+
+  claim if succeeds {
+    result.opening_difference == happened.opening.minus(predicted.opening)
+  }
+
+  // No cause is a plug, and no money is put down to another invoice.
+  claim if succeeds {
+    every cause in result.causes {
+      is_total_for(cause.forecast, cause.source, predicted.flows, predicted.monday)
+        and is_total_for(cause.actual, cause.source, happened.flows, predicted.monday)
+        and cause.is_a_difference()
+    }
+  }
 
   monday = predicted.monday
   var tallies = Map<Source, Tally>()
