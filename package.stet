@@ -8,5 +8,5 @@ limits src/main.stet
   // One file says which rows a statement can reach. Plain SQL can reach any.
   only src/access may use server/tables
   only src/reviews may use src/access.founder_for_job
-  only src/summaries may use http.SignedIn.admit
+  only src/summaries may use http.SignedIn.admit, src/access.summaries
   nobody may use db.unchecked
