@@ -1,41 +1,49 @@
 #!/usr/bin/env python3
 """Enters large, random books into the built server from several clients at once, and compares its
-forecast with a plain model that's written from README.md. SCALE multiplies the size of the books."""
-import calendar
+answers with those of plain_model.py. SCALE multiplies the size of the books, and SEED draws others."""
 import http.client
 import json
 import os
 import random
 import subprocess
+import sys
 import time
-from collections import defaultdict
+from collections import Counter
 from concurrent.futures import ThreadPoolExecutor
 from datetime import date, timedelta
 from fractions import Fraction
-from math import ceil, floor
-from statistics import median_high
+
+sys.dont_write_bytecode = True
+import plain_model as model
+from plain_model import CENT, cash, monday_of
 
 TOKEN = "a token that is only for this test"
 SCALE = int(os.environ.get("SCALE", "1"))
-rng = random.Random(13)
+rng = random.Random(int(os.environ.get("SEED", "13")))
+
+
+# ## Calling the server
+
+def to_json(value):
+    return float(value) if isinstance(value, Fraction) else str(value)
+
+
+def with_dates(fields):
+    def is_date(name):
+        return name in ["day", "today", "as_of", "replaces"] or name.endswith("_on")
+
+    return {name: date.fromisoformat(value) if value and is_date(name) else value for name, value in fields.items()}
 
 
 def call(method, path, body=None, status=None):
     connection = http.client.HTTPConnection("127.0.0.1", int(os.environ["PORT"]), timeout=60)
     headers = {"Content-Type": "application/json", "Authorization": f"Bearer {TOKEN}"}
-    connection.request(method, path, body and json.dumps(body, default=str), headers)
+    connection.request(method, path, body and json.dumps(body, default=to_json), headers)
     reply = connection.getresponse()
     text = reply.read()
     connection.close()
     assert reply.status == status if status else reply.status < 300, (method, path, reply.status, text[:300])
-    return json.loads(text, parse_float=Fraction) if text else None
-
-
-def add_all(path, rows):
-    with ThreadPoolExecutor(4) as pool:
-        for row, saved in zip(rows, pool.map(lambda row: call("POST", path, row), rows)):
-            row["id"] = saved["id"]
-    return rows
+    return json.loads(text, parse_float=Fraction, object_hook=with_dates) if text else None
 
 
 def timed(method, path, body=None, status=None):
@@ -45,139 +53,202 @@ def timed(method, path, body=None, status=None):
     return reply
 
 
-def due_date(bill, index):
-    first = bill["first_due_on"]
-    if bill["repeats"] == "weekly":
-        return first + timedelta(weeks=index)
-    year, month = divmod(first.year * 12 + first.month - 1 + index, 12)
-    return date(year, month + 1, min(first.day, calendar.monthrange(year, month + 1)[1]))
+def call_all(requests):
+    with ThreadPoolExecutor(4) as pool:
+        return list(pool.map(lambda request: call(*request), requests))
 
 
-class Books:
-    def __init__(self, today):
-        def day(earliest, latest):
-            return today + timedelta(rng.randint(earliest, latest))
+def add_all(path, rows):
+    """Gives each row its id, and returns them by that."""
+    for row, saved in zip(rows, call_all([("POST", path, row) for row in rows])):
+        row["id"] = saved["id"]
+    return {row["id"]: row for row in rows}
 
-        def money(party):
-            if party["kind"] == "supplier" or rng.random() < 0.05:
-                return {"party_id": party["id"], "currency": "usd", "amount": rng.randint(1, 50_000) / 100}
-            return {"party_id": party["id"], "currency": "ars", "amount": rng.randint(1, 90_000_000) / 100}
 
+# ## Entering the books, in both the server and the model
+
+def amount_in(currency):
+    return rng.randint(1, 50_000 if currency == "usd" else 90_000_000) * CENT
+
+
+def money(party):
+    currency = "usd" if party["kind"] == "supplier" or rng.random() < 0.05 else "ars"
+    return {"party_id": party["id"], "currency": currency, "amount": amount_in(currency)}
+
+
+def some_of(rows, share):
+    return [row for row in rows if rng.random() < share]
+
+
+class Bookkeeper:
+    def __init__(self, books, today):
+        self.books, self.today = books, today
+
+    def day(self, earliest, latest):
+        return self.today + timedelta(rng.randint(earliest, latest))
+
+    def add_parties(self):
         kinds = ["customer", "customer", "supplier", "payroll"] * 200 * SCALE
-        parties = add_all("/parties", [{"name": f"Party {i}", "kind": kind} for i, kind in enumerate(kinds)])
-        self.customers = {party["id"] for party in parties if party["kind"] == "customer"}
-        self.bills = add_all("/recurring", [
-            {**money(party), "title": "fee", "repeats": rng.choice(["weekly", "monthly"]), "first_due_on": day(-20, 20)}
-            for party in parties if party["kind"] != "customer"
-        ])
+        self.books.parties = add_all("/parties", [{"name": f"Party {i}", "kind": kind} for i, kind in enumerate(kinds)])
 
-        invoices = [{**money(rng.choice(parties)), "due_on": day(-120, 100), "is_one_off": True} for _ in range(4000 * SCALE)]
-        for bill in self.bills:
-            replaces, unnamed = (due_date(bill, index) for index in rng.sample(range(4), 2))
-            invoices.append({
-                "party_id": bill["party_id"], "currency": bill["currency"], "amount": rng.randint(1, 500),
-                "due_on": replaces + timedelta(10), "recurring_id": bill["id"], "replaces": replaces,
-            })
-            invoices.append({
-                "party_id": bill["party_id"], "currency": bill["currency"], "amount": rng.randint(1, 500),
-                "due_on": unnamed + timedelta(rng.randint(-3, 3)), "recurring_id": bill["id"],
-            })
+    def add_bills(self):
+        periods = [*model.PERIOD_WEEKS, *model.PERIOD_MONTHS]
+        bills = [
+            {**money(party), "title": "fee", "repeats": repeats, "first_due_on": self.day(-20, 20)}
+            for party in self.books.parties.values() if party["kind"] != "customer"
+            for repeats in [rng.choice(["weekly", "monthly"]), *some_of(periods, 0.1)]
+        ]
+        for bill in bills:
+            # These start early enough to fall due again, and some on a day that short months lack.
+            if bill["repeats"] in model.PERIOD_MONTHS and rng.random() < 0.5:
+                starts = [self.day(-360, -20) for _ in range(rng.choice([1, 30]))]
+                bill["first_due_on"] = max(starts, key=lambda start: start.day)
+            # These end within the thirteen weeks, on a due date or a day to either side of one.
+            if rng.random() < 0.2:
+                due = rng.choice(model.due_dates(bill, self.day(83, 83)))
+                bill["ends_on"] = max(bill["first_due_on"], due + timedelta(rng.randint(-1, 1)))
+        self.books.bills = add_all("/recurring", bills)
+
+    def add_invoices(self):
+        parties = list(self.books.parties.values())
+        invoices = [
+            {**money(rng.choice(parties)), "due_on": self.day(*span), "is_one_off": True}
+            for span in [(-120, 100)] * 4000 * SCALE + [(-400, -365)] * 300 * SCALE
+        ]
+        guessed = []
+        for bill in self.books.bills.values():
+            dates = model.due_dates(bill, self.day(120, 120))[:6]
+            for index, due in enumerate(rng.sample(dates, min(2, len(dates) - 1))):
+                invoice = {"party_id": bill["party_id"], "currency": bill["currency"], "amount": rng.randint(1, 500), "recurring_id": bill["id"]}
+                if index == 0:
+                    invoice.update(due_on=due + timedelta(rng.randint(-3, 3)))
+                    guessed.append((invoice, due))
+                else:
+                    invoice.update(due_on=due + timedelta(10), replaces=due)
+                invoices.append(invoice)
         for number, invoice in enumerate(invoices):
             invoice["number"] = str(number)
             paid_on = invoice["due_on"] + timedelta(rng.randint(-5, 40))
-            if paid_on <= today and rng.random() < 0.9:
+            if paid_on <= self.today and rng.random() < 0.9:
                 invoice["paid_on"] = paid_on
-        self.invoices = add_all("/invoices", invoices)
 
-        self.counted_on, self.count = day(-10, -10), {"ars": 900_000_000 * SCALE, "usd": 200_000 * SCALE}
-        call("PUT", f"/cash/counts/{self.counted_on}", self.count)
+        self.books.invoices = add_all("/invoices", invoices)
+        for invoice, due in guessed:
+            invoice["replaces"] = due
+        for invoice in invoices:
+            if "paid_on" in invoice:
+                self.books.payments[invoice["id"]].append({"amount": invoice["amount"], "paid_on": invoice["paid_on"]})
 
-        # These are as many scenarios and rates as are allowed.
-        self.scenarios = add_all("/scenarios", [
-            {"name": f"Path {n}", "rates": [{"starts_on": today + timedelta(i), "rate": 100.25 + n * i * 2} for i in range(400)]}
-            for n in range(50)
+    def pay(self, invoices, earliest, latest):
+        """Pays a part of each invoice, or else the rest of it."""
+        requests = []
+        for invoice in invoices:
+            unpaid = self.books.unpaid(invoice)
+            part = rng.randint(1, int(unpaid / CENT)) * CENT
+            payment = {"amount": rng.choice([part, unpaid]), "paid_on": self.day(earliest, latest)}
+            self.books.payments[invoice["id"]].append(payment)
+            requests.append(("POST", f"/invoices/{invoice['id']}/payments", payment))
+        for (_, _, payment), saved in zip(requests, call_all(requests)):
+            payment["id"] = saved["id"]
+
+    def add_movements(self, earliest, latest):
+        signs = [(ars, usd) for ars in [-1, 0, 1] for usd in [-1, 0, 1] if ars or usd]
+        self.books.movements |= add_all("/cash/movements", [
+            {"day": self.day(earliest, latest), "note": "Moved", "ars": ars * amount_in("ars"), "usd": usd * amount_in("usd")}
+            for ars, usd in signs * 20 * SCALE
         ])
 
-    def model(self, today):
-        """Returns the cash on hand by currency, and what's expected by day and currency, in cents."""
-        cash = {currency: 100 * amount for currency, amount in self.count.items()}
-        expected, lateness = defaultdict(int), defaultdict(list)
-        for invoice in self.invoices:
-            if "paid_on" in invoice and invoice["party_id"] in self.customers:
-                lateness[invoice["party_id"]].append(max(0, (invoice["paid_on"] - invoice["due_on"]).days))
-        typical = median_high(days for history in lateness.values() for days in history)
+    def count(self, day):
+        self.books.counts[day] = cash(1_300_000_000 * SCALE + amount_in("ars"), 200_000 * SCALE + amount_in("usd"))
+        call("PUT", f"/cash/counts/{day}", self.books.counts[day])
 
-        for invoice in self.invoices:
-            is_sale = invoice["party_id"] in self.customers
-            cents = round(invoice["amount"] * 100) * (1 if is_sale else -1)
-            if "paid_on" in invoice:
-                cash[invoice["currency"]] += cents if invoice["paid_on"] >= self.counted_on else 0
-            elif is_sale:
-                # If this day has passed, the plan never comes to it.
-                history = lateness[invoice["party_id"]]
-                delay = median_high(history) if len(history) >= 3 else typical
-                expected[invoice["due_on"] + timedelta(delay), invoice["currency"]] += cents
-            else:
-                expected[max(invoice["due_on"], today), invoice["currency"]] += cents
-
-        replaced = {(invoice.get("recurring_id"), invoice.get("replaces")) for invoice in self.invoices}
-        replaced |= {
-            (invoice.get("recurring_id"), invoice["due_on"] + timedelta(days))
-            for invoice in self.invoices if "replaces" not in invoice for days in range(-3, 4)
-        }
-        for bill in self.bills:
-            for due in (due_date(bill, index) for index in range(20)):
-                if (bill["id"], due) not in replaced:
-                    expected[max(due, today), bill["currency"]] -= round(bill["amount"] * 100)
-        return cash, expected
+    def enter_books(self):
+        self.add_parties()
+        self.add_bills()
+        self.add_invoices()
+        for _ in range(2):
+            self.pay(some_of(self.books.open_invoices(), 0.15), -20, 0)
+        self.add_movements(-20, 0)
+        for day in [self.today - timedelta(15), self.today - timedelta(10), self.today]:
+            self.count(day)
 
 
-def check_scenario(shown, rates, today, cash, expected):
-    ars, usd, shortfall, closings, trades = cash["ars"], cash["usd"], None, [], []
-    for day in (today + timedelta(i) for i in range(91 - today.weekday())):
-        rate = Fraction([point["rate"] for point in rates if point["starts_on"] <= day][-1])
-        ars, usd = ars + expected[day, "ars"], usd + expected[day, "usd"]
-        bought = -usd if usd < 0 else -min(usd, ceil(max(-ars, 0) / rate))
-        ars, usd = ars + floor(-bought * rate), usd + bought
-        if bought:
-            trades.append((str(day), bought))
-        if ars < 0 and not shortfall:
-            shortfall = {"day": str(day), "week": len(closings) + 1, "missing_ars": Fraction(-ars, 100)}
-        if day.weekday() == 6:
-            closings.append({"ars": Fraction(ars, 100), "usd": Fraction(usd, 100)})
-
-    assert shown["shortfall"] == shortfall, (shown["shortfall"], shortfall)
-    assert [(trade["day"], trade["amount"]["usd"] * 100) for trade in shown["exchanges"]] == trades
-    assert [week["closing"] for week in shown["weeks"]] == closings
-    assert [week["opening"] for week in shown["weeks"][1:]] == closings[:-1]
+def add_scenarios(today):
+    """These are as many scenarios and rates as are allowed."""
+    scenarios = add_all("/scenarios", [
+        {"name": f"Path {n}", "rates": [{"starts_on": today + timedelta(i), "rate": Fraction("100.25") + n * i * 2} for i in range(400)]}
+        for n in range(50)
+    ])
+    return [scenarios[id] for id in sorted(scenarios)]
 
 
-def main():
-    call("PUT", "/cash/counts/2000-01-01", {"ars": 0, "usd": 0})
-    books = Books(date.fromisoformat(call("GET", "/forecast")["today"]))
-    call("POST", "/scenarios", {"name": "One too many", "rates": books.scenarios[0]["rates"]}, status=409)
+# ## Comparing
 
-    # These are as far from the first due date as can be. They're refused, so the model leaves them out.
-    weekly = next(bill for bill in books.bills if bill["repeats"] == "weekly")
-    call("PATCH", f"/recurring/{weekly['id']}", {"ends_on": "2099-12-24"})
+def expect_equal(what, shown, wanted):
+    assert shown == wanted, f"{what}: the server has {shown}, and the model has {wanted}"
+
+
+def expect_same_rows(what, shown, wanted):
+    """Compares two lists in any order, without their labels."""
+    def key(value):
+        if not isinstance(value, dict):
+            return value
+        return tuple((name, key(value[name])) for name in sorted(value) if name != "label")
+
+    shown, wanted = Counter(map(key, shown)), Counter(map(key, wanted))
+    assert wanted, f"the books have no {what} to compare"
+    expect_equal(what, list(shown - wanted)[:3], list(wanted - shown)[:3])
+
+
+def check_forecast(books, scenarios):
+    habits, on_hand, shown = timed("GET", "/habits"), timed("GET", "/cash"), timed("GET", "/forecast")
+    if call("GET", "/habits") != habits:  # Midnight has passed.
+        habits, shown = call("GET", "/habits"), call("GET", "/forecast")
+    wanted = books.forecast(shown["today"])
+    expect_same_rows("habits", habits["customers"], [
+        {"party_id": id, "name": books.parties[id]["name"], "habit": habit} for id, habit in books.habits(shown["today"]).items()
+    ])
+    expect_equal("GET /cash", on_hand, wanted["cash"])
+    expect_equal("cash", shown["cash"], wanted["cash"])
+    for rows in ["recorded", "expected", "overdue"]:
+        expect_same_rows(rows, shown[rows], wanted[rows])
+    expect_equal("weeks", shown["weeks"], wanted["weeks"])
+    for seen, outlook in zip(shown["scenarios"], model.outlooks(wanted, scenarios), strict=True):
+        for field in outlook:
+            expect_equal(f"{field} of {outlook['name']}", seen[field], outlook[field])
+
+    short = sum(seen["shortfall"] is not None for seen in shown["scenarios"])
+    print(f"{len(shown['expected'])} expected flows, and a shortfall in {short} scenarios")
+    assert 0 < short < len(scenarios), "some scenarios should run out of cash, and some not"
+
+
+def check_refusals(books, scenarios):
+    call("POST", "/scenarios", {"name": "One too many", "rates": scenarios[0]["rates"]}, status=409)
+
+    # These are as far from the first due date as can be.
+    weekly = next(bill for bill in books.bills.values() if bill["repeats"] == "weekly")
+    weekly["ends_on"] = date(2099, 12, 24)
+    call("PATCH", f"/recurring/{weekly['id']}", {"ends_on": weekly["ends_on"]})
     stray = {"party_id": weekly["party_id"], "recurring_id": weekly["id"], "number": "stray", "currency": "ars", "amount": 1}
     for due_on in ["2000-01-01", "2099-12-31"]:
         assert timed("POST", "/invoices", {**stray, "due_on": due_on}, status=400)["field"] == "replaces"
 
-    forecast = timed("GET", "/forecast")
-    today = date.fromisoformat(forecast["today"])  # Midnight may have passed.
-    cash, expected = books.model(today)
-    assert {currency: amount * 100 for currency, amount in forecast["cash"].items()} == cash
-    shown = {scenario["id"]: scenario for scenario in forecast["scenarios"]}
-    for scenario in books.scenarios:
-        check_scenario(shown[scenario["id"]], scenario["rates"], today, cash, expected)
-    short = sum(scenario["shortfall"] is not None for scenario in shown.values())
-    print(f"{len(forecast['expected'])} expected flows, and a shortfall in {short} scenarios")
 
-    for path in ["/habits", "/scenarios", "/cash", "/invoices?is_open=true"]:
-        timed("GET", path)
+def main():
+    books = model.Books()
+    books.counts[date(2000, 1, 1)] = cash()
+    call("PUT", "/cash/counts/2000-01-01", cash())
+    keeper = Bookkeeper(books, call("GET", "/forecast")["today"])
+    keeper.enter_books()
+    print(f"{len(books.invoices)} invoices and {len(books.bills)} recurring bills")
+    scenarios = add_scenarios(keeper.today)
+    check_refusals(books, scenarios)
+    check_forecast(books, scenarios)
+
+    timed("GET", "/scenarios")
+    timed("GET", "/invoices?is_open=true")
+    timed("POST", "/summaries", {"scenario_id": scenarios[0]["id"], "note": "ñ" * 5000})
     timed("POST", "/forecast/snapshot")
-    timed("POST", "/summaries", {"scenario_id": books.scenarios[0]["id"], "note": "ñ" * 5000})
 
 
 server = subprocess.Popen([os.environ["PROGRAM"]], env={**os.environ, "ADMIN_TOKEN": TOKEN}, stdout=subprocess.PIPE, text=True)

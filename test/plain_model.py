@@ -1,0 +1,193 @@
+"""The books and their forecast, worked out plainly from README.md and NOTES.md for large_books.py.
+Rows are kept as they were sent, and answers have the form of the server's JSON, without labels."""
+import calendar
+from collections import defaultdict
+from datetime import date, timedelta
+from fractions import Fraction
+from itertools import count, takewhile
+from math import ceil, floor
+from statistics import median_high
+
+CURRENCIES = ["ars", "usd"]
+COLUMNS = ["receipts", "bills", "payroll", "exchange", "other"]
+COLUMN_OF_KIND = {"customer": "receipts", "supplier": "bills", "payroll": "payroll"}
+PERIOD_WEEKS = {"weekly": 1, "every_two_weeks": 2}
+PERIOD_MONTHS = {"monthly": 1, "quarterly": 3, "twice_a_year": 6, "yearly": 12}
+CENT = Fraction(1, 100)
+
+
+def cash(ars=0, usd=0):
+    return {"ars": ars, "usd": usd}
+
+
+def total(amounts):
+    amounts = list(amounts)
+    return {currency: sum(amount[currency] for amount in amounts) for currency in CURRENCIES}
+
+
+def less(a, b):
+    return {currency: a[currency] - b[currency] for currency in CURRENCIES}
+
+
+def net(flows):
+    return total(flow["amount"] for flow in flows)
+
+
+def between(flows, first, end):
+    return [flow for flow in flows if first <= flow["day"] < end]
+
+
+def monday_of(day):
+    return day - timedelta(day.weekday())
+
+
+def due_date(bill, index):
+    first, repeats = bill["first_due_on"], bill["repeats"]
+    if repeats in PERIOD_WEEKS:
+        return first + timedelta(weeks=index * PERIOD_WEEKS[repeats])
+    year, month = divmod(first.year * 12 + first.month - 1 + index * PERIOD_MONTHS[repeats], 12)
+    return date(year, month + 1, min(first.day, calendar.monthrange(year, month + 1)[1]))
+
+
+def due_dates(bill, last):
+    last = min(last, bill.get("ends_on") or last)
+    return list(takewhile(lambda due: due <= last, (due_date(bill, index) for index in count())))
+
+
+def source_of(invoice):
+    if "recurring_id" in invoice:
+        return {"type": "recurring", "id": invoice["recurring_id"], "due_on": invoice["replaces"]}
+    return {"type": "invoice", "id": invoice["id"]}
+
+
+def week_of(monday, opening, flows):
+    inside = between(flows, monday, monday + timedelta(7))
+    columns = {column: net(flow for flow in inside if flow["category"] == column) for column in COLUMNS}
+    return {"starts_on": monday, "opening": opening, **columns, "closing": total([opening, *columns.values()])}
+
+
+class Books:
+    def __init__(self):
+        """Each table is keyed by id, except the counts, which are by day."""
+        self.parties, self.bills, self.invoices, self.movements, self.counts = {}, {}, {}, {}, {}
+        self.payments = defaultdict(list)  # By their invoice's id.
+
+    def is_sale(self, invoice):
+        return self.parties[invoice["party_id"]]["kind"] == "customer"
+
+    def unpaid(self, invoice):
+        return invoice["amount"] - sum(payment["amount"] for payment in self.payments[invoice["id"]])
+
+    def open_invoices(self):
+        return [invoice for invoice in self.invoices.values() if self.unpaid(invoice) > 0]
+
+    def settlements(self):
+        """Yields each invoice that's paid in full, with the day of its last payment."""
+        for invoice in self.invoices.values():
+            if self.payments[invoice["id"]] and self.unpaid(invoice) == 0:
+                yield invoice, max(payment["paid_on"] for payment in self.payments[invoice["id"]])
+
+    def flow(self, row, source, day, amount):
+        """The row is an invoice or a recurring bill."""
+        kind = self.parties[row["party_id"]]["kind"]
+        signed = cash(**{row["currency"]: amount if kind == "customer" else -amount})
+        return {"day": day, "category": COLUMN_OF_KIND[kind], "source": source, "amount": signed}
+
+    def habits(self, today):
+        lateness = {id: [] for id, party in self.parties.items() if party["kind"] == "customer"}
+        for invoice, paid_on in self.settlements():
+            if self.is_sale(invoice) and (today - paid_on).days <= 365:
+                lateness[invoice["party_id"]].append(max(0, (paid_on - invoice["due_on"]).days))
+        typical = median_high(days for history in lateness.values() for days in history)
+        return {
+            id: {"days_late": median_high(history), "basis": "own_history", "invoices_paid": len(history)}
+            if len(history) >= 3
+            else {"days_late": typical, "basis": "company_typical", "invoices_paid": len(history)}
+            for id, history in lateness.items()
+        }
+
+    def recorded(self):
+        for invoice in self.invoices.values():
+            for payment in self.payments[invoice["id"]]:
+                yield self.flow(invoice, source_of(invoice), payment["paid_on"], payment["amount"])
+        for movement in self.movements.values():
+            flow = {"day": movement["day"], "amount": cash(movement["ars"], movement["usd"])}
+            if movement["ars"] * movement["usd"] < 0:
+                yield {**flow, "category": "exchange", "source": {"type": "exchange"}}
+            else:
+                yield {**flow, "category": "other", "source": {"type": "movement", "id": movement["id"]}}
+
+    def cash_at_start_of(self, day):
+        counted_on = max(counted_on for counted_on in self.counts if counted_on <= day)
+        return total([self.counts[counted_on], net(between(self.recorded(), counted_on, day))])
+
+    def actuals(self, first, last):
+        """Returns the opening cash and the flows of some days, including what a count has found."""
+        end = last + timedelta(1)
+        opening, flows = self.cash_at_start_of(first), between(self.recorded(), first, end)
+        found = less(self.cash_at_start_of(end), total([opening, net(flows)]))
+        if found != cash():
+            flows.append({"day": last, "category": "other", "source": {"type": "cash_count"}, "amount": found})
+        return opening, flows
+
+    def forecast(self, today):
+        monday, habits = monday_of(today), self.habits(today)
+        last, expected, overdue = monday + timedelta(90), [], []
+        for invoice in self.open_invoices():
+            if self.is_sale(invoice):
+                day = invoice["due_on"] + timedelta(habits[invoice["party_id"]]["days_late"])
+            else:
+                day = max(invoice["due_on"], today)
+            if today <= day <= last:
+                expected.append(self.flow(invoice, source_of(invoice), day, self.unpaid(invoice)))
+            if self.is_sale(invoice) and invoice["due_on"] < today:
+                overdue.append({
+                    **{field: invoice[field] for field in ["number", "currency", "due_on"]},
+                    "invoice_id": invoice["id"], "customer": self.parties[invoice["party_id"]]["name"],
+                    "unpaid": self.unpaid(invoice), "expected_on": day if day >= today else None,
+                })
+
+        replaced = {(invoice.get("recurring_id"), invoice.get("replaces")) for invoice in self.invoices.values()}
+        for bill in self.bills.values():
+            for due in due_dates(bill, last):
+                if (bill["id"], due) not in replaced:
+                    source = {"type": "recurring", "id": bill["id"], "due_on": due}
+                    expected.append(self.flow(bill, source, max(due, today), bill["amount"]))
+
+        opening, recorded = self.actuals(monday, today)
+        weeks = []
+        for index in range(13):
+            weeks.append(week_of(monday + timedelta(weeks=index), opening, recorded + expected))
+            opening = weeks[-1]["closing"]
+        on_hand = self.cash_at_start_of(today + timedelta(1))
+        return {"today": today, "cash": on_hand, "weeks": weeks, "recorded": recorded, "expected": expected, "overdue": overdue}
+
+
+def outlooks(forecast, scenarios):
+    """Yields the forecast under each scenario."""
+    today = forecast["today"]
+    by_day = {today + timedelta(offset): [] for offset in range(91 - today.weekday())}
+    for flow in forecast["expected"]:
+        by_day[flow["day"]].append(flow)
+    by_day = {day: net(flows) for day, flows in by_day.items()}
+
+    for scenario in scenarios:
+        held, opening = forecast["cash"], forecast["weeks"][0]["opening"]
+        shortfall, exchanges, weeks = None, [], []
+        for day, moved in by_day.items():
+            rate = [point["rate"] for point in scenario["rates"] if point["starts_on"] <= day][-1]
+            held = total([held, moved])
+            needed = ceil(max(-held["ars"], 0) / rate / CENT) * CENT
+            bought = -held["usd"] if held["usd"] < 0 else -min(held["usd"], needed)
+            if bought:
+                trade = cash(floor(-bought * rate / CENT) * CENT, bought)
+                exchanges.append({"day": day, "rate": rate, "amount": trade})
+                held = total([held, trade])
+            if held["ars"] < 0 and not shortfall:
+                shortfall = {"day": day, "week": len(weeks) + 1, "missing_ars": -held["ars"]}
+            if day.weekday() == 6:
+                week = forecast["weeks"][len(weeks)]
+                traded = total([week["exchange"], net(between(exchanges, week["starts_on"], day + timedelta(1)))])
+                weeks.append({**week, "opening": opening, "exchange": traded, "closing": held})
+                opening = held
+        yield {"id": scenario["id"], "name": scenario["name"], "shortfall": shortfall, "exchanges": exchanges, "weeks": weeks}
