@@ -172,6 +172,68 @@ class Bookkeeper:
         for day in [self.today - timedelta(15), self.today - timedelta(10), self.today]:
             self.count(day)
 
+    def change_all(self, path, changes):
+        """Each change is a row and its new fields."""
+        call_all([("PATCH", f"{path}/{row['id']}", fields) for row, fields in changes])
+        for row, fields in changes:
+            row.update(fields)
+
+    def delete_all(self, path, table, rows):
+        call_all([("DELETE", f"{path}/{row['id']}") for row in rows])
+        for row in rows:
+            del table[row["id"]]
+
+    def correct_invoices(self):
+        books = self.books
+        mistaken = some_of([(own, payment) for own in books.payments.values() for payment in own if "id" in payment], 0.2)
+        call_all([("DELETE", f"/payments/{payment['id']}") for _, payment in mistaken])
+        for own, payment in mistaken:
+            own.remove(payment)
+
+        self.change_all("/invoices", [
+            (invoice, rng.choice([
+                {"due_on": self.day(-60, 100)},
+                {"number": f"{invoice['number']} bis"},
+                {"amount": invoice["amount"] + amount_in(invoice["currency"])},
+                {"amount": invoice["amount"] - books.unpaid(invoice)},  # The rest is written off.
+            ]))
+            for invoice in some_of(books.invoices.values(), 0.1)
+        ])
+        never_paid = [invoice for invoice in books.invoices.values() if not books.payments[invoice["id"]]]
+        self.delete_all("/invoices", books.invoices, some_of(never_paid, 0.05))
+
+    def correct_bills(self):
+        self.change_all("/recurring", [
+            (bill, rng.choice([
+                {"amount": amount_in(bill["currency"])},
+                {"ends_on": max(bill["first_due_on"], self.day(-10, 80))},
+                {"ends_on": None},
+            ]))
+            for bill in some_of(self.books.bills.values(), 0.2)
+        ])
+        invoiced = {invoice.get("recurring_id") for invoice in self.books.invoices.values()}
+        never_invoiced = [bill for bill in self.books.bills.values() if bill["id"] not in invoiced]
+        self.delete_all("/recurring", self.books.bills, some_of(never_invoiced, 0.3))
+
+    def move_to_edges(self):
+        """Has invoices fall on the first and last days of the forecast, and just outside those."""
+        habits, last = self.books.habits(self.today), monday_of(self.today) + timedelta(90)
+        edges = [self.today - timedelta(1), self.today, last, last + timedelta(1)]
+        changes = []
+        for invoice, edge in zip(rng.sample(self.books.open_invoices(), 200), edges * 50):
+            delay = habits[invoice["party_id"]]["days_late"] if self.books.is_sale(invoice) else 0
+            changes.append((invoice, {"due_on": edge - timedelta(delay)}))
+        self.change_all("/invoices", changes)
+
+    def correct_books(self):
+        self.correct_invoices()
+        self.correct_bills()
+        self.delete_all("/cash/movements", self.books.movements, some_of(self.books.movements.values(), 0.2))
+        call("DELETE", f"/cash/counts/{self.today}")
+        del self.books.counts[self.today]
+        self.count(self.today - timedelta(10))
+        self.move_to_edges()
+
 
 def add_scenarios(today):
     """These are as many scenarios and rates as are allowed."""
@@ -243,6 +305,8 @@ def main():
     print(f"{len(books.invoices)} invoices and {len(books.bills)} recurring bills")
     scenarios = add_scenarios(keeper.today)
     check_refusals(books, scenarios)
+    check_forecast(books, scenarios)
+    keeper.correct_books()
     check_forecast(books, scenarios)
 
     timed("GET", "/scenarios")
