@@ -5,6 +5,8 @@ import http.client
 import json
 import os
 import random
+import re
+import shutil
 import subprocess
 import sys
 import time
@@ -234,6 +236,14 @@ class Bookkeeper:
         self.count(self.today - timedelta(10))
         self.move_to_edges()
 
+    def record_week(self, monday):
+        """Enters what happened in a past week, and on the days to either side of it."""
+        earliest = (monday - self.today).days - 1
+        self.pay(some_of(self.books.open_invoices(), 0.6), earliest, earliest + 8)
+        self.pay(some_of(self.books.open_invoices(), 0.2), earliest, earliest)
+        self.add_movements(earliest, earliest + 8)
+        self.count(monday + timedelta(7))
+
 
 def add_scenarios(today):
     """These are as many scenarios and rates as are allowed."""
@@ -242,6 +252,41 @@ def add_scenarios(today):
         for n in range(50)
     ])
     return [scenarios[id] for id in sorted(scenarios)]
+
+
+# ## Letting a week pass
+
+def run_sql(statements):
+    command = ["psql", "-XAtq1", "-v", "ON_ERROR_STOP=1", "-f", "-", os.environ["DATABASE_URL"]]
+    return subprocess.run(command, input=statements, stdout=subprocess.PIPE, text=True, check=True).stdout
+
+
+def age_by_a_week(books, scenario):
+    """The built server's clock can't be moved on, so this moves the snapshot and the cash records
+    back. It returns the model's version of that snapshot: a forecast, and a scenario's exchanges."""
+    week = timedelta(7)
+    snapshot = run_sql("select forecast from snapshot order by monday desc limit 1")
+    saved = books.forecast(date.fromisoformat(json.loads(snapshot)["saved_on"]))
+    exchanges = next(model.outlooks(saved, [scenario]))["exchanges"]
+
+    saved["today"] -= week
+    for row in [*saved["recorded"], *saved["expected"], *exchanges, *books.movements.values()]:
+        row["day"] -= week
+    for payment in (payment for own in books.payments.values() for payment in own):
+        payment["paid_on"] -= week
+    books.counts = {day - week: counted for day, counted in books.counts.items()}
+
+    aged = re.sub(r'("day": "|"saved_on": ")([\d-]+)', lambda found: f"{found[1]}{date.fromisoformat(found[2]) - week}", snapshot)
+    run_sql(f"""
+        insert into snapshot values ('{monday_of(saved["today"])}', $${aged}$$)
+          on conflict (monday) do update set forecast = excluded.forecast;
+        update payment set paid_on = paid_on - 7;
+        update movement set day = day - 7;
+        -- This takes two steps, so that no count lands on one that hasn't moved yet.
+        update cash_count set day = day + 100000;
+        update cash_count set day = day - 100007;
+    """)
+    return saved, exchanges
 
 
 # ## Comparing
@@ -284,6 +329,31 @@ def check_forecast(books, scenarios):
     assert 0 < short < len(scenarios), "some scenarios should run out of cash, and some not"
 
 
+def check_review(keeper, scenario):
+    saved, exchanges = age_by_a_week(keeper.books, scenario)
+    keeper.record_week(monday_of(saved["today"]))
+    for query, planned in [("", []), (f"&scenario_id={scenario['id']}", exchanges)]:
+        shown = timed("GET", f"/forecast/review?week={saved['today']}{query}")
+        wanted = model.review(keeper.books, saved, planned)
+        expect_same_rows("causes", shown["causes"], wanted.pop("causes"))
+        for field in wanted:
+            expect_equal(f"the review's {field}", shown[field], wanted[field])
+
+    reasons = Counter(cause["reason"] for cause in shown["causes"])
+    print(f"causes: {dict(reasons)}")
+    assert len(reasons) == 9, "the week should have a cause for every reason"
+
+
+def check_summary(books, scenario):
+    figures = timed("POST", "/summaries", {"scenario_id": scenario["id"], "note": "ñ" * 5000})["figures"]
+    wanted = books.forecast(figures["as_of"])
+    outlook = next(model.outlooks(wanted, [scenario]))
+    expect_equal("the summary", figures, {
+        "as_of": wanted["today"], "cash": wanted["cash"], "shortfall": outlook["shortfall"],
+        "weeks": [{field: week[field] for field in ["starts_on", "opening", "closing"]} for week in outlook["weeks"]],
+    })
+
+
 def check_refusals(books, scenarios):
     call("POST", "/scenarios", {"name": "One too many", "rates": scenarios[0]["rates"]}, status=409)
 
@@ -311,8 +381,13 @@ def main():
 
     timed("GET", "/scenarios")
     timed("GET", "/invoices?is_open=true")
-    timed("POST", "/summaries", {"scenario_id": scenarios[0]["id"], "note": "ñ" * 5000})
+    check_summary(books, scenarios[-1])
     timed("POST", "/forecast/snapshot")
+    if shutil.which("psql"):
+        check_review(keeper, scenarios[-1])
+    else:
+        with open(os.environ["SKIP_FILE"], "w") as skipped:
+            skipped.write("the forecasts were right, but the review needs psql")
 
 
 server = subprocess.Popen([os.environ["PROGRAM"]], env={**os.environ, "ADMIN_TOKEN": TOKEN}, stdout=subprocess.PIPE, text=True)

@@ -191,3 +191,53 @@ def outlooks(forecast, scenarios):
                 weeks.append({**week, "opening": opening, "exchange": traded, "closing": held})
                 opening = held
         yield {"id": scenario["id"], "name": scenario["name"], "shortfall": shortfall, "exchanges": exchanges, "weeks": weeks}
+
+
+def key_of(source):
+    return source["type"], source.get("id"), source.get("due_on")
+
+
+def rate_of(amount):
+    return round(abs(Fraction(amount["ars"]) / amount["usd"]), 4) if amount["ars"] * amount["usd"] < 0 else None
+
+
+def review(books, saved, exchanges):
+    """Sets a saved forecast, with a scenario's exchanges if any, beside the books as they are now."""
+    monday = monday_of(saved["today"])
+    end, predicted = monday + timedelta(7), saved["recorded"] + saved["expected"]
+    predicted += [{**exchange, "category": "exchange", "source": {"type": "exchange"}} for exchange in exchanges]
+    opening, happened = books.actuals(monday, end - timedelta(1))
+
+    later = {key_of(flow["source"]) for flow in predicted if flow["day"] >= end}
+    overdue = {("invoice", late["invoice_id"], None) for late in saved["overdue"]}
+    settled = {key_of(source_of(invoice)) for invoice, paid_on in books.settlements() if paid_on < monday}
+
+    def reason_for(key, planned, moved):
+        if key[0] in ["exchange", "cash_count"]:
+            return f"{key[0]}_differed"
+        if planned and moved:
+            return "different_amount"
+        if moved:
+            return "earlier_than_forecast" if key in later else "overdue_collected" if key in overdue else "not_in_forecast"
+        if key in settled:
+            return "settled_before_the_week"
+        return "not_received" if planned[0]["category"] == "receipts" else "not_paid"
+
+    by_source, causes = defaultdict(lambda: ([], [])), []
+    for side, flows in enumerate([between(predicted, monday, end), happened]):
+        for flow in flows:
+            by_source[key_of(flow["source"])][side].append(flow)
+    for key, (planned, moved) in by_source.items():
+        if net(planned) != net(moved):
+            rates = {"forecast_rate": rate_of(net(planned)), "actual_rate": rate_of(net(moved))}
+            causes.append({
+                "reason": reason_for(key, planned, moved), "source": (planned + moved)[0]["source"],
+                "forecast": net(planned), "actual": net(moved), "difference": less(net(moved), net(planned)),
+                **{name: rate for name, rate in rates.items() if rate is not None},
+            })
+
+    forecast, actual = week_of(monday, saved["weeks"][0]["opening"], predicted), week_of(monday, opening, happened)
+    return {
+        "saved_on": saved["today"], "forecast": forecast, "actual": actual, "causes": causes,
+        "miss": less(actual["closing"], forecast["closing"]), "opening_difference": less(opening, forecast["opening"]),
+    }
