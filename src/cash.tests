@@ -1,5 +1,8 @@
+import json
 import keys
 import server/scenarios
+import ./core/calendar { days_after }
+import ./core/samples { date }
 import ./scene { add, add_party, admin, count_cash, invoice, pay, with_server }
 
 with scenarios
@@ -48,5 +51,85 @@ test "cash can't be recorded for the future, or by halves" {
     expect admin().post("/cash/movements", `{"day":"2027-03-02","note":"x","ars":1}`).status()
       == 400
     expect admin().post("/cash/movements", `{"day":"2027-03-01","note":"x"}`).status() == 400
+  })
+}
+
+// ## Any records on any days, against a plain list
+
+type DaysAgo = Int where 0 <= it <= 9
+type Weekday = Int where 0 <= it <= 6
+type Step = count(DaysAgo) | receive(DaysAgo) | spend(DaysAgo) | pass(Weekday) | delete_last_count
+type Steps = List<Step> where it.size <= 12
+
+// Days are numbered from the Monday on which a scene starts.
+data Entry { day: Int, pesos: Int }
+data Model { counts: List<Entry> = [], moved: List<Entry> = [] }
+
+fn on(day: Int) -> Text { "{days_after(date("2027-03-01"), day)}" }
+
+fn Model.moved_before(self, day: Int) -> Int {
+  @moved.sum(entry => if entry.day < day { entry.pesos } else { 0 })
+}
+
+fn Model.pesos_at_start_of(self, day: Int) -> Text {
+  in_order = @counts.sorted_by(count => count.day)
+  trusted = in_order.last_where(count => count.day <= day) else in_order[0]
+  "{trusted.pesos + @moved_before(day) - @moved_before(trusted.day)}.00"
+}
+
+fn Model.expect_agrees(self, today: Int) {
+  (on_hand, forecast) = (admin().get("/cash"), admin().get("/forecast"))
+  if @counts.is_empty() {
+    expect on_hand.text_at("code") == "no_cash_count"
+      and forecast.text_at("code") == "no_cash_count"
+    return
+  }
+
+  (now, monday) = (@pesos_at_start_of(today + 1), today - today % 7)
+  expect on_hand.json_at("ars") == now and forecast.json_at("cash.ars") == now
+  expect forecast.text_at("weeks.0.starts_on") == on(monday)
+  expect forecast.json_at("weeks.0.opening.ars") == @pesos_at_start_of(monday)
+  expect forecast.json_at("weeks.12.closing.ars") == now  // The overdue sale adds nothing.
+}
+
+test "on any day of the week, cash comes from the right count and what has really moved" (
+  weekday: Weekday,
+  steps: Steps,
+) {
+  set_time_limit(120s)
+  with_server(() => {
+    acme = add_party("Acme", :customer)
+    sale = add(admin(), "/invoices", invoice(acme, "A-1", :ars, 99_999, "2027-01-01").finish())
+    var model = Model {}, today: Int = weekday
+    scenarios.move_clock(24h * weekday)
+    for index, step in steps {
+      pesos = 1 << index  // No two sets of steps add up to the same.
+      match step {
+        :count(ago) => {
+          counted = Entry { day: today - ago, pesos: 10_000 * pesos }
+          count_cash(on(counted.day), Money(counted.pesos), 0)
+          model.counts.retain(earlier => earlier.day != counted.day)
+          model.counts.push(counted)
+        }
+        :receive(ago) => {
+          expect pay(sale, Money(pesos), on(today - ago)).status() == 201
+          model.moved.push(Entry { day: today - ago, pesos })
+        }
+        :spend(ago) => {
+          body = json.object().put("day", on(today - ago)).put("note", "Fee").put("ars", -pesos)
+          _ = add(admin(), "/cash/movements", body.finish())
+          model.moved.push(Entry { day: today - ago, pesos: -pesos })
+        }
+        :pass(days) => {
+          scenarios.move_clock(24h * days)
+          today += days
+        }
+        :delete_last_count => if model.counts.pop() is some(last) {
+          expect admin().delete("/cash/counts/{on(last.day)}").status() == 204
+        }
+      }
+
+      model.expect_agrees(today)
+    }
   })
 }
