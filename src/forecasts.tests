@@ -1,4 +1,5 @@
 import keys
+import tasks
 import server/scenarios { Reply }
 import ./scene { add, add_party, admin, count_cash, invoice, monthly, pay, skip_days, with_server }
 
@@ -78,5 +79,26 @@ test "payroll that nobody has marked as paid is still owed, until an invoice for
       invoice(team, "Feb", :ars, 0, "2027-02-25").put("recurring_id", wages).finish(),
     )
     expect shown().json_at("weeks.0.payroll.ars") == "0.00"
+  })
+}
+
+// A forecast takes several statements, which all have to see the books at the same moment.
+test "a bill is counted once in forecasts that are made while it's being invoiced and paid" {
+  set_time_limit(120s)
+  with_server(() => {
+    count_cash("2027-03-01", 0, 1000)
+    cloud = add_party("Cloud", :supplier)
+    bill = add(admin(), "/recurring", monthly(cloud, :usd, 90, "2027-03-05"))
+    due_dates = ["2027-03-05", "2027-04-05"]
+    _ = simulate(only: [], () => tasks.map_index(4, caller => {
+      if due_dates.get(caller) is some(due_on) {
+        real = invoice(cloud, due_on, :usd, 90, due_on).put("recurring_id", bill)
+        expect pay(add(admin(), "/invoices", real.finish()), 90, "2027-03-01").status() == 201
+      } else {
+        for _ in 0..3 { expect shown().json_at("weeks.12.closing.usd") == "730.00" }
+      }
+    }))
+
+    expect shown().json_at("cash.usd") == "820.00" and shown().int_at("expected.size") == 1
   })
 }
