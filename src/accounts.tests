@@ -28,3 +28,11 @@ test "a token stops working when it's replaced or revoked" {
     expect again.get("/accounts").status() == 401
   })
 }
+
+test "the admin's token can't be replaced or revoked through the API" {
+  with_server(() => {
+    expect admin().post("/accounts/1/token", "").status() == 201
+    expect admin().delete("/accounts/1/token").status() == 204
+    expect admin().get("/accounts").status() == 200
+  })
+}

@@ -19,9 +19,25 @@ fn set_up(name: Str) -> Customer {
     invoice(add_party(name, :customer), name, :ars, 100, "2027-03-10").finish(),
   )
   _ = pay(sale, 1, "2027-03-01")
-  _ = add(keeper, "/recurring", monthly(add_party(name, :payroll), :ars, 600, "2027-03-31"))
-  _ = add(keeper, "/cash/movements", `{"day":"2027-03-01","note":"fee","ars":-1}`)
+  team = add_party(name, :payroll)
+  wages = add(keeper, "/recurring", monthly(team, :ars, 600, "2027-03-31", ends_on: "2027-12-31"))
+  expect keeper.patch("/recurring/{wages}", `{"ends_on":"2027-11-30"}`).status() == 200
+  march = invoice(team, "March", :ars, 600, "2027-04-05").put("recurring_id", wages)
+  _ = add(keeper, "/invoices", march.put("replaces", "2027-03-31").finish())
+  _ = add(keeper, "/recurring", monthly(team, :ars, 60, "2027-03-31"))
+  count_cash("2027-02-28", 1000, 10)
+  for _ in 0..2 {
+    _ = add(keeper, "/cash/movements", `{"day":"2027-03-01","note":"fee","ars":-1}`)
+  }
+
+  for list in ["/cash/counts", "/cash/movements"] {
+    next = keeper.get("{list}?limit=1").text_at("next")
+    expect keeper.get("{list}?after={next}").status() == 200
+  }
+
   steady = add(founder, "/scenarios", scenario(name, [("2027-03-01", 1000)]))
+  rising = scenario(name, [("2027-03-01", 1000), ("2027-04-01", 1100)])
+  expect founder.put("/scenarios/{steady}", rising).status() == 200
   _ = add(founder, "/summaries", json.object().put("scenario_id", steady).finish())
   _ = founder.post("/forecast/snapshot", "")
   scenarios.move_clock(24h * 7)

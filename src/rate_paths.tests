@@ -38,6 +38,8 @@ test "a path has to give each day exactly one rate" {
       scenario("starts late", [("2027-03-02", 1000)]),
       scenario("two minds", [("2027-03-01", 1000), ("2027-03-01", 1100)]),
       scenario("upside down", [("2027-03-01", 0.001)]),
+      scenario("too dear", [("2027-03-01", 1_000_000.0001)]),
+      scenario("too old", [("1999-12-31", 1000)]),
     ] {
       expect admin().post("/scenarios", body).status() == 400
     }

@@ -75,7 +75,13 @@ pub fn count_cash(day: Str, ars: Money, usd: Money) {
   expect admin().put("/cash/counts/{day}", body).status() == 204
 }
 
-pub fn monthly(party_id: Int, currency: Currency, amount: Money, first_due_on: Str) -> Text {
+pub fn monthly(
+  party_id: Int,
+  currency: Currency,
+  amount: Money,
+  first_due_on: Str,
+  ends_on: Str? = none,
+) -> Text {
   json.object()
     .put("party_id", party_id)
     .put("title", "monthly")
@@ -83,6 +89,7 @@ pub fn monthly(party_id: Int, currency: Currency, amount: Money, first_due_on: S
     .put("currency", currency)
     .put("amount", amount)
     .put("first_due_on", first_due_on)
+    .put("ends_on", ends_on)
     .finish()
 }
 
