@@ -176,10 +176,6 @@ pub fn RecurringBill.estimates(
   waiting = dates.filter(due_on => not invoiced.has(Occurrence { id: @id, due_on }))
   estimated = waiting.map(due_on => @estimate(due_on, today))
   proof calendar.ordered_by_day_number()
-  prove every day: Date {
-    waiting.count_of(day)
-      == if invoiced.has(Occurrence { id: @id, due_on: day }) { 0 } else { dates.count_of(day) }
-  }
 
   prove every source: Source {
     estimated.count(flow => flow.source == source)

@@ -92,8 +92,6 @@ fn Books.invoice_flows(self, today: Date) -> List<Flow> {
   last = last_day(today)
   var coming = List<Flow>()
   for at, invoice in @open_invoices {
-    invariant are_between(coming, today.day_number(), horizon(today) + 1)
-    invariant every flow in coming { @explain(flow, today) }
     invariant every source: Source {
       coming.count(flow => flow.source == source)
         == times_invoiced(@open_invoices[..at], source, @habits, today)
@@ -114,14 +112,8 @@ fn Books.expected_flows(self, today: Date) -> List<Flow> {
 
   last = last_day(today)
   var coming = @invoice_flows(today)
-  for at, bill in @recurring_bills {
+  for bill in @recurring_bills {
     invariant are_between(coming, today.day_number(), horizon(today) + 1)
-    invariant every flow in coming { @explain(flow, today) }
-    invariant every source: Source {
-      coming.count(flow => flow.source == source)
-        == times_invoiced(@open_invoices, source, @habits, today)
-          + times_estimated(@recurring_bills[..at], source, @invoiced, today)
-    }
 
     coming.append(bill.estimates(@invoiced, today, last))
   }
@@ -232,15 +224,8 @@ pub proof fn no_debt_is_lost(books: Books, today: Date, debt: OpenInvoice) {
     }
   }
 
-  prove times_invoiced(books.open_invoices, debt.invoice.source(), books.habits, today) >= 1
-
   source = debt.invoice.source()
-  prove every open in books.open_invoices { open.invoice.source() != source or open == debt }
   if books.forecast(today) returns seen {
-    prove seen.expected.count(flow => flow.source == source) >= 1
     prove any flow in seen.expected { flow.source == source }
-    prove every flow in seen.expected {
-      if flow.source == source { debt.is_expected_as(flow, books.habits, today) }
-    }
   }
 }

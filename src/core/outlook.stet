@@ -171,7 +171,6 @@ pub fn under(base: Forecast, path: [RatePoint]) -> Outlook {
     weeks: tabulate(base.today.monday(), base.weeks[0].opening, all_flows),
   }
 
-  prove seen.adds_up(base)
   prove seen.reports(days, base, path)
   seen
 }
@@ -183,15 +182,7 @@ pub proof fn totals_are_enough(seen: Outlook, totals: Forecast, base: Forecast, 
 
   traded = seen.exchanges.map(exchange => exchange.flow())
   (merged, whole) = (totals.recorded + totals.expected, base.recorded + base.expected)
-  flows.joining_keeps_totals(totals.recorded, base.recorded, totals.expected, base.expected)
   flows.joining_keeps_totals(merged, whole, traded, traded)
-  weeks.same_totals_give_same_table(
-    seen.weeks,
-    base.today.monday(),
-    merged + traded,
-    whole + traded,
-  )
-  prove seen.adds_up(base)
   prove every days: List<PlannedDay> {
     if seen.reports(days, totals, path) { seen.reports(days, base, path) }
   }

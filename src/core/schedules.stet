@@ -69,11 +69,9 @@ pub fn Schedule.due_dates_through(self, last: Date) -> List<Date> {
       dates.count_of(day) == Int(@periods_until(day) is some(periods) and 0 <= periods < dates.size)
     }
 
-    proof in_order_around(self, @due_date(dates.size))
     dates.push(@due_date(dates.size))
   }
 
-  proof in_order_around(self, @due_date(dates.size))
   dates
 }
 
@@ -92,17 +90,13 @@ pub fn Schedule.due_date_nearest(self, day: Date) -> Date {
   nearest = candidates.min_by(due => (time.days_between(day, due).abs(), due))
     else panic("a schedule doesn't end before its first due date")
 
-  proof calendar.ordered_by_day_number()
   prove every due in candidates { days_apart(day, nearest) <= days_apart(day, due) }
   prove every due: Date {
     if @is_due_on(due) and due <= horizon { candidates.has(due) }
-  } by {
-    prove candidates.count_of(due) == 1
   }
 
   // If the dates go on past the horizon, the last candidate is between `day` and all of those.
   spec latest = candidates[candidates.size - 1]
-  prove @periods_until(latest) == candidates.size - 1
   prove days_apart(day, nearest) <= days_apart(day, latest)
   prove every due: Date {
     if @is_due_on(due) and due > horizon {
@@ -110,7 +104,6 @@ pub fn Schedule.due_date_nearest(self, day: Date) -> Date {
     }
   } by {
     at_most_a_year_apart(self, latest, @due_date(candidates.size))
-    in_order(self, due, @due_date(candidates.size))
     in_order(self, due, latest)
   }
 
@@ -122,19 +115,6 @@ pub fn Schedule.due_date_nearest(self, day: Date) -> Date {
 proof fn in_order(schedule: Schedule, a: Date, b: Date) {
   claim if schedule.periods_until(a) is some(i) and schedule.periods_until(b) is some(j) {
     (i < j) == (a < b) and (i == j) == (a == b)
-  }
-
-  time.epoch_day_is_monotonic(a, b)
-  time.epoch_day_is_monotonic(b, a)
-}
-
-proof fn in_order_around(schedule: Schedule, a: Date) {
-  claim every b: Date {
-    if schedule.periods_until(a) is some(i) and schedule.periods_until(b) is some(j) {
-      (i < j) == (a < b) and (i == j) == (a == b)
-    }
-  } by {
-    in_order(schedule, a, b)
   }
 }
 

@@ -2,7 +2,7 @@
 import json { Json }
 import time { Date }
 import ./calendar { days_after, is_in_week }
-import ./flows { Category, Flow, have_same_totals, net_between, net_of_category, periods_add_up }
+import ./flows { Category, Flow, net_between, net_of_category }
 import ./money { Cash, Currency, Money }
 
 pub const week_count = 13
@@ -85,6 +85,7 @@ pub fn one_week(monday: Date, opening: Cash, flows: [Flow]) -> Week {
 
   var week = Week { starts_on: monday, opening, closing: opening }
   for at, flow in flows {
+    // The row is right for the flows so far.
     invariant week.starts_on == monday and week.opening == opening and week.is_right(flows[..at])
     invariant week.has_columns_of(flows[..at])
 
@@ -121,11 +122,6 @@ pub fn tabulate(monday: Date, opening: Cash, flows: [Flow]) -> List<Week> {
 
 // ## Lemmas
 
-pub proof fn same_totals_give_same_table(weeks: [Week], monday: Date, a: [Flow], b: [Flow]) {
-  require have_same_totals(a, b)
-  claim if is_table_of(weeks, monday, a) { is_table_of(weeks, monday, b) }
-}
-
 pub proof fn closing_is_running_total(
   weeks: [Week],
   monday: Date,
@@ -141,7 +137,6 @@ pub proof fn closing_is_running_total(
     == weeks[0].opening.get(currency).units
       + net_between(flows, first, first + 7 * (at + 1), currency)
 
-  periods_add_up(flows, first, first + 7 * at, first + 7 * (at + 1), currency)
   if at > 0 {
     closing_is_running_total(weeks, monday, flows, at - 1, currency)
   }
