@@ -66,22 +66,35 @@ Everyone who's signed in can `GET /summaries` and `GET /summaries/:id`, and inve
 
 ## What's checked
 
-Proved for all inputs, whenever an answer is given:
-- There are thirteen weeks, and each opens with exactly the last one's closing in each currency, with or without a scenario. A row adds up, and moves by just those of the table's flows that are dated in its week.
-- A recurring bill has no estimate for a due date that has an invoice, and has one for each of its other due dates. An unpaid debt of ours is always given a day, for all that's unpaid.
-- The due date that's chosen for a recurring bill's new invoice is the one that it names, or if it names none, is within three days of its own.
-- Cash on hand comes from a count and recorded flows alone. Unpaid money is never dated in the past, and a receipt that has missed its usual day gets no date.
-- A receipt is shifted by exactly its customer's lateness, which is the median of a history of three or more, and otherwise the typical delay.
-- A planned exchange buys just the missing dollars, creates no money, and loses less than a centavo. The shortfall is the first day of the thirteen weeks that can't be paid for, and there's none only if every day can be.
-- A review's causes, with its opening difference, add up exactly to its miss.
+### Proved
 
-Only tested:
-- All that feeds those rules: the SQL, sorting payments into each customer's history and the company's, the calendar of due dates, and gathering flows into a forecast. test/large_books.py compares the built server with a separate model.
-- That the date chosen for an invoice is one of its bill's, and is saved and kept. That an invoice within three days of a free date is accepted, and that a refused one changes nothing.
-- That a scenario's weekly table agrees with its daily plan, a shortfall's amount, and which reason a cause is given.
+These hold for all inputs, whenever an answer is given. The proofs start from the rows that were read from the database, and stop at the values that are then written as JSON.
+
+- **Weeks.** There are thirteen, and each opens with exactly the last one's closing in each currency, with or without a scenario. A row adds up, and each column is the total of just that week's `recorded` and `expected` flows of its kind, plus a scenario's `exchanges`.
+- **Cash on hand** comes from the latest count and recorded flows alone. `recorded` has each of this week's payments and movements once, and with any difference that a count found, leads from Monday's opening to `cash`. A customer's payment comes in and any other goes out, in its invoice's currency.
+- **`expected`** has exactly one flow for each open invoice whose day falls in the thirteen weeks, one for each due date up to their end that has no invoice, and no other. An invoice's flow is for all that's unpaid, and an estimate is for its bill's amount, each on its own day and in its own currency. So nothing is expected twice, and no debt is lost for being late. Those two assume that the rows that were read have distinct keys, and that a date which an open invoice replaces was read as invoiced.
+- **Overdue money.** Unpaid money is never dated in the past. A receipt that has missed its usual day is in no balance, and is listed in `overdue`.
+- **Due dates** are just the days that are a whole number of periods from a bill's first, up to its end. The one that's chosen for a new invoice is one of its bill's: the one that it names, or if it names none, one within three days of its own.
+- **Lateness.** A receipt is shifted by exactly the median of its own customer's history, if that has three invoices or more. Otherwise it's shifted by the median over all customers' invoices, or by 0 if there are none.
+- **Scenarios.** Each one that was read is planned day by day, at its own rates, from the forecast that's sent with it. Its `exchanges` are that plan's, and each of its weeks closes with what the plan leaves on Sunday. An exchange buys just the missing dollars or sells just enough, creates no money, and loses less than a centavo.
+- **The shortfall** is the first day that can't be paid for, and there's none only if every day can be. Its `week` is that day's, and `missing_ars` is what's lacking with no dollar left. No week of a scenario closes below zero before the shortfall.
+- **A review's** causes, with its opening difference, add up exactly to its miss. Each cause is what really moved for one source, such as an invoice, less what was forecast for it.
+
+### Only tested
+
+- The SQL that feeds those rules: which invoices are open and for how much, which are in a year's history, which dates are replaced, and which counts and payments are read. So is the saving of entries and corrections, and of the date chosen for an invoice.
+- That an invoice within three days of a free date is accepted, and that a refused one changes nothing.
+- That a week's forecast is saved and is the one that's reviewed, and which reason and rates a cause is given.
+- That a summary has its scenario's totals, and that an investor's replies don't depend on anything else in the books. src/secrecy.tests compares the routes' replies under two sets of books, but not how long they take.
 - That answers are given at all. Sums too large to hold get 422.
-- Roles, retries, simultaneous writes, and what a summary shows.
+- Roles, retries, simultaneous requests, today's date in Buenos Aires, and the JSON.
 
-Checked by the database at each write: an invoice isn't overpaid, a due date is replaced at most once, and a summary never changes.
+test/large_books.py enters and corrects large books on the built server, and compares its habits, forecasts, a summary and a review with a separate model. The review needs `psql`.
 
-Books with 48,000 invoices, 4,000 recurring bills and 50 scenarios are forecast in about a second, in under 100 MB.
+### Checked at run time
+
+The database checks at each write that an invoice isn't overpaid, that a due date is replaced at most once, and that a summary never changes.
+
+### Size
+
+Books with 54,000 invoices, 6,400 recurring bills and 50 scenarios are forecast or reviewed in about a second, in about 100 MB.
