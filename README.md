@@ -68,7 +68,7 @@ Everyone who's signed in can `GET /summaries` and `GET /summaries/:id`, and inve
 
 ### Proved
 
-These hold for all inputs, whenever an answer is given. The proofs start from the rows that were read from the database, and stop at the values that are then written as JSON.
+These hold for all inputs, whenever an answer is given. The proofs start from the books as src/books.stet reads them, and stop at the values that are then written as JSON.
 
 - **Weeks.** There are thirteen, and each opens with exactly the last one's closing in each currency, with or without a scenario. A row adds up, and each column is the total of just that week's `recorded` and `expected` flows of its kind, plus a scenario's `exchanges`.
 - **Cash on hand** comes from the latest count and recorded flows alone. `recorded` has each of this week's payments and movements once, and with any difference that a count found, leads from Monday's opening to `cash`. A customer's payment comes in and any other goes out, in its invoice's currency.
@@ -82,7 +82,7 @@ These hold for all inputs, whenever an answer is given. The proofs start from th
 
 ### Only tested
 
-- The SQL that feeds those rules: which invoices are open and for how much, which are in a year's history, which dates are replaced, and which counts and payments are read. So is the saving of entries and corrections, and of the date chosen for an invoice.
+- src/books.stet and the other SQL that feeds those rules: which invoices are open and for how much, which are in a year's history, which dates are replaced, and which counts and payments are read. So is the saving of entries and corrections, and of the date chosen for an invoice.
 - That an invoice within three days of a free date is accepted, and that a refused one changes nothing.
 - That a week's forecast is saved and is the one that's reviewed, and which reason and rates a cause is given.
 - That a summary has its scenario's totals, and that an investor's replies don't depend on anything else in the books. src/secrecy.tests compares the routes' replies under two sets of books, but not how long they take.
