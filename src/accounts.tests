@@ -1,5 +1,6 @@
 import keys
-import server/scenarios { anonymous }
+import tasks
+import server/scenarios { anonymous, wait }
 import ./scene { admin, join, with_server }
 
 with scenarios
@@ -34,5 +35,20 @@ test "the admin's token can't be replaced or revoked through the API" {
     expect admin().post("/accounts/1/token", "").status() == 201
     expect admin().delete("/accounts/1/token").status() == 204
     expect admin().get("/accounts").status() == 200
+  })
+}
+
+test "a founder who's being revoked can't issue themselves another token" {
+  with_server(() => {
+    flor = join("flor", :founder).with_slow_body(1s)
+    (issued, _) = tasks.all(
+      () => flor.post("/accounts/2/token", `{    }`),
+      () => {
+        wait(500ms)
+        expect admin().delete("/accounts/2/token").status() == 204
+      },
+    )
+
+    expect issued.status() == 401
   })
 }
