@@ -52,3 +52,40 @@ test "a founder who's being revoked can't issue themselves another token" {
     expect issued.status() == 401
   })
 }
+
+// This finds each route by itself, including those that are added later.
+test "no route serves a request whose token ended while it was being sent" {
+  with_server(() => {
+    flor = join("flor", :founder).with_slow_body(1s)
+    ending = each("DELETE", "POST")  // It's revoked, or replaced.
+    routes = scenarios.served_routes().filter(((_, pattern)) => pattern != "/healthz")
+    expect not routes.is_empty()
+
+    (replies, _) = tasks.all(
+      () => tasks.map(routes, ((method, pattern)) => {
+        path = pattern.replace(":id", "2").replace(":day", "2027-03-01")
+        (method, path, flor.call(method, path, `{    }`).status())
+      }),
+      () => {
+        wait(500ms)
+        expect admin().call(ending, "/accounts/2/token", "").status() < 300
+      },
+    )
+    expect replies.filter(((_, _, status)) => status != 401) == []
+  })
+}
+
+test "whichever comes first, no token is left to a founder who renews theirs as it's revoked" {
+  set_time_limit(120s)
+  with_server(() => {
+    flor = join("flor", :founder)
+    (renewed, revoked) = simulate(only: [], () => {
+      tasks.all(() => flor.post("/accounts/2/token", ""), () => admin().delete("/accounts/2/token"))
+    })
+
+    expect revoked.status() == 204 and flor.get("/accounts").status() == 401
+    if renewed.status() != 401 {
+      expect scene.with_token("flor", renewed.text_at("token")).get("/accounts").status() == 401
+    }
+  })
+}
