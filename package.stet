@@ -8,5 +8,8 @@ limits src/main.stet
   // One file says which rows a statement can reach. Plain SQL can reach any.
   only src/access may use server/tables
   only src/reviews may use src/access.founder_for_job
-  only src/summaries may use http.SignedIn.admit, src/access.summaries
+  only src/summaries may use src/access.summaries
   nobody may use db.unchecked
+
+  // A route takes one of src/access's callers, which check that its token is still good.
+  nobody may use http.SignedIn.admit, verbs.HasRole.admit

@@ -1,10 +1,12 @@
 // Who is calling, and which tables they may reach. A statement can't name a table, and has to take
 // it from one of these functions, each of which asks for a caller in the right role.
 
+import error
 import json { Json }
 import keys
 import sql { Row }
 import server/auth
+import server/db { Tx }
 import server/http { SignedIn }
 import server/row_ids
 import server/tables
@@ -18,23 +20,39 @@ pub type Role = investor | bookkeeper | founder
 pub Role is Json
 pub Role is Row
 
+// Who signed in, and with which stored token. ADMIN_TOKEN has no hash.
+pub type User { account_id: Int, token_hash: [u8; 32]? }
+
+// An investor, or anyone else who's signed in.
+pub check Investor {}
+
+pub Investor is verbs.Caller<User> {
+  checks = ["token"]
+  fn admit(take by: SignedIn<User>, _given: (), edit tx: Tx) -> Investor {
+    by.id.check_token(edit tx)
+    Investor {}
+  }
+}
+
 // A bookkeeper, or a founder.
 pub check Bookkeeper {}
 
-pub Bookkeeper is verbs.Caller<Text> {
-  checks = ["bookkeeper"]
+pub Bookkeeper is verbs.Caller<User> {
+  checks = ["token", "bookkeeper"]
   role = Int(Role.bookkeeper)
-  fn admit(take _by: SignedIn<Text>, _given: (), edit _tx: verbs.NoDatabase) -> Bookkeeper {
+  fn admit(take by: SignedIn<User>, _given: (), edit tx: Tx) -> Bookkeeper {
+    by.id.check_token(edit tx)
     Bookkeeper {}
   }
 }
 
 pub check Founder {}
 
-pub Founder is verbs.Caller<Text> {
-  checks = ["bookkeeper", "founder"]
+pub Founder is verbs.Caller<User> {
+  checks = ["token", "bookkeeper", "founder"]
   role = Int(Role.founder)
-  fn admit(take _by: SignedIn<Text>, _given: (), edit _tx: verbs.NoDatabase) -> Founder {
+  fn admit(take by: SignedIn<User>, _given: (), edit tx: Tx) -> Founder {
+    by.id.check_token(edit tx)
     Founder {}
   }
 }
@@ -45,24 +63,36 @@ pub fn Founder.as_bookkeeper(self) -> Bookkeeper { Bookkeeper {} }
 pub fn founder_for_job() -> Founder { Founder {} }
 
 // The first migration adds this account, which is a founder's.
-const admin_id: Str = "1"
+const admin = User { account_id: 1, token_hash: none }
 
 data TokenOwner is Row { id: Int, role: Role }
 
+fn id_as_text(user: User) -> Text { "{user.account_id}" }
+
 // The admin's token is a setting. Every other is stored, as its hash.
-pub fn sign_in(request: http.SignInRequest, admin_token: keys.Key) -> auth.SignIn<Text> {
+pub fn sign_in(request: http.SignInRequest, admin_token: keys.Key) -> auth.SignIn<User> {
   proof = auth.verify_key("ADMIN_TOKEN", request.bearer(), admin_token) catch e {
     return auth.key_unavailable(e)
   }
 
   if proof is not none {
-    return auth.by_proof_lookup(proof, _ => :found(copy admin_id, Int(Role.founder)))
+    return auth.by_proof_lookup_with_id(proof, _ => :found(admin, Int(Role.founder)), id_as_text)
   }
 
-  auth.by_hash(request.bearer(), hash => {
-    owner = Accounts.whole().find_by_token<TokenOwner>("token_hash", hash) else return :unknown
-    :found("{owner.id}", Int(owner.role))
-  })
+  auth.by_hash_with_id(request.bearer(), find_user, id_as_text)
+}
+
+fn find_user(take hash: [u8; 32]) -> auth.LookupResult<User> {
+  owner = Accounts.whole().find_by_token<TokenOwner>("token_hash", hash) else return :unknown
+  :found(User { account_id: owner.id, token_hash: hash }, Int(owner.role))
+}
+
+// A token can be revoked after its request has signed in, so the transaction looks for it again.
+fn User.check_token(self, edit tx: Tx) {
+  hash = @token_hash else return
+  if tx.one<Int>("select id from {Accounts.rows()} where token_hash = {hash}") is none {
+    fail error.new(401, "that token has been revoked or replaced")
+  }
 }
 
 // ## Accounts
@@ -168,4 +198,4 @@ pub Summaries is row_ids.Table {
 pub fn summaries(_: Founder) -> sql.Writable<Summaries, sql.Everyone> { Summaries.rows() }
 
 // This is all that an investor can reach.
-pub fn published(_: SignedIn<Text>) -> sql.Rows<Summaries> { Summaries.rows().read_only() }
+pub fn published(_: Investor) -> sql.Rows<Summaries> { Summaries.rows().read_only() }

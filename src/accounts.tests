@@ -79,8 +79,15 @@ test "whichever comes first, no token is left to a founder who renews theirs as 
   set_time_limit(120s)
   with_server(() => {
     flor = join("flor", :founder)
+    head_start = each(0ms, 50ms)
     (renewed, revoked) = simulate(only: [], () => {
-      tasks.all(() => flor.post("/accounts/2/token", ""), () => admin().delete("/accounts/2/token"))
+      tasks.all(
+        () => flor.post("/accounts/2/token", ""),
+        () => {
+          if head_start > 0ms { wait(head_start) }
+          admin().delete("/accounts/2/token")
+        },
+      )
     })
 
     expect revoked.status() == 204 and flor.get("/accounts").status() == 401

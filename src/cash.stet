@@ -15,7 +15,7 @@ import ./core/ledger { Count }
 import ./core/money { Cash, Money, SignedAmount }
 import ./inputs { Name, Paging }
 
-pub fn add_routes(edit router: http.Router<Text>) {
+pub fn add_routes(edit router: http.Router<access.User>) {
   router.query("GET /cash", show_cash)
   router.read("GET /cash/counts", list_counts)
   router.change("PUT /cash/counts/:day", set_count)

@@ -12,7 +12,7 @@ import ./core/outlook { Outlook }
 import ./inputs
 import ./rate_paths { Scenario }
 
-pub fn add_routes(edit router: http.Router<Text>) { router.query("GET /forecast", current) }
+pub fn add_routes(edit router: http.Router<access.User>) { router.query("GET /forecast", current) }
 
 pub data ScenarioOutlook { id: Int, name: Text, outlook: Flat<Outlook> }
 pub data Report is Json { base: Flat<Forecast>, scenarios: List<ScenarioOutlook> }

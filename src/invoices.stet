@@ -15,7 +15,7 @@ import ./parties
 import ./payments { NewPayment }
 import ./recurring
 
-pub fn add_routes(edit router: http.Router<Text>) {
+pub fn add_routes(edit router: http.Router<access.User>) {
   router.read("GET /invoices", list_invoices)
   router.query("GET /invoices/:id", find_invoice)
   router.change("POST /invoices", add_invoice)

@@ -21,7 +21,7 @@ import ./recurring
 import ./reviews
 import ./summaries
 
-fn add_routes(edit router: http.Router<Text>) {
+fn add_routes(edit router: http.Router<access.User>) {
   accounts.add_routes(edit router)
   parties.add_routes(edit router)
   invoices.add_routes(edit router)

@@ -12,7 +12,7 @@ import ./core/flows { PartyKind }
 import ./core/habits { Habit }
 import ./inputs { Name, Paging }
 
-pub fn add_routes(edit router: http.Router<Text>) {
+pub fn add_routes(edit router: http.Router<access.User>) {
   router.read("GET /parties", list_parties)
   router.change("POST /parties", add_party)
   router.change("PATCH /parties/:id", rename_party)

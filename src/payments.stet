@@ -12,7 +12,7 @@ import ./core/calendar { Day }
 import ./core/money { Money, PositiveAmount }
 import ./inputs { Paging }
 
-pub fn add_routes(edit router: http.Router<Text>) {
+pub fn add_routes(edit router: http.Router<access.User>) {
   router.query("GET /invoices/:id/payments", list_payments)
   router.change("POST /invoices/:id/payments", add_payment)
   router.change("DELETE /payments/:id", delete_payment)

@@ -11,7 +11,7 @@ import ./access { Founder, Scenarios }
 import ./core/rates { RatePoint, rate_on }
 import ./inputs { Name, invalid }
 
-pub fn add_routes(edit router: http.Router<Text>) {
+pub fn add_routes(edit router: http.Router<access.User>) {
   router.query("GET /scenarios", list_scenarios)
   router.change("POST /scenarios", add_scenario)
   router.change("PUT /scenarios/:id", replace_scenario)

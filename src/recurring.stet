@@ -15,7 +15,7 @@ import ./core/schedules { Period, Schedule }
 import ./inputs { Name, Paging, invalid }
 import ./parties
 
-pub fn add_routes(edit router: http.Router<Text>) {
+pub fn add_routes(edit router: http.Router<access.User>) {
   router.read("GET /recurring", list_bills)
   router.change("POST /recurring", add_bill)
   router.change("PATCH /recurring/:id", change_bill)

@@ -18,7 +18,7 @@ import ./core/review { Prediction, Review }
 import ./forecasts
 import ./inputs { invalid }
 
-pub fn add_routes(edit router: http.Router<Text>) {
+pub fn add_routes(edit router: http.Router<access.User>) {
   router.change("POST /forecast/snapshot", save_snapshot)
   router.query("GET /forecast/review", show_review)
   router.background(() => jobs_sql.every("save the week's forecast", 1h, save_if_missing))

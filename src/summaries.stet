@@ -5,17 +5,17 @@ import json { Json }
 import sql { Row }
 import time { Date }
 import server/db { Page, Tx }
-import server/http { Created, SignedIn }
+import server/http { Created }
 import server/row
 import server/row_ids { Id }
 import server/verbs { Verbs }
-import ./access { Founder, Summaries }
+import ./access { Founder, Investor, Summaries }
 import ./core/money { Cash }
 import ./core/outlook { Shortfall }
 import ./forecasts
 import ./inputs { Paging, invalid }
 
-pub fn add_routes(edit router: http.Router<Text>) {
+pub fn add_routes(edit router: http.Router<access.User>) {
   router.read("GET /summaries", list_summaries)
   router.query("GET /summaries/:id", show_summary)
   router.change("POST /summaries", publish)
@@ -37,12 +37,12 @@ data Summary is Json, Row {
   figures: json.AsText<Figures>,
 }
 
-fn list_summaries(caller: SignedIn<Text>, paging: Paging) -> Page<Summary> {
-  db.page<Summary>(access.published(caller), "id desc", paging.page())
+fn list_summaries(investor: Investor, paging: Paging) -> Page<Summary> {
+  db.page<Summary>(access.published(investor), "id desc", paging.page())
 }
 
-fn show_summary(caller: SignedIn<Text>, edit tx: Tx, id: Int) -> Summary {
-  error.found(tx.find<Summary>(access.published(caller), id))
+fn show_summary(investor: Investor, edit tx: Tx, id: Int) -> Summary {
+  error.found(tx.find<Summary>(access.published(investor), id))
 }
 
 type Note = Text where it.char_count() <= 5000
