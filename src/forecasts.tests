@@ -102,3 +102,34 @@ test "a bill is counted once in forecasts that are made while it's being invoice
     expect shown().json_at("cash.usd") == "820.00" and shown().int_at("expected.size") == 1
   })
 }
+
+// ## A forecast that's made as midnight passes
+
+// Makes entries just after Monday ends, and returns to just before. A forecast sees that if its own
+// server's clock is behind, or if it read the clock and then waited for the database.
+fn just_after_midnight(enter: fn()) {
+  scenarios.move_clock(18h + 1m)
+  enter()
+  scenarios.move_clock(-2m)
+}
+
+test "a debt isn't lost for being paid on a day that the forecast hasn't reached" {
+  with_server(() => {
+    count_cash("2027-03-01", 1000, 0)
+    wages = invoice(add_party("Team", :payroll), "Feb", :ars, 400, "2027-03-01")
+    id = add(admin(), "/invoices", wages.finish())
+    just_after_midnight(() => { expect pay(id, 400, "2027-03-02").status() == 201 })
+    expect shown().json_at("weeks.0.closing.ars") == "600.00"
+  })
+}
+
+test "a scenario that starts on a day that the forecast hasn't reached is at its first rate" {
+  with_server(() => {
+    count_cash("2027-03-01", 5000, -1)
+    rising = scene.scenario("rising", [("2027-04-01", 2000), ("2027-03-02", 1500)])
+    just_after_midnight(() => { _ = add(admin(), "/scenarios", rising) })
+    expect shown().status() == 200
+    expect shown().json_at("scenarios.0.exchanges")
+      == `[{"day":"2027-03-01","rate":1500.0000,"amount":{"ars":-1500.00,"usd":1.00}}]`
+  })
+}
