@@ -133,3 +133,35 @@ test "a scenario that starts on a day that the forecast hasn't reached is at its
       == `[{"day":"2027-03-01","rate":1500.0000,"amount":{"ars":-1500.00,"usd":1.00}}]`
   })
 }
+
+type Entry = receive(Part) | spend(Part) | move
+type Part = half | whole
+type Entries = List<Entry> where it.size <= 5
+
+// One that would overpay is refused.
+fn pay_on_tuesday(invoice_id: Int, part: Part) {
+  _ = pay(invoice_id, if part == :half { 50 } else { 100 }, "2027-03-02")
+}
+
+test "no money that moves tomorrow changes today's cash, habits or forecast" (entries: Entries) {
+  set_time_limit(120s)
+  with_server(() => {
+    count_cash("2027-03-01", 1000, 0)
+    (acme, cloud) = (add_party("Acme", :customer), add_party("Cloud", :supplier))
+    sale = add(admin(), "/invoices", invoice(acme, "A", :ars, 100, "2027-03-01").finish())
+    debt = add(admin(), "/invoices", invoice(cloud, "C", :usd, 100, "2027-03-01").finish())
+    paths = ["/cash", "/habits", "/forecast"]
+    before = paths.map(path => admin().get(path).body)
+    just_after_midnight(() => {
+      for entry in entries {
+        match entry {
+          :receive(part) => pay_on_tuesday(sale, part)
+          :spend(part) => pay_on_tuesday(debt, part)
+          :move => _ = add(admin(), "/cash/movements", `{"day":"2027-03-02","note":"x","ars":7}`)
+        }
+      }
+    })
+
+    for i, path in paths { expect admin().get(path).body == before[i] }
+  })
+}

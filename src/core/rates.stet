@@ -25,6 +25,7 @@ pub spec fn is_rate_on(rate: Rate, path: [RatePoint], day: Date) -> Bool {
 }
 
 pub fn rate_on(path: [RatePoint], day: Date) -> Rate? {
+  claim (result is none) == path.is_empty()
   claim (result is none) == path.all(point => point.starts_on.day_number() > day.day_number())
   claim if result is some(rate) { is_rate_on(rate, path, day) }
 
