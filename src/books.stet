@@ -49,11 +49,12 @@ pub fn habits_on(keeper: Bookkeeper, edit tx: Tx, today: Date) -> Habits {
     where party.kind = 'customer'
     group by invoice.id, invoice.party_id, invoice.due_on, invoice.amount
     having sum(payment.amount) = invoice.amount
-      and max(payment.paid_on) >= {days_after(today, -habits.history_days)}
+      and max(payment.paid_on) between {days_after(today, -habits.history_days)} and {today}
     """))
 }
 
-fn open_invoices(keeper: Bookkeeper, edit tx: Tx) -> List<OpenInvoice> {
+// At midnight, a payment can be later than `today`. It isn't in the cash yet, so it's still owed.
+fn open_invoices(keeper: Bookkeeper, edit tx: Tx, today: Date) -> List<OpenInvoice> {
   tx.all<OpenInvoice>("""
     select invoice.id as invoice_id, party.name, party.kind, invoice.number, invoice.currency,
       invoice.recurring_id, invoice.replaces, invoice.party_id, invoice.due_on,
@@ -61,7 +62,8 @@ fn open_invoices(keeper: Bookkeeper, edit tx: Tx) -> List<OpenInvoice> {
     from {access.invoices(keeper)}
     join {access.parties(keeper)} on party.id = invoice.party_id
     left join (
-      select invoice_id, sum(amount) as amount from {access.payments(keeper)} group by invoice_id
+      select invoice_id, sum(amount) as amount from {access.payments(keeper)}
+      where paid_on <= {today} group by invoice_id
     ) paid on paid.invoice_id = invoice.id
     where invoice.amount > coalesce(paid.amount, 0) order by invoice.due_on, invoice.id
     """)
@@ -72,7 +74,7 @@ pub fn read(keeper: Bookkeeper, edit tx: Tx, today: Date) -> Books? {
   Books {
     ledger: try ledger_from(keeper, edit tx, today.monday()),
     habits: habits_on(keeper, edit tx, today),
-    open_invoices: open_invoices(keeper, edit tx),
+    open_invoices: open_invoices(keeper, edit tx, today),
     recurring_bills: tx.all<RecurringBill>("""
       select recurring.*, party.name, party.kind from {access.recurring_bills(keeper)}
       join {access.parties(keeper)} on party.id = recurring.party_id order by recurring.id

@@ -8,7 +8,7 @@ import server/row
 import server/row_ids { Id }
 import server/verbs { Verbs }
 import ./access { Founder, Scenarios }
-import ./core/rates { RatePoint, rate_on }
+import ./core/rates { RatePoint }
 import ./inputs { Name, invalid }
 
 pub fn add_routes(edit router: http.Router<access.User>) {
@@ -43,7 +43,8 @@ fn list_scenarios(founder: Founder, edit tx: Tx) -> Listing {
 }
 
 fn save_rates(founder: Founder, edit tx: Tx, id: Id<Scenarios>, new: NewScenario) -> Scenario {
-  if rate_on(new.rates, inputs.today()) is none {
+  today = inputs.today()
+  if not new.rates.any(point => point.starts_on <= today) {
     fail invalid("rates", "needs one that starts today or earlier")
   }
 

@@ -55,7 +55,7 @@ fn plan_day(day: Date, opening: Cash, expected: [Flow], path: [RatePoint]) -> Pl
     result.day == day and result.follows(opening, expected, path) and result.is_covered()
   }
 
-  rate = rate_on(path, day) else panic("a path is only saved once its first rate has begun")
+  rate = rate_on(path, day) else panic("a path is only saved if it has a rate")
   balance = opening.plus(total_between(expected, day, days_after(day, 1)))
   trade = covering_trade(balance, rate)
   PlannedDay { day, rate, balance, trade, closing: balance.plus(trade) }

@@ -10,7 +10,8 @@ pub type PesosPerDollar = Decimal(4)
 // A rate under 1 would be one that's been entered upside down.
 pub type Rate = PesosPerDollar where 1 <= it <= 1_000_000
 
-// A rate holds from its day until the next point's.
+// A rate holds from its day until the next point's. The first also holds before its day, since a
+// forecast that's made at midnight can see a path that was saved just after.
 pub data RatePoint { starts_on: Day, rate: Rate }
 pub RatePoint is Json
 pub RatePoint is Row
@@ -18,19 +19,23 @@ pub RatePoint is Row
 pub spec fn is_rate_on(rate: Rate, path: [RatePoint], day: Date) -> Bool {
   any point in path {
     start = point.starts_on.day_number()
-    point.rate == rate and start <= day.day_number() and every other in path {
-      not (start < other.starts_on.day_number() <= day.day_number())
+    point.rate == rate and every other in path {
+      if start <= day.day_number() {
+        not (start < other.starts_on.day_number() <= day.day_number())
+      } else {
+        start <= other.starts_on.day_number()
+      }
     }
   }
 }
 
 pub fn rate_on(path: [RatePoint], day: Date) -> Rate? {
   claim (result is none) == path.is_empty()
-  claim (result is none) == path.all(point => point.starts_on.day_number() > day.day_number())
   claim if result is some(rate) { is_rate_on(rate, path, day) }
 
   begun = path.filter(point => point.starts_on.day_number() <= day.day_number())
-  begun.max_by(point => point.starts_on.day_number())?.rate
+  if begun.max_by(point => point.starts_on.day_number()) is some(latest) { return latest.rate }
+  path.min_by(point => point.starts_on.day_number())?.rate
 }
 
 // The exact worth of both currencies together, in millionths of a peso.

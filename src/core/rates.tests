@@ -17,7 +17,7 @@ test "a rate holds until the next one, whatever order they're in" {
     RatePoint { starts_on: date("2027-04-01"), rate: 2000 },
     RatePoint { starts_on: date("2027-03-01"), rate: 1500 },
   ]
-  expect rate_on(path, date("2027-02-28")) is none
+  expect rate_on(path, date("2027-02-28")) == 1500
   expect rate_on(path, date("2027-03-31")) == 1500
   expect rate_on(path, date("2027-04-01")) == 2000 and rate_on(path, date("2099-01-01")) == 2000
 }
