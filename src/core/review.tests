@@ -60,3 +60,12 @@ test "dearer dollars show both rates" {
     and cause.forecast_rate == 1000
     and cause.actual_rate == 1250
 }
+
+fn exchange(day: Str, ars: Money, usd: Money) -> Flow {
+  Flow { ..flow(day, :exchange, ars, usd), source: :exchange }
+}
+
+test "a week that bought at 1,500 and sold at 1,450 has a rate between those" {
+  traded = [exchange("2027-03-02", -1_500_000, 1000), exchange("2027-03-04", 1_305_000, -900)]
+  expect reviewed([], traded).causes[0].actual_rate == 1476.3158
+}
