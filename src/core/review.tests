@@ -69,3 +69,38 @@ test "a week that bought at 1,500 and sold at 1,450 has a rate between those" {
   traded = [exchange("2027-03-02", -1_500_000, 1000), exchange("2027-03-04", 1_305_000, -900)]
   expect reviewed([], traded).causes[0].actual_rate == 1476.3158
 }
+
+type Dollars = Int where 1 <= it <= 100_000
+type WholeRate = Int where 1 <= it <= 1_000_000
+data Trade { dollars: Dollars, rate: WholeRate, is_sale: Bool, is_next_week: Bool }
+
+fn Trade.flow(self) -> Flow {
+  bought: Int = if @is_sale { -@dollars } else { @dollars }
+  day = if @is_next_week { "2027-03-08" } else { "2027-03-07" }
+  exchange(day, Money(-bought * @rate), Money(bought))
+}
+
+fn expect_traded_at(shown: PesosPerDollar?, trades: [Trade]) {
+  paid = trades.filter(trade => not trade.is_next_week).map(trade => PesosPerDollar(trade.rate))
+  expect (shown is none) == paid.is_empty()
+  if shown is some(rate) {
+    expect paid.any(other => other <= rate) and paid.any(other => other >= rate)
+  }
+}
+
+test "a review shows no rate outside those of the week's own exchanges" (
+  planned: List<Trade>,
+  made: List<Trade>,
+) {
+  miscounted = Flow { ..flow("2027-03-07", :other, -500, 0.01), source: :cash_count }
+  found =
+    reviewed(planned.map(trade => trade.flow()), made.map(trade => trade.flow()) + [miscounted])
+  for cause in found.causes {
+    if cause.source == :exchange {
+      expect_traded_at(cause.forecast_rate, planned)
+      expect_traded_at(cause.actual_rate, made)
+    } else {
+      expect cause.forecast_rate is none and cause.actual_rate is none
+    }
+  }
+}
