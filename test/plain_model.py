@@ -197,8 +197,10 @@ def key_of(source):
     return source["type"], source.get("id"), source.get("due_on")
 
 
-def rate_of(amount):
-    return round(abs(Fraction(amount["ars"]) / amount["usd"]), 4) if amount["ars"] * amount["usd"] < 0 else None
+def rate_of(flows):
+    trades = [flow["amount"] for flow in flows if flow["category"] == "exchange"]
+    pesos, dollars = (sum(abs(trade[currency]) for trade in trades) for currency in CURRENCIES)
+    return round(Fraction(pesos) / dollars, 4) if trades else None
 
 
 def review(books, saved, exchanges):
@@ -229,7 +231,7 @@ def review(books, saved, exchanges):
             by_source[key_of(flow["source"])][side].append(flow)
     for key, (planned, moved) in by_source.items():
         if net(planned) != net(moved):
-            rates = {"forecast_rate": rate_of(net(planned)), "actual_rate": rate_of(net(moved))}
+            rates = {"forecast_rate": rate_of(planned), "actual_rate": rate_of(moved)}
             causes.append({
                 "reason": reason_for(key, planned, moved), "source": (planned + moved)[0]["source"],
                 "forecast": net(planned), "actual": net(moved), "difference": less(net(moved), net(planned)),

@@ -132,8 +132,14 @@ fn add_side(edit tallies: Map<Source, Tally>, side: Side, flows: [Flow], monday:
 
 // ## Naming the reasons
 
-// What else is known of a source that's on only one side.
-data Hints { expected_later: Set<Source>, overdue: Set<Source>, settled_before: Set<Source> }
+// What a source's totals can't tell.
+data Hints {
+  expected_later: Set<Source>,
+  overdue: Set<Source>,
+  settled_before: Set<Source>,
+  forecast_rate: PesosPerDollar?,
+  actual_rate: PesosPerDollar?,
+}
 
 fn reason_for(source: Source, tally: Tally, hints: Hints) -> Reason {
   if source == :exchange { return :exchange_differed }
@@ -148,10 +154,15 @@ fn reason_for(source: Source, tally: Tally, hints: Hints) -> Reason {
   if tally.category == :receipts { :not_received } else { :not_paid }
 }
 
-// The rate of a week's exchanges taken together.
-fn net_rate(amount: Cash) -> PesosPerDollar? {
-  if not amount.is_exchange() { return none }
-  (try PesosPerDollar.from_ratio(amount.ars.units, amount.usd.units, :half_even)).abs()
+// The mean price of the dollars that were bought or sold in a week, if any were.
+fn mean_rate(flows: [Flow], monday: Date) -> PesosPerDollar? {
+  var traded = Cash {}
+  for flow in flows {
+    if flow.source != :exchange or not is_in_week(flow.day, monday) { continue }
+    traded = traded.plus(Cash { ars: flow.amount.ars.abs(), usd: flow.amount.usd.abs() })
+  }
+
+  PesosPerDollar.from_ratio(traded.ars.units, traded.usd.units, :half_even)
 }
 
 fn cause_of(source: Source, tally: Tally, hints: Hints) -> Cause {
@@ -162,8 +173,8 @@ fn cause_of(source: Source, tally: Tally, hints: Hints) -> Cause {
     forecast: tally.forecast,
     actual: tally.actual,
     difference: tally.actual.minus(tally.forecast),
-    forecast_rate: net_rate(tally.forecast),
-    actual_rate: net_rate(tally.actual),
+    forecast_rate: if source == :exchange { hints.forecast_rate } else { none },
+    actual_rate: if source == :exchange { hints.actual_rate } else { none },
   }
 }
 
@@ -235,7 +246,14 @@ pub fn compare(predicted: Prediction, happened: Actuals, settled_before: Set<Sou
   add_side(edit tallies, :actual, happened.flows, monday)
 
   later = predicted.flows.filter(flow => not is_in_week(flow.day, monday)).map(flow => flow.source)
-  hints = Hints { expected_later: Set.of(later), overdue: predicted.overdue, settled_before }
+  hints = Hints {
+    expected_later: Set.of(later),
+    overdue: predicted.overdue,
+    settled_before,
+    forecast_rate: mean_rate(predicted.flows, monday),
+    actual_rate: mean_rate(happened.flows, monday),
+  }
+
   forecast = one_week(monday, predicted.opening, predicted.flows)
   actual = one_week(monday, happened.opening, happened.flows)
   Review {
