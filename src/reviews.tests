@@ -69,3 +69,15 @@ test "a payment that's entered late corrects the opening, and isn't called missi
       and found.json_at("miss.ars") == "0.00"
   })
 }
+
+test "a debt that turns out to have been paid over a year ago isn't called unpaid" {
+  with_server(() => {
+    count_cash("2027-03-01", 1000, 0)
+    forgotten = invoice(add_party("Cloud", :supplier), "C-1", :ars, 70, "2026-01-05")
+    id = add(admin(), "/invoices", forgotten.finish())
+    expect admin().post("/forecast/snapshot", "").status() == 204
+    expect pay(id, 70, "2026-01-05").status() == 201
+    scenarios.move_clock(24h * 7)
+    expect reasons(admin().get("/forecast/review")) == ["settled_before_the_week"]
+  })
+}
