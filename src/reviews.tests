@@ -1,5 +1,8 @@
 import keys
 import server/scenarios { Reply, wait }
+import ./core/calendar { days_after }
+import ./core/flows { PartyKind }
+import ./core/samples { date }
 import ./scene { add, add_party, admin, count_cash, invoice, monthly, pay, skip_days, with_server }
 
 with scenarios
@@ -79,5 +82,35 @@ test "a debt that turns out to have been paid over a year ago isn't called unpai
     expect pay(id, 70, "2026-01-05").status() == 201
     scenarios.move_clock(24h * 7)
     expect reasons(admin().get("/forecast/review")) == ["settled_before_the_week"]
+  })
+}
+
+type DaysAgo = Int where 1 <= it <= 9921  // As far as 2000-01-01.
+data OldPayment { kind: PartyKind, days_ago: DaysAgo, is_in_full: Bool }
+type OldPayments = List<OldPayment> where it.size <= 5
+
+test "an invoice is called unpaid just if some of it is, however long ago it was paid" (
+  payments: OldPayments,
+) {
+  set_time_limit(120s)
+  with_server(() => {
+    count_cash("2027-03-01", 1000, 0)
+    var ids = List<Int>()
+    for i, paid in payments {
+      body = invoice(add_party("{i}", paid.kind), "1", :ars, 70, "2027-03-03")
+      ids.push(add(admin(), "/invoices", body.finish()))
+    }
+
+    expect admin().post("/forecast/snapshot", "").status() == 204
+    var wanted = List<Text>()
+    for i, paid in payments {
+      paid_on = days_after(date("2027-03-01"), -paid.days_ago)
+      expect pay(ids[i], if paid.is_in_full { 70 } else { 69 }, "{paid_on}").status() == 201
+      unpaid = if paid.kind == :customer { "not_received" } else { "not_paid" }
+      wanted.push(if paid.is_in_full { "settled_before_the_week" } else { unpaid })
+    }
+
+    scenarios.move_clock(24h * 7)
+    expect reasons(admin().get("/forecast/review")) == wanted
   })
 }
