@@ -86,7 +86,7 @@ pub fn read(keeper: Bookkeeper, edit tx: Tx, today: Date) -> Books? {
   }
 }
 
-// Returns the invoices that were paid in full in the year before `day`.
+// Returns the invoices that were paid in full before `day`.
 pub fn settled_before(keeper: Bookkeeper, edit tx: Tx, day: Date) -> Set<Source> {
   settled = tx.all<InvoiceRef>("""
     select invoice.id as invoice_id, party.name, party.kind, invoice.number, invoice.currency,
@@ -97,8 +97,7 @@ pub fn settled_before(keeper: Bookkeeper, edit tx: Tx, day: Date) -> Set<Source>
       select invoice_id, sum(amount) as amount, max(paid_on) as last_day
       from {access.payments(keeper)} group by invoice_id
     ) paid on paid.invoice_id = invoice.id
-    where paid.amount = invoice.amount
-      and paid.last_day >= {days_after(day, -365)} and paid.last_day < {day}
+    where paid.amount = invoice.amount and paid.last_day < {day}
     """)
   Set.of(settled.map(invoice => invoice.source()))
 }
