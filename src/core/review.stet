@@ -200,6 +200,13 @@ fn causes_of(tallies: Map<Source, Tally>, hints: Hints) -> List<Cause> {
     }
   }
 
+  claim every source: Source {
+    if succeeds {
+      result.count(cause => cause.source == source)
+        == Int(tallies.get(source) is some(tally) and tally.actual != tally.forecast)
+    }
+  }
+
   var causes = List<Cause>()
   for source, tally in tallies {
     if tally.actual != tally.forecast { causes.push(cause_of(source, tally, hints)) }
@@ -212,6 +219,11 @@ spec fn Review.adds_up(self, currency: Currency) -> Bool {
   miss = @miss.get(currency)
   miss == @actual.closing.get(currency) - @forecast.closing.get(currency)
     and miss.units == @opening_difference.get(currency).units + explained(@causes, currency)
+}
+
+spec fn Prediction.missed(self, source: Source, happened: [Flow]) -> Bool {
+  net_for(source, @flows, @monday, :ars) != net_for(source, happened, @monday, :ars)
+    or net_for(source, @flows, @monday, :usd) != net_for(source, happened, @monday, :usd)
 }
 
 // `settled_before` has the invoices that turn out to have been paid before the week began.
@@ -237,6 +249,14 @@ pub fn compare(predicted: Prediction, happened: Actuals, settled_before: Set<Sou
       is_total_for(cause.forecast, cause.source, predicted.flows, predicted.monday)
         and is_total_for(cause.actual, cause.source, happened.flows, predicted.monday)
         and cause.is_a_difference()
+    }
+  }
+
+  // Each thing that went otherwise is told once, even if another made up for it.
+  claim every source: Source {
+    if succeeds {
+      result.causes.count(cause => cause.source == source)
+        == Int(predicted.missed(source, happened.flows))
     }
   }
 
