@@ -70,14 +70,25 @@ pub data Overdue {
 
 pub Overdue is Json { writes_null = true }
 
+pub spec fn OpenInvoice.is_overdue(self, today: Date) -> Bool {
+  @invoice.kind == :customer and @due_on.day_number() < today.day_number()
+}
+
+pub spec fn OpenInvoice.is_listed_as(self, late: Overdue, habits: Habits, today: Date) -> Bool {
+  usual = @usual_day(habits, today)
+  late.invoice_id == @invoice.invoice_id
+    and late.currency == @invoice.currency
+    and late.unpaid == @unpaid
+    and late.due_on == @due_on
+    and match late.expected_on {
+      some(day) => day.day_number() == usual and usual >= today.day_number()
+      none => usual < today.day_number()
+    }
+}
+
 pub fn OpenInvoice.overdue(self, habits: Habits, today: Date) -> Overdue? {
-  claim (result is not none)
-    == (@invoice.kind == :customer and @due_on.day_number() < today.day_number())
-  claim if result is some(late) {
-    late.invoice_id == @invoice.invoice_id
-      and late.currency == @invoice.currency
-      and late.unpaid == @unpaid
-  }
+  claim (result is not none) == @is_overdue(today)
+  claim if result is some(late) { @is_listed_as(late, habits, today) }
 
   // A receipt that leaves the balances is never lost from sight.
   claim if @usual_day(habits, today) < today.day_number() {

@@ -79,6 +79,17 @@ spec fn Books.explain(self, flow: Flow, today: Date) -> Bool {
     }
 }
 
+// Whether each customer's invoice that's past due is listed once, and nothing else is.
+spec fn Books.have_overdue(self, listed: [Overdue], today: Date) -> Bool {
+  (every late in listed {
+    any open in @open_invoices { open.is_listed_as(late, @habits, today) }
+  })
+    and every id: Int {
+      listed.count(late => late.invoice_id == id)
+        == @open_invoices.count(open => open.invoice.invoice_id == id and open.is_overdue(today))
+    }
+}
+
 // ## The forecast
 
 fn Books.invoice_flows(self, today: Date) -> List<Flow> {
@@ -122,6 +133,17 @@ fn Books.expected_flows(self, today: Date) -> List<Flow> {
   coming
 }
 
+fn Books.overdue(self, today: Date) -> List<Overdue> {
+  claim @have_overdue(result, today)
+
+  var listed = List<Overdue>()
+  for invoice in @open_invoices {
+    if invoice.overdue(@habits, today) is some(late) { listed.push(late) }
+  }
+
+  listed
+}
+
 pub fn Books.forecast(self, today: Date) -> Forecast {
   claim if succeeds { result.today == today and carries_over(result.weeks) }
 
@@ -144,6 +166,8 @@ pub fn Books.forecast(self, today: Date) -> Forecast {
     every flow in result.expected { @explain(flow, today) }
   }
 
+  claim if succeeds { @have_overdue(result.overdue, today) }
+
   // A receipt that's too late for the balances is still shown.
   claim every open in @open_invoices {
     if succeeds and open.usual_day(@habits, today) < today.day_number() {
@@ -165,7 +189,7 @@ pub fn Books.forecast(self, today: Date) -> Forecast {
     weeks: rows,
     recorded,
     expected: coming,
-    overdue: @open_invoices.filter_map(invoice => invoice.overdue(@habits, today)),
+    overdue: @overdue(today),
   }
 }
 
