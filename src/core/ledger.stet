@@ -52,11 +52,12 @@ pub fn Ledger.cash_at_start_of(self, day: Date) -> Cash {
 }
 
 // Whether `shown` has each flow that was recorded between two day numbers, as often as it was, and
-// nothing else but what a count found.
+// nothing else but what a count found, which is never called a receipt or a bill.
 pub spec fn Ledger.is_shown_by(self, shown: [Flow], first: Int, end: Int) -> Bool {
   every flow: Flow {
     times = if first <= flow.day.day_number() < end { @recorded.count_of(flow) } else { 0 }
-    flow.source == :cash_count or shown.count_of(flow) == times
+    is_found = flow.source == :cash_count and flow.category == :other
+    is_found or shown.count_of(flow) == times
   }
 }
 
