@@ -1,15 +1,28 @@
 # Notes
 
+## Open questions
+1. **Should a new recurring bill be refused if its party already has an invoice near one of its dates?** It's accepted, so an invoice that was entered first is counted on top of its estimate, until it's deleted and entered again with `recurring_id`. A refusal would need a way to say that the invoice is a one-off.
+2. **May an invoice replace an estimate in the other currency?** It may, as when a dollar fee is billed in pesos. So a slip turns 1,000 dollars into 1,000 pesos. It could be refused instead.
+3. **Should a written-off invoice count toward its customer's lateness?** Lowering its amount makes it paid in full, so a customer who paid 1 of 1,000 on time looks prompt. Leaving it out needs a write-off that's told apart from a correction.
+4. **Should an invoice that has missed its usual day stay out of the balances for good?** It comes back if its customer's usual lateness grows enough. Keeping it out needs that day to be saved.
+5. **Should a review have a reason for what was canceled?** A bill or an invoice that was waived or deleted after the forecast is `not_paid` or `not_received`, like one that's still to come.
+6. **May a founder replace the week's saved forecast late in the week?** They may, and one that's saved on Sunday shows no miss, though the review gives its `saved_on`. The first could be kept too.
+7. **Should restarting a bill that has ended be refused?** Clearing or moving `ends_on` makes every date since then owed, even two years of them, though a new bill can go back only 365 days.
+8. **Are "A-1" and "A-1 " one invoice, and "Acme" and "acme" one party?** They're compared exactly, so both are counted. Case and outer spaces could be ignored.
+9. **Should revoking a founder end the tokens that they issued?** It doesn't, and a founder sees each one that they issue. One for account 1 even outlasts a new `ADMIN_TOKEN`. So for now, replace every token when a founder leaves.
+10. **Should the books have a limit?** They have none, so a bookkeeper can enter more than can be forecast, at the sizes in README.md. Entries could be refused first, or the requests' limits raised.
+
 ## Rules that must always hold
 1. Each week opens with exactly what the last one closed with, in pesos and in dollars.
 2. A recurring bill is counted once: as an estimate until its real invoice is entered, and then as that invoice. Nothing that we owe drops out because it's late.
-3. Money that a customer hasn't paid is never counted as cash that we have. A past-due invoice is still expected until its customer's usual day has passed, and then it leaves every balance until it's paid.
+3. Money that a customer hasn't paid is never counted as cash that we have. A past-due invoice is still expected until its customer's usual day has passed, and is in no balance while that day is in the past.
 4. A receipt is expected as late as its customer usually pays, or as late as our customers typically do if we know too little about this one. Usual lateness is the median of the last 365 days, from at least three invoices paid in full.
 5. The shortfall that we're told of is the first day on which we can't pay, even if that week ends well. Dollars are sold to cover pesos before a shortfall is called.
 6. The reasons given for a missed forecast add up to the miss, to the cent.
 7. Investors see only what a founder has published, and it doesn't change afterward.
 8. A recurring bill's estimate gives way only to an invoice that named its due date, or was due within three days of it when entered.
 9. A refused invoice changes nothing.
+10. A token that's revoked or replaced can't start any more work, even for a request that had already signed in.
 
 ## Other rules
 - An early payment counts as 0 days late, and of two middle values the median is the later. With no history at all, the delay is 0.
@@ -26,4 +39,7 @@
 - A scenario buys and sells dollars at one rate, with no spread, tax or exchange control.
 - After a shortfall, a scenario goes on buying the dollars that it needs, so the gap is always in pesos.
 - A week's forecast is saved at the first full hour of that week at which the server is up and cash has been counted. A week with none saved has no review. A review uses the books as they are now.
+- A review's rates are the mean price of the dollars bought and sold in that week. Only `exchange_differed` has them.
+- A forecast that's made as midnight passes treats the next day's payments as not yet made, and a path that starts then as already at its first rate.
+- `GET /healthz` answers 200 even while the database is down, when other routes get 503.
 - Bookkeepers see payroll, but not forecasts or scenarios. `ADMIN_TOKEN` is revoked only by changing that setting.

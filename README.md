@@ -25,7 +25,7 @@ Its scenario buys 500 dollars today and 1,000 each month after, and is 350,000 p
 
 ## Routes
 
-A field with `?` is optional. Amounts have up to two decimals and are under a trillion. Lists other than scenarios take `limit` and `after`. A write that's repeated with the same `Idempotency-Key` header is done once.
+A field with `?` is optional. Amounts have up to two decimals and are under a trillion. Lists other than scenarios take `limit` and `after`. A write that's repeated within a day with the same `Idempotency-Key` header is done once, except that each request for a token issues a new one.
 
 | Bookkeepers and founders | |
 |-|-|
@@ -55,7 +55,7 @@ Everyone who's signed in can `GET /summaries` and `GET /summaries/:id`, and inve
 
 - **Weeks** run from Monday to Sunday in Buenos Aires, and the first is the current one.
 - **Cash on hand** is the latest count, plus the payments and movements recorded for that day or later.
-- **A receipt** is expected on its due date plus its customer's usual lateness. That's the median over the invoices that they finished paying in the last 365 days. With fewer than three, it's the median over all customers' invoices. Once that day has passed, the invoice is in no balance until it's paid.
+- **A receipt** is expected on its due date plus its customer's usual lateness. That's the median over the invoices that they finished paying in the last 365 days. With fewer than three, it's the median over all customers' invoices. Once that day has passed, the invoice is in no balance until it's paid, or until that lateness grows enough to put the day ahead again.
 - **What we owe** is expected on its due date, or today if that has passed.
 - **A recurring bill** is an estimate for each due date, until an invoice `replaces` that date. A payroll run is entered as an invoice in the same way.
   - An invoice with a `recurring_id` and no `replaces` takes the bill's nearest due date only if that's at most three days before or after its own `due_on`, however often the bill repeats.
@@ -71,14 +71,14 @@ Everyone who's signed in can `GET /summaries` and `GET /summaries/:id`, and inve
 These hold for all inputs, whenever an answer is given. The proofs start from the books as src/books.stet reads them, and stop at the values that are then written as JSON.
 
 - **Weeks.** There are thirteen, and each opens with exactly the last one's closing in each currency, with or without a scenario. A row adds up, and each column is the total of just that week's `recorded` and `expected` flows of its kind, plus a scenario's `exchanges`.
-- **Cash on hand** comes from the latest count and recorded flows alone. `recorded` has each of this week's payments and movements once, and with any difference that a count found, leads from Monday's opening to `cash`. A customer's payment comes in and any other goes out, in its invoice's currency.
+- **Cash on hand** comes from the latest count and recorded flows alone. `recorded` has each of this week's payments and movements once, and with any difference that a count found, which goes under `other`, leads from Monday's opening to `cash`. A customer's payment comes in and any other goes out, in its invoice's currency.
 - **`expected`** has exactly one flow for each open invoice whose day falls in the thirteen weeks, one for each due date up to their end that has no invoice, and no other. An invoice's flow is for all that's unpaid, and an estimate is for its bill's amount, each on its own day and in its own currency. So nothing is expected twice, and no debt is lost for being late. Those two assume that the rows that were read have distinct keys, and that a date which an open invoice replaces was read as invoiced.
-- **Overdue money.** Unpaid money is never dated in the past. A receipt that has missed its usual day is in no balance, and is listed in `overdue`.
+- **Overdue money.** Unpaid money is never dated in the past. A receipt that has missed its usual day is in no balance. `overdue` has each customer's invoice that's past due once, and no other, with what's unpaid, its due date and the day on which it's still expected, if any.
 - **Due dates** are just the days that are a whole number of periods from a bill's first, up to its end. The one that's chosen for a new invoice is one of its bill's: the one that it names, or if it names none, one within three days of its own.
 - **Lateness.** A receipt is shifted by exactly the median of its own customer's history, if that has three invoices or more. Otherwise it's shifted by the median over all customers' invoices, or by 0 if there are none.
 - **Scenarios.** Each one that was read is planned day by day, at its own rates, from the forecast that's sent with it. Its `exchanges` are that plan's, and each of its weeks closes with what the plan leaves on Sunday. An exchange buys just the missing dollars or sells just enough, creates no money, and loses less than a centavo.
 - **The shortfall** is the first day that can't be paid for, and there's none only if every day can be. Its `week` is that day's, and `missing_ars` is what's lacking with no dollar left. No week of a scenario closes below zero before the shortfall.
-- **A review's** causes, with its opening difference, add up exactly to its miss. Each cause is what really moved for one source, such as an invoice, less what was forecast for it.
+- **A review's** causes, with its opening difference, add up exactly to its miss. Each cause is what really moved for one source, such as an invoice, less what was forecast for it. Every source for which those differ has exactly one cause.
 
 ### Only tested
 
@@ -87,7 +87,7 @@ These hold for all inputs, whenever an answer is given. The proofs start from th
 - That a week's forecast is saved and is the one that's reviewed, and which reason and rates a cause is given.
 - That a summary has its scenario's totals, and that an investor's replies don't depend on anything else in the books. src/secrecy.tests compares the routes' replies under two sets of books, but not how long they take.
 - That answers are given at all. Sums too large to hold get 422.
-- Roles, retries, simultaneous requests, today's date in Buenos Aires, and the JSON.
+- Roles, revoked tokens, retries, simultaneous requests, today's date in Buenos Aires, and the JSON.
 
 test/large_books.py enters and corrects large books on the built server, and compares its habits, forecasts, a summary and a review with a separate model. The review needs `psql`.
 
@@ -97,4 +97,4 @@ The database checks at each write that an invoice isn't overpaid, that a due dat
 
 ### Size
 
-Books with 54,000 invoices, 6,400 recurring bills and 50 scenarios are forecast or reviewed in about a second, in about 100 MB.
+Books with 54,000 invoices, 6,400 recurring bills and 50 scenarios are forecast or reviewed in about a second, in about 100 MB. The limit is the number of flows, and each due date with no invoice is one. 130,000 work. At 416,000, which is 6,400 weekly bills that are each a year behind, the forecast runs past a request's CPU limit and gets 500.
