@@ -3,14 +3,8 @@
 ## Open questions
 1. **Should a new recurring bill be refused if its party already has an invoice near one of its dates?** It's accepted, so an invoice that was entered first is counted on top of its estimate, until it's deleted and entered again with `recurring_id`. A refusal would need a way to say that the invoice is a one-off.
 2. **May an invoice replace an estimate in the other currency?** It may, as when a dollar fee is billed in pesos. So a slip turns 1,000 dollars into 1,000 pesos. It could be refused instead.
-3. **Should a written-off invoice count toward its customer's lateness?** Lowering its amount makes it paid in full, so a customer who paid 1 of 1,000 on time looks prompt. Leaving it out needs a write-off that's told apart from a correction.
-4. **Should an invoice that has missed its usual day stay out of the balances for good?** It comes back if its customer's usual lateness grows enough. Keeping it out needs that day to be saved.
-5. **Should a review have a reason for what was canceled?** A bill or an invoice that was waived or deleted after the forecast is `not_paid` or `not_received`, like one that's still to come.
-6. **May a founder replace the week's saved forecast late in the week?** They may, and one that's saved on Sunday shows no miss, though the review gives its `saved_on`. The first could be kept too.
-7. **Should restarting a bill that has ended be refused?** Clearing or moving `ends_on` makes every date since then owed, even two years of them, though a new bill can go back only 365 days.
-8. **Are "A-1" and "A-1 " one invoice, and "Acme" and "acme" one party?** They're compared exactly, so both are counted. Case and outer spaces could be ignored.
-9. **Should revoking a founder end the tokens that they issued?** It doesn't, and a founder sees each one that they issue. One for account 1 even outlasts a new `ADMIN_TOKEN`. So for now, replace every token when a founder leaves.
-10. **Should the books have a limit?** They have none, so a bookkeeper can enter more than can be forecast, at the sizes in README.md. Entries could be refused first, or the requests' limits raised.
+3. **Are "A-1" and "A-1 " one invoice, and "Acme" and "acme" one party?** They're compared exactly, so both are counted. Case and outer spaces could be ignored.
+4. **Should revoking a founder end the tokens that they issued?** It doesn't, and a founder sees each one that they issue. One for account 1 even outlasts a new `ADMIN_TOKEN`. So for now, replace every token when a founder leaves.
 
 ## Rules that must always hold
 1. Each week opens with exactly what the last one closed with, in pesos and in dollars.
@@ -26,6 +20,8 @@
 
 ## Other rules
 - An early payment counts as 0 days late, and of two middle values the median is the later. With no history at all, the delay is 0.
+- An invoice whose rest is written off counts as paid in full, so it counts toward its customer's lateness.
+- An invoice that has missed its usual day comes back into the balances if its customer's usual lateness grows enough.
 - Weekends and holidays don't move a date. Money that arrives on a day can pay that same day's bills.
 - A payment, a movement or a count can't be dated after today. Dates are in the years 2000 to 2099.
 - A payment is in its invoice's currency. A dollar invoice that's paid in pesos is an exchange and a payment.
@@ -34,12 +30,16 @@
 - A recurring bill's `first_due_on` is its first date with no invoice yet, and is at most 365 days ago. An invoice for 0 waives a due date, and deleting an invoice brings its estimate back.
 - An invoice for a due date that's already replaced gets 409 `already_replaced`. But one with no `replaces` that's over three days from the nearest due date gets 400, even if that date is replaced.
 - A new amount applies to all of a bill's due dates that have no invoice. For a later raise or another day, end it and enter a new one. A bill with invoices can be ended, but not deleted.
+- A bill that has ended can be restarted, by clearing `ends_on` or moving it later. Every date in between is then owed, even over 365 days back.
 - A bill for the 31st falls on the last day of a shorter month.
 - A rate is from 1 to 1,000,000, and holds until the next. A path's first rate can't start in the future. There are at most 50 scenarios, of 400 rates each.
 - A scenario buys and sells dollars at one rate, with no spread, tax or exchange control.
 - After a shortfall, a scenario goes on buying the dollars that it needs, so the gap is always in pesos.
 - A week's forecast is saved at the first full hour of that week at which the server is up and cash has been counted. A week with none saved has no review. A review uses the books as they are now.
+- A founder may replace the week's saved forecast on any day of that week. Only the last is kept, and the review gives its `saved_on`.
+- In a review, a bill or an invoice that was waived or deleted after the forecast is `not_paid` or `not_received`, like one that's still to come.
 - A review's rates are the mean price of the dollars bought and sold in that week. Only `exchange_differed` has them.
 - A forecast that's made as midnight passes treats the next day's payments as not yet made, and a path that starts then as already at its first rate.
+- The books have no limit, so no entry is refused for making them too large to forecast.
 - `GET /healthz` answers 200 even while the database is down, when other routes get 503.
 - Bookkeepers see payroll, but not forecasts or scenarios. `ADMIN_TOKEN` is revoked only by changing that setting.

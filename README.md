@@ -62,6 +62,7 @@ Everyone who's signed in can `GET /summaries` and `GET /summaries/:id`, and inve
   - Otherwise it gets 400 on `replaces`, with the nearest due date in the message, and nothing is saved. Send `replaces`, which works whatever the invoice's own due date is. If it's for none of the bill's dates, send `is_one_off` instead of `recurring_id`.
   - **An invoice that falls due near another period's date needs `replaces`.** If rent is due on the 15th and January's invoice is due on February 14, it's otherwise taken for February's.
   - A saved invoice keeps the date that it replaces, even when its `due_on` is corrected. To change that date, delete its payments and the invoice, and enter them again.
+  - **After a break, enter a new bill.** Restarting the old one, by clearing `ends_on` or moving it later, makes all the dates in between owed.
 - **A scenario** goes day by day. It buys dollars on the day that they're missing, and sells them if pesos are missing. The shortfall is the first day that ends with both together not being enough. The top-level `weeks` has no planned exchanges, so its dollars may be negative.
 
 ## What's checked
