@@ -7,7 +7,10 @@ import ./core/calendar { days_after }
 import ./core/money { Money }
 import ./core/samples { date }
 import ./core/schedules { Period, Schedule }
-import ./scene { add, add_party, admin, count_cash, invoice, scenario, with_server }
+import ./scene {
+  add, add_party, admin, count_cash, expected_flows, in_january, invoice, is_estimate, shortfall,
+  with_server,
+}
 
 with scenarios
 with Keys, keys.KeyChecks = scene.test_keys()
@@ -41,16 +44,6 @@ fn expect_asks_for_replaces(reply: Reply, nearest: Str) {
   }
 }
 
-fn is_estimate(flow: json.Node) -> Bool { flow.at("label").text().ends_with("(estimate)") }
-
-// Returns a line for each flow that the forecast expects.
-fn expected_flows() -> List<Text> {
-  json.parse(admin().get("/forecast").body).at("expected").items().map(flow => {
-    kind = if is_estimate(flow) { "estimate" } else { "invoice" }
-    "{flow.at("day").text()} {flow.at("amount").at("ars").json()} {kind}"
-  })
-}
-
 fn estimated_due_dates() -> List<Date> {
   json.parse(admin().get("/forecast").body)
     .at("expected")
@@ -61,12 +54,7 @@ fn estimated_due_dates() -> List<Date> {
 
 // It's 2027-01-08, we have a million pesos, and rent of 400,000 is due each month from the 15th.
 fn with_rent(steps: fn(Bill)) {
-  with_server(() => {
-    scenarios.move_clock(24h * -52)
-    count_cash("2027-01-08", 1_000_000, 0)
-    _ = add(admin(), "/scenarios", scenario("steady", [("2027-01-08", 1500)]))
-    steps(add_bill("Landlord", :monthly, date("2027-01-15")))
-  })
+  in_january(1_000_000, () => steps(add_bill("Landlord", :monthly, date("2027-01-15"))))
 }
 
 test "December's invoice doesn't take the place of January's rent" {
@@ -87,8 +75,7 @@ test "December's invoice doesn't take the place of January's rent" {
     one_off = invoice(rent.party_id, "Dec", :ars, 380_000, "2026-12-15")
     expect enter(one_off.put("is_one_off", true)).status() == 201
     expect expected_flows() == ["2027-01-08 -380000.00 invoice"] + estimates
-    expect admin().get("/forecast").json_at("scenarios.0.shortfall")
-      == `{"day":"2027-02-15","week":7,"missing_ars":180000.00}`
+    expect shortfall() == `{"day":"2027-02-15","week":7,"missing_ars":180000.00}`
   })
 }
 

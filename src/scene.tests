@@ -3,7 +3,7 @@
 import json
 import keys { FakeKeys }
 import server/db { Schema }
-import server/scenarios { Reply, TestClient, as_user, kill, start, wait }
+import server/scenarios { Reply, TestClient, as_user, kill, move_clock, start, wait }
 import server/test_db
 import ./access { Role }
 import ./core/flows { PartyKind }
@@ -99,3 +99,25 @@ pub fn scenario(name: Str, points: [(Str, PesosPerDollar)]) -> Text {
   sent = points.map(((starts_on, rate)) => SentRate { starts_on, rate })
   json.object().put("name", name).put("rates", sent).finish()
 }
+
+// It's 2027-01-08, we have just these pesos, and dollars cost 1,500 in the only scenario.
+pub fn in_january(pesos: Money, steps: fn()) {
+  with_server(() => {
+    move_clock(24h * -52)
+    count_cash("2027-01-08", pesos, 0)
+    _ = add(admin(), "/scenarios", scenario("steady", [("2027-01-08", 1500)]))
+    steps()
+  })
+}
+
+pub fn is_estimate(flow: json.Node) -> Bool { flow.at("label").text().ends_with("(estimate)") }
+
+// Returns a line for each flow that the forecast expects.
+pub fn expected_flows() -> List<Text> {
+  json.parse(admin().get("/forecast").body).at("expected").items().map(flow => {
+    kind = if is_estimate(flow) { "estimate" } else { "invoice" }
+    "{flow.at("day").text()} {flow.at("amount").at("ars").json()} {kind}"
+  })
+}
+
+pub fn shortfall() -> Text { admin().get("/forecast").json_at("scenarios.0.shortfall") }
