@@ -1,10 +1,9 @@
 # Notes
 
 ## Open questions
-1. **Should a new recurring bill be refused if its party already has an invoice near one of its dates?** It's accepted, so an invoice that was entered first is counted on top of its estimate, until it's deleted and entered again with `recurring_id`. A refusal would need a way to say that the invoice is a one-off.
-2. **May an invoice replace an estimate in the other currency?** It may, as when a dollar fee is billed in pesos. So a slip turns 1,000 dollars into 1,000 pesos. It could be refused instead.
-3. **Are "A-1" and "A-1 " one invoice, and "Acme" and "acme" one party?** They're compared exactly, so both are counted. Case and outer spaces could be ignored.
-4. **Should revoking a founder end the tokens that they issued?** It doesn't, and a founder sees each one that they issue. One for account 1 even outlasts a new `ADMIN_TOKEN`. So for now, replace every token when a founder leaves.
+1. **May an invoice replace an estimate in the other currency?** It may, as when a dollar fee is billed in pesos. So a slip turns 1,000 dollars into 1,000 pesos. It could be refused instead.
+2. **Are "A-1" and "A-1 " one invoice, and "Acme" and "acme" one party?** They're compared exactly, so both are counted. Case and outer spaces could be ignored.
+3. **Should revoking a founder end the tokens that they issued?** It doesn't, and a founder sees each one that they issue. One for account 1 even outlasts a new `ADMIN_TOKEN`. So for now, replace every token when a founder leaves.
 
 ## Rules that must always hold
 1. Each week opens with exactly what the last one closed with, in pesos and in dollars.
@@ -15,8 +14,9 @@
 6. The reasons given for a missed forecast add up to the miss, to the cent.
 7. Investors see only what a founder has published, and it doesn't change afterward.
 8. A recurring bill's estimate gives way only to an invoice that named its due date, or was due within three days of it when entered.
-9. A refused invoice changes nothing.
+9. A refused request changes nothing.
 10. A token that's revoked or replaced can't start any more work, even for a request that had already signed in.
+11. No bill gains a due date within three days of an invoice already entered for its party, other than its own, unless we said that it's additional.
 
 ## Other rules
 - An early payment counts as 0 days late, and of two middle values the median is the later. With no history at all, the delay is 0.
@@ -31,6 +31,7 @@
 - An invoice for a due date that's already replaced gets 409 `already_replaced`. But one with no `replaces` that's over three days from the nearest due date gets 400, even if that date is replaced.
 - A new amount applies to all of a bill's due dates that have no invoice. For a later raise or another day, end it and enter a new one. A bill with invoices can be ended, but not deleted.
 - A bill that has ended can be restarted, by clearing `ends_on` or moving it later. Every date in between is then owed, even over 365 days back.
+- An invoice that's entered or corrected later is never refused for being near a bill's date. A one-off or an invoice for 0 stops a new bill like any other.
 - A bill for the 31st falls on the last day of a shorter month.
 - A rate is from 1 to 1,000,000, and holds until the next. A path's first rate can't start in the future. There are at most 50 scenarios, of 400 rates each.
 - A scenario buys and sells dollars at one rate, with no spread, tax or exchange control.

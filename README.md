@@ -33,8 +33,8 @@ A field with `?` is optional. Amounts have up to two decimals and are under a tr
 | `GET, POST /invoices` | `party_id`, `number`, `currency` (`ars` or `usd`), `amount`, `due_on`, and `paid_on?` if it's paid in full. For a party with recurring bills, add `recurring_id` and `replaces?`, or else `"is_one_off": true`. The list takes `party_id?` and `is_open?` |
 | `GET, PATCH, DELETE /invoices/:id` | `number?`, `amount?`, `due_on?` |
 | `GET, POST /invoices/:id/payments`, `DELETE /payments/:id` | `amount`, `paid_on` |
-| `GET, POST /recurring` | A bill or a payroll: `party_id`, `title`, `currency`, `amount`, `first_due_on`, `ends_on?` and `repeats` (`weekly`, `every_two_weeks`, `monthly`, `quarterly`, `twice_a_year` or `yearly`) |
-| `PATCH, DELETE /recurring/:id` | `title?`, `amount?`, `ends_on?` |
+| `GET, POST /recurring` | A bill or a payroll: `party_id`, `title`, `currency`, `amount`, `first_due_on`, `ends_on?`, `is_additional?` and `repeats` (`weekly`, `every_two_weeks`, `monthly`, `quarterly`, `twice_a_year` or `yearly`) |
+| `PATCH, DELETE /recurring/:id` | `title?`, `amount?`, `ends_on?`, `is_additional?` |
 | `GET /cash/counts`, `PUT, DELETE /cash/counts/:day` | The `ars` and `usd` held at the **start** of that day |
 | `GET, POST /cash/movements`, `DELETE /cash/movements/:id` | Money that moved with no invoice: `day`, `note`, `ars?`, `usd?`. What goes out is negative, so buying dollars is negative `ars` with positive `usd` |
 | `GET /cash`, `GET /habits` | Cash on hand now, and each customer's usual lateness |
@@ -62,6 +62,9 @@ Everyone who's signed in can `GET /summaries` and `GET /summaries/:id`, and inve
   - Otherwise it gets 400 on `replaces`, with the nearest due date in the message, and nothing is saved. Send `replaces`, which works whatever the invoice's own due date is. If it's for none of the bill's dates, send `is_one_off` instead of `recurring_id`.
   - **An invoice that falls due near another period's date needs `replaces`.** If rent is due on the 15th and January's invoice is due on February 14, it's otherwise taken for February's.
   - A saved invoice keeps the date that it replaces, even when its `due_on` is corrected. To change that date, delete its payments and the invoice, and enter them again.
+  - A new bill gets 409 `invoice_nearby` if any of its due dates is at most three days from an invoice of its party, paid or not, in either currency. An invoice's date here is the one that it replaces, or else its `due_on`. Clearing `ends_on` or moving it later is checked alike, for just the dates that it adds, and the bill's own invoices don't count.
+  - The message has the earliest such date, and the lowest id of the invoices near it. Start the bill after that date, or send `"is_additional": true` if the invoice is for something else. That skips the check for that request alone.
+  - **An invoice that's over three days off isn't noticed.** If January's rent was entered as due on the 19th, a new bill from January 15 is accepted, and both are counted.
   - **After a break, enter a new bill.** Restarting the old one, by clearing `ends_on` or moving it later, makes all the dates in between owed.
 - **A scenario** goes day by day. It buys dollars on the day that they're missing, and sells them if pesos are missing. The shortfall is the first day that ends with both together not being enough. The top-level `weeks` has no planned exchanges, so its dollars may be negative.
 
@@ -76,6 +79,7 @@ These hold for all inputs, whenever an answer is given. The proofs start from th
 - **`expected`** has exactly one flow for each open invoice whose day falls in the thirteen weeks, one for each due date up to their end that has no invoice, and no other. An invoice's flow is for all that's unpaid, and an estimate is for its bill's amount, each on its own day and in its own currency. So nothing is expected twice, and no debt is lost for being late. Those two assume that the rows that were read have distinct keys, and that a date which an open invoice replaces was read as invoiced.
 - **Overdue money.** Unpaid money is never dated in the past. A receipt that has missed its usual day is in no balance. `overdue` has each customer's invoice that's past due once, and no other, with what's unpaid, its due date and the day on which it's still expected, if any.
 - **Due dates** are just the days that are a whole number of periods from a bill's first, up to its end. The one that's chosen for a new invoice is one of its bill's: the one that it names, or if it names none, one within three days of its own.
+- **Invoices near a bill.** Given a bill and a list of invoices, the search finds a due date within three days of one just if there is one, however far ahead, and it's the earliest, with the lowest id. Which invoices it's given, and that the bill is then refused, are only tested.
 - **Lateness.** A receipt is shifted by exactly the median of its own customer's history, if that has three invoices or more. Otherwise it's shifted by the median over all customers' invoices, or by 0 if there are none.
 - **Scenarios.** Each one that was read is planned day by day, at its own rates, from the forecast that's sent with it. Its `exchanges` are that plan's, and each of its weeks closes with what the plan leaves on Sunday. An exchange buys just the missing dollars or sells just enough, creates no money, and loses less than a centavo.
 - **The shortfall** is the first day that can't be paid for, and there's none only if every day can be. Its `week` is that day's, and `missing_ars` is what's lacking with no dollar left. No week of a scenario closes below zero before the shortfall.

@@ -10,6 +10,7 @@ import server/verbs { Verbs }
 import ./access { Bookkeeper, Invoices }
 import ./core/calendar { Day }
 import ./core/money { Amount, Currency, Money, PositiveAmount }
+import ./core/schedules { max_days_off }
 import ./inputs { Name, Paging, invalid }
 import ./parties
 import ./payments { NewPayment }
@@ -68,9 +69,6 @@ data NewInvoice is Json {
   replaces: Day? = none,      // The bill's due date that it's for, if due_on isn't close to it.
   is_one_off: Bool = false,   // It's on top of the party's recurring bills.
 }
-
-// It's under half of the shortest period, so no invoice is this close to two of a bill's due dates.
-const max_days_off = 3
 
 fn needs_replaces(nearest: Date) -> error.Error {
   due = inputs.date_in_message(nearest)

@@ -22,9 +22,9 @@ fn set_up(name: Str) -> Customer {
   team = add_party(name, :payroll)
   wages = add(keeper, "/recurring", monthly(team, :ars, 600, "2027-03-31", ends_on: "2027-12-31"))
   expect keeper.patch("/recurring/{wages}", `{"ends_on":"2027-11-30"}`).status() == 200
+  _ = add(keeper, "/recurring", monthly(team, :ars, 60, "2027-03-31"))
   march = invoice(team, "March", :ars, 600, "2027-04-05").put("recurring_id", wages)
   _ = add(keeper, "/invoices", march.put("replaces", "2027-03-31").finish())
-  _ = add(keeper, "/recurring", monthly(team, :ars, 60, "2027-03-31"))
   count_cash("2027-02-28", 1000, 10)
   for _ in 0..2 {
     _ = add(keeper, "/cash/movements", `{"day":"2027-03-01","note":"fee","ars":-1}`)

@@ -11,7 +11,7 @@ import server/verbs { Verbs }
 import ./access { Bookkeeper, RecurringBills }
 import ./core/calendar { Day, days_after }
 import ./core/money { Currency, Money, PositiveAmount }
-import ./core/schedules { Period, Schedule }
+import ./core/schedules { DatedInvoice, Period, Schedule }
 import ./inputs { Name, Paging, invalid }
 import ./parties
 
@@ -45,12 +45,36 @@ data NewBill is Json {
   repeats: Period,
   first_due_on: Day,
   ends_on: Day? = none,
+  is_additional: Bool = false,  // An invoice near one of its dates is for something else.
 }
 
 fn check_end(first_due_on: Date, ends_on: Date?) {
   if ends_on is some(end) and end < first_due_on {
     fail invalid("ends_on", "can't be before first_due_on")
   }
+}
+
+// Refuses a bill whose due dates after `old_end`, or all of them if it's new, would be counted on
+// top of an invoice that's already entered.
+fn check_no_invoice_nearby(keeper: Bookkeeper, edit tx: Tx, bill: Bill, old_end: Date?) {
+  invoices = tx.all<DatedInvoice>("""
+    select id, coalesce(replaces, due_on) as day from {access.invoices(keeper)}
+    where party_id = {bill.party_id} and recurring_id is distinct from {bill.id}
+    """)
+  schedule = Schedule {
+    repeats: bill.repeats,
+    first_due_on: bill.first_due_on,
+    ends_on: bill.ends_on,
+  }
+
+  clash = schedule.first_clash(old_end, invoices) else return
+  due = inputs.date_in_message(clash.due_on)
+  otherwise: error.Sentence = "send \"is_additional\": true if the invoice is for something else"
+  advice: error.Sentence = "start a bill after that date, or {otherwise}"
+  fail error.conflict(
+    "the due date {due} is near invoice {clash.invoice_id}, so {advice}",
+    code: "invoice_nearby",
+  )
 }
 
 fn add_bill(keeper: Bookkeeper, edit tx: Tx, new: NewBill) -> Created<Bill> {
@@ -63,17 +87,29 @@ fn add_bill(keeper: Bookkeeper, edit tx: Tx, new: NewBill) -> Created<Bill> {
     fail invalid("first_due_on", "is over a year ago, so give the first one that isn't paid yet")
   }
 
-  Created(row.required(tx.execute_one<Bill>("""
+  bill = row.required(tx.execute_one<Bill>("""
     insert into {access.recurring_bills(keeper)}
       (party_id, title, currency, amount, repeats, first_due_on, ends_on)
     values ({party.id}, {new.title}, {new.currency}, {new.amount}, {new.repeats},
       {new.first_due_on}, {new.ends_on})
     returning *
-    """)))
+    """))
+  if not new.is_additional {
+    check_no_invoice_nearby(keeper, edit tx, bill, old_end: none)
+  }
+
+  Created(bill)
 }
 
 // The due dates can't be moved, because invoices name the ones that they replace.
-data Changes is Json, Row { title: Name, amount: PositiveAmount, ends_on: Day? }
+data Changes is Json {
+  title: Name,
+  amount: PositiveAmount,
+  ends_on: Day?,
+  is_additional: Bool = false,  // It's for this request alone.
+}
+
+Changes is Row { skip is_additional }
 data Changeable is Row { id: Int, first_due_on: Date, fields: Changes }
 
 fn change_bill(keeper: Bookkeeper, edit tx: Tx, id: Int, patch: http.Patch<Changes>) -> Bill {
@@ -82,7 +118,14 @@ fn change_bill(keeper: Bookkeeper, edit tx: Tx, id: Int, patch: http.Patch<Chang
   fields = patch.applied_to(before.fields)
   check_end(before.first_due_on, fields.ends_on)
   tx.save(bills, before, Changeable { ..before, fields })
-  row.required(tx.find<Bill>(bills, id))
+  bill = row.required(tx.find<Bill>(bills, id))
+  if before.fields.ends_on is some(old_end)
+      and bill.ends_on != old_end
+      and not fields.is_additional {
+    check_no_invoice_nearby(keeper, edit tx, bill, old_end)
+  }
+
+  bill
 }
 
 // One that an invoice refers to gets 409, from that foreign key. It can be ended instead.

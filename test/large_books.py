@@ -205,14 +205,21 @@ class Bookkeeper:
         self.delete_all("/invoices", books.invoices, some_of(never_paid, 0.05))
 
     def correct_bills(self):
-        self.change_all("/recurring", [
+        changes = [
             (bill, rng.choice([
                 {"amount": amount_in(bill["currency"])},
                 {"ends_on": max(bill["first_due_on"], self.day(-10, 80))},
                 {"ends_on": None},
             ]))
             for bill in some_of(self.books.bills.values(), 0.2)
-        ])
+        ]
+        for bill, fields in changes:
+            if "ends_on" in fields and (clash := self.books.first_clash(bill, fields["ends_on"])):
+                refusal = call("PATCH", f"/recurring/{bill['id']}", fields, status=409)["error"]
+                assert f"{clash[0]} is near invoice {clash[1]}," in refusal, (refusal, clash)
+                fields["is_additional"] = True
+        assert any("is_additional" in fields for _, fields in changes), "some new ends should be refused"
+        self.change_all("/recurring", changes)
         invoiced = {invoice.get("recurring_id") for invoice in self.books.invoices.values()}
         never_invoiced = [bill for bill in self.books.bills.values() if bill["id"] not in invoiced]
         self.delete_all("/recurring", self.books.bills, some_of(never_invoiced, 0.3))
@@ -360,7 +367,7 @@ def check_refusals(books, scenarios):
     # These are as far from the first due date as can be.
     weekly = next(bill for bill in books.bills.values() if bill["repeats"] == "weekly")
     weekly["ends_on"] = date(2099, 12, 24)
-    call("PATCH", f"/recurring/{weekly['id']}", {"ends_on": weekly["ends_on"]})
+    call("PATCH", f"/recurring/{weekly['id']}", {"ends_on": weekly["ends_on"], "is_additional": True})
     stray = {"party_id": weekly["party_id"], "recurring_id": weekly["id"], "number": "stray", "currency": "ars", "amount": 1}
     for due_on in ["2000-01-01", "2099-12-31"]:
         assert timed("POST", "/invoices", {**stray, "due_on": due_on}, status=400)["field"] == "replaces"

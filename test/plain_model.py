@@ -81,6 +81,17 @@ class Books:
     def open_invoices(self):
         return [invoice for invoice in self.invoices.values() if self.unpaid(invoice) > 0]
 
+    def first_clash(self, bill, ends_on):
+        """Returns the first due date that a new end adds near an invoice of the bill's party, with
+        that invoice's id, or None."""
+        others = [
+            (invoice.get("replaces") or invoice["due_on"], invoice["id"]) for invoice in self.invoices.values()
+            if invoice["party_id"] == bill["party_id"] and invoice.get("recurring_id") != bill["id"]
+        ]
+        last = max((day for day, _ in others), default=bill["first_due_on"]) + timedelta(3)
+        added = set(due_dates({**bill, "ends_on": ends_on}, last)) - set(due_dates(bill, last))
+        return min(((due, id) for due in added for day, id in others if abs((due - day).days) <= 3), default=None)
+
     def settlements(self):
         """Yields each invoice that's paid in full, with the day of its last payment."""
         for invoice in self.invoices.values():

@@ -110,6 +110,86 @@ pub fn Schedule.due_date_nearest(self, day: Date) -> Date {
   nearest
 }
 
+// ## Invoices near a due date
+
+// An invoice that's this close to a due date is taken to be for it. It's under half of the shortest
+// period, so no invoice is this close to two of a bill's due dates.
+pub const max_days_off = 3
+
+pub data DatedInvoice { id: Int, day: Date }
+pub DatedInvoice is Row
+
+pub data Clash { due_on: Date, invoice_id: Int }
+
+spec fn Schedule.is_due_after(self, start: Date?, day: Date) -> Bool {
+  @is_due_on(day) and not (start is some(first) and day <= first)
+}
+
+// Returns the earliest due date that's close to an invoice, and the lowest id of those that it's
+// close to. Due dates up to `after` are left out.
+pub fn Schedule.first_clash(self, after: Date?, invoices: [DatedInvoice]) -> Clash? {
+  // None is missed, however far ahead it is.
+  claim every invoice in invoices {
+    every due: Date {
+      if @is_due_after(after, due) and days_apart(due, invoice.day) <= 3 {
+        result is some(clash) and (clash.due_on, clash.invoice_id) <= (due, invoice.id)
+      }
+    }
+  }
+
+  // None is made up.
+  claim if result is some(clash) {
+    @is_due_after(after, clash.due_on) and invoices.any(invoice => {
+      invoice.id == clash.invoice_id and days_apart(clash.due_on, invoice.day) <= 3
+    })
+  }
+
+  proof calendar.ordered_by_day_number()
+  latest = try invoices.max_by(invoice => invoice.day)
+  all_dates = @due_dates_through(days_after(latest.day, max_days_off))
+  due_dates = Set.of(all_dates.filter(due => not (after is some(end) and due <= end)))
+  prove every day: Date {
+    all_dates.has(day) == (@is_due_on(day) and day.day_number() <= latest.day.day_number() + 3)
+  }
+
+  prove every day: Date {
+    due_dates.has(day)
+      == (@is_due_after(after, day) and day.day_number() <= latest.day.day_number() + 3)
+  }
+
+  prove every invoice in invoices { invoice.day.day_number() <= latest.day.day_number() }
+  clashes = invoices.filter_map(invoice => invoice.clash_with(due_dates))
+  prove every invoice in invoices {
+    if invoice.clash_with(due_dates) is some(clash) { clashes.has(clash) }
+  }
+
+  clashes.min_by(clash => (clash.due_on, clash.invoice_id))
+}
+
+fn DatedInvoice.clash_with(self, due_dates: Set<Date>) -> Clash? {
+  claim every due: Date {
+    if due_dates.has(due) and days_apart(due, @day) <= 3 {
+      result is some(clash) and clash.due_on <= due
+    }
+  }
+
+  claim if result is some(clash) {
+    clash.invoice_id == @id and due_dates.has(clash.due_on) and days_apart(clash.due_on, @day) <= 3
+  }
+
+  proof calendar.ordered_by_day_number()
+  for days_off in -max_days_off..max_days_off + 1 {
+    invariant every due: Date {
+      if due_dates.has(due) { not (-3 <= due.day_number() - @day.day_number() < days_off) }
+    }
+
+    due_on = days_after(@day, days_off)
+    if due_dates.has(due_on) { return Clash { due_on, invoice_id: @id } }
+  }
+
+  none
+}
+
 // ## Lemmas
 
 proof fn in_order(schedule: Schedule, a: Date, b: Date) {
