@@ -2,6 +2,7 @@
 // clock. The clock starts on Monday 2027-03-01, at 06:00 in Buenos Aires.
 import json
 import keys { FakeKeys }
+import sql
 import server/db { Schema }
 import server/scenarios { Reply, TestClient, as_user, kill, move_clock, start, wait }
 import server/test_db
@@ -20,6 +21,11 @@ pub fn test_keys() -> FakeKeys {
 }
 
 pub fn with_server(scene: fn()) { test_db.run(main.main, database.Migrations.steps, scene) }
+
+// The server starts on books that already have these rows.
+pub fn with_saved(inserts: [Sql], scene: fn()) {
+  test_db.run(main.main, database.Migrations.steps, inserts: inserts, scene)
+}
 
 // Time passes quickest while the server is off.
 pub fn skip_days(days: Int) {
