@@ -2,6 +2,7 @@
 import json
 import keys
 import sql
+import tasks
 import server/scenarios { Reply }
 import ./core/flows { PartyKind }
 import ./scene {
@@ -95,5 +96,111 @@ test "pairs that were saved before can still be paid, corrected and renamed apar
     expect enter(1, "a-1").status() == 409
     expect renumber(2, "a-1").status() == 409 and rename(2, "ACME").status() == 409
     expect renumber(2, "A-2").status() == 200 and rename(2, "Acme Sur").status() == 200
+  })
+}
+
+test "of two spellings that are entered at once, one is saved" {
+  with_server(() => {
+    acme = add_party("Acme", :customer)
+    is_invoice = each(true, false)
+    statuses = simulate(only: [], () => {
+      tasks.map(["Ñ-1", "ñ-1 "], text => {
+        (if is_invoice { enter(acme, text) } else { enter_party(text, :customer) }).status()
+      })
+    })
+
+    expect statuses.sorted() == [201, 409]
+  })
+}
+
+// ## Any spellings, against a plain list
+
+// These all differ, though only by an accent or a space inside.
+table Word   | lower: Str | upper: Str {
+  with_tilde | "peña 1"   | "PEÑA 1"
+  plain      | "pena 1"   | "PENA 1"
+  joined     | "peña1"    | "PEÑA1"
+  greek      | "οδός"     | "ΟΔΌΣ"
+}
+
+table Margin | text: Str {
+  nothing    | ""
+  spaces     | "  "
+  tab        | "\t"
+  line_end   | "\r\n"
+  no_break   | "\u{A0}"
+}
+
+data Spelling { word: Word, is_upper: Bool, before: Margin, after: Margin }
+
+fn Spelling.text(self) -> Text {
+  "{@before.text}{if @is_upper { @word.upper } else { @word.lower }}{@after.text}"
+}
+
+// A group is a party for invoices, and a kind for parties.
+type Group = Int where 1 <= it <= 2
+type Step = add(Group, Spelling) | respell_oldest(Spelling) | respell_newest(Spelling)
+type Steps = List<Step> where it.size <= 12
+
+data Saved { id: Int, group: Group, word: Word, text: Text }
+
+// Returns the rows that should then be saved.
+fn play(
+  steps: [Step],
+  add: fn(Group, Str) -> Reply,
+  respell: fn(Int, Str) -> Reply,
+) -> List<Saved> {
+  var rows = List<Saved>()
+  for step in steps {
+    match step {
+      :add(group, spelling) => {
+        reply = add(group, spelling.text())
+        is_taken = rows.any(row => row.group == group and row.word == spelling.word)
+        expect reply.status() == if is_taken { 409 } else { 201 }
+        if not is_taken {
+          rows.push(Saved {
+            id: reply.int_at("id"),
+            group,
+            word: spelling.word,
+            text: spelling.text(),
+          })
+        }
+      }
+      :respell_oldest(spelling) | :respell_newest(spelling) => if not rows.is_empty() {
+        at = if step is :respell_oldest(_) { 0 } else { rows.size - 1 }
+        new = Saved { ..rows[at], word: spelling.word, text: spelling.text() }
+        is_taken =
+          rows.any(row => row.id != new.id and row.group == new.group and row.word == new.word)
+        expect respell(new.id, new.text).status() == if is_taken { 409 } else { 200 }
+        if not is_taken { rows[at] = new }
+      }
+    }
+  }
+
+  rows
+}
+
+fn listed(path: Str, field: Str) -> List<Text> {
+  json.parse(admin().get(path).body).at("items").items().map(item => copy item.at(field).text())
+}
+
+test "a number is refused just if its party has it in any spelling, and is saved as sent" (
+  steps: Steps,
+) {
+  set_time_limit(120s)
+  with_server(() => {
+    _ = (add_party("One", :customer), add_party("Two", :supplier))
+    rows = play(steps, enter, renumber)
+    expect listed("/invoices", "number") == rows.map(row => row.text)
+  })
+}
+
+test "a name is refused just if its kind has it in any spelling, and is saved as sent" (
+  steps: Steps,
+) {
+  set_time_limit(120s)
+  with_server(() => {
+    rows = play(steps, (group, name) => enter_party(name, PartyKind.all[group]), rename)
+    expect listed("/parties", "name") == rows.map(row => row.text)
   })
 }
