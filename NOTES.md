@@ -2,8 +2,7 @@
 
 ## Open questions
 1. **May an invoice replace an estimate in the other currency?** It may, as when a dollar fee is billed in pesos. So a slip turns 1,000 dollars into 1,000 pesos. It could be refused instead.
-2. **Are "A-1" and "A-1 " one invoice, and "Acme" and "acme" one party?** They're compared exactly, so both are counted. Case and outer spaces could be ignored.
-3. **Should revoking a founder end the tokens that they issued?** It doesn't, and a founder sees each one that they issue. One for account 1 even outlasts a new `ADMIN_TOKEN`. So for now, replace every token when a founder leaves.
+2. **Should revoking a founder end the tokens that they issued?** It doesn't, and a founder sees each one that they issue. One for account 1 even outlasts a new `ADMIN_TOKEN`. So for now, replace every token when a founder leaves.
 
 ## Rules that must always hold
 1. Each week opens with exactly what the last one closed with, in pesos and in dollars.
@@ -26,7 +25,9 @@
 - A payment, a movement or a count can't be dated after today. Dates are in the years 2000 to 2099.
 - A payment is in its invoice's currency. A dollar invoice that's paid in pesos is an exchange and a payment.
 - If a count disagrees with the records, the count wins, and the difference is shown as a flow. A Monday's count puts it in the week before.
-- A party's invoice numbers are unique. An invoice with payments can't be deleted, so to write off the rest, lower its amount.
+- Names and numbers that differ in an accent or an inner space are different. An accented letter is the same whether it's typed as one character or two.
+- A pair of matching names or numbers that was saved earlier stays. Either may be sent again just as it is, but can't be changed to another spelling that still matches.
+- An invoice with payments can't be deleted, so to write off the rest, lower its amount.
 - A recurring bill's `first_due_on` is its first date with no invoice yet, and is at most 365 days ago. An invoice for 0 waives a due date, and deleting an invoice brings its estimate back.
 - An invoice for a due date that's already replaced gets 409 `already_replaced`. But one with no `replaces` that's over three days from the nearest due date gets 400, even if that date is replaced.
 - A new amount applies to all of a bill's due dates that have no invoice. For a later raise or another day, end it and enter a new one. A bill with invoices can be ended, but not deleted.

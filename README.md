@@ -49,6 +49,8 @@ A field with `?` is optional. Amounts have up to two decimals and are under a tr
 | `POST /forecast/snapshot` | Saves today's forecast as the one that this week will be reviewed against |
 | `POST /summaries`, `DELETE /summaries/:id` | Publishes one scenario's totals (`scenario_id`, `note?`), or withdraws them |
 
+A party's invoice numbers are unique, and so are the names of parties of one kind, ignoring case and outer white space. So "a-1 " gets the same 409 as a second "A-1", on entry or correction. Text is saved as it's sent.
+
 Everyone who's signed in can `GET /summaries` and `GET /summaries/:id`, and investors can do nothing else. `GET /healthz` is public.
 
 ## How it forecasts
@@ -89,6 +91,7 @@ These hold for all inputs, whenever an answer is given. The proofs start from th
 
 - src/books.stet and the other SQL that feeds those rules: which invoices are open and for how much, which are in a year's history, which dates are replaced, and which counts and payments are read. So is the saving of entries and corrections, and of the date chosen for an invoice.
 - That an invoice within three days of a free date is accepted, and that a refused one changes nothing.
+- That two spellings of a name or an invoice's number are taken as one.
 - That a week's forecast is saved and is the one that's reviewed, and which reason and rates a cause is given.
 - That a summary has its scenario's totals, and that an investor's replies don't depend on anything else in the books. src/secrecy.tests compares the routes' replies under two sets of books, but not how long they take.
 - That answers are given at all. Sums too large to hold get 422.

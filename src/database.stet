@@ -136,5 +136,12 @@ pub Migrations is db.Schema {
         """,
     ),
     db_rules.on_update("summary_is_final", "summary", "false"),
+    db.step(
+      "index_invoice_by_digits",
+      """
+        create index concurrently if not exists invoice_by_digits
+        on invoice (party_id, regexp_replace(number, '[^0-9]', '', 'g'))
+        """,
+    ),
   ]
 }

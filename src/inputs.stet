@@ -1,11 +1,22 @@
 // The inputs that several routes take.
 import error
 import time { Date }
+import unicode
 import server/owned
 import ./core/calendar
 
 pub type Name = Text
   where not it.is_blank() and it.char_count() <= 200, "must have 1 to 200 characters"
+
+// Whether one of `others` is this name, apart from case and outer white space. It isn't left to
+// SQL, where that depends on the database's locale, and older books may already have such pairs.
+pub fn is_among(name: Str, others: [Text]) -> Bool {
+  key = unicode.name_key(name)
+  others.any(other => unicode.name_key(other) == key)
+}
+
+// This is what a unique key answers to a correction that makes an exact copy.
+pub fn already_exists() -> error.Error { error.conflict("it already exists") }
 
 // A list's `after` and `limit`, from the query string.
 pub type Paging = owned.Wanted<200>

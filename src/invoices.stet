@@ -136,6 +136,20 @@ fn replaced_date(keeper: Bookkeeper, edit tx: Tx, new: NewInvoice) -> Date? {
   nearest
 }
 
+fn number_taken() -> error.Error {
+  error.conflict("that invoice has already been entered", code: "number_taken")
+}
+
+// Two spellings of a number have the same digits, so an index on those leaves few to compare.
+fn Invoice.shares_number(self, keeper: Bookkeeper, edit tx: Tx) -> Bool {
+  others = tx.all<Text>("""
+    select number from {access.invoices(keeper)}
+    where party_id = {@party_id} and id <> {@id}
+      and regexp_replace(number, '[^0-9]', '', 'g') = regexp_replace({@number}, '[^0-9]', '', 'g')
+    """)
+  inputs.is_among(@number, others)
+}
+
 fn add_invoice(keeper: Bookkeeper, edit tx: Tx, new: NewInvoice) -> Created<Invoice> {
   party = parties.named(keeper, edit tx, new.party_id)
   replaces = replaced_date(keeper, edit tx, new)
@@ -146,13 +160,15 @@ fn add_invoice(keeper: Bookkeeper, edit tx: Tx, new: NewInvoice) -> Created<Invo
       {new.recurring_id}, {replaces})
     on conflict (party_id, number) do nothing returning id
     """)
-    else fail error.conflict("that invoice has already been entered", code: "number_taken")
+    else fail number_taken()
   if new.paid_on is some(paid_on) {
     amount = error.check_field("amount", PositiveAmount.of(new.amount), "can't be 0 if it's paid")
     _ = payments.add_payment(keeper, edit tx, id, NewPayment { amount, paid_on })
   }
 
-  Created(find_invoice(keeper, edit tx, id))
+  invoice = find_invoice(keeper, edit tx, id)
+  if invoice.shares_number(keeper, edit tx) { fail number_taken() }
+  Created(invoice)
 }
 
 data Correction is Json, Row { number: Name, amount: Amount, due_on: Day }
@@ -170,7 +186,14 @@ fn correct_invoice(
     fields: patch.applied_to(before.fields),
   })
 
-  find_invoice(keeper, edit tx, id)
+  invoice = find_invoice(keeper, edit tx, id)
+  is_overpaid = invoice.paid > invoice.amount  // The commit refuses it for that, which comes first.
+  is_renumbered = invoice.number != before.fields.number
+  if is_renumbered and not is_overpaid and invoice.shares_number(keeper, edit tx) {
+    fail inputs.already_exists()
+  }
+
+  invoice
 }
 
 // One that has payments gets 409, from their foreign key.

@@ -27,21 +27,35 @@ fn list_parties(keeper: Bookkeeper, paging: Paging) -> Page<Party> {
   db.page<Party>(access.parties(keeper), "id", paging.page())
 }
 
+fn name_taken() -> error.Error {
+  error.conflict("there's already a party of that name", code: "name_taken")
+}
+
+fn Party.has_namesake(self, keeper: Bookkeeper, edit tx: Tx) -> Bool {
+  parties = access.parties(keeper)
+  others = tx.all<Text>("select name from {parties} where kind = {@kind} and id <> {@id}")
+  inputs.is_among(@name, others)
+}
+
 fn add_party(keeper: Bookkeeper, edit tx: Tx, new: NewParty) -> Created<Party> {
   party = tx.execute_one<Party>("""
     insert into {access.parties(keeper)} (name, kind) values ({new.name}, {new.kind})
     on conflict (kind, name) do nothing returning *
     """)
-    else fail error.conflict("there's already a party of that name", code: "name_taken")
+    else fail name_taken()
+  if party.has_namesake(keeper, edit tx) { fail name_taken() }
   Created(party)
 }
 
 fn rename_party(keeper: Bookkeeper, edit tx: Tx, id: Int, new: NewName) -> Party {
-  error.found(
-    tx.execute_one<Party>(
-      "update {access.parties(keeper)} set name = {new.name} where id = {id} returning *"
-    )
-  )
+  before = error.found(tx.find<Party>(access.parties(keeper), id))
+  party = Party { ..before, name: new.name }
+  if party.name != before.name and party.has_namesake(keeper, edit tx) {
+    fail inputs.already_exists()
+  }
+
+  tx.save(access.parties(keeper), before, party)
+  party
 }
 
 data CustomerHabit { party_id: Int, name: Text, habit: Habit }

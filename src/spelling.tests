@@ -3,6 +3,7 @@ import json
 import keys
 import sql
 import tasks
+import unicode
 import server/scenarios { Reply }
 import ./core/flows { PartyKind }
 import ./scene {
@@ -55,6 +56,7 @@ test "a party isn't entered twice under two spellings of its name" {
   with_server(() => {
     _ = add_party("Peña", :customer)
     expect enter_party("PEÑA ", :customer).text_at("code") == "name_taken"
+    expect enter_party("Pen\u{303}a", :customer).text_at("code") == "name_taken"
     expect enter_party("PEÑA", :supplier).text_at("name") == "PEÑA"
     pena = add_party("Pena", :customer)
     expect_conflict(rename(pena, "peña"), rename(pena, "Peña"))
@@ -111,6 +113,15 @@ test "of two spellings that are entered at once, one is saved" {
 
     expect statuses.sorted() == [201, 409]
   })
+}
+
+// An invoice's number is only compared with those that have the same digits.
+test "ignoring case and white space never adds, drops or changes a digit" {
+  for code in u32(0)..0x11_0000 {
+    text = "{Char.of(code) else continue}"
+    expect unicode.name_key(text).bytes.filter(byte => byte.is_digit())
+      == text.bytes.filter(byte => byte.is_digit())
+  }
 }
 
 // ## Any spellings, against a plain list
