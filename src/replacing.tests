@@ -8,8 +8,8 @@ import ./core/money { Money }
 import ./core/samples { date }
 import ./core/schedules { Period, Schedule }
 import ./scene {
-  add, add_party, admin, count_cash, expected_flows, in_january, invoice, is_estimate, shortfall,
-  with_server,
+  add, add_party, admin, count_cash, expected_flows, in_january, invoice, is_estimate, monthly,
+  shortfall, with_server,
 }
 
 with scenarios
@@ -139,6 +139,59 @@ test "a refused invoice changes nothing, whatever it's refused for" {
       expect enter(body).status() == status
       expect admin().get("/invoices").body == invoices
       expect admin().get("/forecast").body == forecast
+    }
+  })
+}
+
+// ## An invoice in the other currency
+
+fn expect_asks_about_currency(reply: Reply) {
+  expect reply.status() == 400
+  expect reply.text_at("field") == "currency"
+  expect reply.text_at("error").contains("is_other_currency")
+}
+
+// We have 3,500,000 pesos, and owe 1,000 dollars each month from 2027-01-15.
+fn with_dollar_fee(steps: fn(Bill)) {
+  in_january(3_500_000, () => {
+    party_id = add_party("Cloud", :supplier)
+    steps(Bill {
+      party_id,
+      id: add(admin(), "/recurring", monthly(party_id, :usd, 1000, "2027-01-15")),
+    })
+  })
+}
+
+test "a thousand pesos don't take the place of a thousand dollars by a slip" {
+  with_dollar_fee(fee => {
+    slip = fee.invoice("Slip", 1000, "2027-01-15")
+    expect_asks_about_currency(enter(slip))
+    expect_asks_about_currency(enter(slip.put("replaces", "2027-01-15")))
+    expect shortfall() == `{"day":"2027-03-15","week":11,"missing_ars":1000000.00}`
+
+    in_pesos = fee.invoice("Jan", 1_600_000, "2027-01-15").put("is_other_currency", true)
+    expect enter(in_pesos).text_at("replaces") == "2027-01-15"
+    expect shortfall() == `{"day":"2027-03-15","week":11,"missing_ars":1100000.00}`
+
+    again = enter(slip)
+    expect again.status() == 409 and again.text_at("code") == "already_replaced"
+  })
+}
+
+test "an invoice that's wrong in another way is refused for that before its currency" {
+  with_dollar_fee(fee => {
+    one_off = invoice(fee.party_id, "Setup", :ars, 5, "2027-01-20").put("is_one_off", true)
+    expect enter(one_off).status() == 201
+    for number in ["Setup", "SETUP"] {
+      expect enter(fee.invoice(number, 5, "2027-01-15")).text_at("code") == "number_taken"
+    }
+
+    for (field, body) in [
+      ("replaces", fee.invoice("Too far", 5, "2027-01-25")),
+      ("paid_on", fee.invoice("Paid tomorrow", 5, "2027-01-15").put("paid_on", "2027-01-09")),
+      ("amount", fee.invoice("Paid nothing", 0, "2027-01-15").put("paid_on", "2027-01-08")),
+    ] {
+      expect enter(body).text_at("field") == field
     }
   })
 }
