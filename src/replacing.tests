@@ -4,7 +4,7 @@ import keys
 import time { Date }
 import server/scenarios { Reply }
 import ./core/calendar { days_after }
-import ./core/money { Money }
+import ./core/money { Currency, Money }
 import ./core/samples { date }
 import ./core/schedules { Period, Schedule }
 import ./scene {
@@ -192,6 +192,40 @@ test "an invoice that's wrong in another way is refused for that before its curr
       ("amount", fee.invoice("Paid nothing", 0, "2027-01-15").put("paid_on", "2027-01-08")),
     ] {
       expect enter(body).text_at("field") == field
+    }
+  })
+}
+
+type Link = by_due_date | by_name | one_off
+
+test "an estimate gives way to the other currency just if the invoice says so" {
+  is_other_currency: Bool? = each(none, false, true)
+  (billed_in, invoiced_in) = (each(Currency.all), each(Currency.all))
+  in_january(0, () => {
+    for link in Link.all {
+      for paid_on in [none, some(date("2027-01-08"))] {
+        party_id = add_party("{link} {paid_on is none}", :supplier)
+        bill_id = add(admin(), "/recurring", monthly(party_id, billed_in, 1000, "2027-01-15"))
+        var body = invoice(party_id, "Jan", invoiced_in, 1000, "2027-01-15").put("paid_on", paid_on)
+        if is_other_currency is some(said) { body = body.put("is_other_currency", said) }
+        body = match link {
+          :by_due_date => body.put("recurring_id", bill_id)
+          :by_name => body.put("recurring_id", bill_id).put("replaces", "2027-01-15")
+          :one_off => body.put("is_one_off", true)
+        }
+
+        (invoices, forecast) = (admin().get("/invoices").body, admin().get("/forecast").body)
+        estimates = estimated_due_dates().size
+        reply = enter(body)
+        if link == :one_off or invoiced_in == billed_in or is_other_currency == true {
+          expect reply.status() == 201 and reply.text_at("currency") == invoiced_in.name
+          expect estimated_due_dates().size == estimates - Int(link != :one_off)
+        } else {
+          expect_asks_about_currency(reply)
+          expect admin().get("/invoices").body == invoices
+          expect admin().get("/forecast").body == forecast
+        }
+      }
     }
   })
 }
