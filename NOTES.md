@@ -1,8 +1,7 @@
 # Notes
 
 ## Open questions
-1. **May an invoice replace an estimate in the other currency?** It may, as when a dollar fee is billed in pesos. So a slip turns 1,000 dollars into 1,000 pesos. It could be refused instead.
-2. **Should revoking a founder end the tokens that they issued?** It doesn't, and a founder sees each one that they issue. One for account 1 even outlasts a new `ADMIN_TOKEN`. So for now, replace every token when a founder leaves.
+1. **Should revoking a founder end the tokens that they issued?** It doesn't, and a founder sees each one that they issue. One for account 1 even outlasts a new `ADMIN_TOKEN`. So for now, replace every token when a founder leaves.
 
 ## Rules that must always hold
 1. Each week opens with exactly what the last one closed with, in pesos and in dollars.
@@ -16,6 +15,7 @@
 9. A refused request changes nothing.
 10. A token that's revoked or replaced can't start any more work, even for a request that had already signed in.
 11. No bill gains a due date within three days of an invoice already entered for its party, other than its own, unless we said that it's additional.
+12. A bill's estimate gives way to an invoice in the other currency only if we said that it's meant to be.
 
 ## Other rules
 - An early payment counts as 0 days late, and of two middle values the median is the later. With no history at all, the delay is 0.
@@ -30,6 +30,7 @@
 - An invoice with payments can't be deleted, so to write off the rest, lower its amount.
 - A recurring bill's `first_due_on` is its first date with no invoice yet, and is at most 365 days ago. An invoice for 0 waives a due date, and deleting an invoice brings its estimate back.
 - An invoice for a due date that's already replaced gets 409 `already_replaced`. But one with no `replaces` that's over three days from the nearest due date gets 400, even if that date is replaced.
+- An invoice that's wrong in several ways is refused for its currency last. Just before that comes a number that matches another without being an exact copy.
 - A new amount applies to all of a bill's due dates that have no invoice. For a later raise or another day, end it and enter a new one. A bill with invoices can be ended, but not deleted.
 - A bill that has ended can be restarted, by clearing `ends_on` or moving it later. Every date in between is then owed, even over 365 days back.
 - An invoice that's entered or corrected later is never refused for being near a bill's date. A one-off or an invoice for 0 stops a new bill like any other.

@@ -30,7 +30,7 @@ A field with `?` is optional. Amounts have up to two decimals and are under a tr
 | Bookkeepers and founders | |
 |-|-|
 | `GET, POST /parties`, `PATCH /parties/:id` | `name`, and a `kind` of `customer`, `supplier` or `payroll`. Only the name can be changed |
-| `GET, POST /invoices` | `party_id`, `number`, `currency` (`ars` or `usd`), `amount`, `due_on`, and `paid_on?` if it's paid in full. For a party with recurring bills, add `recurring_id` and `replaces?`, or else `"is_one_off": true`. The list takes `party_id?` and `is_open?` |
+| `GET, POST /invoices` | `party_id`, `number`, `currency` (`ars` or `usd`), `amount`, `due_on`, and `paid_on?` if it's paid in full. For a party with recurring bills, add `recurring_id`, `replaces?` and `is_other_currency?`, or else `"is_one_off": true`. The list takes `party_id?` and `is_open?` |
 | `GET, PATCH, DELETE /invoices/:id` | `number?`, `amount?`, `due_on?` |
 | `GET, POST /invoices/:id/payments`, `DELETE /payments/:id` | `amount`, `paid_on` |
 | `GET, POST /recurring` | A bill or a payroll: `party_id`, `title`, `currency`, `amount`, `first_due_on`, `ends_on?`, `is_additional?` and `repeats` (`weekly`, `every_two_weeks`, `monthly`, `quarterly`, `twice_a_year` or `yearly`) |
@@ -63,6 +63,7 @@ Everyone who's signed in can `GET /summaries` and `GET /summaries/:id`, and inve
   - An invoice with a `recurring_id` and no `replaces` takes the bill's nearest due date only if that's at most three days before or after its own `due_on`, however often the bill repeats.
   - Otherwise it gets 400 on `replaces`, with the nearest due date in the message, and nothing is saved. Send `replaces`, which works whatever the invoice's own due date is. If it's for none of the bill's dates, send `is_one_off` instead of `recurring_id`.
   - **An invoice that falls due near another period's date needs `replaces`.** If rent is due on the 15th and January's invoice is due on February 14, it's otherwise taken for February's.
+  - An invoice in another currency than its bill's gets 400 on `currency`, unless it has `"is_other_currency": true`, as when a dollar fee is billed in pesos. That field has no effect on other invoices.
   - A saved invoice keeps the date that it replaces, even when its `due_on` is corrected. To change that date, delete its payments and the invoice, and enter them again.
   - A new bill gets 409 `invoice_nearby` if any of its due dates is at most three days from an invoice of its party, paid or not, in either currency. An invoice's date here is the one that it replaces, or else its `due_on`. Clearing `ends_on` or moving it later is checked alike, for just the dates that it adds, and the bill's own invoices don't count.
   - The message has the earliest such date, and the lowest id of the invoices near it. Start the bill after that date, or send `"is_additional": true` if the invoice is for something else. That skips the check for that request alone.
@@ -90,7 +91,7 @@ These hold for all inputs, whenever an answer is given. The proofs start from th
 ### Only tested
 
 - src/books.stet and the other SQL that feeds those rules: which invoices are open and for how much, which are in a year's history, which dates are replaced, and which counts and payments are read. So is the saving of entries and corrections, and of the date chosen for an invoice.
-- That an invoice within three days of a free date is accepted, and that a refused one changes nothing.
+- That an invoice within three days of a free date is accepted, that one in the other currency has to say so, and that a refused invoice, bill or name changes nothing.
 - That two spellings of a name or an invoice's number are taken as one.
 - That a week's forecast is saved and is the one that's reviewed, and which reason and rates a cause is given.
 - That a summary has its scenario's totals, and that an investor's replies don't depend on anything else in the books. src/secrecy.tests compares the routes' replies under two sets of books, but not how long they take.

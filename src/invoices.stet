@@ -64,10 +64,11 @@ data NewInvoice is Json {
   currency: Currency,
   amount: Amount,
   due_on: Day,
-  paid_on: Day? = none,       // It was paid in full on this day.
+  paid_on: Day? = none,  // It was paid in full on this day.
   recurring_id: Int? = none,  // It's the real invoice for this recurring bill.
-  replaces: Day? = none,      // The bill's due date that it's for, if due_on isn't close to it.
-  is_one_off: Bool = false,   // It's on top of the party's recurring bills.
+  replaces: Day? = none,  // The bill's due date that it's for, if due_on isn't close to it.
+  is_one_off: Bool = false,  // It's on top of the party's recurring bills.
+  is_other_currency: Bool = false,  // It's meant to be in another currency than its bill.
 }
 
 fn needs_replaces(nearest: Date) -> error.Error {
@@ -168,6 +169,12 @@ fn add_invoice(keeper: Bookkeeper, edit tx: Tx, new: NewInvoice) -> Created<Invo
 
   invoice = find_invoice(keeper, edit tx, id)
   if invoice.shares_number(keeper, edit tx) { fail number_taken() }
+  if new.recurring_id is some(bill_id)
+      and not new.is_other_currency
+      and new.currency != recurring.currency_of(keeper, edit tx, bill_id) {
+    fail invalid("currency", "isn't its bill's, so correct it, or send \"is_other_currency\": true")
+  }
+
   Created(invoice)
 }
 

@@ -144,3 +144,7 @@ pub fn schedule_of(keeper: Bookkeeper, edit tx: Tx, party_id: Int, id: Int) -> S
   bills = access.recurring_bills(keeper)
   tx.one<Schedule>("select * from {bills} where party_id = {party_id} and id = {id}")
 }
+
+pub fn currency_of(keeper: Bookkeeper, edit tx: Tx, id: Int) -> Currency {
+  row.required(tx.find<Bill>(access.recurring_bills(keeper), id)).currency
+}
