@@ -1,6 +1,6 @@
 import keys
 import tasks
-import server/scenarios { anonymous, wait }
+import server/scenarios { TestClient, anonymous, wait }
 import ./scene { admin, join, with_server }
 
 with scenarios
@@ -93,6 +93,45 @@ test "whichever comes first, no token is left to a founder who renews theirs as 
     expect revoked.status() == 204 and flor.get("/accounts").status() == 401
     if renewed.status() != 401 {
       expect scene.with_token("flor", renewed.text_at("token")).get("/accounts").status() == 401
+    }
+  })
+}
+
+// ## Ending every token
+
+fn issue(issuer: TestClient, account_id: Int) -> TestClient {
+  token = issuer.post("/accounts/{account_id}/token", "").text_at("token")
+  scene.with_token("account {account_id}", token)
+}
+
+fn new_account(role: Role) -> Text { json.object().put("name", "new").put("role", role).finish() }
+
+test "a founder can end every token at once, including those that another founder issued" {
+  with_server(() => {
+    flor = join("flor", :founder)
+    [second, keeper, investor] = [Role.founder, :bookkeeper, :investor].map(
+      role => issue(flor, scene.add(flor, "/accounts", new_account(role)))
+    ) else panic("there are three")
+    everyone = [flor, second, keeper, investor, issue(flor, 1)]
+    accounts = admin().get("/accounts").body
+
+    expect keeper.delete("/tokens").status() == 403 and investor.delete("/tokens").status() == 403
+    expect everyone.all(client => client.get("/summaries").status() == 200)
+
+    expect second.delete("/tokens").status() == 204
+    expect everyone.all(client => client.get("/summaries").status() == 401)
+    expect admin().get("/accounts").body == accounts
+    expect issue(admin(), 4).get("/invoices").status() == 200
+  })
+}
+
+test "ending every token is done again, even under an idempotency key that's been used" {
+  with_server(() => {
+    repeater = admin().with_header("idempotency-key", "a founder has left")
+    for _ in 0..2 {
+      flor = join("flor", :founder)
+      expect repeater.delete("/tokens").status() == 204
+      expect flor.get("/summaries").status() == 401
     }
   })
 }
