@@ -57,7 +57,10 @@ test "a founder who's being revoked can't issue themselves another token" {
 test "no route serves a request whose token ended while it was being sent" {
   with_server(() => {
     flor = join("flor", :founder).with_slow_body(1s)
-    ending = each("DELETE", "POST")  // It's revoked, or replaced.
+
+    // It's revoked, replaced, or ended with all the others.
+    (ending, ending_path) =
+      each(("DELETE", "/accounts/2/token"), ("POST", "/accounts/2/token"), ("DELETE", "/tokens"))
     routes = scenarios.served_routes().filter(((_, pattern)) => pattern != "/healthz")
     expect not routes.is_empty()
 
@@ -68,7 +71,7 @@ test "no route serves a request whose token ended while it was being sent" {
       }),
       () => {
         wait(500ms)
-        expect admin().call(ending, "/accounts/2/token", "").status() < 300
+        expect admin().call(ending, ending_path, "").status() < 300
       },
     )
     expect replies.filter(((_, _, status)) => status != 401) == []
@@ -133,5 +136,41 @@ test "ending every token is done again, even under an idempotency key that's bee
       expect repeater.delete("/tokens").status() == 204
       expect flor.get("/summaries").status() == 401
     }
+  })
+}
+
+// Adds a founder's account, issues its token and goes on with that. Returns every token that it
+// had.
+fn keep_spreading(first: TestClient, times: Int) -> List<TestClient> {
+  var held: List<TestClient> = [first]
+  for _ in 0..times {
+    newest = held[held.size - 1]
+    account = newest.post("/accounts", new_account(:founder))
+    if account.status() == 401 { break }
+    issued = newest.post("/accounts/{account.int_at("id")}/token", "")
+    if issued.status() == 401 { break }
+    held.push(scene.with_token("founder {held.size}", issued.text_at("token")))
+  }
+
+  held
+}
+
+test "whatever the order, no token is left to a founder who keeps issuing more" {
+  set_time_limit(120s)
+  with_server(() => {
+    flor = join("flor", :founder)
+    head_start = each(0ms, 1ms, 50ms)
+    (held, ended) = simulate(only: [], () => {
+      tasks.all(
+        () => keep_spreading(flor, times: 3),
+        () => {
+          if head_start > 0ms { wait(head_start) }
+          admin().delete("/tokens")
+        },
+      )
+    })
+
+    expect ended.status() == 204
+    expect held.all(client => client.get("/summaries").status() == 401)
   })
 }
