@@ -1,7 +1,7 @@
 # Notes
 
 ## Open questions
-1. **Should revoking a founder end the tokens that they issued?** It doesn't, and a founder sees each one that they issue. One for account 1 even outlasts a new `ADMIN_TOKEN`. So for now, replace every token when a founder leaves.
+None.
 
 ## Rules that must always hold
 1. Each week opens with exactly what the last one closed with, in pesos and in dollars.
@@ -16,6 +16,7 @@
 10. A token that's revoked or replaced can't start any more work, even for a request that had already signed in.
 11. No bill gains a due date within three days of an invoice already entered for its party, other than its own, unless we said that it's additional.
 12. A bill's estimate gives way to an invoice in the other currency only if we said that it's meant to be.
+13. After `DELETE /tokens` has answered, no earlier token works, nor any obtained through one.
 
 ## Other rules
 - An early payment counts as 0 days late, and of two middle values the median is the later. With no history at all, the delay is 0.

@@ -23,9 +23,17 @@ Then enter some books and a scenario, and ask for the forecast:
 
 Its scenario buys 500 dollars today and 1,000 each month after, and is 350,000 pesos short in two months.
 
+### When a founder leaves
+
+Revoking their token isn't enough, since they may have issued others.
+
+1. If they knew `ADMIN_TOKEN`, change it, and restart every copy of the server.
+2. Then call `DELETE /tokens` with `ADMIN_TOKEN`. If the answer isn't 204, call it again.
+3. With `ADMIN_TOKEN`, issue new tokens to those who stay.
+
 ## Routes
 
-A field with `?` is optional. Amounts have up to two decimals and are under a trillion. Lists other than scenarios take `limit` and `after`. A write that's repeated within a day with the same `Idempotency-Key` header is done once, except that each request for a token issues a new one.
+A field with `?` is optional. Amounts have up to two decimals and are under a trillion. Lists other than scenarios take `limit` and `after`. A write that's repeated within a day with the same `Idempotency-Key` header is done once, except that each request for a token issues a new one, and each `DELETE /tokens` ends all that there are by then.
 
 | Bookkeepers and founders | |
 |-|-|
@@ -43,6 +51,7 @@ A field with `?` is optional. Amounts have up to two decimals and are under a tr
 |-|-|
 | `GET, POST /accounts` | `name`, and a `role` of `founder`, `bookkeeper` or `investor` |
 | `POST, DELETE /accounts/:id/token` | Issues or revokes the account's bearer token |
+| `DELETE /tokens` | Ends every issued token at once, including the caller's and account 1's. Accounts stay, and `ADMIN_TOKEN` still works |
 | `GET, POST /scenarios`, `PUT, DELETE /scenarios/:id` | `name`, and `rates`, each with a `starts_on` and a `rate` in pesos per dollar |
 | `GET /forecast` | `cash`, `weeks`, the `recorded` and `expected` flows behind them, `overdue` invoices, and `scenarios`, each with its `shortfall`, `exchanges` and own `weeks` |
 | `GET /forecast/review` | Last week's `forecast` beside its `actual`, with the `miss` and its `causes`. It takes `week?` (any day in it), and `scenario_id?` to compare with that scenario's exchanges |
@@ -96,9 +105,9 @@ These hold for all inputs, whenever an answer is given. The proofs start from th
 - That a week's forecast is saved and is the one that's reviewed, and which reason and rates a cause is given.
 - That a summary has its scenario's totals, and that an investor's replies don't depend on anything else in the books. src/secrecy.tests compares the routes' replies under two sets of books, but not how long they take.
 - That answers are given at all. Sums too large to hold get 422.
-- Roles, revoked tokens, retries, simultaneous requests, today's date in Buenos Aires, and the JSON.
+- Roles, revoking one token or all, retries, simultaneous requests, today's date in Buenos Aires, and the JSON.
 
-test/large_books.py enters and corrects large books on the built server, and compares its habits, forecasts, a summary and a review with a separate model. The review needs `psql`.
+test/large_books.py enters and corrects large books on the built server, and compares its habits, forecasts, a summary and a review with a separate model. The review needs `psql`. test/ending_tokens.py calls `DELETE /tokens` there while a founder issues tokens from several clients.
 
 ### Checked at run time
 
@@ -107,3 +116,5 @@ The database checks at each write that an invoice isn't overpaid, that a due dat
 ### Size
 
 Books with 54,000 invoices, 6,400 recurring bills and 50 scenarios are forecast or reviewed in about a second, in about 100 MB. The limit is the number of flows, and each due date with no invoice is one. 130,000 work. At 416,000, which is 6,400 weekly bills that are each a year behind, the forecast runs past a request's CPU limit and gets 500.
+
+`DELETE /tokens` takes under a second with 20,000 accounts. With 200,000, and someone still issuing tokens, it can get 503 and have to be called again.

@@ -17,6 +17,9 @@ pub fn add_routes(edit router: http.Router<access.User>) {
   // A token is never stored, so a retry can't be sent the same one. It gets a new one.
   router.change("POST /accounts/:id/token", replace_token, key: :ignored)
   router.change("DELETE /accounts/:id/token", revoke_token)
+
+  // Its 204 says that no earlier token works, so a repeat has to end those issued in between.
+  router.change("DELETE /tokens", revoke_every_token, key: :ignored)
 }
 
 data NewAccount is Json { name: Name, role: Role }
@@ -42,4 +45,10 @@ fn replace_token(founder: Founder, edit tx: Tx, id: Int) -> http.Response {
 
 fn revoke_token(founder: Founder, edit tx: Tx, id: Int) {
   tx.must_change("update {access.accounts(founder)} set token_hash = null where id = {id}")
+}
+
+// Transactions are serializable, so one that's issuing a token either comes first, and has that
+// token ended too, or finds that its own is gone.
+fn revoke_every_token(founder: Founder, edit tx: Tx) {
+  tx.execute("update {access.accounts(founder)} set token_hash = null")
 }

@@ -26,6 +26,8 @@ fn set_up(name: Str) -> Customer {
   march = invoice(team, "March", :ars, 600, "2027-04-05").put("recurring_id", wages)
   _ = add(keeper, "/invoices", march.put("replaces", "2027-03-31").finish())
   count_cash("2027-02-28", 1000, 10)
+  count_cash("2027-02-27", 1000, 10)
+  expect keeper.delete("/cash/counts/2027-02-27").status() == 204
   for _ in 0..2 {
     _ = add(keeper, "/cash/movements", `{"day":"2027-03-01","note":"fee","ars":-1}`)
   }
@@ -48,6 +50,7 @@ fn set_up(name: Str) -> Customer {
       (investor, "/* except /summaries/* /healthz"),
       (investor, "POST PUT PATCH DELETE /summaries/*"),
       (keeper, "/accounts/*"),
+      (keeper, "/tokens"),
       (keeper, "/forecast/*"),
       (keeper, "/scenarios/*"),
       (keeper, "POST PUT PATCH DELETE /summaries/*"),
