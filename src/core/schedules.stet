@@ -121,8 +121,8 @@ pub DatedInvoice is Row
 
 pub data Clash { due_on: Date, invoice_id: Int }
 
-spec fn Schedule.is_due_after(self, start: Date?, day: Date) -> Bool {
-  @is_due_on(day) and not (start is some(first) and day <= first)
+spec fn Schedule.is_due_after(self, after: Date?, day: Date) -> Bool {
+  @is_due_on(day) and not (after is some(end) and day <= end)
 }
 
 // Returns the earliest due date that's close to an invoice, and the lowest id of those that it's
@@ -144,7 +144,6 @@ pub fn Schedule.first_clash(self, after: Date?, invoices: [DatedInvoice]) -> Cla
     })
   }
 
-  proof calendar.ordered_by_day_number()
   latest = try invoices.max_by(invoice => invoice.day)
   all_dates = @due_dates_through(days_after(latest.day, max_days_off))
   due_dates = Set.of(all_dates.filter(due => not (after is some(end) and due <= end)))
@@ -157,12 +156,7 @@ pub fn Schedule.first_clash(self, after: Date?, invoices: [DatedInvoice]) -> Cla
       == (@is_due_after(after, day) and day.day_number() <= latest.day.day_number() + 3)
   }
 
-  prove every invoice in invoices { invoice.day.day_number() <= latest.day.day_number() }
   clashes = invoices.filter_map(invoice => invoice.clash_with(due_dates))
-  prove every invoice in invoices {
-    if invoice.clash_with(due_dates) is some(clash) { clashes.has(clash) }
-  }
-
   clashes.min_by(clash => (clash.due_on, clash.invoice_id))
 }
 
@@ -177,7 +171,6 @@ fn DatedInvoice.clash_with(self, due_dates: Set<Date>) -> Clash? {
     clash.invoice_id == @id and due_dates.has(clash.due_on) and days_apart(clash.due_on, @day) <= 3
   }
 
-  proof calendar.ordered_by_day_number()
   for days_off in -max_days_off..max_days_off + 1 {
     invariant every due: Date {
       if due_dates.has(due) { not (-3 <= due.day_number() - @day.day_number() < days_off) }
