@@ -117,4 +117,6 @@ The database checks at each write that an invoice isn't overpaid, that a due dat
 
 Books with 54,000 invoices, 6,400 recurring bills and 50 scenarios are forecast or reviewed in about a second, in about 100 MB. The limit is the number of flows, and each due date with no invoice is one. 130,000 work. At 416,000, which is 6,400 weekly bills that are each a year behind, the forecast runs past a request's CPU limit and gets 500.
 
+A new bill is checked against 54,000 invoices of its party, or a new name against 54,000 of its kind, in under 50 ms. Names of 200 accented letters take longer, and over about 20,000 of those run past the CPU limit.
+
 `DELETE /tokens` takes under a second with 20,000 accounts. With 200,000, and someone still issuing tokens, it can get 503 and have to be called again.
