@@ -34,7 +34,7 @@ None.
 - An invoice that's wrong in several ways is refused for its currency last. Just before that comes a number that matches another without being an exact copy.
 - A new amount applies to all of a bill's due dates that have no invoice. For a later raise or another day, end it and enter a new one. A bill with invoices can be ended, but not deleted.
 - A bill that has ended can be restarted, by clearing `ends_on` or moving it later. Every date in between is then owed, even over 365 days back.
-- An invoice that's entered or corrected later is never refused for being near a bill's date. A one-off or an invoice for 0 stops a new bill like any other.
+- Only a bill gets `invoice_nearby`, so a one-off can still be entered on a bill's date, or moved there. A one-off or an invoice for 0 stops a new bill like any other.
 - A bill for the 31st falls on the last day of a shorter month.
 - A rate is from 1 to 1,000,000, and holds until the next. A path's first rate can't start in the future. There are at most 50 scenarios, of 400 rates each.
 - A scenario buys and sells dollars at one rate, with no spread, tax or exchange control.
