@@ -11,14 +11,18 @@ None.
 5. The shortfall that we're told of is the first day on which we can't pay, even if that week ends well. Dollars are sold to cover pesos before a shortfall is called.
 6. The reasons given for a missed forecast add up to the miss, to the cent.
 7. Investors see only what a founder has published, and it doesn't change afterward.
-8. A recurring bill's estimate gives way only to an invoice that named its due date, or was due within three days of it when entered.
+8. A bill's or a sale's estimate gives way only to an invoice that named its due date, or was due within three days of it when entered.
 9. A refused request changes nothing.
 10. A token that's revoked or replaced can't start any more work, even for a request that had already signed in.
-11. No bill gains a due date within three days of an invoice already entered for its party, other than its own, unless we said that it's additional.
-12. A bill's estimate gives way to an invoice in the other currency only if we said that it's meant to be.
+11. No bill or sale gains a due date within three days of an invoice already entered for its party, other than its own, unless we said that it's additional.
+12. A bill's or a sale's estimate gives way to an invoice in the other currency only if we said that it's meant to be.
 13. After `DELETE /tokens` has answered, no earlier token works, nor any obtained through one.
+14. A sale's due date is never counted twice, as its estimate and as its invoice.
+15. A sale's due date that has passed with no invoice is in no balance, and is in `unbilled` exactly once.
+16. `shortfall_invoiced_only` never depends on a sale's estimate.
 
 ## Other rules
+- A sale is a recurring entry for a customer. What's said below of entering, changing and deleting a bill and its invoices holds for a sale too, and the refusals call it a bill.
 - An early payment counts as 0 days late, and of two middle values the median is the later. With no history at all, the delay is 0.
 - An invoice whose rest is written off counts as paid in full, so it counts toward its customer's lateness.
 - An invoice that has missed its usual day comes back into the balances if its customer's usual lateness grows enough.
@@ -32,7 +36,9 @@ None.
 - A recurring bill's `first_due_on` is its first date with no invoice yet, and is at most 365 days ago. An invoice for 0 waives a due date, and deleting an invoice brings its estimate back.
 - An invoice for a due date that's already replaced gets 409 `already_replaced`. But one with no `replaces` that's over three days from the nearest due date gets 400, even if that date is replaced.
 - An invoice that's wrong in several ways is refused for its currency last. Just before that comes a number that matches another without being an exact copy.
-- A new amount applies to all of a bill's due dates that have no invoice. For a later raise or another day, end it and enter a new one. A bill with invoices can be ended, but not deleted.
+- A new `amount` applies to the due dates that have no invoice and come before the first raise. For another day, end the bill and enter a new one. A bill with invoices can be ended, but not deleted.
+- A raise may start on any day, even in the past, before `first_due_on` or after `ends_on`. It also reprices the dates that are late or unbilled. Its amount is over 0.
+- Ending a sale takes its later dates out of `unbilled`, and deleting it takes them all. A `through` that's in the past lists only the dates up to that day.
 - A bill that has ended can be restarted, by clearing `ends_on` or moving it later. Every date in between is then owed, even over 365 days back.
 - Only a bill gets `invoice_nearby`, so a one-off can still be entered on a bill's date, or moved there. A one-off or an invoice for 0 stops a new bill like any other.
 - A bill for the 31st falls on the last day of a shorter month.
@@ -42,6 +48,7 @@ None.
 - A week's forecast is saved at the first full hour of that week at which the server is up and cash has been counted. A week with none saved has no review. A review uses the books as they are now.
 - A founder may replace the week's saved forecast on any day of that week. Only the last is kept, and the review gives its `saved_on`.
 - In a review, a bill or an invoice that was waived or deleted after the forecast is `not_paid` or `not_received`, like one that's still to come.
+- In a review, "unbilled or overdue" means when the forecast was saved. An overdue invoice that was expected in a later week, and came sooner, is `earlier_than_forecast`.
 - A review's rates are the mean price of the dollars bought and sold in that week. Only `exchange_differed` has them.
 - A forecast that's made as midnight passes treats the next day's payments as not yet made, and a path that starts then as already at its first rate.
 - The books have no limit, so no entry is refused for making them too large to forecast.
