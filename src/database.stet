@@ -143,5 +143,9 @@ pub Migrations is db.Schema {
         on invoice (party_id, regexp_replace(number, '[^0-9]', '', 'g'))
         """,
     ),
+    db.step(
+      "let_recurring_have_raises",
+      "alter table recurring add raises jsonb not null default '[]'",
+    ),
   ]
 }

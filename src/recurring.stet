@@ -11,6 +11,7 @@ import server/verbs { Verbs }
 import ./access { Bookkeeper, RecurringBills }
 import ./core/calendar { Day, days_after }
 import ./core/money { Currency, Money, PositiveAmount }
+import ./core/raises { Raise }
 import ./core/schedules { DatedInvoice, Period, Schedule }
 import ./inputs { Name, Paging, invalid }
 import ./parties
@@ -28,6 +29,7 @@ data Bill is Json, Row {
   title: Text,
   currency: Currency,
   amount: Money,
+  raises: json.AsText<List<Raise>>,
   repeats: Period,
   first_due_on: Date,
   ends_on: Date?,
@@ -37,11 +39,14 @@ fn list_bills(keeper: Bookkeeper, paging: Paging) -> Page<Bill> {
   db.page<Bill>(access.recurring_bills(keeper), "id", paging.page())
 }
 
+type Raises = List<Raise> where it.size <= 100
+
 data NewBill is Json {
   party_id: Int,
   title: Name,
   currency: Currency,
   amount: PositiveAmount,
+  raises: Raises = [],
   repeats: Period,
   first_due_on: Day,
   ends_on: Day? = none,
@@ -52,6 +57,16 @@ fn check_end(first_due_on: Date, ends_on: Date?) {
   if ends_on is some(end) and end < first_due_on {
     fail invalid("ends_on", "can't be before first_due_on")
   }
+}
+
+// Returns them as they're saved and shown, which is by date.
+fn checked_raises(take sent: Raises) -> json.AsText<Raises> {
+  if Set.of(sent.map(raise => raise.starts_on)).size < sent.size {
+    fail invalid("raises", "has two that start on the same day")
+  }
+
+  sent.sort_by(raise => raise.starts_on)
+  json.AsText(sent)
 }
 
 // Refuses a bill whose due dates after `old_end`, or all of them if it's new, would be counted on
@@ -89,9 +104,9 @@ fn add_bill(keeper: Bookkeeper, edit tx: Tx, new: NewBill) -> Created<Bill> {
 
   bill = row.required(tx.execute_one<Bill>("""
     insert into {access.recurring_bills(keeper)}
-      (party_id, title, currency, amount, repeats, first_due_on, ends_on)
-    values ({party.id}, {new.title}, {new.currency}, {new.amount}, {new.repeats},
-      {new.first_due_on}, {new.ends_on})
+      (party_id, title, currency, amount, raises, repeats, first_due_on, ends_on)
+    values ({party.id}, {new.title}, {new.currency}, {new.amount}, {checked_raises(new.raises)},
+      {new.repeats}, {new.first_due_on}, {new.ends_on})
     returning *
     """))
   if not new.is_additional {
@@ -105,6 +120,7 @@ fn add_bill(keeper: Bookkeeper, edit tx: Tx, new: NewBill) -> Created<Bill> {
 data Changes is Json {
   title: Name,
   amount: PositiveAmount,
+  raises: json.AsText<Raises>,
   ends_on: Day?,
   is_additional: Bool = false,  // It's for this request alone.
 }
@@ -115,8 +131,9 @@ data Changeable is Row { id: Int, first_due_on: Date, fields: Changes }
 fn change_bill(keeper: Bookkeeper, edit tx: Tx, id: Int, patch: http.Patch<Changes>) -> Bill {
   bills = access.recurring_bills(keeper)
   before = error.found(tx.find<Changeable>(bills, id))
-  fields = patch.applied_to(before.fields)
+  var fields = patch.applied_to(before.fields)
   check_end(before.first_due_on, fields.ends_on)
+  fields.raises = checked_raises(fields.raises.value)
   tx.save(bills, before, Changeable { ..before, fields })
   bill = row.required(tx.find<Bill>(bills, id))
   if before.fields.ends_on is some(old_end)

@@ -99,6 +99,14 @@ pub fn monthly(
     .finish()
 }
 
+data SentRaise is json.Json { starts_on: Text, amount: Money }
+
+// Adds `raises` to a body that has other fields.
+pub fn with_raises(body: Str, raises: [(Str, Money)]) -> Text {
+  sent = raises.map(((starts_on, amount)) => SentRaise { starts_on, amount })
+  body.trim_suffix("}") + `,"raises":` + json.encode(sent) + "}"
+}
+
 data SentRate is json.Json { starts_on: Text, rate: PesosPerDollar }
 
 pub fn scenario(name: Str, points: [(Str, PesosPerDollar)]) -> Text {

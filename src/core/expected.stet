@@ -6,6 +6,7 @@ import ./calendar { days_after }
 import ./flows { Flow, InvoiceRef, Occurrence, PartyKind, Source }
 import ./habits { Habits }
 import ./money { Cash, Currency, Money }
+import ./raises { Raise }
 import ./schedules { Schedule }
 
 // ## Invoices
@@ -116,10 +117,15 @@ pub data RecurringBill {
   title: Text,
   currency: Currency,
   amount: Money,
+  raises: json.AsText<List<Raise>>,
   schedule: Schedule,
 }
 
 pub RecurringBill is Row
+
+fn RecurringBill.amount_on(self, due_on: Date) -> Money {
+  raises.amount_on(@amount, @raises.value, due_on)
+}
 
 // Whether `source` is one of its due dates up to `last`, and has no invoice.
 pub spec fn RecurringBill.awaits_invoice(
@@ -140,7 +146,7 @@ pub spec fn RecurringBill.is_estimated_as(self, flow: Flow, today: Date) -> Bool
     and due.id == @id
     and flow.day.day_number() == max(due.due_on.day_number(), today.day_number())
     and flow.category == @kind.category
-    and flow.amount.is_just(@currency, -@amount.units)
+    and flow.amount.is_just(@currency, -@amount_on(due.due_on).units)
 }
 
 fn RecurringBill.estimate(self, due_on: Date, today: Date) -> Flow {
@@ -149,7 +155,7 @@ fn RecurringBill.estimate(self, due_on: Date, today: Date) -> Flow {
     category: @kind.category,
     source: :recurring(Occurrence { id: @id, due_on }),
     label: "{@name}: {@title} (estimate)",
-    amount: Cash.of(@currency, -@amount),
+    amount: Cash.of(@currency, -@amount_on(due_on)),
   }
 }
 
@@ -164,7 +170,7 @@ pub fn RecurringBill.estimates(
   claim every flow in result {
     flow.source is :recurring(due)
       and not invoiced.has(due)
-      and flow.amount.get(@currency) == -@amount
+      and flow.amount.get(@currency) == -@amount_on(due.due_on)
       and flow.day.day_number() == max(due.due_on.day_number(), today.day_number())
   }
 

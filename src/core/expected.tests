@@ -36,6 +36,7 @@ test "only the due date that has an invoice loses its estimate" {
     title: "rent",
     currency: :usd,
     amount: 90,
+    raises: json.AsText(List<Raise>()),
     schedule,
   }
 
