@@ -38,10 +38,10 @@ A field with `?` is optional. Amounts have up to two decimals and are under a tr
 | Bookkeepers and founders | |
 |-|-|
 | `GET, POST /parties`, `PATCH /parties/:id` | `name`, and a `kind` of `customer`, `supplier` or `payroll`. Only the name can be changed |
-| `GET, POST /invoices` | `party_id`, `number`, `currency` (`ars` or `usd`), `amount`, `due_on`, and `paid_on?` if it's paid in full. For a party with recurring bills, add `recurring_id`, `replaces?` and `is_other_currency?`, or else `"is_one_off": true`. The list takes `party_id?` and `is_open?` |
+| `GET, POST /invoices` | `party_id`, `number`, `currency` (`ars` or `usd`), `amount`, `due_on`, and `paid_on?` if it's paid in full. For a party with recurring bills or sales, add `recurring_id`, `replaces?` and `is_other_currency?`, or else `"is_one_off": true`. The list takes `party_id?` and `is_open?` |
 | `GET, PATCH, DELETE /invoices/:id` | `number?`, `amount?`, `due_on?` |
 | `GET, POST /invoices/:id/payments`, `DELETE /payments/:id` | `amount`, `paid_on` |
-| `GET, POST /recurring` | A bill or a payroll: `party_id`, `title`, `currency`, `amount`, `raises?`, `first_due_on`, `ends_on?`, `is_additional?` and `repeats` (`weekly`, `every_two_weeks`, `monthly`, `quarterly`, `twice_a_year` or `yearly`) |
+| `GET, POST /recurring` | A bill, a payroll, or for a customer a sale: `party_id`, `title`, `currency`, `amount`, `raises?`, `first_due_on`, `ends_on?`, `is_additional?` and `repeats` (`weekly`, `every_two_weeks`, `monthly`, `quarterly`, `twice_a_year` or `yearly`) |
 | `PATCH, DELETE /recurring/:id` | `title?`, `amount?`, `raises?`, `ends_on?`, `is_additional?` |
 | `GET /cash/counts`, `PUT, DELETE /cash/counts/:day` | The `ars` and `usd` held at the **start** of that day |
 | `GET, POST /cash/movements`, `DELETE /cash/movements/:id` | Money that moved with no invoice: `day`, `note`, `ars?`, `usd?`. What goes out is negative, so buying dollars is negative `ars` with positive `usd` |
@@ -78,6 +78,9 @@ Everyone who's signed in can `GET /summaries` and `GET /summaries/:id`, and inve
   - The message has the earliest such date, and the lowest id of the invoices near it. Start the bill after that date, or send `"is_additional": true` if the invoice is for something else. That skips the check for that request alone.
   - **An invoice that's over three days off isn't noticed.** If January's rent was entered as due on the 19th, a new bill from January 15 is accepted, and both are counted.
   - **After a break, enter a new bill.** Restarting the old one, by clearing `ends_on` or moving it later, makes all the dates in between owed.
+- **A sale** is entered, changed, deleted and invoiced just as a bill is, with the same refusals.
+  - Each due date from today on that has no invoice is an estimate under `receipts`, on that date plus its customer's usual lateness. An estimate never counts toward lateness, and is never in `overdue`.
+  - Its invoice takes its place, and is then like any customer's invoice, by its own `due_on`.
 - **Raises** are up to 100 of `starts_on` and `amount`, in any order and each on its own day. They may lower the amount too, and replies always have them, by date.
   - A due date's amount is that of the latest raise that starts on or before it, or else the plain `amount`. The day on which the money is expected doesn't matter, and invoices never change.
   - Sending `raises` replaces the list, `[]` clears it, and leaving it out keeps it. Changing `amount` leaves the raises as they are.

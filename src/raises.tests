@@ -3,12 +3,25 @@ import keys
 import server/scenarios { Reply }
 import ./core/calendar { days_after }
 import ./core/samples { date }
-import ./scene { add, add_party, admin, expected_flows, in_january, invoice, monthly, with_raises }
+import ./scene {
+  add, add_acme, add_party, admin, expected_flows, in_january, invoice, monthly, with_raises,
+}
 
 with scenarios
 with Keys, keys.KeyChecks = scene.test_keys()
 
 fn change(body: Str) -> Reply { admin().patch("/recurring/1", body) }
+
+test "a sale's raise goes by the due date, and not by the day on which the customer pays" {
+  in_january(0, () => {
+    sale = monthly(add_acme(), :ars, 100, "2027-01-10")
+    added =
+      admin().post("/recurring", with_raises(sale, [("2027-03-10", 150), ("2027-02-15", 120)]))
+    expect added.text_at("raises.0.starts_on") == "2027-02-15"
+    expect expected_flows()
+      == ["2027-01-20 100.00 estimate", "2027-02-20 100.00 estimate", "2027-03-20 150.00 estimate"]
+  })
+}
 
 test "a payroll's raise goes by each due date, and leaves its invoices alone" {
   in_january(0, () => {

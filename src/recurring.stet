@@ -1,4 +1,5 @@
-// Recurring bills. Payroll is one too, whose party is of the kind `payroll`.
+// Recurring bills. Payroll is one too, whose party is of the kind `payroll`, and so is a sale,
+// whose party is a customer.
 import error
 import json { Json }
 import sql { Row }
@@ -94,7 +95,6 @@ fn check_no_invoice_nearby(keeper: Bookkeeper, edit tx: Tx, bill: Bill, old_end:
 
 fn add_bill(keeper: Bookkeeper, edit tx: Tx, new: NewBill) -> Created<Bill> {
   party = parties.named(keeper, edit tx, new.party_id)
-  if party.kind == :customer { fail invalid("party_id", "can't be a customer") }
   check_end(new.first_due_on, new.ends_on)
 
   // Every due date since then is taken as owed, so an old contract's start would invent a debt.

@@ -18,11 +18,11 @@ test "a recurring bill can be raised, ended and deleted" {
   })
 }
 
-test "a recurring bill isn't owed to a customer, or for years back" {
+test "neither a recurring bill nor a sale starts years back" {
   with_server(() => {
-    (acme, cloud) = (add_party("Acme", :customer), add_party("Cloud", :supplier))
-    expect admin().post("/recurring", monthly(acme, :usd, 9, "2027-03-31")).status() == 400
-    expect admin().post("/recurring", monthly(cloud, :usd, 9, "2026-02-28")).status() == 400
-    expect admin().post("/recurring", monthly(cloud, :usd, 9, "2026-03-01")).status() == 201
+    for party in [add_party("Acme", :customer), add_party("Cloud", :supplier)] {
+      expect admin().post("/recurring", monthly(party, :usd, 9, "2026-02-28")).status() == 400
+      expect admin().post("/recurring", monthly(party, :usd, 9, "2026-03-01")).status() == 201
+    }
   })
 }

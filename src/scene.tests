@@ -124,6 +124,17 @@ pub fn in_january(pesos: Money, steps: fn()) {
   })
 }
 
+// Acme paid three invoices last November, each 10 days late.
+pub fn add_acme() -> Int {
+  acme = add_party("Acme", :customer)
+  for day in 1..=3 {
+    paid = invoice(acme, "Nov {day}", :ars, 10, "2026-11-0{day}").put("paid_on", "2026-11-1{day}")
+    _ = add(admin(), "/invoices", paid.finish())
+  }
+
+  acme
+}
+
 pub fn is_estimate(flow: json.Node) -> Bool { flow.at("label").text().ends_with("(estimate)") }
 
 // Returns a line for each flow that the forecast expects.

@@ -110,8 +110,10 @@ pub fn OpenInvoice.overdue(self, habits: Habits, today: Date) -> Overdue? {
 
 // ## Recurring bills
 
+// A customer's is a sale, which we're to invoice and they're to pay.
 pub data RecurringBill {
   id: Int,
+  party_id: Int,
   name: Text,
   kind: PartyKind,
   title: Text,
@@ -141,57 +143,119 @@ pub spec fn RecurringBill.awaits_invoice(
     and not invoiced.has(due)
 }
 
-pub spec fn RecurringBill.is_estimated_as(self, flow: Flow, today: Date) -> Bool {
-  flow.source is :recurring(due)
-    and due.id == @id
-    and flow.day.day_number() == max(due.due_on.day_number(), today.day_number())
-    and flow.category == @kind.category
-    and flow.amount.is_just(@currency, -@amount_on(due.due_on).units)
-}
-
-fn RecurringBill.estimate(self, due_on: Date, today: Date) -> Flow {
-  Flow {
-    day: calendar.later_of(due_on, today),
-    category: @kind.category,
-    source: :recurring(Occurrence { id: @id, due_on }),
-    label: "{@name}: {@title} (estimate)",
-    amount: Cash.of(@currency, -@amount_on(due_on)),
+// The number of the day on which a due date's money should move.
+spec fn RecurringBill.usual_day(self, due_on: Date, habits: Habits, today: Date) -> Int {
+  if @kind == :customer {
+    due_on.day_number() + habits.of_customer(@party_id).days_late
+  } else {
+    max(due_on.day_number(), today.day_number())
   }
 }
 
-// Returns an estimate for each due date up to `last` whose real invoice hasn't been entered. That
-// includes due dates that have passed, which are still owed.
+pub spec fn RecurringBill.has_estimate(
+  self,
+  source: Source,
+  invoiced: Set<Occurrence>,
+  habits: Habits,
+  today: Date,
+  last: Int,
+) -> Bool {
+  :recurring(due) = source else return false
+  has_passed = due.due_on.day_number() < today.day_number()
+  @awaits_invoice(source, invoiced, last)
+    and (@kind != :customer or not has_passed and @usual_day(due.due_on, habits, today) <= last)
+}
+
+pub spec fn RecurringBill.is_estimated_as(self, flow: Flow, habits: Habits, today: Date) -> Bool {
+  flow.source is :recurring(due)
+    and due.id == @id
+    and flow.day.day_number() == @usual_day(due.due_on, habits, today)
+    and flow.pays(@kind, @currency, @amount_on(due.due_on))
+}
+
+fn RecurringBill.estimate(self, due_on: Date, habits: Habits, today: Date) -> Flow {
+  claim result.source == :recurring(Occurrence { id: @id, due_on })
+  claim @is_estimated_as(result, habits, today)
+
+  amount = @amount_on(due_on)
+  Flow {
+    day: if @kind == :customer {
+      days_after(due_on, habits.of_customer(@party_id).days_late)
+    } else {
+      calendar.later_of(due_on, today)
+    },
+    category: @kind.category,
+    source: :recurring(Occurrence { id: @id, due_on }),
+    label: "{@name}: {@title} (estimate)",
+    amount: Cash.of(@currency, if @kind == :customer { amount } else { -amount }),
+  }
+}
+
+fn RecurringBill.dates_awaiting_invoice(self, invoiced: Set<Occurrence>, last: Date) -> List<Date> {
+  claim every due_on: Date {
+    source: Source = :recurring(Occurrence { id: @id, due_on })
+    result.count_of(due_on) == Int(@awaits_invoice(source, invoiced, last.day_number()))
+  }
+
+  proof calendar.ordered_by_day_number()
+  dates = @schedule.due_dates_through(last)
+  dates.filter(due_on => not invoiced.has(Occurrence { id: @id, due_on }))
+}
+
+// A bill's due dates that have passed are still owed. A sale's are left out, since nobody pays an
+// invoice that we forgot to send, and so are those that its customer would pay after `last`.
+fn RecurringBill.dates_to_estimate(
+  self,
+  invoiced: Set<Occurrence>,
+  habits: Habits,
+  today: Date,
+  last: Date,
+) -> List<Date> {
+  claim every due_on: Date {
+    source: Source = :recurring(Occurrence { id: @id, due_on })
+    result.count_of(due_on)
+      == Int(@has_estimate(source, invoiced, habits, today, last.day_number()))
+  }
+
+  if @kind != :customer { return @dates_awaiting_invoice(invoiced, last) }
+  latest = days_after(last, -habits.of_customer(@party_id).days_late)
+  proof calendar.ordered_by_day_number()
+  @dates_awaiting_invoice(invoiced, latest).filter(due_on => due_on >= today)
+}
+
+// Returns what's expected up to `last` for the due dates whose real invoice hasn't been entered.
 pub fn RecurringBill.estimates(
   self,
   invoiced: Set<Occurrence>,
+  habits: Habits,
   today: Date,
   last: Date,
 ) -> List<Flow> {
   claim every flow in result {
     flow.source is :recurring(due)
       and not invoiced.has(due)
-      and flow.amount.get(@currency) == -@amount_on(due.due_on)
-      and flow.day.day_number() == max(due.due_on.day_number(), today.day_number())
+      and flow.pays(@kind, @currency, @amount_on(due.due_on))
+      and flow.day.day_number() == @usual_day(due.due_on, habits, today)
   }
 
   claim every due_on in @schedule.due_dates_through(last) {
     due = Occurrence { id: @id, due_on }
-    invoiced.has(due) or result.any(flow => flow.source == :recurring(due))
+    @kind == :customer or invoiced.has(due) or result.any(flow => flow.source == :recurring(due))
   }
 
   // No date has two estimates, and none is made up.
   claim every source: Source {
     result.count(flow => flow.source == source)
-      == Int(@awaits_invoice(source, invoiced, last.day_number()))
+      == Int(@has_estimate(source, invoiced, habits, today, last.day_number()))
   }
 
   claim every flow in result {
-    @awaits_invoice(flow.source, invoiced, last.day_number()) and @is_estimated_as(flow, today)
+    @has_estimate(flow.source, invoiced, habits, today, last.day_number())
+      and @is_estimated_as(flow, habits, today)
   }
 
-  dates = @schedule.due_dates_through(last)
-  waiting = dates.filter(due_on => not invoiced.has(Occurrence { id: @id, due_on }))
-  estimated = waiting.map(due_on => @estimate(due_on, today))
+  waiting = @dates_to_estimate(invoiced, habits, today, last)
+  estimated = waiting.map(due_on => @estimate(due_on, habits, today))
   proof calendar.ordered_by_day_number()
 
   prove every source: Source {

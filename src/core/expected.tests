@@ -31,6 +31,7 @@ test "only the due date that has an invoice loses its estimate" {
   schedule = Schedule { repeats: :monthly, first_due_on: date("2027-02-05") }
   rent = RecurringBill {
     id: 1,
+    party_id: 1,
     name: "Owner",
     kind: :supplier,
     title: "rent",
@@ -44,6 +45,6 @@ test "only the due date that has an invoice loses its estimate" {
     Occurrence { id: 1, due_on: date("2027-03-05") },
     Occurrence { id: 2, due_on: date("2027-04-05") },
   ])
-  left = rent.estimates(invoiced, date("2027-03-01"), date("2027-05-04"))
+  left = rent.estimates(invoiced, ten_days_late(), date("2027-03-01"), date("2027-05-04"))
   expect left.map(flow => flow.day) == [date("2027-03-01"), date("2027-04-05")]
 }

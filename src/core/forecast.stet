@@ -55,18 +55,19 @@ spec fn times_estimated(
   bills: [RecurringBill],
   source: Source,
   invoiced: Set<Occurrence>,
+  known: Habits,
   today: Date,
 ) -> Int {
-  bills.count(bill => bill.awaits_invoice(source, invoiced, horizon(today)))
+  bills.count(bill => bill.has_estimate(source, invoiced, known, today, horizon(today)))
 }
 
 // Whether there's one flow for each open invoice that falls in the thirteen weeks, one for each due
-// date that has no invoice, and no other.
+// date that has an estimate, and no other.
 spec fn Books.are_counted_once_in(self, coming: [Flow], today: Date) -> Bool {
   every source: Source {
     coming.count(flow => flow.source == source)
       == times_invoiced(@open_invoices, source, @habits, today)
-        + times_estimated(@recurring_bills, source, @invoiced, today)
+        + times_estimated(@recurring_bills, source, @invoiced, @habits, today)
   }
 }
 
@@ -74,8 +75,8 @@ spec fn Books.are_counted_once_in(self, coming: [Flow], today: Date) -> Bool {
 spec fn Books.explain(self, flow: Flow, today: Date) -> Bool {
   (any open in @open_invoices { open.is_expected_as(flow, @habits, today) })
     or any bill in @recurring_bills {
-      bill.awaits_invoice(flow.source, @invoiced, horizon(today))
-        and bill.is_estimated_as(flow, today)
+      bill.has_estimate(flow.source, @invoiced, @habits, today, horizon(today))
+        and bill.is_estimated_as(flow, @habits, today)
     }
 }
 
@@ -126,7 +127,7 @@ fn Books.expected_flows(self, today: Date) -> List<Flow> {
   for bill in @recurring_bills {
     invariant are_between(coming, today.day_number(), horizon(today) + 1)
 
-    coming.append(bill.estimates(@invoiced, today, last))
+    coming.append(bill.estimates(@invoiced, @habits, today, last))
   }
 
   coming.sort_by(flow => flow.day)
@@ -234,7 +235,7 @@ pub proof fn nothing_is_expected_twice(books: Books, today: Date, source: Source
   }
 
   prove times_invoiced(books.open_invoices, source, books.habits, today) <= 1
-  prove times_estimated(books.recurring_bills, source, books.invoiced, today) <= 1
+  prove times_estimated(books.recurring_bills, source, books.invoiced, books.habits, today) <= 1
 }
 
 pub proof fn no_debt_is_lost(books: Books, today: Date, debt: OpenInvoice) {

@@ -1,0 +1,123 @@
+// Sales that repeat, and the invoices that take their estimates' place.
+import json
+import keys
+import tasks
+import server/scenarios { Reply }
+import ./scene {
+  add, add_acme, add_party, admin, expected_flows, in_january, invoice, monthly, pay, shortfall,
+}
+
+with scenarios
+with Keys, keys.KeyChecks = scene.test_keys()
+
+fn shown() -> Reply { admin().get("/forecast") }
+
+fn enter(take body: json.Writer) -> Reply { admin().post("/invoices", body.finish()) }
+
+fn expect_wrong(reply: Reply, field: Str) {
+  expect reply.status() == 400 and reply.text_at("field") == field
+}
+
+fn receipts() -> List<Text> { expected_flows().filter(line => not line.contains(" -")) }
+
+test "a sale nearly covers the payroll, and its invoice takes its estimate's place" {
+  in_january(1_000_000, () => {
+    acme = add_acme()
+    sale = add(admin(), "/recurring", monthly(acme, :ars, 900_000, "2027-01-10"))
+    _ = add(
+      admin(),
+      "/recurring",
+      monthly(add_party("Team", :payroll), :ars, 1_000_000, "2027-01-25"),
+    )
+    later: List<Text> = ["2027-02-20 900000.00 estimate", "2027-03-20 900000.00 estimate"]
+    expect receipts() == ["2027-01-20 900000.00 estimate"] + later
+    expect shown().text_at("expected.0.category") == "receipts"
+    expect shown().text_at("expected.0.label") == "Acme: monthly (estimate)"
+    expect shown().json_at("expected.0.source")
+      == `{"type":"recurring","id":1,"due_on":"2027-01-10"}`
+    expect shortfall() == "null" and shown().json_at("weeks.12.closing.ars") == "700000.00"
+
+    january = invoice(acme, "Jan", :ars, 950_000, "2027-01-12").put("recurring_id", sale)
+    expect enter(january).status() == 201
+    expect receipts() == ["2027-01-22 950000.00 invoice"] + later
+    expect shown().json_at("weeks.12.closing.ars") == "750000.00"
+  })
+}
+
+test "a new customer's sale is as late as is typical, up to the last day of the thirteen weeks" {
+  in_january(0, () => {
+    _ = add_acme()
+    beta = add_party("Beta", :customer)
+    habits = admin().get("/habits").body
+    _ = add(admin(), "/recurring", monthly(beta, :ars, 100, "2027-01-25"))
+    _ = add(admin(), "/recurring", monthly(beta, :ars, 7, "2027-01-26"))
+    expect expected_flows() == [
+      "2027-02-04 100.00 estimate",
+      "2027-02-05 7.00 estimate",
+      "2027-03-07 100.00 estimate",
+      "2027-03-08 7.00 estimate",
+      "2027-04-04 100.00 estimate",
+    ]
+    expect admin().get("/habits").body == habits
+  })
+}
+
+test "a sale's invoices count toward its customer's lateness by their own due dates" {
+  in_january(0, () => {
+    _ = add_acme()
+    beta = add_party("Beta", :customer)
+    sale = add(admin(), "/recurring", monthly(beta, :ars, 100, "2026-10-15"))
+    for month in 10..=12 {
+      paid =
+        invoice(beta, "{month}", :ars, 100, "2026-{month}-18").put("paid_on", "2026-{month}-20")
+      expect enter(paid.put("recurring_id", sale)).status() == 201
+    }
+
+    expect expected_flows()[0] == "2027-01-17 100.00 estimate"
+  })
+}
+
+test "a sale and its invoices are refused for the same things as a bill and its invoices" {
+  in_january(0, () => {
+    acme = add_acme()
+    expect enter(invoice(acme, "Jan", :ars, 50, "2027-01-17")).status() == 201
+    nearby = admin().post("/recurring", monthly(acme, :ars, 100, "2027-01-15"))
+    expect nearby.status() == 409 and nearby.text_at("code") == "invoice_nearby"
+    sale = add(admin(), "/recurring", monthly(acme, :ars, 100, "2027-02-15"))
+
+    february = invoice(acme, "Feb", :ars, 110, "2027-02-19")
+    expect_wrong(enter(february), "recurring_id")
+    expect_wrong(enter(february.put("recurring_id", sale)), "replaces")
+    in_dollars = invoice(acme, "Feb", :usd, 110, "2027-02-15")
+    expect_wrong(enter(in_dollars.put("recurring_id", sale)), "currency")
+    expect enter(february.put("recurring_id", sale).put("replaces", "2027-02-15")).status() == 201
+    expect expected_flows()
+      == ["2027-01-27 50.00 invoice", "2027-03-01 110.00 invoice", "2027-03-25 100.00 estimate"]
+
+    again = enter(invoice(acme, "Again", :ars, 110, "2027-02-15").put("recurring_id", sale))
+    expect again.status() == 409 and again.text_at("code") == "already_replaced"
+    expect admin().delete("/recurring/{sale}").status() == 409
+  })
+}
+
+test "a sale is counted once in forecasts that are made while two people invoice it at once" {
+  set_time_limit(120s)
+  in_january(0, () => {
+    acme = add_party("Acme", :customer)
+    sale = add(admin(), "/recurring", monthly(acme, :ars, 100, "2027-01-10"))
+    _ = simulate(only: [], () => tasks.map_index(3, caller => {
+      if caller < 2 {
+        reply = enter(invoice(acme, "{caller}", :ars, 100, "2027-01-10").put("recurring_id", sale))
+        if reply.status() == 201 {
+          expect pay(reply.int_at("id"), 100, "2027-01-08").status() == 201
+        } else {
+          expect reply.status() == 409 and reply.text_at("code") == "already_replaced"
+        }
+      } else {
+        for _ in 0..3 { expect shown().json_at("weeks.12.closing.ars") == "300.00" }
+      }
+    }))
+
+    expect shown().json_at("cash.ars") == "100.00" and shown().int_at("expected.size") == 2
+  })
+}
