@@ -33,7 +33,7 @@ Revoking their token isn't enough, since they may have issued others.
 
 ## Routes
 
-A field with `?` is optional. Amounts have up to two decimals and are under a trillion. Lists other than scenarios take `limit` and `after`. A write that's repeated within a day with the same `Idempotency-Key` header is done once, except that each request for a token issues a new one, and each `DELETE /tokens` ends all that there are by then.
+A field with `?` is optional. Amounts have up to two decimals and are under a trillion. Lists other than scenarios and `/unbilled` take `limit` and `after`. A write that's repeated within a day with the same `Idempotency-Key` header is done once, except that each request for a token issues a new one, and each `DELETE /tokens` ends all that there are by then.
 
 | Bookkeepers and founders | |
 |-|-|
@@ -43,6 +43,7 @@ A field with `?` is optional. Amounts have up to two decimals and are under a tr
 | `GET, POST /invoices/:id/payments`, `DELETE /payments/:id` | `amount`, `paid_on` |
 | `GET, POST /recurring` | A bill, a payroll, or for a customer a sale: `party_id`, `title`, `currency`, `amount`, `raises?`, `first_due_on`, `ends_on?`, `is_additional?` and `repeats` (`weekly`, `every_two_weeks`, `monthly`, `quarterly`, `twice_a_year` or `yearly`) |
 | `PATCH, DELETE /recurring/:id` | `title?`, `amount?`, `raises?`, `ends_on?`, `is_additional?` |
+| `GET /unbilled` | The forecast's whole `unbilled` list, as `items`, even if cash was never counted. With `through?`, which is at most 365 days ahead, it has the dates with no invoice up to and including that day instead |
 | `GET /cash/counts`, `PUT, DELETE /cash/counts/:day` | The `ars` and `usd` held at the **start** of that day |
 | `GET, POST /cash/movements`, `DELETE /cash/movements/:id` | Money that moved with no invoice: `day`, `note`, `ars?`, `usd?`. What goes out is negative, so buying dollars is negative `ars` with positive `usd` |
 | `GET /cash`, `GET /habits` | Cash on hand now, and each customer's usual lateness |
@@ -53,7 +54,7 @@ A field with `?` is optional. Amounts have up to two decimals and are under a tr
 | `POST, DELETE /accounts/:id/token` | Issues or revokes the account's bearer token |
 | `DELETE /tokens` | Ends every issued token at once, including the caller's and account 1's. Accounts stay, and `ADMIN_TOKEN` still works |
 | `GET, POST /scenarios`, `PUT, DELETE /scenarios/:id` | `name`, and `rates`, each with a `starts_on` and a `rate` in pesos per dollar |
-| `GET /forecast` | `cash`, `weeks`, the `recorded` and `expected` flows behind them, `overdue` invoices, and `scenarios`, each with its `shortfall`, `exchanges` and own `weeks` |
+| `GET /forecast` | `cash`, `weeks`, the `recorded` and `expected` flows behind them, `overdue` invoices, the `unbilled` dates of sales, and `scenarios`, each with its `shortfall`, `exchanges` and own `weeks` |
 | `GET /forecast/review` | Last week's `forecast` beside its `actual`, with the `miss` and its `causes`. It takes `week?` (any day in it), and `scenario_id?` to compare with that scenario's exchanges |
 | `POST /forecast/snapshot` | Saves today's forecast as the one that this week will be reviewed against |
 | `POST /summaries`, `DELETE /summaries/:id` | Publishes one scenario's totals (`scenario_id`, `note?`), or withdraws them |
@@ -81,6 +82,7 @@ Everyone who's signed in can `GET /summaries` and `GET /summaries/:id`, and inve
 - **A sale** is entered, changed, deleted and invoiced just as a bill is, with the same refusals.
   - Each due date from today on that has no invoice is an estimate under `receipts`, on that date plus its customer's usual lateness. An estimate never counts toward lateness, and is never in `overdue`.
   - Its invoice takes its place, and is then like any customer's invoice, by its own `due_on`.
+  - **A due date that has passed with no invoice is in no balance,** even if the customer's usual day is still ahead. It's in `unbilled`, with its `recurring_id`, `customer`, `title`, `due_on`, `currency` and `amount`, by date and then id.
 - **Raises** are up to 100 of `starts_on` and `amount`, in any order and each on its own day. They may lower the amount too, and replies always have them, by date.
   - A due date's amount is that of the latest raise that starts on or before it, or else the plain `amount`. The day on which the money is expected doesn't matter, and invoices never change.
   - Sending `raises` replaces the list, `[]` clears it, and leaving it out keeps it. Changing `amount` leaves the raises as they are.

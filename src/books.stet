@@ -69,20 +69,28 @@ fn open_invoices(keeper: Bookkeeper, edit tx: Tx, today: Date) -> List<OpenInvoi
     """)
 }
 
+pub fn recurring_bills(keeper: Bookkeeper, edit tx: Tx) -> List<RecurringBill> {
+  tx.all<RecurringBill>("""
+    select recurring.*, party.name, party.kind from {access.recurring_bills(keeper)}
+    join {access.parties(keeper)} on party.id = recurring.party_id order by recurring.id
+    """)
+}
+
+pub fn invoiced(keeper: Bookkeeper, edit tx: Tx) -> Set<Occurrence> {
+  Set.of(tx.all<Occurrence>("""
+    select recurring_id as id, replaces as due_on from {access.invoices(keeper)}
+    where recurring_id is not null and replaces is not null
+    """))
+}
+
 // Returns all that today's forecast is made from, or none if the cash has never been counted.
 pub fn read(keeper: Bookkeeper, edit tx: Tx, today: Date) -> Books? {
   Books {
     ledger: try ledger_from(keeper, edit tx, today.monday()),
     habits: habits_on(keeper, edit tx, today),
     open_invoices: open_invoices(keeper, edit tx, today),
-    recurring_bills: tx.all<RecurringBill>("""
-      select recurring.*, party.name, party.kind from {access.recurring_bills(keeper)}
-      join {access.parties(keeper)} on party.id = recurring.party_id order by recurring.id
-      """),
-    invoiced: Set.of(tx.all<Occurrence>("""
-      select recurring_id as id, replaces as due_on from {access.invoices(keeper)}
-      where recurring_id is not null and replaces is not null
-      """)),
+    recurring_bills: recurring_bills(keeper, edit tx),
+    invoiced: invoiced(keeper, edit tx),
   }
 }
 

@@ -10,6 +10,7 @@ import server/db { Db }
 import server/http
 import ./access
 import ./accounts
+import ./billing
 import ./cash
 import ./database
 import ./forecasts
@@ -28,6 +29,7 @@ fn add_routes(edit router: http.Router<access.User>) {
   payments.add_routes(edit router)
   cash.add_routes(edit router)
   recurring.add_routes(edit router)
+  billing.add_routes(edit router)
   forecasts.add_routes(edit router)
   rate_paths.add_routes(edit router)
   reviews.add_routes(edit router)

@@ -125,7 +125,7 @@ pub data RecurringBill {
 
 pub RecurringBill is Row
 
-fn RecurringBill.amount_on(self, due_on: Date) -> Money {
+pub fn RecurringBill.amount_on(self, due_on: Date) -> Money {
   raises.amount_on(@amount, @raises.value, due_on)
 }
 
@@ -191,7 +191,11 @@ fn RecurringBill.estimate(self, due_on: Date, habits: Habits, today: Date) -> Fl
   }
 }
 
-fn RecurringBill.dates_awaiting_invoice(self, invoiced: Set<Occurrence>, last: Date) -> List<Date> {
+pub fn RecurringBill.dates_awaiting_invoice(
+  self,
+  invoiced: Set<Occurrence>,
+  last: Date,
+) -> List<Date> {
   claim every due_on: Date {
     source: Source = :recurring(Occurrence { id: @id, due_on })
     result.count_of(due_on) == Int(@awaits_invoice(source, invoiced, last.day_number()))

@@ -7,6 +7,7 @@ import ./flows { Flow, Occurrence, Source, are_between, have_same_totals, leads_
 import ./habits { Habits }
 import ./ledger { Ledger }
 import ./money { Cash }
+import ./unbilled { Unbilled, are_all_unbilled }
 import ./weeks { Week, carries_over, is_table_of, tabulate, week_count }
 
 pub data Books {
@@ -24,6 +25,7 @@ pub data Forecast {
   recorded: List<Flow>,  // What has already moved this week.
   expected: List<Flow>,
   overdue: List<Overdue>,
+  unbilled: List<Unbilled>,
 }
 
 pub Forecast is Json
@@ -168,6 +170,9 @@ pub fn Books.forecast(self, today: Date) -> Forecast {
   }
 
   claim if succeeds { @have_overdue(result.overdue, today) }
+  claim if succeeds {
+    are_all_unbilled(result.unbilled, @recurring_bills, @invoiced, today.day_number() - 1)
+  }
 
   // A receipt that's too late for the balances is still shown.
   claim every open in @open_invoices {
@@ -191,6 +196,7 @@ pub fn Books.forecast(self, today: Date) -> Forecast {
     recorded,
     expected: coming,
     overdue: @overdue(today),
+    unbilled: unbilled.through(days_after(today, -1), @recurring_bills, @invoiced),
   }
 }
 
@@ -214,6 +220,7 @@ pub fn Forecast.totals_only(self) -> Forecast {
     recorded: merged_by_day(@recorded),
     expected: merged_by_day(@expected),
     overdue: [],
+    unbilled: [],
   }
 }
 

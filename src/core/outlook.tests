@@ -2,7 +2,8 @@ import ./samples { date, flow }
 
 fn outlook_on(today: Date, cash: Cash, expected: [Flow], path: [RatePoint]) -> Outlook {
   table = tabulate(today.monday(), cash, expected)
-  under(Forecast { today, cash, weeks: table, recorded: [], expected, overdue: [] }, path)
+  base = Forecast { today, cash, weeks: table, recorded: [], expected, overdue: [], unbilled: [] }
+  under(base, path)
 }
 
 fn from(day: Str, rate: Rate) -> RatePoint { RatePoint { starts_on: date(day), rate } }
