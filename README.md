@@ -54,7 +54,7 @@ A field with `?` is optional. Amounts have up to two decimals and are under a tr
 | `POST, DELETE /accounts/:id/token` | Issues or revokes the account's bearer token |
 | `DELETE /tokens` | Ends every issued token at once, including the caller's and account 1's. Accounts stay, and `ADMIN_TOKEN` still works |
 | `GET, POST /scenarios`, `PUT, DELETE /scenarios/:id` | `name`, and `rates`, each with a `starts_on` and a `rate` in pesos per dollar |
-| `GET /forecast` | `cash`, `weeks`, the `recorded` and `expected` flows behind them, `overdue` invoices, the `unbilled` dates of sales, and `scenarios`, each with its `shortfall`, `exchanges` and own `weeks` |
+| `GET /forecast` | `cash`, `weeks`, the `recorded` and `expected` flows behind them, `overdue` invoices, the `unbilled` dates of sales, and `scenarios`, each with its `shortfall`, `shortfall_invoiced_only`, `exchanges` and own `weeks` |
 | `GET /forecast/review` | Last week's `forecast` beside its `actual`, with the `miss` and its `causes`. It takes `week?` (any day in it), and `scenario_id?` to compare with that scenario's exchanges |
 | `POST /forecast/snapshot` | Saves today's forecast as the one that this week will be reviewed against |
 | `POST /summaries`, `DELETE /summaries/:id` | Publishes one scenario's totals (`scenario_id`, `note?`), or withdraws them |
@@ -87,6 +87,8 @@ Everyone who's signed in can `GET /summaries` and `GET /summaries/:id`, and inve
   - A due date's amount is that of the latest raise that starts on or before it, or else the plain `amount`. The day on which the money is expected doesn't matter, and invoices never change.
   - Sending `raises` replaces the list, `[]` clears it, and leaving it out keeps it. Changing `amount` leaves the raises as they are.
 - **A scenario** goes day by day. It buys dollars on the day that they're missing, and sells them if pesos are missing. The shortfall is the first day that ends with both together not being enough. The top-level `weeks` has no planned exchanges, so its dollars may be negative.
+  - Its `shortfall`, `exchanges` and `weeks` include the sales' estimates, and so does a summary.
+  - `shortfall_invoiced_only` says how long cash lasts if no further sale is invoiced. It's the shortfall without those estimates, with the exchanges planned afresh, or null. All that we owe still counts.
 
 ## What's checked
 

@@ -8,13 +8,20 @@ import ./access { Founder }
 import ./books
 import ./cash
 import ./core/forecast { Forecast }
-import ./core/outlook { Outlook }
+import ./core/outlook { Outlook, Shortfall }
 import ./inputs
 import ./rate_paths { Scenario }
 
 pub fn add_routes(edit router: http.Router<access.User>) { router.query("GET /forecast", current) }
 
-pub data ScenarioOutlook { id: Int, name: Text, outlook: Flat<Outlook> }
+pub data ScenarioOutlook {
+  id: Int,
+  name: Text,
+  outlook: Flat<Outlook>,
+  shortfall_invoiced_only: Shortfall?,
+}
+
+pub ScenarioOutlook is Json { writes_null = true }
 pub data Report is Json { base: Flat<Forecast>, scenarios: List<ScenarioOutlook> }
 
 spec fn are_outlooks_for(shown: [ScenarioOutlook], base: Forecast, scenarios: [Scenario]) -> Bool {
@@ -25,14 +32,31 @@ spec fn are_outlooks_for(shown: [ScenarioOutlook], base: Forecast, scenarios: [S
   }
 }
 
-fn outlooks_for(base: Forecast, scenarios: [Scenario]) -> List<ScenarioOutlook> {
-  claim if succeeds { are_outlooks_for(result, base, scenarios) }
+spec fn are_shortfalls_for(
+  shown: [ScenarioOutlook],
+  certain: Forecast,
+  scenarios: [Scenario],
+) -> Bool {
+  shown.size == scenarios.size and every i, scenario in scenarios {
+    outlook.is_shortfall_of(shown[i].shortfall_invoiced_only, certain, scenario.rates)
+  }
+}
 
-  totals = base.totals_only()
+// `certain` is the forecast without the sales' estimates.
+fn outlooks_for(base: Forecast, certain: Forecast, scenarios: [Scenario]) -> List<ScenarioOutlook> {
+  claim if succeeds { are_outlooks_for(result, base, scenarios) }
+  claim if succeeds { are_shortfalls_for(result, certain, scenarios) }
+
+  (totals, certain_totals) = (base.totals_only(), certain.totals_only())
   scenarios.map(scenario => {
     seen = outlook.under(totals, scenario.rates)
     proof outlook.totals_are_enough(seen, totals, base, scenario.rates)
-    ScenarioOutlook { id: scenario.id.value, name: scenario.name, outlook: Flat(seen) }
+    ScenarioOutlook {
+      id: scenario.id.value,
+      name: scenario.name,
+      outlook: Flat(seen),
+      shortfall_invoiced_only: outlook.shortfall_under(certain_totals, scenario.rates),
+    }
   })
 }
 
@@ -52,9 +76,19 @@ pub fn current(founder: Founder, edit tx: Tx) -> Report {
     }
   }
 
+  claim if succeeds {
+    any books.read(today: day) returned found {
+      any rate_paths.read_all returned saved {
+        found is some(entered)
+          and are_shortfalls_for(result.scenarios, entered.without_sales().forecast(day), saved)
+      }
+    }
+  }
+
   today = inputs.today()
   entered = books.read(founder.as_bookkeeper(), edit tx, today) else fail cash.never_counted()
   base = entered.forecast(today)
-  scenarios = outlooks_for(base, rate_paths.read_all(founder, edit tx))
+  saved = rate_paths.read_all(founder, edit tx)
+  scenarios = outlooks_for(base, entered.without_sales().forecast(today), saved)
   Report { base: Flat(base), scenarios }
 }

@@ -3,6 +3,9 @@ import json
 import keys
 import tasks
 import server/scenarios { Reply }
+import ./core/calendar { days_after }
+import ./core/money { Currency, Money }
+import ./core/samples { date }
 import ./scene {
   add, add_acme, add_party, admin, expected_flows, in_january, invoice, monthly, pay, shortfall,
 }
@@ -17,6 +20,8 @@ fn enter(take body: json.Writer) -> Reply { admin().post("/invoices", body.finis
 fn expect_wrong(reply: Reply, field: Str) {
   expect reply.status() == 400 and reply.text_at("field") == field
 }
+
+fn invoiced_only() -> Text { shown().json_at("scenarios.0.shortfall_invoiced_only") }
 
 fn receipts() -> List<Text> { expected_flows().filter(line => not line.contains(" -")) }
 
@@ -36,11 +41,59 @@ test "a sale nearly covers the payroll, and its invoice takes its estimate's pla
     expect shown().json_at("expected.0.source")
       == `{"type":"recurring","id":1,"due_on":"2027-01-10"}`
     expect shortfall() == "null" and shown().json_at("weeks.12.closing.ars") == "700000.00"
+    expect invoiced_only() == `{"day":"2027-02-25","week":8,"missing_ars":1000000.00}`
 
     january = invoice(acme, "Jan", :ars, 950_000, "2027-01-12").put("recurring_id", sale)
     expect enter(january).status() == 201
     expect receipts() == ["2027-01-22 950000.00 invoice"] + later
     expect shown().json_at("weeks.12.closing.ars") == "750000.00"
+    expect invoiced_only() == `{"day":"2027-02-25","week":8,"missing_ars":50000.00}`
+  })
+}
+
+test "without a sale in dollars, they have to be bought, though a summary counts on the sale" {
+  in_january(1_500_000, () => {
+    expect invoiced_only() == "null"
+    _ = add(admin(), "/recurring", monthly(add_party("Cloud", :supplier), :usd, 1000, "2027-01-15"))
+    _ = add(admin(), "/recurring", monthly(add_party("Beta", :customer), :usd, 1000, "2027-01-20"))
+    expect shown().json_at("scenarios.0.exchanges")
+      == `[{"day":"2027-01-15","rate":1500.0000,"amount":{"ars":-1500000.00,"usd":1000.00}}]`
+    expect shortfall() == "null"
+    expect invoiced_only() == `{"day":"2027-02-15","week":7,"missing_ars":1500000.00}`
+
+    summary = admin().post("/summaries", `{"scenario_id":1}`)
+    expect summary.json_at("figures.shortfall") == "null"
+    expect summary.json_at("figures.weeks.12.closing") == `{"ars":0.00,"usd":1000.00}`
+    expect not summary.contains("unbilled") and not summary.contains("shortfall_invoiced_only")
+  })
+}
+
+data Sale { currency: Currency, amount: u16, starts_in: i8 }
+type Sales = List<Sale> where it.size <= 4
+
+test "with any sales, the shortfall that's certain is the one that we had without them" (
+  pesos: u16,
+  sales: Sales,
+) {
+  set_time_limit(120s)
+  in_january(Money(pesos), () => {
+    _ = add(admin(), "/recurring", monthly(add_party("Cloud", :supplier), :usd, 10, "2027-01-01"))
+    beta = add_party("Beta", :customer)
+    _ = add(
+      admin(),
+      "/invoices",
+      invoice(add_acme(), "(estimate)", :ars, 900, "2027-01-20").finish(),
+    )
+    before = shortfall()
+    for sale in sales {
+      first_due_on = days_after(date("2027-01-08"), sale.starts_in)
+      _ = add(
+        admin(),
+        "/recurring",
+        monthly(beta, sale.currency, Money(sale.amount) + 1, "{first_due_on}"),
+      )
+      expect invoiced_only() == before
+    }
   })
 }
 

@@ -200,6 +200,12 @@ pub fn Books.forecast(self, today: Date) -> Forecast {
   }
 }
 
+// Returns the books as they'd be if no further sale were invoiced. The invoices that sales already
+// have stay, and so does all that we owe.
+pub fn Books.without_sales(take self) -> Books {
+  Books { ..self, recurring_bills: @recurring_bills.filter(bill => bill.kind != :customer) }
+}
+
 pub spec fn Forecast.has_totals_of(self, other: Forecast) -> Bool {
   @today == other.today
     and @cash == other.cash

@@ -175,6 +175,22 @@ pub fn under(base: Forecast, path: [RatePoint]) -> Outlook {
   seen
 }
 
+// Whether it's the shortfall of a plan for all thirteen weeks.
+pub spec fn is_shortfall_of(shortfall: Shortfall?, base: Forecast, path: [RatePoint]) -> Bool {
+  any days: List<PlannedDay> {
+    is_plan(days, base, path)
+      and base.today.day_number() + days.size == base.today.monday().day_number() + 91
+      and is_first_shortfall(shortfall, days)
+      and if shortfall is some(found) { found.is_measured_by(days, base.today) } else { true }
+  }
+}
+
+pub fn shortfall_under(base: Forecast, path: [RatePoint]) -> Shortfall? {
+  claim if succeeds { is_shortfall_of(result, base, path) }
+
+  first_shortfall(plan(base, path), base.today)
+}
+
 // A scenario is worked out from the forecast's totals, and holds for the whole forecast too.
 pub proof fn totals_are_enough(seen: Outlook, totals: Forecast, base: Forecast, path: [RatePoint]) {
   require totals.has_totals_of(base), seen.is_right_for(totals, path)
