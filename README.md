@@ -83,6 +83,7 @@ Everyone who's signed in can `GET /summaries` and `GET /summaries/:id`, and inve
   - Each due date from today on that has no invoice is an estimate under `receipts`, on that date plus its customer's usual lateness. An estimate never counts toward lateness, and is never in `overdue`.
   - Its invoice takes its place, and is then like any customer's invoice, by its own `due_on`.
   - **A due date that has passed with no invoice is in no balance,** even if the customer's usual day is still ahead. It's in `unbilled`, with its `recurring_id`, `customer`, `title`, `due_on`, `currency` and `amount`, by date and then id.
+  - In a review, a due date, its invoice and its payments are one source. Money that comes for a date that was unbilled or overdue, and wasn't expected, is `overdue_collected`.
 - **Raises** are up to 100 of `starts_on` and `amount`, in any order and each on its own day. They may lower the amount too, and replies always have them, by date.
   - A due date's amount is that of the latest raise that starts on or before it, or else the plain `amount`. The day on which the money is expected doesn't matter, and invoices never change.
   - Sending `raises` replaces the list, `[]` clears it, and leaving it out keeps it. Changing `amount` leaves the raises as they are.

@@ -11,7 +11,7 @@ import ./access { Founder }
 import ./books
 import ./cash
 import ./core/calendar { Day, days_after }
-import ./core/flows { Flow, RowId, Source }
+import ./core/flows { Flow, Source }
 import ./core/money { Cash }
 import ./core/outlook { Exchange }
 import ./core/review { Prediction, Review }
@@ -32,7 +32,7 @@ data Snapshot {
   saved_on: Date,
   opening: Cash,
   flows: List<Flow>,
-  overdue: List<Source>,
+  overdue: List<Source>,  // It has the unbilled dates of sales too.
   scenarios: List<SavedScenario>,
 }
 
@@ -46,7 +46,7 @@ fn save_snapshot(founder: Founder, edit tx: Tx) {
     saved_on: base.today,
     opening: base.weeks[0].opening,
     flows: base.recorded + base.expected,
-    overdue: base.overdue.map(late => Source.invoice(RowId { id: late.invoice_id })),
+    overdue: base.overdue.map(late => late.source()) + base.unbilled.map(item => item.source()),
     scenarios: report.scenarios.map(seen => {
       SavedScenario { id: seen.id, name: seen.name, exchanges: seen.outlook.value.exchanges }
     }),

@@ -1,7 +1,9 @@
+import json
 import keys
 import server/scenarios { Reply, wait }
 import ./core/calendar { days_after }
 import ./core/flows { PartyKind }
+import ./core/money { Money }
 import ./core/samples { date }
 import ./scene { add, add_party, admin, count_cash, invoice, monthly, pay, skip_days, with_server }
 
@@ -82,6 +84,66 @@ test "a debt that turns out to have been paid over a year ago isn't called unpai
     expect pay(id, 70, "2026-01-05").status() == 201
     scenarios.move_clock(24h * 7)
     expect reasons(admin().get("/forecast/review")) == ["settled_before_the_week"]
+  })
+}
+
+// Returns its id. The customer has the same, since each has one sale.
+fn add_sale(customer: Str, amount: Money, first_due_on: Str) -> Int {
+  add(admin(), "/recurring", monthly(add_party(customer, :customer), :ars, amount, first_due_on))
+}
+
+fn invoice_sale(sale: Int, amount: Money, due_on: Str) -> Int {
+  body = invoice(sale, "1", :ars, amount, due_on).put("recurring_id", sale)
+  add(admin(), "/invoices", body.finish())
+}
+
+fn causes(reply: Reply) -> List<Text> {
+  json.parse(reply.body).at("causes").items().map(cause => {
+    (customer, _) = cause.at("label").text().cut(':')
+    "{customer} {cause.at("reason").text()} {cause.at("difference").at("ars").json()}"
+  })
+}
+
+test "a sale's due date, its invoice and its payments are one source" {
+  with_server(() => {
+    scenarios.move_clock(24h * -56)
+    count_cash("2027-01-04", 0, 0)
+    (a, b) = (add_sale("A", 100, "2027-01-05"), add_sale("B", 200, "2027-01-06"))
+    (c, d) = (add_sale("C", 300, "2027-01-01"), add_sale("D", 400, "2026-12-28"))
+    _ = add_sale("E", 500, "2027-01-07")
+    overdue = invoice_sale(d, 400, "2026-12-28")
+    expect admin().post("/forecast/snapshot", "").status() == 204
+
+    scenarios.move_clock(24h * 4)
+    expect pay(invoice_sale(a, 100, "2027-01-05"), 100, "2027-01-08").status() == 201
+    expect pay(invoice_sale(b, 220, "2027-01-06"), 220, "2027-01-08").status() == 201
+    expect pay(invoice_sale(c, 300, "2027-01-01"), 300, "2027-01-08").status() == 201
+    expect pay(overdue, 400, "2027-01-08").status() == 201
+
+    scenarios.move_clock(24h * 3)
+    found = admin().get("/forecast/review")
+    expect found.json_at("miss.ars") == "220.00"
+    expect causes(found) == [
+      "B different_amount 20.00",
+      "E not_received -500.00",
+      "C overdue_collected 300.00",
+      "D overdue_collected 400.00",
+    ]
+  })
+}
+
+test "a sale that was expected in a later week comes early, even if its invoice was overdue" {
+  with_server(() => {
+    count_cash("2027-03-01", 0, 0)
+    (a, b) = (add_sale("A", 100, "2027-02-28"), add_sale("B", 200, "2027-03-02"))
+    _ = scene.add_acme()
+    overdue = invoice_sale(a, 100, "2027-02-28")
+    expect admin().post("/forecast/snapshot", "").status() == 204
+    expect pay(overdue, 100, "2027-03-01").status() == 201
+    expect pay(invoice_sale(b, 200, "2027-03-02"), 200, "2027-03-01").status() == 201
+    scenarios.move_clock(24h * 7)
+    expect causes(admin().get("/forecast/review"))
+      == ["A earlier_than_forecast 100.00", "B earlier_than_forecast 200.00"]
   })
 }
 

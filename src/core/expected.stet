@@ -3,7 +3,7 @@ import json { Json }
 import sql { Row }
 import time { Date }
 import ./calendar { days_after }
-import ./flows { Flow, InvoiceRef, Occurrence, PartyKind, Source }
+import ./flows { Flow, InvoiceRef, Occurrence, PartyKind, RowId, Source }
 import ./habits { Habits }
 import ./money { Cash, Currency, Money }
 import ./raises { Raise }
@@ -67,9 +67,17 @@ pub data Overdue {
   unpaid: Money,
   due_on: Date,
   expected_on: Date?,
+  replaces: Occurrence? = none,  // The due date that it's for, if it's a sale's invoice.
 }
 
-pub Overdue is Json { writes_null = true }
+pub Overdue is Json {
+  writes_null = true
+  skip replaces
+}
+
+pub fn Overdue.source(self) -> Source {
+  if @replaces is some(due) { :recurring(due) } else { :invoice(RowId { id: @invoice_id }) }
+}
 
 pub spec fn OpenInvoice.is_overdue(self, today: Date) -> Bool {
   @invoice.kind == :customer and @due_on.day_number() < today.day_number()
@@ -78,6 +86,7 @@ pub spec fn OpenInvoice.is_overdue(self, today: Date) -> Bool {
 pub spec fn OpenInvoice.is_listed_as(self, late: Overdue, habits: Habits, today: Date) -> Bool {
   usual = @usual_day(habits, today)
   late.invoice_id == @invoice.invoice_id
+    and late.source() == @invoice.source()
     and late.currency == @invoice.currency
     and late.unpaid == @unpaid
     and late.due_on == @due_on
@@ -105,6 +114,7 @@ pub fn OpenInvoice.overdue(self, habits: Habits, today: Date) -> Overdue? {
     unpaid: @unpaid,
     due_on: @due_on,
     expected_on: @expected_on(habits, today),
+    replaces: if @invoice.source() is :recurring(due) { due } else { none },
   }
 }
 
