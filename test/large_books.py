@@ -93,11 +93,18 @@ class Bookkeeper:
         kinds = ["customer", "customer", "supplier", "payroll"] * 200 * SCALE
         self.books.parties = add_all("/parties", [{"name": f"Party {i}", "kind": kind} for i, kind in enumerate(kinds)])
 
+    def raises_for(self, bill):
+        """Most start on a due date or a day to either side of one. A few bills get as many as are allowed."""
+        days = {due + timedelta(rng.randint(-1, 1)) for due in some_of(model.due_dates(bill, self.day(100, 100)), 0.4)}
+        if rng.random() < 0.1:
+            days = [self.today + timedelta(offset) for offset in rng.sample(range(-400, 400), 100)]
+        return [{"starts_on": day, "amount": amount_in(bill["currency"])} for day in rng.sample(sorted(days), len(days))]
+
     def add_bills(self):
         periods = [*model.PERIOD_WEEKS, *model.PERIOD_MONTHS]
         bills = [
             {**money(party), "title": "fee", "repeats": repeats, "first_due_on": self.day(-20, 20)}
-            for party in self.books.parties.values() if party["kind"] != "customer"
+            for party in self.books.parties.values() if party["kind"] != "customer" or rng.random() < 0.3
             for repeats in [rng.choice(["weekly", "monthly"]), *some_of(periods, 0.1)]
         ]
         for bill in bills:
@@ -109,6 +116,8 @@ class Bookkeeper:
             if rng.random() < 0.2:
                 due = rng.choice(model.due_dates(bill, self.day(83, 83)))
                 bill["ends_on"] = max(bill["first_due_on"], due + timedelta(rng.randint(-1, 1)))
+            if rng.random() < 0.4:
+                bill["raises"] = self.raises_for(bill)
         self.books.bills = add_all("/recurring", bills)
 
     def add_invoices(self):
@@ -208,10 +217,11 @@ class Bookkeeper:
         changes = [
             (bill, rng.choice([
                 {"amount": amount_in(bill["currency"])},
+                {"raises": self.raises_for(bill)},
                 {"ends_on": max(bill["first_due_on"], self.day(-10, 80))},
                 {"ends_on": None},
             ]))
-            for bill in some_of(self.books.bills.values(), 0.2)
+            for bill in some_of(self.books.bills.values(), 0.3)
         ]
         for bill, fields in changes:
             if "ends_on" in fields and (clash := self.books.first_clash(bill, fields["ends_on"])):
@@ -246,6 +256,13 @@ class Bookkeeper:
     def record_week(self, monday):
         """Enters what happened in a past week, and on the days to either side of it."""
         earliest = (monday - self.today).days - 1
+        self.books.invoices |= add_all("/invoices", [
+            {
+                "party_id": self.books.bills[item["recurring_id"]]["party_id"], "number": f"Sale {number}", "replaces": item["due_on"],
+                **{field: item[field] for field in ["recurring_id", "currency", "amount", "due_on"]},
+            }
+            for number, item in enumerate(some_of(self.books.unbilled(self.day(14, 14)), 0.3))
+        ])
         self.pay(some_of(self.books.open_invoices(), 0.6), earliest, earliest + 8)
         self.pay(some_of(self.books.open_invoices(), 0.2), earliest, earliest)
         self.add_movements(earliest, earliest + 8)
@@ -326,10 +343,19 @@ def check_forecast(books, scenarios):
     expect_equal("cash", shown["cash"], wanted["cash"])
     for rows in ["recorded", "expected", "overdue"]:
         expect_same_rows(rows, shown[rows], wanted[rows])
+    expect_equal("unbilled", shown["unbilled"], wanted["unbilled"])
     expect_equal("weeks", shown["weeks"], wanted["weeks"])
     for seen, outlook in zip(shown["scenarios"], model.outlooks(wanted, scenarios), strict=True):
         for field in outlook:
             expect_equal(f"{field} of {outlook['name']}", seen[field], outlook[field])
+
+    certain = model.outlooks(books.forecast(shown["today"], is_invoiced_only=True), scenarios)
+    for seen, outlook in zip(shown["scenarios"], certain, strict=True):
+        expect_equal(f"shortfall_invoiced_only of {outlook['name']}", seen["shortfall_invoiced_only"], outlook["shortfall"])
+    assert any(seen["shortfall_invoiced_only"] != seen["shortfall"] for seen in shown["scenarios"]), "the sales should matter"
+
+    through = shown["today"] + timedelta(365)
+    expect_equal("a year's billing", timed("GET", f"/unbilled?through={through}")["items"], books.unbilled(through))
 
     short = sum(seen["shortfall"] is not None for seen in shown["scenarios"])
     print(f"{len(shown['expected'])} expected flows, and a shortfall in {short} scenarios")

@@ -54,6 +54,11 @@ def due_dates(bill, last):
     return list(takewhile(lambda due: due <= last, (due_date(bill, index) for index in count())))
 
 
+def amount_on(bill, due):
+    amounts = {date.min: bill["amount"], **{change["starts_on"]: change["amount"] for change in bill.get("raises", [])}}
+    return amounts[max(start for start in amounts if start <= due)]
+
+
 def source_of(invoice):
     if "recurring_id" in invoice:
         return {"type": "recurring", "id": invoice["recurring_id"], "due_on": invoice["replaces"]}
@@ -72,8 +77,9 @@ class Books:
         self.parties, self.bills, self.invoices, self.movements, self.counts = {}, {}, {}, {}, {}
         self.payments = defaultdict(list)  # By their invoice's id.
 
-    def is_sale(self, invoice):
-        return self.parties[invoice["party_id"]]["kind"] == "customer"
+    def is_sale(self, row):
+        """The row is an invoice or a recurring bill."""
+        return self.parties[row["party_id"]]["kind"] == "customer"
 
     def unpaid(self, invoice):
         return invoice["amount"] - sum(payment["amount"] for payment in self.payments[invoice["id"]])
@@ -141,7 +147,21 @@ class Books:
             flows.append({"day": last, "category": "other", "source": {"type": "cash_count"}, "amount": found})
         return opening, flows
 
-    def forecast(self, today):
+    def uninvoiced(self, last):
+        """Returns each due date up to `last` that has no invoice, with its bill."""
+        replaced = {(invoice.get("recurring_id"), invoice.get("replaces")) for invoice in self.invoices.values()}
+        return [(bill, due) for bill in self.bills.values() for due in due_dates(bill, last) if (bill["id"], due) not in replaced]
+
+    def unbilled(self, through):
+        return sorted((
+            {
+                "recurring_id": sale["id"], "customer": self.parties[sale["party_id"]]["name"], "title": sale["title"],
+                "due_on": due, "currency": sale["currency"], "amount": amount_on(sale, due),
+            }
+            for sale, due in self.uninvoiced(through) if self.is_sale(sale)
+        ), key=lambda item: (item["due_on"], item["recurring_id"]))
+
+    def forecast(self, today, is_invoiced_only=False):
         monday, habits = monday_of(today), self.habits(today)
         last, expected, overdue = monday + timedelta(90), [], []
         for invoice in self.open_invoices():
@@ -158,12 +178,13 @@ class Books:
                     "unpaid": self.unpaid(invoice), "expected_on": day if day >= today else None,
                 })
 
-        replaced = {(invoice.get("recurring_id"), invoice.get("replaces")) for invoice in self.invoices.values()}
-        for bill in self.bills.values():
-            for due in due_dates(bill, last):
-                if (bill["id"], due) not in replaced:
-                    source = {"type": "recurring", "id": bill["id"], "due_on": due}
-                    expected.append(self.flow(bill, source, max(due, today), bill["amount"]))
+        for bill, due in self.uninvoiced(last):
+            day = max(due, today)
+            if self.is_sale(bill):
+                day = due + timedelta(habits[bill["party_id"]]["days_late"])
+                if is_invoiced_only or due < today or day > last:
+                    continue
+            expected.append(self.flow(bill, {"type": "recurring", "id": bill["id"], "due_on": due}, day, amount_on(bill, due)))
 
         opening, recorded = self.actuals(monday, today)
         weeks = []
@@ -171,7 +192,10 @@ class Books:
             weeks.append(week_of(monday + timedelta(weeks=index), opening, recorded + expected))
             opening = weeks[-1]["closing"]
         on_hand = self.cash_at_start_of(today + timedelta(1))
-        return {"today": today, "cash": on_hand, "weeks": weeks, "recorded": recorded, "expected": expected, "overdue": overdue}
+        return {
+            "today": today, "cash": on_hand, "weeks": weeks, "recorded": recorded, "expected": expected,
+            "overdue": overdue, "unbilled": self.unbilled(today - timedelta(1)),
+        }
 
 
 def outlooks(forecast, scenarios):
@@ -222,7 +246,8 @@ def review(books, saved, exchanges):
     opening, happened = books.actuals(monday, end - timedelta(1))
 
     later = {key_of(flow["source"]) for flow in predicted if flow["day"] >= end}
-    overdue = {("invoice", late["invoice_id"], None) for late in saved["overdue"]}
+    overdue = {key_of(source_of(books.invoices[late["invoice_id"]])) for late in saved["overdue"]}
+    overdue |= {("recurring", item["recurring_id"], item["due_on"]) for item in saved["unbilled"]}
     settled = {key_of(source_of(invoice)) for invoice, paid_on in books.settlements() if paid_on < monday}
 
     def reason_for(key, planned, moved):
