@@ -42,12 +42,17 @@ spec fn are_shortfalls_for(
   }
 }
 
-// `certain` is the forecast without the sales' estimates.
-fn outlooks_for(base: Forecast, certain: Forecast, scenarios: [Scenario]) -> List<ScenarioOutlook> {
+// `certain` is the forecast without the sales' estimates, or none if there are no sales.
+fn outlooks_for(
+  base: Forecast,
+  certain: Forecast?,
+  scenarios: [Scenario],
+) -> List<ScenarioOutlook> {
   claim if succeeds { are_outlooks_for(result, base, scenarios) }
-  claim if succeeds { are_shortfalls_for(result, certain, scenarios) }
+  claim if succeeds { are_shortfalls_for(result, certain else base, scenarios) }
 
-  (totals, certain_totals) = (base.totals_only(), certain.totals_only())
+  totals = base.totals_only()
+  certain_totals = certain.map(whole => whole.totals_only())
   scenarios.map(scenario => {
     seen = outlook.under(totals, scenario.rates)
     proof outlook.totals_are_enough(seen, totals, base, scenario.rates)
@@ -55,7 +60,10 @@ fn outlooks_for(base: Forecast, certain: Forecast, scenarios: [Scenario]) -> Lis
       id: scenario.id.value,
       name: scenario.name,
       outlook: Flat(seen),
-      shortfall_invoiced_only: outlook.shortfall_under(certain_totals, scenario.rates),
+      shortfall_invoiced_only: match certain_totals {
+        some(merged) => outlook.shortfall_under(merged, scenario.rates)
+        none => seen.shortfall
+      },
     }
   })
 }
@@ -89,6 +97,12 @@ pub fn current(founder: Founder, edit tx: Tx) -> Report {
   entered = books.read(founder.as_bookkeeper(), edit tx, today) else fail cash.never_counted()
   base = entered.forecast(today)
   saved = rate_paths.read_all(founder, edit tx)
-  scenarios = outlooks_for(base, entered.without_sales().forecast(today), saved)
+  certain: Forecast? = if entered.have_sales() {
+    entered.without_sales().forecast(today)
+  } else {
+    none
+  }
+
+  scenarios = outlooks_for(base, certain, saved)
   Report { base: Flat(base), scenarios }
 }

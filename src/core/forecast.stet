@@ -200,6 +200,8 @@ pub fn Books.forecast(self, today: Date) -> Forecast {
   }
 }
 
+pub fn Books.have_sales(self) -> Bool { @recurring_bills.any(bill => bill.kind == :customer) }
+
 // Returns the books as they'd be if no further sale were invoiced. The invoices that sales already
 // have stay, and so does all that we owe.
 pub fn Books.without_sales(take self) -> Books {
