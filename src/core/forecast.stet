@@ -7,7 +7,7 @@ import ./flows { Flow, Occurrence, Source, are_between, have_same_totals, leads_
 import ./habits { Habits }
 import ./ledger { Ledger }
 import ./money { Cash }
-import ./unbilled { Unbilled, are_all_unbilled }
+import ./unbilled { Unbilled, are_all_unbilled, times_unbilled }
 import ./weeks { Week, carries_over, is_table_of, tabulate, week_count }
 
 pub data Books {
@@ -138,6 +138,13 @@ fn Books.expected_flows(self, today: Date) -> List<Flow> {
 
 fn Books.overdue(self, today: Date) -> List<Overdue> {
   claim @have_overdue(result, today)
+  claim every open in @open_invoices {
+    if open.usual_day(@habits, today) < today.day_number() {
+      any late in result {
+        late.invoice_id == open.invoice.invoice_id and late.unpaid == open.unpaid
+      }
+    }
+  }
 
   var listed = List<Overdue>()
   for invoice in @open_invoices {
@@ -205,6 +212,13 @@ pub fn Books.have_sales(self) -> Bool { @recurring_bills.any(bill => bill.kind =
 // Returns the books as they'd be if no further sale were invoiced. The invoices that sales already
 // have stay, and so does all that we owe.
 pub fn Books.without_sales(take self) -> Books {
+  claim identical(result, Books { ..self, recurring_bills: result.recurring_bills })
+  claim if not @have_sales() { identical(result, self) }
+  claim every bill: RecurringBill {
+    result.recurring_bills.count_of(bill)
+      == if bill.kind == :customer { 0 } else { @recurring_bills.count_of(bill) }
+  }
+
   Books { ..self, recurring_bills: @recurring_bills.filter(bill => bill.kind != :customer) }
 }
 
@@ -267,5 +281,52 @@ pub proof fn no_debt_is_lost(books: Books, today: Date, debt: OpenInvoice) {
   source = debt.invoice.source()
   if books.forecast(today) returns seen {
     prove any flow in seen.expected { flow.source == source }
+  }
+}
+
+// Once a due date has its invoice, all that can be expected for it is what's unpaid of that.
+pub proof fn an_invoiced_date_has_no_estimate(books: Books, today: Date, due: Occurrence) {
+  require books.invoiced.has(due)
+  claim if books.forecast(today) returns seen {
+    every flow in seen.expected {
+      if flow.source == :recurring(due) {
+        any open in books.open_invoices { open.is_expected_as(flow, books.habits, today) }
+      }
+    }
+  }
+}
+
+pub proof fn a_forgotten_sale_is_only_unbilled(
+  books: Books,
+  today: Date,
+  sale: RecurringBill,
+  due: Occurrence,
+) {
+  require books.are_consistent(), books.recurring_bills.has(sale), sale.kind == :customer
+  require due.id == sale.id, sale.schedule.is_due_on(due.due_on), not books.invoiced.has(due)
+  require due.due_on.day_number() < today.day_number()
+  claim if books.forecast(today) returns seen {
+    every flow in seen.expected { flow.source != :recurring(due) }
+  }
+
+  claim if books.forecast(today) returns seen {
+    seen.unbilled.count(item => item.source() == :recurring(due)) == 1
+  }
+
+  source: Source = :recurring(due)
+  yesterday = today.day_number() - 1
+  prove sale.awaits_invoice(source, books.invoiced, yesterday)
+  prove times_unbilled(books.recurring_bills, source, books.invoiced, yesterday) >= 1
+  prove times_unbilled(books.recurring_bills, source, books.invoiced, yesterday) <= 1
+}
+
+// The shortfall that's called certain counts on no money that hasn't been invoiced.
+pub proof fn only_invoices_are_certain(books: Books, today: Date) {
+  claim if books.without_sales().forecast(today) returns seen {
+    every flow in seen.expected {
+      if flow.category == :receipts {
+        any open in books.open_invoices { open.is_expected_as(flow, books.habits, today) }
+      }
+    }
   }
 }
