@@ -211,7 +211,6 @@ pub fn RecurringBill.dates_awaiting_invoice(
     result.count_of(due_on) == Int(@awaits_invoice(source, invoiced, last.day_number()))
   }
 
-  proof calendar.ordered_by_day_number()
   dates = @schedule.due_dates_through(last)
   dates.filter(due_on => not invoiced.has(Occurrence { id: @id, due_on }))
 }
@@ -233,7 +232,6 @@ fn RecurringBill.dates_to_estimate(
 
   if @kind != :customer { return @dates_awaiting_invoice(invoiced, last) }
   latest = days_after(last, -habits.of_customer(@party_id).days_late)
-  proof calendar.ordered_by_day_number()
   @dates_awaiting_invoice(invoiced, latest).filter(due_on => due_on >= today)
 }
 
@@ -270,28 +268,11 @@ pub fn RecurringBill.estimates(
 
   waiting = @dates_to_estimate(invoiced, habits, today, last)
   estimated = waiting.map(due_on => @estimate(due_on, habits, today))
-  proof calendar.ordered_by_day_number()
 
   prove every source: Source {
     estimated.count(flow => flow.source == source)
       == if source is :recurring(due) and due.id == @id { waiting.count_of(due.due_on) } else { 0 }
-  } by {
-    one_for_each_date(estimated, waiting, @id, source)
   }
 
   estimated
-}
-
-proof fn one_for_each_date(estimated: [Flow], dates: [Date], id: Int, source: Source) {
-  require estimated.size == dates.size
-  require every i in 0..dates.size {
-    estimated[i].source is :recurring(due) and due.id == id and due.due_on == dates[i]
-  }
-
-  claim estimated.count(flow => flow.source == source)
-    == if source is :recurring(due) and due.id == id { dates.count_of(due.due_on) } else { 0 }
-
-  if dates.size > 0 {
-    one_for_each_date(estimated[..dates.size - 1], dates[..dates.size - 1], id, source)
-  }
 }

@@ -313,11 +313,8 @@ pub proof fn a_forgotten_sale_is_only_unbilled(
     seen.unbilled.count(item => item.source() == :recurring(due)) == 1
   }
 
-  source: Source = :recurring(due)
   yesterday = today.day_number() - 1
-  prove sale.awaits_invoice(source, books.invoiced, yesterday)
-  prove times_unbilled(books.recurring_bills, source, books.invoiced, yesterday) >= 1
-  prove times_unbilled(books.recurring_bills, source, books.invoiced, yesterday) <= 1
+  prove times_unbilled(books.recurring_bills, :recurring(due), books.invoiced, yesterday) >= 1
 }
 
 // The shortfall that's called certain counts on no money that hasn't been invoiced.

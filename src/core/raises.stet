@@ -27,7 +27,6 @@ pub fn amount_on(plain: Money, raises: [Raise], due_on: Date) -> Money {
   claim if plain > 0 { result > 0 }
 
   begun = raises.filter(raise => raise.starts_on <= due_on)
-  proof calendar.ordered_by_day_number()
   latest = begun.max_by(raise => raise.starts_on) else return plain
   latest.amount
 }
