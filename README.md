@@ -23,6 +23,15 @@ Then enter some books and a scenario, and ask for the forecast:
 
 Its scenario buys 500 dollars today and 1,000 each month after, and is 350,000 pesos short in two months.
 
+Now add a sale of 300,000 pesos a month, with a raise to 360,000 from 45 days on:
+
+    raise_on=$(date -d "$today + 45 days" +%F)
+    api POST /parties '{"name": "Beta", "kind": "customer"}'
+    api POST /recurring '{"party_id": 3, "title": "support", "currency": "ars", "amount": 300000, "repeats": "monthly", "first_due_on": "'$today'", "raises": [{"starts_on": "'$raise_on'", "amount": 360000}]}'
+    api GET /forecast
+
+It expects 300,000 twice and then 360,000, which covers that gap. `shortfall_invoiced_only` still shows it, since none of that has been invoiced yet.
+
 ### When a founder leaves
 
 Revoking their token isn't enough, since they may have issued others.
@@ -99,26 +108,30 @@ These hold for all inputs, whenever an answer is given. The proofs start from th
 
 - **Weeks.** There are thirteen, and each opens with exactly the last one's closing in each currency, with or without a scenario. A row adds up, and each column is the total of just that week's `recorded` and `expected` flows of its kind, plus a scenario's `exchanges`.
 - **Cash on hand** comes from the latest count and recorded flows alone. `recorded` has each of this week's payments and movements once, and with any difference that a count found, which goes under `other`, leads from Monday's opening to `cash`. A customer's payment comes in and any other goes out, in its invoice's currency.
-- **`expected`** has exactly one flow for each open invoice whose day falls in the thirteen weeks, one for each due date up to their end that has no invoice, and no other. An invoice's flow is for all that's unpaid, and an estimate is for its bill's amount, each on its own day and in its own currency. So nothing is expected twice, and no debt is lost for being late. Those two assume that the rows that were read have distinct keys, and that a date which an open invoice replaces was read as invoiced.
+- **`expected`** has exactly one flow for each open invoice whose day falls in the thirteen weeks, one for each due date of a bill up to their end that has no invoice, one for each such date of a sale that hasn't passed and whose usual day is within them, and no other. An invoice's flow is for all that's unpaid, and an estimate is for its due date's amount, each on its own day and in its own currency. A date that has its invoice has no estimate. So nothing is expected twice, and no debt is lost for being late. Those last two assume that the rows that were read have distinct keys, and that a date which an open invoice replaces was read as invoiced.
+- **Raises.** A due date's amount is that of the latest raise that has started by then, or else the plain amount.
+- **`unbilled`** has each due date of a sale that has passed with no invoice, with its customer, title, currency and amount, and nothing else. On the same assumptions, such a date is listed exactly once, and has no flow in `expected`. The list's order is only tested, and so is the last day that `GET /unbilled` asks for.
 - **Overdue money.** Unpaid money is never dated in the past. A receipt that has missed its usual day is in no balance. `overdue` has each customer's invoice that's past due once, and no other, with what's unpaid, its due date and the day on which it's still expected, if any.
 - **Due dates** are just the days that are a whole number of periods from a bill's first, up to its end. The one that's chosen for a new invoice is one of its bill's: the one that it names, or if it names none, one within three days of its own.
 - **Invoices near a bill.** Given a bill and a list of invoices, the search finds a due date within three days of one just if there is one, however far ahead, and it's the earliest, with the lowest id. Which invoices it's given, and that the bill is then refused, are only tested.
 - **Lateness.** A receipt is shifted by exactly the median of its own customer's history, if that has three invoices or more. Otherwise it's shifted by the median over all customers' invoices, or by 0 if there are none.
 - **Scenarios.** Each one that was read is planned day by day, at its own rates, from the forecast that's sent with it. Its `exchanges` are that plan's, and each of its weeks closes with what the plan leaves on Sunday. An exchange buys just the missing dollars or sells just enough, creates no money, and loses less than a centavo.
 - **The shortfall** is the first day that can't be paid for, and there's none only if every day can be. Its `week` is that day's, and `missing_ars` is what's lacking with no dollar left. No week of a scenario closes below zero before the shortfall.
+- **`shortfall_invoiced_only`** is the shortfall, in that same sense, of the same books with just their sales taken out. Every bill and invoice stays, and each receipt that's then expected is a real invoice's.
 - **A review's** causes, with its opening difference, add up exactly to its miss. Each cause is what really moved for one source, such as an invoice, less what was forecast for it. Every source for which those differ has exactly one cause.
 
 ### Only tested
 
 - src/books.stet and the other SQL that feeds those rules: which invoices are open and for how much, which are in a year's history, which dates are replaced, and which counts and payments are read. So is the saving of entries and corrections, and of the date chosen for an invoice.
 - That an invoice within three days of a free date is accepted, that one in the other currency has to say so, and that a refused invoice, bill or name changes nothing.
+- That raises are saved, sorted and limited, and that books from before sales and raises give the same answers.
 - That two spellings of a name or an invoice's number are taken as one.
 - That a week's forecast is saved and is the one that's reviewed, and which reason and rates a cause is given.
 - That a summary has its scenario's totals, and that an investor's replies don't depend on anything else in the books. src/secrecy.tests compares the routes' replies under two sets of books, but not how long they take.
 - That answers are given at all. Sums too large to hold get 422.
 - Roles, revoking one token or all, retries, simultaneous requests, today's date in Buenos Aires, and the JSON.
 
-test/large_books.py enters and corrects large books on the built server, and compares its habits, forecasts, a summary and a review with a separate model. The review needs `psql`. test/ending_tokens.py calls `DELETE /tokens` there while a founder issues tokens from several clients.
+test/large_books.py enters and corrects large books on the built server, and compares its habits, forecasts, unbilled dates, a summary and a review with a separate model. The review needs `psql`. test/ending_tokens.py calls `DELETE /tokens` there while a founder issues tokens from several clients.
 
 ### Checked at run time
 
@@ -127,6 +140,8 @@ The database checks at each write that an invoice isn't overpaid, that a due dat
 ### Size
 
 Books with 54,000 invoices, 6,400 recurring bills and 50 scenarios are forecast or reviewed in about a second, in about 100 MB. The limit is the number of flows, and each due date with no invoice is one. 130,000 work. At 416,000, which is 6,400 weekly bills that are each a year behind, the forecast runs past a request's CPU limit and gets 500.
+
+Books with sales are forecast twice, which at that size takes about a third longer, and 150 MB. With 100 raises on each of 6,400 bills and sales, a forecast still takes under a second. `GET /unbilled` lists 330,000 dates in about a quarter of a second.
 
 A new bill is checked against 54,000 invoices of its party, or a new name against 54,000 of its kind, in under 50 ms. Names of 200 accented letters take longer, and over about 20,000 of those run past the CPU limit.
 
