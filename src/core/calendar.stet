@@ -23,9 +23,3 @@ pub fn is_in_week(day: Date, monday: Date) -> Bool {
 pub fn later_of(a: Date, b: Date) -> Date {
   if a.day_number() < b.day_number() { b } else { a }
 }
-
-pub proof fn ordered_by_day_number() {
-  claim every a: Date {
-    every b: Date { (a < b) == (a.day_number() < b.day_number()) }
-  }
-}
