@@ -117,7 +117,7 @@ These hold for all inputs, whenever an answer is given. The proofs start from th
 - **Lateness.** A receipt is shifted by exactly the median of its own customer's history, if that has three invoices or more. Otherwise it's shifted by the median over all customers' invoices, or by 0 if there are none.
 - **Scenarios.** Each one that was read is planned day by day, at its own rates, from the forecast that's sent with it. Its `exchanges` are that plan's, and each of its weeks closes with what the plan leaves on Sunday. An exchange buys just the missing dollars or sells just enough, creates no money, and loses less than a centavo.
 - **The shortfall** is the first day that can't be paid for, and there's none only if every day can be. Its `week` is that day's, and `missing_ars` is what's lacking with no dollar left. No week of a scenario closes below zero before the shortfall.
-- **`shortfall_invoiced_only`** is the shortfall, in that same sense, of the same books with just their sales taken out. Every bill and invoice stays, and each receipt that's then expected is a real invoice's.
+- **`shortfall_invoiced_only`** is the shortfall, in that same sense, of a plan from the same cash and `expected` flows, less the sales' estimates. On the same assumptions as for `expected`, what's left out is just the receipts that have no invoice, so every invoice and all that we owe still count.
 - **A review's** causes, with its opening difference, add up exactly to its miss. Each cause is what really moved for one source, such as an invoice, less what was forecast for it. Every source for which those differ has exactly one cause.
 
 ### Only tested
@@ -141,7 +141,7 @@ The database checks at each write that an invoice isn't overpaid, that a due dat
 
 Books with 54,000 invoices, 6,400 recurring bills and 50 scenarios are forecast or reviewed in about a second, in about 100 MB. The limit is the number of flows, and each due date with no invoice is one. 130,000 work. At 416,000, which is 6,400 weekly bills that are each a year behind, the forecast runs past a request's CPU limit and gets 500.
 
-Books with sales are forecast twice, which at that size takes about a third longer, and 150 MB. With 100 raises on each of 6,400 bills and sales, a forecast still takes under a second. `GET /unbilled` lists 330,000 dates in about a quarter of a second.
+Sales count toward that limit as bills do. With 100 raises on each of 6,400 bills and sales, a forecast still takes under a second. `GET /unbilled` lists 330,000 dates in about a quarter of a second.
 
 A new bill is checked against 54,000 invoices of its party, or a new name against 54,000 of its kind, in under 50 ms. Names of 200 accented letters take longer, and over about 20,000 of those run past the CPU limit.
 

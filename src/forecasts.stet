@@ -42,7 +42,7 @@ spec fn are_shortfalls_for(
   }
 }
 
-// `certain` is the forecast without the sales' estimates, or none if there are no sales.
+// `certain` has the totals without the sales' estimates, or is none if there are none of those.
 fn outlooks_for(
   base: Forecast,
   certain: Forecast?,
@@ -52,7 +52,6 @@ fn outlooks_for(
   claim if succeeds { are_shortfalls_for(result, certain else base, scenarios) }
 
   totals = base.totals_only()
-  certain_totals = certain.map(whole => whole.totals_only())
   scenarios.map(scenario => {
     seen = outlook.under(totals, scenario.rates)
     proof outlook.totals_are_enough(seen, totals, base, scenario.rates)
@@ -60,8 +59,8 @@ fn outlooks_for(
       id: scenario.id.value,
       name: scenario.name,
       outlook: Flat(seen),
-      shortfall_invoiced_only: match certain_totals {
-        some(merged) => outlook.shortfall_under(merged, scenario.rates)
+      shortfall_invoiced_only: match certain {
+        some(invoiced) => outlook.shortfall_under(invoiced, scenario.rates)
         none => seen.shortfall
       },
     }
@@ -85,10 +84,11 @@ pub fn current(founder: Founder, edit tx: Tx) -> Report {
   }
 
   claim if succeeds {
-    any books.read(today: day) returned found {
+    base = result.base.value
+    any books.read returned found {
       any rate_paths.read_all returned saved {
         found is some(entered)
-          and are_shortfalls_for(result.scenarios, entered.without_sales().forecast(day), saved)
+          and are_shortfalls_for(result.scenarios, entered.invoiced_only(base) else base, saved)
       }
     }
   }
@@ -97,12 +97,6 @@ pub fn current(founder: Founder, edit tx: Tx) -> Report {
   entered = books.read(founder.as_bookkeeper(), edit tx, today) else fail cash.never_counted()
   base = entered.forecast(today)
   saved = rate_paths.read_all(founder, edit tx)
-  certain: Forecast? = if entered.have_sales() {
-    entered.without_sales().forecast(today)
-  } else {
-    none
-  }
-
-  scenarios = outlooks_for(base, certain, saved)
+  scenarios = outlooks_for(base, entered.invoiced_only(base), saved)
   Report { base: Flat(base), scenarios }
 }

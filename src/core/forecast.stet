@@ -207,21 +207,6 @@ pub fn Books.forecast(self, today: Date) -> Forecast {
   }
 }
 
-pub fn Books.have_sales(self) -> Bool { @recurring_bills.any(bill => bill.kind == :customer) }
-
-// Returns the books as they'd be if no further sale were invoiced. The invoices that sales already
-// have stay, and so does all that we owe.
-pub fn Books.without_sales(take self) -> Books {
-  claim identical(result, Books { ..self, recurring_bills: result.recurring_bills })
-  claim if not @have_sales() { identical(result, self) }
-  claim every bill: RecurringBill {
-    result.recurring_bills.count_of(bill)
-      == if bill.kind == :customer { 0 } else { @recurring_bills.count_of(bill) }
-  }
-
-  Books { ..self, recurring_bills: @recurring_bills.filter(bill => bill.kind != :customer) }
-}
-
 pub spec fn Forecast.has_totals_of(self, other: Forecast) -> Bool {
   @today == other.today
     and @cash == other.cash
@@ -241,6 +226,39 @@ pub fn Forecast.totals_only(self) -> Forecast {
     weeks: @weeks,
     recorded: merged_by_day(@recorded),
     expected: merged_by_day(@expected),
+    overdue: [],
+    unbilled: [],
+  }
+}
+
+// ## If no further sale is invoiced
+
+fn Books.is_sale_estimate(self, flow: Flow) -> Bool {
+  flow.category == :receipts and flow.source is :recurring(due) and not @invoiced.has(due)
+}
+
+// Returns the totals that these books' forecast has without the sales' estimates, or none if it has
+// none of those.
+pub fn Books.invoiced_only(self, whole: Forecast) -> Forecast? {
+  claim if succeeds {
+    certain = result else whole
+    certain.today == whole.today
+      and certain.cash == whole.cash
+      and have_same_totals(
+        certain.expected,
+        whole.expected.filter(flow => not @is_sale_estimate(flow)),
+      )
+  }
+
+  if not whole.expected.any(flow => @is_sale_estimate(flow)) { return none }
+  recorded = merged_by_day(whole.recorded)
+  coming = merged_by_day(whole.expected.filter(flow => not @is_sale_estimate(flow)))
+  Forecast {
+    today: whole.today,
+    cash: whole.cash,
+    weeks: tabulate(whole.today.monday(), whole.weeks[0].opening, recorded + coming),
+    recorded,
+    expected: coming,
     overdue: [],
     unbilled: [],
   }
@@ -317,13 +335,17 @@ pub proof fn a_forgotten_sale_is_only_unbilled(
   prove times_unbilled(books.recurring_bills, :recurring(due), books.invoiced, yesterday) >= 1
 }
 
-// The shortfall that's called certain counts on no money that hasn't been invoiced.
+// The shortfall that's called certain counts on no money that hasn't been invoiced, and leaves out
+// no invoice and nothing that we owe.
 pub proof fn only_invoices_are_certain(books: Books, today: Date) {
-  claim if books.without_sales().forecast(today) returns seen {
+  require books.are_consistent()
+  claim if books.forecast(today) returns seen {
     every flow in seen.expected {
-      if flow.category == :receipts {
-        any open in books.open_invoices { open.is_expected_as(flow, books.habits, today) }
+      is_invoice = any open in books.open_invoices {
+        open.is_expected_as(flow, books.habits, today)
       }
+
+      books.is_sale_estimate(flow) == (flow.category == :receipts and not is_invoice)
     }
   }
 }
