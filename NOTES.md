@@ -1,7 +1,7 @@
 # Notes
 
 ## Open questions
-None.
+- Should a bill's invoices follow it when it's moved? The ticket doesn't say. If January's rent is invoiced for the 10th, a move to January 20 would count it twice (rules 2 and 14), and giving that invoice the 20th would break rule 8. So that move gets 409 `period_invoiced`, and a move to February 20 works. Where a date could be either period's, as January 28 could, it's refused.
 
 ## Rules that must always hold
 1. Each week opens with exactly what the last one closed with, in pesos and in dollars.
@@ -20,6 +20,7 @@ None.
 14. A sale's due date is never counted twice, as its estimate and as its invoice.
 15. A sale's due date that has passed with no invoice is in no balance, and is in `unbilled` exactly once.
 16. `shortfall_invoiced_only` never depends on a sale's estimate.
+17. Moving a bill changes no other bill, and none of its own fields that weren't sent. A move that's refused saves nothing.
 
 ## Other rules
 - A sale is a recurring entry for a customer. What's said below of entering, changing and deleting a bill and its invoices holds for a sale too, and the refusals call it a bill.
@@ -33,12 +34,13 @@ None.
 - Names and numbers that differ in an accent or an inner space are different. An accented letter is the same whether it's typed as one character or two.
 - A pair of matching names or numbers that was saved earlier stays. Either may be sent again just as it is, but can't be changed to another spelling that still matches.
 - An invoice with payments can't be deleted, so to write off the rest, lower its amount.
-- A recurring bill's `first_due_on` is its first date with no invoice yet, and is at most 365 days ago. An invoice for 0 waives a due date, and deleting an invoice brings its estimate back.
+- A recurring bill's `first_due_on` is its first date with no invoice yet, and is at most 365 days ago when it's entered or moved. An invoice for 0 waives a due date, and deleting an invoice brings its estimate back, if the bill still has that date.
 - An invoice for a due date that's already replaced gets 409 `already_replaced`. But one with no `replaces` that's over three days from the nearest due date gets 400, even if that date is replaced.
 - An invoice that's wrong in several ways is refused for its currency last. Just before that comes a number that matches another without being an exact copy.
-- A new `amount` applies to the due dates that have no invoice and come before the first raise. For another day, end the bill and enter a new one. A bill with invoices can be ended, but not deleted.
+- A new `amount` applies to the due dates that have no invoice and come before the first raise. A bill with invoices can be ended, but not deleted.
 - A raise may start on any day, even in the past, before `first_due_on` or after `ends_on`. It also reprices the dates that are late or unbilled. Its amount is over 0.
 - Ending a sale takes its later dates out of `unbilled`, and deleting it takes them all. A `through` that's in the past lists only the dates up to that day.
+- A change to a bill that's wrong in several ways is refused for `ends_on`, then `first_due_on`, `raises`, `period_invoiced` and `invoice_nearby`.
 - A bill that has ended can be restarted, by clearing `ends_on` or moving it later. Every date in between is then owed, even over 365 days back.
 - Only a bill gets `invoice_nearby`, so a one-off can still be entered on a bill's date, or moved there. A one-off or an invoice for 0 stops a new bill like any other.
 - A bill for the 31st falls on the last day of a shorter month.
@@ -48,6 +50,7 @@ None.
 - A week's forecast is saved at the first full hour of that week at which the server is up and cash has been counted. A week with none saved has no review. A review uses the books as they are now.
 - A founder may replace the week's saved forecast on any day of that week. Only the last is kept, and the review gives its `saved_on`.
 - In a review, a bill or an invoice that was waived or deleted after the forecast is `not_paid` or `not_received`, like one that's still to come.
+- In a review, a due date that was moved after the forecast is two sources. The old date is `not_paid` or `not_received`, and money for the new one is `not_in_forecast`.
 - In a review, "unbilled or overdue" means when the forecast was saved. An overdue invoice that was expected in a later week, and came sooner, is `earlier_than_forecast`.
 - A review's rates are the mean price of the dollars bought and sold in that week. Only `exchange_differed` has them.
 - A forecast that's made as midnight passes treats the next day's payments as not yet made, and a path that starts then as already at its first rate.
