@@ -36,6 +36,10 @@ data Bill is Json, Row {
   ends_on: Date?,
 }
 
+fn Bill.schedule(self) -> Schedule {
+  Schedule { repeats: @repeats, first_due_on: @first_due_on, ends_on: @ends_on }
+}
+
 fn list_bills(keeper: Bookkeeper, paging: Paging) -> Page<Bill> {
   db.page<Bill>(access.recurring_bills(keeper), "id", paging.page())
 }
@@ -70,20 +74,14 @@ fn checked_raises(take sent: Raises) -> json.AsText<Raises> {
   json.AsText(sent)
 }
 
-// Refuses a bill whose due dates after `old_end`, or all of them if it's new, would be counted on
-// top of an invoice that's already entered.
-fn check_no_invoice_nearby(keeper: Bookkeeper, edit tx: Tx, bill: Bill, old_end: Date?) {
+// Refuses a bill if a due date that it didn't have `before` would be counted on top of an invoice
+// that's already entered.
+fn check_no_invoice_nearby(keeper: Bookkeeper, edit tx: Tx, bill: Bill, before: Schedule?) {
   invoices = tx.all<DatedInvoice>("""
     select id, coalesce(replaces, due_on) as day from {access.invoices(keeper)}
     where party_id = {bill.party_id} and recurring_id is distinct from {bill.id}
     """)
-  schedule = Schedule {
-    repeats: bill.repeats,
-    first_due_on: bill.first_due_on,
-    ends_on: bill.ends_on,
-  }
-
-  clash = schedule.first_clash(old_end, invoices) else return
+  clash = bill.schedule().first_clash(before, invoices) else return
   due = inputs.date_in_message(clash.due_on)
   otherwise: error.Sentence = "send \"is_additional\": true if the invoice is for something else"
   advice: error.Sentence = "start a bill after that date, or {otherwise}"
@@ -109,9 +107,7 @@ fn add_bill(keeper: Bookkeeper, edit tx: Tx, new: NewBill) -> Created<Bill> {
       {new.repeats}, {new.first_due_on}, {new.ends_on})
     returning *
     """))
-  if not new.is_additional {
-    check_no_invoice_nearby(keeper, edit tx, bill, old_end: none)
-  }
+  if not new.is_additional { check_no_invoice_nearby(keeper, edit tx, bill, before: none) }
 
   Created(bill)
 }
@@ -126,7 +122,11 @@ data Changes is Json {
 }
 
 Changes is Row { skip is_additional }
-data Changeable is Row { id: Int, first_due_on: Date, fields: Changes }
+data Changeable is Row { id: Int, repeats: Period, first_due_on: Date, fields: Changes }
+
+fn Changeable.schedule(self) -> Schedule {
+  Schedule { repeats: @repeats, first_due_on: @first_due_on, ends_on: @fields.ends_on }
+}
 
 fn change_bill(keeper: Bookkeeper, edit tx: Tx, id: Int, patch: http.Patch<Changes>) -> Bill {
   bills = access.recurring_bills(keeper)
@@ -136,10 +136,8 @@ fn change_bill(keeper: Bookkeeper, edit tx: Tx, id: Int, patch: http.Patch<Chang
   fields.raises = checked_raises(fields.raises.value)
   tx.save(bills, before, Changeable { ..before, fields })
   bill = row.required(tx.find<Bill>(bills, id))
-  if before.fields.ends_on is some(old_end)
-      and bill.ends_on != old_end
-      and not fields.is_additional {
-    check_no_invoice_nearby(keeper, edit tx, bill, old_end)
+  if bill.schedule() != before.schedule() and not fields.is_additional {
+    check_no_invoice_nearby(keeper, edit tx, bill, before.schedule())
   }
 
   bill

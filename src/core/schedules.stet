@@ -121,17 +121,27 @@ pub DatedInvoice is Row
 
 pub data Clash { due_on: Date, invoice_id: Int }
 
-spec fn Schedule.is_due_after(self, after: Date?, day: Date) -> Bool {
-  @is_due_on(day) and not (after is some(end) and day <= end)
+spec fn Schedule.gains(self, before: Schedule?, day: Date) -> Bool {
+  @is_due_on(day) and not (before is some(earlier) and earlier.is_due_on(day))
+}
+
+fn Schedule.dates_gained(self, before: Schedule?, last: Date) -> Set<Date> {
+  claim every day: Date {
+    result.has(day) == (@gains(before, day) and day.day_number() <= last.day_number())
+  }
+
+  dates = Set.of(@due_dates_through(last))
+  earlier = before else return dates
+  dates.difference(Set.of(earlier.due_dates_through(last)))
 }
 
 // Returns the earliest due date that's close to an invoice, and the lowest id of those that it's
-// close to. Due dates up to `after` are left out.
-pub fn Schedule.first_clash(self, after: Date?, invoices: [DatedInvoice]) -> Clash? {
+// close to. The due dates that it had `before` a change are left out.
+pub fn Schedule.first_clash(self, before: Schedule?, invoices: [DatedInvoice]) -> Clash? {
   // None is missed, however far ahead it is.
   claim every invoice in invoices {
     every due: Date {
-      if @is_due_after(after, due) and days_apart(due, invoice.day) <= 3 {
+      if @gains(before, due) and days_apart(due, invoice.day) <= 3 {
         result is some(clash) and (clash.due_on, clash.invoice_id) <= (due, invoice.id)
       }
     }
@@ -139,23 +149,13 @@ pub fn Schedule.first_clash(self, after: Date?, invoices: [DatedInvoice]) -> Cla
 
   // None is made up.
   claim if result is some(clash) {
-    @is_due_after(after, clash.due_on) and invoices.any(invoice => {
+    @gains(before, clash.due_on) and invoices.any(invoice => {
       invoice.id == clash.invoice_id and days_apart(clash.due_on, invoice.day) <= 3
     })
   }
 
   latest = try invoices.max_by(invoice => invoice.day)
-  all_dates = @due_dates_through(days_after(latest.day, max_days_off))
-  due_dates = Set.of(all_dates.filter(due => not (after is some(end) and due <= end)))
-  prove every day: Date {
-    all_dates.has(day) == (@is_due_on(day) and day.day_number() <= latest.day.day_number() + 3)
-  }
-
-  prove every day: Date {
-    due_dates.has(day)
-      == (@is_due_after(after, day) and day.day_number() <= latest.day.day_number() + 3)
-  }
-
+  due_dates = @dates_gained(before, days_after(latest.day, max_days_off))
   clashes = invoices.filter_map(invoice => invoice.clash_with(due_dates))
   clashes.min_by(clash => (clash.due_on, clash.invoice_id))
 }

@@ -25,3 +25,15 @@ test "the nearest due date is within the schedule, and a tie goes to the earlier
   expect rent.due_date_nearest(date("2000-01-01")) == date("2027-04-01")
   expect rent.due_date_nearest(date("2099-12-31")) == date("2027-06-01")
 }
+
+test "a schedule that starts on another day clashes only on the dates that it gains" {
+  before = Schedule { repeats: :monthly, first_due_on: date("2027-02-10") }
+  sooner = Schedule { ..before, first_due_on: date("2027-01-10") }
+  later = Schedule { ..before, first_due_on: date("2027-02-11") }
+  january = DatedInvoice { id: 1, day: date("2027-01-13") }
+  march = DatedInvoice { id: 2, day: date("2027-03-10") }
+
+  expect sooner.first_clash(before, [march]) is none
+  expect sooner.first_clash(before, [march, january])?.due_on == date("2027-01-10")
+  expect later.first_clash(before, [march, january])?.due_on == date("2027-03-11")
+}
