@@ -81,7 +81,7 @@ fn check_no_invoice_nearby(keeper: Bookkeeper, edit tx: Tx, bill: Bill, before: 
     select id, coalesce(replaces, due_on) as day from {access.invoices(keeper)}
     where party_id = {bill.party_id} and recurring_id is distinct from {bill.id}
     """)
-  clash = bill.schedule().first_clash(before, invoices) else return
+  clash = bill.schedule().first_clash(before, invoices, :few_days) else return
   due = inputs.date_in_message(clash.due_on)
   otherwise: error.Sentence = "send \"is_additional\": true if the invoice is for something else"
   advice: error.Sentence = "start a bill after that date, or {otherwise}"

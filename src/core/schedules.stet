@@ -2,11 +2,20 @@
 import json { Json }
 import sql { Row }
 import time { Date }
-import ./calendar { days_after }
+import ./calendar { days_after, is_in_week }
 
 pub type Period = weekly | every_two_weeks | monthly | quarterly | twice_a_year | yearly
 pub Period is Json
 pub Period is Row
+
+table most_days_in(period: Period) -> Int {
+  :weekly          => 7
+  :every_two_weeks => 14
+  :monthly         => 31
+  :quarterly       => 92
+  :twice_a_year    => 184
+  :yearly          => 366
+}
 
 pub data Schedule { repeats: Period, first_due_on: Date, ends_on: Date? = none }
 pub Schedule is Row
@@ -116,6 +125,38 @@ pub fn Schedule.due_date_nearest(self, day: Date) -> Date {
 // period, so no invoice is this close to two of a bill's due dates.
 pub const max_days_off = 3
 
+// Whether two days could be the same due date, before and after a move. They could if they're at
+// most half a period apart, or in the same week, month, quarter, half or year of the calendar.
+fn Period.could_be_one(self, a: Date, b: Date) -> Bool {
+  claim if result { days_apart(a, b) < most_days_in(self) }
+
+  if 2 * time.days_between(a, b).abs() <= most_days_in(self) { return true }
+  months = match self {
+    :weekly | :every_two_weeks => return is_in_week(a, b.monday())
+    :monthly => 1
+    :quarterly => 3
+    :twice_a_year => 6
+    :yearly => 12
+  }
+
+  a.year == b.year and (a.month - 1) / months == (b.month - 1) / months
+}
+
+// How near an invoice a due date has to be to count it twice. `same_period` is for a bill's own
+// invoices, so it leaves out the very date that one replaces.
+pub type Nearness = few_days | same_period(Period)
+
+spec fn Nearness.holds(self, due: Date, invoiced: Date) -> Bool {
+  match self {
+    :few_days => days_apart(due, invoiced) <= 3
+    :same_period(period) => due != invoiced and period.could_be_one(due, invoiced)
+  }
+}
+
+fn Nearness.most_days(self) -> Int {
+  if self is :same_period(period) { most_days_in(period) } else { max_days_off }
+}
+
 pub data DatedInvoice { id: Int, day: Date }
 pub DatedInvoice is Row
 
@@ -137,11 +178,16 @@ fn Schedule.dates_gained(self, before: Schedule?, last: Date) -> Set<Date> {
 
 // Returns the earliest due date that's close to an invoice, and the lowest id of those that it's
 // close to. The due dates that it had `before` a change are left out.
-pub fn Schedule.first_clash(self, before: Schedule?, invoices: [DatedInvoice]) -> Clash? {
+pub fn Schedule.first_clash(
+  self,
+  before: Schedule?,
+  invoices: [DatedInvoice],
+  nearness: Nearness,
+) -> Clash? {
   // None is missed, however far ahead it is.
   claim every invoice in invoices {
     every due: Date {
-      if @gains(before, due) and days_apart(due, invoice.day) <= 3 {
+      if @gains(before, due) and nearness.holds(due, invoice.day) {
         result is some(clash) and (clash.due_on, clash.invoice_id) <= (due, invoice.id)
       }
     }
@@ -150,34 +196,43 @@ pub fn Schedule.first_clash(self, before: Schedule?, invoices: [DatedInvoice]) -
   // None is made up.
   claim if result is some(clash) {
     @gains(before, clash.due_on) and invoices.any(invoice => {
-      invoice.id == clash.invoice_id and days_apart(clash.due_on, invoice.day) <= 3
+      invoice.id == clash.invoice_id and nearness.holds(clash.due_on, invoice.day)
     })
   }
 
   latest = try invoices.max_by(invoice => invoice.day)
-  due_dates = @dates_gained(before, days_after(latest.day, max_days_off))
-  clashes = invoices.filter_map(invoice => invoice.clash_with(due_dates))
+  due_dates = @dates_gained(before, days_after(latest.day, nearness.most_days()))
+  clashes = invoices.filter_map(invoice => invoice.clash_with(due_dates, nearness))
   clashes.min_by(clash => (clash.due_on, clash.invoice_id))
 }
 
-fn DatedInvoice.clash_with(self, due_dates: Set<Date>) -> Clash? {
+fn DatedInvoice.clash_with(self, due_dates: Set<Date>, nearness: Nearness) -> Clash? {
   claim every due: Date {
-    if due_dates.has(due) and days_apart(due, @day) <= 3 {
+    if due_dates.has(due) and nearness.holds(due, @day) {
       result is some(clash) and clash.due_on <= due
     }
   }
 
   claim if result is some(clash) {
-    clash.invoice_id == @id and due_dates.has(clash.due_on) and days_apart(clash.due_on, @day) <= 3
+    clash.invoice_id == @id and due_dates.has(clash.due_on) and nearness.holds(clash.due_on, @day)
   }
 
-  for days_off in -max_days_off..max_days_off + 1 {
+  reach = nearness.most_days()
+  for days_off in -reach..reach + 1 {
     invariant every due: Date {
-      if due_dates.has(due) { not (-3 <= due.day_number() - @day.day_number() < days_off) }
+      if due_dates.has(due) and nearness.holds(due, @day) {
+        due.day_number() - @day.day_number() >= days_off
+      }
     }
 
     due_on = days_after(@day, days_off)
-    if due_dates.has(due_on) { return Clash { due_on, invoice_id: @id } }
+    if not due_dates.has(due_on) { continue }
+    is_near = match nearness {
+      :few_days => true
+      :same_period(period) => due_on != @day and period.could_be_one(due_on, @day)
+    }
+
+    if is_near { return Clash { due_on, invoice_id: @id } }
   }
 
   none
