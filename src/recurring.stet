@@ -58,6 +58,13 @@ data NewBill is Json {
   is_additional: Bool = false,  // An invoice near one of its dates is for something else.
 }
 
+// Every due date since the first is taken as owed, so an old contract's start would invent a debt.
+fn check_start(first_due_on: Date) {
+  if first_due_on < days_after(inputs.today(), -365) {
+    fail invalid("first_due_on", "is over a year ago, so give the first one that isn't paid yet")
+  }
+}
+
 fn check_end(first_due_on: Date, ends_on: Date?) {
   if ends_on is some(end) and end < first_due_on {
     fail invalid("ends_on", "can't be before first_due_on")
@@ -94,11 +101,7 @@ fn check_no_invoice_nearby(keeper: Bookkeeper, edit tx: Tx, bill: Bill, before: 
 fn add_bill(keeper: Bookkeeper, edit tx: Tx, new: NewBill) -> Created<Bill> {
   party = parties.named(keeper, edit tx, new.party_id)
   check_end(new.first_due_on, new.ends_on)
-
-  // Every due date since then is taken as owed, so an old contract's start would invent a debt.
-  if new.first_due_on < days_after(inputs.today(), -365) {
-    fail invalid("first_due_on", "is over a year ago, so give the first one that isn't paid yet")
-  }
+  check_start(new.first_due_on)
 
   bill = row.required(tx.execute_one<Bill>("""
     insert into {access.recurring_bills(keeper)}
@@ -112,32 +115,52 @@ fn add_bill(keeper: Bookkeeper, edit tx: Tx, new: NewBill) -> Created<Bill> {
   Created(bill)
 }
 
-// The due dates can't be moved, because invoices name the ones that they replace.
+// An invoice keeps the date that it replaces when its bill is moved. So another due date in that
+// period would be counted on top of it, whether the move adds that date or a later end does.
+fn check_no_period_invoiced(keeper: Bookkeeper, edit tx: Tx, bill: Bill, before: Schedule) {
+  own = tx.all<DatedInvoice>("""
+    select id, replaces as day from {access.invoices(keeper)}
+    where recurring_id = {bill.id} and replaces is not null
+    """)
+  clash = bill.schedule().first_clash(before, own, :same_period(bill.repeats)) else return
+  due = inputs.date_in_message(clash.due_on)
+  advice: error.Sentence = "send a first_due_on in a period after the last that's invoiced"
+  fail error.conflict(
+    "the due date {due} is in the same period as invoice {clash.invoice_id}, so {advice}",
+    code: "period_invoiced",
+  )
+}
+
 data Changes is Json {
   title: Name,
   amount: PositiveAmount,
   raises: json.AsText<Raises>,
+  first_due_on: Day,
   ends_on: Day?,
   is_additional: Bool = false,  // It's for this request alone.
 }
 
 Changes is Row { skip is_additional }
-data Changeable is Row { id: Int, repeats: Period, first_due_on: Date, fields: Changes }
+data Changeable is Row { id: Int, repeats: Period, fields: Changes }
 
 fn Changeable.schedule(self) -> Schedule {
-  Schedule { repeats: @repeats, first_due_on: @first_due_on, ends_on: @fields.ends_on }
+  Schedule { repeats: @repeats, first_due_on: @fields.first_due_on, ends_on: @fields.ends_on }
 }
 
 fn change_bill(keeper: Bookkeeper, edit tx: Tx, id: Int, patch: http.Patch<Changes>) -> Bill {
   bills = access.recurring_bills(keeper)
   before = error.found(tx.find<Changeable>(bills, id))
   var fields = patch.applied_to(before.fields)
-  check_end(before.first_due_on, fields.ends_on)
+  check_end(fields.first_due_on, fields.ends_on)
+  if fields.first_due_on != before.fields.first_due_on { check_start(fields.first_due_on) }
   fields.raises = checked_raises(fields.raises.value)
   tx.save(bills, before, Changeable { ..before, fields })
   bill = row.required(tx.find<Bill>(bills, id))
-  if bill.schedule() != before.schedule() and not fields.is_additional {
-    check_no_invoice_nearby(keeper, edit tx, bill, before.schedule())
+  if bill.schedule() != before.schedule() {
+    check_no_period_invoiced(keeper, edit tx, bill, before.schedule())
+    if not fields.is_additional {
+      check_no_invoice_nearby(keeper, edit tx, bill, before.schedule())
+    }
   }
 
   bill

@@ -1,0 +1,195 @@
+// Moving the day on which a bill falls due.
+import json
+import keys
+import server/scenarios { Reply, move_clock }
+import ./core/flows { PartyKind }
+import ./core/money { Money }
+import ./scene {
+  add, add_acme, add_party, admin, expected_flows, in_january, invoice, join, monthly, shortfall,
+  with_raises,
+}
+
+with scenarios
+with Keys, keys.KeyChecks = scene.test_keys()
+
+fn to(first_due_on: Str?) -> json.Writer { json.object().put("first_due_on", first_due_on) }
+
+fn move(id: Int, take body: json.Writer) -> Reply {
+  admin().patch("/recurring/{id}", body.finish())
+}
+
+// Returns the reply, after checking that nothing was saved.
+fn refused(id: Int, take body: json.Writer, status: Int) -> Reply {
+  before = admin().get("/recurring").body
+  reply = move(id, body.put("title", "new"))
+  expect reply.status() == status and admin().get("/recurring").body == before
+  reply
+}
+
+// Returns its id. The landlord is party 1.
+fn add_rent(amount: Money, first_due_on: Str, ends_on: Str? = none) -> Int {
+  landlord = add_party("Landlord", :supplier)
+  add(admin(), "/recurring", monthly(landlord, :ars, amount, first_due_on, ends_on))
+}
+
+fn invoice_for(bill: Int, due_on: Str) -> Text {
+  invoice(1, due_on, :ars, 110, due_on).put("recurring_id", bill).finish()
+}
+
+// The days on which this amount is expected, without their year.
+fn days_of(amount: Money) -> Text {
+  expected_flows()
+    .filter(line => line.contains(" {amount} "))
+    .map(line => "{line[5..10]}")
+    .join(" ")
+}
+
+test "moving the rent moves the shortfall, but not a summary's" {
+  in_january(1_000_000, () => {
+    rent = add_rent(400_000, "2027-01-10")
+    expect shortfall() == `{"day":"2027-03-10","week":10,"missing_ars":200000.00}`
+    summary = add(admin(), "/summaries", `{"scenario_id":1}`)
+
+    moved = move(rent, to("2027-01-20"))
+    expect moved.int_at("id") == rent and moved.text_at("first_due_on") == "2027-01-20"
+    expect admin().get("/recurring").json_at("items.0") == moved.body
+    expect days_of(-400_000) == "01-20 02-20 03-20"
+    expect shortfall() == `{"day":"2027-03-20","week":11,"missing_ars":200000.00}`
+    expect admin().get("/summaries/{summary}").text_at("figures.shortfall.day") == "2027-03-10"
+  })
+}
+
+test "a payroll and a weekly bill are each moved alone" {
+  in_january(0, () => {
+    (team, cleaner) = (add_party("Team", :payroll), add_party("Cleaner", :supplier))
+    wages = add(admin(), "/recurring", monthly(team, :ars, 900, "2027-01-25"))
+    weekly = monthly(cleaner, :ars, 5, "2027-03-15").replace("monthly", "weekly")
+    cleaning = add(admin(), "/recurring", weekly)
+
+    expect move(wages, to("2027-01-31")).status() == 200
+    expect days_of(-900) == "01-31 02-28 03-31" and days_of(-5) == "03-15 03-22 03-29"
+    expect move(cleaning, to("2027-03-24")).status() == 200
+    expect days_of(-900) == "01-31 02-28 03-31" and days_of(-5) == "03-24 03-31"
+  })
+}
+
+test "a raise stays on its own day, and applies to the new dates" {
+  in_january(0, () => {
+    plain = monthly(add_party("Landlord", :supplier), :ars, 100, "2027-01-10")
+    added = admin().post("/recurring", with_raises(plain, [("2027-02-15", 120)]))
+    expect days_of(-100) == "01-10 02-10" and days_of(-120) == "03-10"
+    for _ in 0..2 {
+      expect move(1, to("2027-01-20")).body == added.body.replace("2027-01-10", "2027-01-20")
+      expect days_of(-100) == "01-20" and days_of(-120) == "02-20 03-20"
+    }
+  })
+}
+
+test "a sale that's moved into the past is unbilled" {
+  in_january(0, () => {
+    sale = add(admin(), "/recurring", monthly(add_acme(), :ars, 100, "2027-01-15"))
+    keeper = join("kim", :bookkeeper)
+    expect keeper.patch("/recurring/{sale}", to("2027-01-05").finish()).status() == 200
+
+    shown = admin().get("/forecast")
+    expect shown.int_at("unbilled.size") == 1 and shown.text_at("unbilled.0.due_on") == "2027-01-05"
+    expect expected_flows() == ["2027-02-15 100.00 estimate", "2027-03-15 100.00 estimate"]
+    listed = json.parse(keeper.get("/unbilled?through=2027-02-28").body)
+    expect listed.at("items").items().map(item => "{item.at("due_on").text()}")
+      == ["2027-01-05", "2027-02-05"]
+  })
+}
+
+test "a move is checked against the end that's sent, or else the one that's saved" {
+  in_january(0, () => {
+    rent = add_rent(100, "2027-01-10", ends_on: "2027-03-25")
+    expect refused(rent, to("2027-03-26"), 400).text_at("field") == "ends_on"
+    expect refused(rent, to("2027-02-02").put("ends_on", "2027-02-01"), 400).text_at("field")
+      == "ends_on"
+    expect move(rent, to("2027-03-25")).text_at("ends_on") == "2027-03-25"
+    no_end: Str? = none
+    expect move(rent, to("2027-03-26").put("ends_on", no_end)).status() == 200
+    expect expected_flows() == ["2027-03-26 -100.00 estimate"]
+    expect move(rent, to("2027-02-01").put("ends_on", "2027-02-01")).status() == 200
+    expect expected_flows() == ["2027-02-01 -100.00 estimate"]
+  })
+}
+
+test "a new date has the same limits as on entry, and the one that it has is always fine" {
+  in_january(0, () => {
+    rent = add_rent(100, "2027-01-10")
+    for wrong in [to("2026-01-07"), to(none), to("2100-01-01"), to("2027-02-30")] {
+      expect refused(rent, wrong, 400).text_at("field") == "first_due_on"
+    }
+
+    investor = join("ivo", :investor)
+    expect investor.patch("/recurring/{rent}", to("2027-01-20").finish()).status() == 403
+    expect move(rent, to("2026-01-08")).status() == 200
+    expect days_of(-100) == "01-08 ".repeat(13) + "02-08 03-08"
+
+    move_clock(24h * 30)
+    expect move(rent, to("2026-01-08").put("title", "rent")).text_at("title") == "rent"
+    expect move(rent, json.object().put("amount", 5)).text_at("first_due_on") == "2026-01-08"
+    expect refused(rent, to("2026-01-09"), 400).text_at("field") == "first_due_on"
+  })
+}
+
+// ## Bills that have invoices
+
+test "an invoice that comes after a move replaces one of the new dates" {
+  in_january(0, () => {
+    rent = add_rent(100, "2027-01-10")
+    expect move(rent, to("2027-01-20")).status() == 200
+    for_old_date = admin().post("/invoices", invoice_for(rent, "2027-01-10"))
+    expect for_old_date.status() == 400 and for_old_date.text_at("field") == "replaces"
+    expect admin().post("/invoices", invoice_for(rent, "2027-01-21")).text_at("replaces")
+      == "2027-01-20"
+    expect days_of(-110) == "01-21" and days_of(-100) == "02-20 03-20"
+  })
+}
+
+test "a month that has its invoice isn't counted again, so the move starts with the next" {
+  kind = each(PartyKind.all)
+  in_january(0, () => {
+    bill = add(admin(), "/recurring", monthly(add_party("Them", kind), :ars, 100, "2027-01-10"))
+    january = admin().post("/invoices", invoice_for(bill, "2027-01-10"))
+    for is_additional in [false, true] {
+      reply = refused(bill, to("2027-01-20").put("is_additional", is_additional), 409)
+      expect reply.text_at("code") == "period_invoiced"
+      expect reply.text_at("error").contains("2027-01-20 is in the same period as invoice 1,")
+    }
+
+    expect move(bill, to("2027-02-20")).status() == 200
+    sign = if kind == :customer { 1 } else { -1 }
+    expect days_of(Money(110 * sign)) == "01-10" and days_of(Money(100 * sign)) == "02-20 03-20"
+    expect admin().get("/invoices/1").body == january.body
+
+    // The invoice still counts, though the bill no longer has its date.
+    expect refused(bill, to("2027-01-20"), 409).text_at("code") == "period_invoiced"
+    expect move(bill, to("2027-02-05")).status() == 200
+    expect move(bill, to("2027-01-10")).status() == 200
+    expect days_of(Money(100 * sign)) == "02-10 03-10"
+  })
+}
+
+test "a later end can't take a bill that was moved into a month that has its invoice" {
+  in_january(0, () => {
+    rent = add_rent(100, "2027-01-10")
+    march = add(admin(), "/invoices", invoice_for(rent, "2027-03-10"))
+    expect scene.pay(march, 110, "2027-01-08").status() == 201
+    expect move(rent, to("2027-01-20").put("ends_on", "2027-03-19")).status() == 200
+    longer = json.object().put("ends_on", "2027-03-20")
+    expect refused(rent, longer, 409).text_at("code") == "period_invoiced"
+  })
+}
+
+test "a bill is moved next to another invoice of its party only if it's additional" {
+  in_january(0, () => {
+    rent = add_rent(100, "2027-01-10")
+    repairs = invoice(1, "Repairs", :ars, 7, "2027-03-23").put("is_one_off", true)
+    _ = add(admin(), "/invoices", repairs.finish())
+    expect refused(rent, to("2027-01-20"), 409).text_at("code") == "invoice_nearby"
+    expect move(rent, to("2027-01-20").put("is_additional", true)).status() == 200
+    expect move(rent, to("2027-02-20")).status() == 200  // It gains no date.
+  })
+}
