@@ -1,6 +1,7 @@
 // Moving the day on which a bill falls due.
 import json
 import keys
+import tasks
 import server/scenarios { Reply, move_clock }
 import ./core/flows { PartyKind }
 import ./core/money { Money }
@@ -191,5 +192,58 @@ test "a bill is moved next to another invoice of its party only if it's addition
     expect refused(rent, to("2027-01-20"), 409).text_at("code") == "invoice_nearby"
     expect move(rent, to("2027-01-20").put("is_additional", true)).status() == 200
     expect move(rent, to("2027-02-20")).status() == 200  // It gains no date.
+  })
+}
+
+test "a review after a move still adds up, against the dates that were forecast" {
+  in_january(1000, () => {
+    rent = add_rent(100, "2027-01-10")
+    expect admin().post("/forecast/snapshot", "").status() == 204
+    expect move(rent, to("2027-01-08")).status() == 200
+    january = add(admin(), "/invoices", invoice_for(rent, "2027-01-08"))
+    expect scene.pay(january, 110, "2027-01-08").status() == 201
+
+    move_clock(24h * 3)
+    found = admin().get("/forecast/review")
+    expect found.json_at("miss.ars") == "-10.00"
+    causes = json.parse(found.body).at("causes").items().map(cause => {
+      due_on = cause.at("source").at("due_on").text()
+      "{due_on} {cause.at("reason").text()} {cause.at("difference").at("ars").json()}"
+    })
+
+    expect causes == ["2027-01-10 not_paid 100.00", "2027-01-08 not_in_forecast -110.00"]
+  })
+}
+
+// ## At the same time
+
+test "of a move and an invoice for the old date that are sent at once, one is refused" {
+  set_time_limit(120s)
+  in_january(0, () => {
+    rent = add_rent(100, "2027-01-10")
+    (moved, january) = simulate(only: [], () => {
+      tasks.all(
+        () => move(rent, to("2027-01-20")),
+        () => admin().post("/invoices", invoice_for(rent, "2027-01-10")),
+      )
+    })
+
+    expect (moved.status(), january.status()) is (200, 400) | (409, 201)
+    expect expected_flows().size == 3
+  })
+}
+
+test "a move and a new amount that are sent at once are both kept" {
+  set_time_limit(120s)
+  in_january(0, () => {
+    rent = add_rent(100, "2027-01-10")
+    _ = simulate(only: [], () => {
+      tasks.all(
+        () => move(rent, to("2027-01-20")),
+        () => move(rent, json.object().put("amount", 120)),
+      )
+    })
+
+    expect days_of(-120) == "01-20 02-20 03-20"
   })
 }
