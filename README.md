@@ -139,7 +139,7 @@ The database checks at each write that an invoice isn't overpaid, that a due dat
 
 ### Size
 
-Books with 54,000 invoices, 6,400 recurring bills and 50 scenarios are forecast or reviewed in about a second, in about 100 MB. The limit is the number of flows, and each due date with no invoice is one. 130,000 work. At 416,000, which is 6,400 weekly bills that are each a year behind, the forecast runs past a request's CPU limit and gets 500.
+Books with 54,000 invoices, 6,400 recurring bills and 50 scenarios are forecast or reviewed in about a second, in about 100 MB. The limit is the number of flows, and each due date with no invoice is one. 416,000 work, which is 6,400 weekly bills that are each a year behind. At 650,000, the forecast runs past a request's memory limit and gets 507.
 
 Sales count toward that limit as bills do. With 100 raises on each of 6,400 bills and sales, a forecast still takes under a second. `GET /unbilled` lists 330,000 dates in about a quarter of a second.
 

@@ -12,7 +12,13 @@ import ./core/outlook { Outlook, Shortfall }
 import ./inputs
 import ./rate_paths { Scenario }
 
-pub fn add_routes(edit router: http.Router<access.User>) { router.query("GET /forecast", current) }
+// For each route that makes a forecast. Planning the most scenarios and rates that are allowed
+// takes about 250 ms, which is all that a request gets by default.
+pub const limits = http.Options { cpu: 1s }
+
+pub fn add_routes(edit router: http.Router<access.User>) {
+  router.with(limits, group => group.query("GET /forecast", current))
+}
 
 pub data ScenarioOutlook {
   id: Int,

@@ -19,7 +19,7 @@ import ./forecasts
 import ./inputs { invalid }
 
 pub fn add_routes(edit router: http.Router<access.User>) {
-  router.change("POST /forecast/snapshot", save_snapshot)
+  router.with(forecasts.limits, group => group.change("POST /forecast/snapshot", save_snapshot))
   router.query("GET /forecast/review", show_review)
   router.background(() => jobs_sql.every("save the week's forecast", 1h, save_if_missing))
 }

@@ -18,7 +18,7 @@ import ./inputs { Paging, invalid }
 pub fn add_routes(edit router: http.Router<access.User>) {
   router.read("GET /summaries", list_summaries)
   router.query("GET /summaries/:id", show_summary)
-  router.change("POST /summaries", publish)
+  router.with(forecasts.limits, group => group.change("POST /summaries", publish))
   router.change("DELETE /summaries/:id", withdraw)
 }
 
