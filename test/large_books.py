@@ -224,7 +224,7 @@ class Bookkeeper:
             for bill in some_of(self.books.bills.values(), 0.3)
         ]
         for bill, fields in changes:
-            if "ends_on" in fields and (clash := self.books.first_clash(bill, fields["ends_on"])):
+            if "ends_on" in fields and (clash := self.books.first_clash(bill, fields)):
                 refusal = call("PATCH", f"/recurring/{bill['id']}", fields, status=409)["error"]
                 assert f"{clash[0]} is near invoice {clash[1]}," in refusal, (refusal, clash)
                 fields["is_additional"] = True
@@ -233,6 +233,32 @@ class Bookkeeper:
         invoiced = {invoice.get("recurring_id") for invoice in self.books.invoices.values()}
         never_invoiced = [bill for bill in self.books.bills.values() if bill["id"] not in invoiced]
         self.delete_all("/recurring", self.books.bills, some_of(never_invoiced, 0.3))
+
+    def move_bill(self, bill, fields):
+        """Returns the field or the code that it's refused for, or else "moved"."""
+        path, first, end = f"/recurring/{bill['id']}", *({**bill, **fields}.get(name) for name in ["first_due_on", "ends_on"])
+        if end and end < first:
+            expect_equal("the field", call("PATCH", path, fields, status=400)["field"], "ends_on")
+            return "ends_on"
+        nearby = None if fields["is_additional"] else self.books.first_clash(bill, fields)
+        for code, clash in [("period_invoiced", self.books.first_doubled(bill, fields)), ("invoice_nearby", nearby)]:
+            if clash:
+                refusal = call("PATCH", path, fields, status=409)
+                assert refusal["code"] == code and re.search(f"{clash[0]} is .* invoice {clash[1]},", refusal["error"]), (refusal, clash)
+                return code
+        call("PATCH", path, fields)
+        bill.update(fields)
+        return "moved"
+
+    def move_bills(self):
+        """Some bills are moved several times, or get a new end after a move."""
+        outcomes = Counter()
+        for bill in rng.choices(some_of(self.books.bills.values(), 0.3), k=600 * SCALE):
+            first = rng.choice([self.day(-60, 130), *model.due_dates(bill, self.day(60, 60))[1:2]])
+            move, end = {"first_due_on": first}, {"ends_on": rng.choice([None, first + timedelta(rng.randint(0, 40))])}
+            outcomes[self.move_bill(bill, {**rng.choice([move, move, move | end, end]), "is_additional": rng.random() < 0.3})] += 1
+        print(f"moves: {dict(outcomes)}")
+        assert len(outcomes) == 4, "some moves should be accepted, and some refused in each way"
 
     def move_to_edges(self):
         """Has invoices fall on the first and last days of the forecast, and just outside those."""
@@ -247,6 +273,7 @@ class Bookkeeper:
     def correct_books(self):
         self.correct_invoices()
         self.correct_bills()
+        self.move_bills()
         self.delete_all("/cash/movements", self.books.movements, some_of(self.books.movements.values(), 0.2))
         call("DELETE", f"/cash/counts/{self.today}")
         del self.books.counts[self.today]
@@ -331,6 +358,18 @@ def expect_same_rows(what, shown, wanted):
     expect_equal(what, list(shown - wanted)[:3], list(wanted - shown)[:3])
 
 
+def check_bills(books):
+    pages = [call("GET", "/recurring?limit=200")]
+    while after := pages[-1].get("next"):
+        pages.append(call("GET", f"/recurring?limit=200&after={after}"))
+    shown = [bill for page in pages for bill in page["items"]]
+    for seen, id in zip(shown, sorted(books.bills), strict=True):
+        bill = books.bills[id]
+        for field in ["id", "party_id", "title", "currency", "amount", "repeats", "first_due_on", "ends_on"]:
+            expect_equal(f"{field} of bill {id}", seen.get(field), bill.get(field))
+        expect_equal(f"raises of bill {id}", seen["raises"], sorted(bill.get("raises", []), key=lambda change: change["starts_on"]))
+
+
 def check_forecast(books, scenarios):
     habits, on_hand, shown = timed("GET", "/habits"), timed("GET", "/cash"), timed("GET", "/forecast")
     if call("GET", "/habits") != habits:  # Midnight has passed.
@@ -410,6 +449,7 @@ def main():
     check_refusals(books, scenarios)
     check_forecast(books, scenarios)
     keeper.correct_books()
+    check_bills(books)
     check_forecast(books, scenarios)
 
     timed("GET", "/scenarios")

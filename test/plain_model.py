@@ -54,6 +54,15 @@ def due_dates(bill, last):
     return list(takewhile(lambda due: due <= last, (due_date(bill, index) for index in count())))
 
 
+def is_same_period(repeats, a, b):
+    half = {"weekly": 3, "every_two_weeks": 7, "monthly": 15, "quarterly": 46, "twice_a_year": 92, "yearly": 183}
+
+    def on_calendar(day):
+        return monday_of(day) if repeats in PERIOD_WEEKS else (day.year, ceil(day.month / PERIOD_MONTHS[repeats]))
+
+    return abs((a - b).days) <= half[repeats] or on_calendar(a) == on_calendar(b)
+
+
 def amount_on(bill, due):
     amounts = {date.min: bill["amount"], **{change["starts_on"]: change["amount"] for change in bill.get("raises", [])}}
     return amounts[max(start for start in amounts if start <= due)]
@@ -87,15 +96,24 @@ class Books:
     def open_invoices(self):
         return [invoice for invoice in self.invoices.values() if self.unpaid(invoice) > 0]
 
-    def first_clash(self, bill, ends_on):
-        """Returns the first due date that a new end adds near an invoice of the bill's party, with
+    def first_doubled(self, bill, fields):
+        """Returns the first due date that a changed bill would have in the period of an invoice for
+        another of its dates, with that invoice's id, or None."""
+        own = [(invoice["replaces"], id) for id, invoice in self.invoices.items() if invoice.get("recurring_id") == bill["id"]]
+        return min((
+            (due, id) for day, id in own for due in due_dates({**bill, **fields}, day + timedelta(400))
+            if due != day and is_same_period(bill["repeats"], due, day)
+        ), default=None)
+
+    def first_clash(self, bill, fields):
+        """Returns the first due date that a change adds near an invoice of the bill's party, with
         that invoice's id, or None."""
         others = [
             (invoice.get("replaces") or invoice["due_on"], invoice["id"]) for invoice in self.invoices.values()
             if invoice["party_id"] == bill["party_id"] and invoice.get("recurring_id") != bill["id"]
         ]
         last = max((day for day, _ in others), default=bill["first_due_on"]) + timedelta(3)
-        added = set(due_dates({**bill, "ends_on": ends_on}, last)) - set(due_dates(bill, last))
+        added = set(due_dates({**bill, **fields}, last)) - set(due_dates(bill, last))
         return min(((due, id) for due in added for day, id in others if abs((due - day).days) <= 3), default=None)
 
     def settlements(self):
