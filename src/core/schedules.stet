@@ -129,6 +129,9 @@ pub const max_days_off = 3
 // most half a period apart, or in the same week, month, quarter, half or year of the calendar.
 fn Period.could_be_one(self, a: Date, b: Date) -> Bool {
   claim if result { days_apart(a, b) < most_days_in(self) }
+  claim if self == :monthly {
+    result == (days_apart(a, b) <= 15 or a.year == b.year and a.month == b.month)
+  }
 
   if 2 * time.days_between(a, b).abs() <= most_days_in(self) { return true }
   months = match self {
@@ -236,6 +239,26 @@ fn DatedInvoice.clash_with(self, due_dates: Set<Date>, nearness: Nearness) -> Cl
   }
 
   none
+}
+
+// An invoice for a date that its bill still has never stops a change.
+pub proof fn due_dates_share_no_period(schedule: Schedule, due: Date, invoiced: Date) {
+  require schedule.is_due_on(due), schedule.is_due_on(invoiced)
+  claim not Nearness.same_period(schedule.repeats).holds(due, invoiced) by {
+    cases schedule.repeats
+  }
+}
+
+// No move can leave an invoice between two due dates, to be counted on top of both.
+pub proof fn no_invoice_fits_between(schedule: Schedule, due: Date, invoiced: Date, next: Date) {
+  require schedule.periods_until(due) is some(i) and schedule.periods_until(next) == i + 1
+  require due.day_number() < invoiced.day_number() < next.day_number()
+  claim Nearness.same_period(schedule.repeats).holds(due, invoiced)
+    or Nearness.same_period(schedule.repeats).holds(next, invoiced)
+
+  prove next.day_number() - due.day_number() <= most_days_in(schedule.repeats) by {
+    cases schedule.repeats
+  }
 }
 
 // ## Lemmas
