@@ -32,6 +32,14 @@ Now add a sale of 300,000 pesos a month, with a raise to 360,000 from 45 days on
 
 It expects 300,000 twice and then 360,000, which covers that gap. `shortfall_invoiced_only` still shows it, since none of that has been invoiced yet.
 
+### Moving a bill
+
+Send a bill, a payroll or a sale its new `first_due_on`. This moves the hosting above by ten days:
+
+    api PATCH /recurring/1 '{"first_due_on": "'$(date -d "$today + 10 days" +%F)'"}'
+
+If it has invoices, send the new day in the first period that has none. When the rent moves from the 10th to the 20th and January is already invoiced, that's February 20. If January's is to be paid on the 20th too, correct that invoice's `due_on`.
+
 ### When a founder leaves
 
 Revoking their token isn't enough, since they may have issued others.
@@ -51,7 +59,7 @@ A field with `?` is optional. Amounts have up to two decimals and are under a tr
 | `GET, PATCH, DELETE /invoices/:id` | `number?`, `amount?`, `due_on?` |
 | `GET, POST /invoices/:id/payments`, `DELETE /payments/:id` | `amount`, `paid_on` |
 | `GET, POST /recurring` | A bill, a payroll, or for a customer a sale: `party_id`, `title`, `currency`, `amount`, `raises?`, `first_due_on`, `ends_on?`, `is_additional?` and `repeats` (`weekly`, `every_two_weeks`, `monthly`, `quarterly`, `twice_a_year` or `yearly`) |
-| `PATCH, DELETE /recurring/:id` | `title?`, `amount?`, `raises?`, `ends_on?`, `is_additional?` |
+| `PATCH, DELETE /recurring/:id` | `title?`, `amount?`, `raises?`, `first_due_on?`, `ends_on?`, `is_additional?` |
 | `GET /unbilled` | The forecast's whole `unbilled` list, as `items`, even if cash was never counted. With `through?`, which is at most 365 days ahead, it has the dates with no invoice up to and including that day instead |
 | `GET /cash/counts`, `PUT, DELETE /cash/counts/:day` | The `ars` and `usd` held at the **start** of that day |
 | `GET, POST /cash/movements`, `DELETE /cash/movements/:id` | Money that moved with no invoice: `day`, `note`, `ars?`, `usd?`. What goes out is negative, so buying dollars is negative `ars` with positive `usd` |
@@ -84,11 +92,16 @@ Everyone who's signed in can `GET /summaries` and `GET /summaries/:id`, and inve
   - **An invoice that falls due near another period's date needs `replaces`.** If rent is due on the 15th and January's invoice is due on February 14, it's otherwise taken for February's.
   - An invoice in another currency than its bill's gets 400 on `currency`, unless it has `"is_other_currency": true`, as when a dollar fee is billed in pesos. That field has no effect on other invoices.
   - A saved invoice keeps the date that it replaces, even when its `due_on` is corrected. To change that date, delete its payments and the invoice, and enter them again.
-  - A new bill gets 409 `invoice_nearby` if any of its due dates is at most three days from an invoice of its party, paid or not, in either currency. An invoice's date here is the one that it replaces, or else its `due_on`. Clearing `ends_on` or moving it later is checked alike, for just the dates that it adds, and the bill's own invoices don't count.
+  - A new bill gets 409 `invoice_nearby` if any of its due dates is at most three days from an invoice of its party, paid or not, in either currency. An invoice's date here is the one that it replaces, or else its `due_on`. A change to `first_due_on` or `ends_on` is checked alike, for just the dates that it adds, and the bill's own invoices don't count.
   - The message has the earliest such date, and the lowest id of the invoices near it. Start the bill after that date, or send `"is_additional": true` if the invoice is for something else. That skips the check for that request alone.
   - **An invoice that's over three days off isn't noticed.** If January's rent was entered as due on the 19th, a new bill from January 15 is accepted, and both are counted.
   - **After a break, enter a new bill.** Restarting the old one, by clearing `ends_on` or moving it later, makes all the dates in between owed.
-- **A sale** is entered, changed, deleted and invoiced just as a bill is, with the same refusals.
+- **A bill that's moved** has its due dates counted from the new `first_due_on`, which may be earlier or later. It keeps its id and all that wasn't sent, so raises and `ends_on` stay on their own days. Saved forecasts and summaries don't change.
+  - A new date that's over 365 days ago, or null, gets 400 on `first_due_on`, and one after the end gets 400 on `ends_on`. The date that it already has is fine, however old.
+  - Its invoices don't move, and still count. So a change gets 409 `period_invoiced` if the bill would gain a due date in the same period as another date that one of them replaces, even with `is_additional`. The message has the due date and the invoice's id.
+  - Two dates are in the same period if they're at most half a period apart (15 days for a monthly bill), or in the same calendar week, month, quarter, half-year or year, as the bill repeats. If such a date really is the next period's, end the bill and enter a new one.
+  - **A move drops all the old dates that have no invoice, even late or unbilled ones.** If one before the new first date's period is still owed, enter its invoice first.
+- **A sale** is entered, changed, moved, deleted and invoiced just as a bill is, with the same refusals.
   - Each due date from today on that has no invoice is an estimate under `receipts`, on that date plus its customer's usual lateness. An estimate never counts toward lateness, and is never in `overdue`.
   - Its invoice takes its place, and is then like any customer's invoice, by its own `due_on`.
   - **A due date that has passed with no invoice is in no balance,** even if the customer's usual day is still ahead. It's in `unbilled`, with its `recurring_id`, `customer`, `title`, `due_on`, `currency` and `amount`, by date and then id.
@@ -113,7 +126,7 @@ These hold for all inputs, whenever an answer is given. The proofs start from th
 - **`unbilled`** has each due date of a sale that has passed with no invoice, with its customer, title, currency and amount, and nothing else. On the same assumptions, such a date is listed exactly once, and has no flow in `expected`. The list's order is only tested, and so is the last day that `GET /unbilled` asks for.
 - **Overdue money.** Unpaid money is never dated in the past. A receipt that has missed its usual day is in no balance. `overdue` has each customer's invoice that's past due once, and no other, with what's unpaid, its due date and the day on which it's still expected, if any.
 - **Due dates** are just the days that are a whole number of periods from a bill's first, up to its end. The one that's chosen for a new invoice is one of its bill's: the one that it names, or if it names none, one within three days of its own.
-- **Invoices near a bill.** Given a bill and a list of invoices, the search finds a due date within three days of one just if there is one, however far ahead, and it's the earliest, with the lowest id. Which invoices it's given, and that the bill is then refused, are only tested.
+- **Invoices near a bill.** Given a new or changed bill and a list of invoices, the search finds a gained due date within three days of one just if there is one, however far ahead, and it's the earliest, with the lowest id. The same goes for a date in an invoice's period. Any day between two successive due dates is in the period of one of them, and no due date is in another's. Which invoices the search is given, that the bill is then refused, and the exact edges of periods other than a month, are only tested.
 - **Lateness.** A receipt is shifted by exactly the median of its own customer's history, if that has three invoices or more. Otherwise it's shifted by the median over all customers' invoices, or by 0 if there are none.
 - **Scenarios.** Each one that was read is planned day by day, at its own rates, from the forecast that's sent with it. Its `exchanges` are that plan's, and each of its weeks closes with what the plan leaves on Sunday. An exchange buys just the missing dollars or sells just enough, creates no money, and loses less than a centavo.
 - **The shortfall** is the first day that can't be paid for, and there's none only if every day can be. Its `week` is that day's, and `missing_ars` is what's lacking with no dollar left. No week of a scenario closes below zero before the shortfall.
@@ -124,6 +137,7 @@ These hold for all inputs, whenever an answer is given. The proofs start from th
 
 - src/books.stet and the other SQL that feeds those rules: which invoices are open and for how much, which are in a year's history, which dates are replaced, and which counts and payments are read. So is the saving of entries and corrections, and of the date chosen for an invoice.
 - That an invoice within three days of a free date is accepted, that one in the other currency has to say so, and that a refused invoice, bill or name changes nothing.
+- That a move changes no other bill and no field that wasn't sent, that its date has the limits above, and that a refused one saves nothing.
 - That raises are saved, sorted and limited, and that books from before sales and raises give the same answers.
 - That two spellings of a name or an invoice's number are taken as one.
 - That a week's forecast is saved and is the one that's reviewed, and which reason and rates a cause is given.
@@ -131,7 +145,7 @@ These hold for all inputs, whenever an answer is given. The proofs start from th
 - That answers are given at all. Sums too large to hold get 422.
 - Roles, revoking one token or all, retries, simultaneous requests, today's date in Buenos Aires, and the JSON.
 
-test/large_books.py enters and corrects large books on the built server, and compares its habits, forecasts, unbilled dates, a summary and a review with a separate model. The review needs `psql`. test/ending_tokens.py calls `DELETE /tokens` there while a founder issues tokens from several clients.
+test/large_books.py enters and corrects large books on the built server, and compares its moved bills, habits, forecasts, unbilled dates, a summary and a review with a separate model. The review needs `psql`. test/ending_tokens.py calls `DELETE /tokens` there while a founder issues tokens from several clients.
 
 ### Checked at run time
 
@@ -143,6 +157,6 @@ Books with 54,000 invoices, 6,400 recurring bills and 50 scenarios are forecast 
 
 Sales count toward that limit as bills do. With 100 raises on each of 6,400 bills and sales, a forecast still takes under a second. `GET /unbilled` lists 330,000 dates in about a quarter of a second.
 
-A new bill is checked against 54,000 invoices of its party, or a new name against 54,000 of its kind, in under 50 ms. Names of 200 accented letters take longer, and over about 20,000 of those run past the CPU limit.
+A new bill is checked against 54,000 invoices of its party, or a new name against 54,000 of its kind, in under 50 ms. A bill with 3,800 invoices of its own is moved among those 54,000 in under 0.2 s. Names of 200 accented letters take longer, and over about 20,000 of those run past the CPU limit.
 
 `DELETE /tokens` takes under a second with 20,000 accounts. With 200,000, and someone still issuing tokens, it can get 503 and have to be called again.
