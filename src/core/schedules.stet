@@ -255,10 +255,6 @@ pub proof fn no_invoice_fits_between(schedule: Schedule, due: Date, invoiced: Da
   require due.day_number() < invoiced.day_number() < next.day_number()
   claim Nearness.same_period(schedule.repeats).holds(due, invoiced)
     or Nearness.same_period(schedule.repeats).holds(next, invoiced)
-
-  prove next.day_number() - due.day_number() <= most_days_in(schedule.repeats) by {
-    cases schedule.repeats
-  }
 }
 
 // ## Lemmas
