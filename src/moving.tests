@@ -135,6 +135,16 @@ test "a new date has the same limits as on entry, and the one that it has is alw
   })
 }
 
+test "a move can't change the party, the currency or how often it repeats" {
+  in_january(0, () => {
+    (rent, body) = (add_rent(100, "2027-01-10"), to("2027-01-20"))
+    other = add_party("Other", :supplier)
+    expect refused(rent, body.put("party_id", other), 400).text_at("field") == "party_id"
+    expect refused(rent, body.put("currency", "usd"), 400).text_at("field") == "currency"
+    expect refused(rent, body.put("repeats", "weekly"), 400).text_at("field") == "repeats"
+  })
+}
+
 // ## Bills that have invoices
 
 test "an invoice that comes after a move replaces one of the new dates" {
