@@ -117,30 +117,37 @@ Everyone who's signed in can `GET /summaries` and `GET /summaries/:id`, and inve
 
 ### Proved
 
-These hold for all inputs, whenever an answer is given. The proofs start from the books as src/books.stet reads them, and stop at the values that are then written as JSON.
+These hold for all inputs, whenever an answer is given. They're about the calculations, and take the books that were read from the database as correct. Reading the books, saving them and writing the JSON are only tested.
 
 - **Weeks.** There are thirteen, and each opens with exactly the last one's closing in each currency, with or without a scenario. A row adds up, and each column is the total of just that week's `recorded` and `expected` flows of its kind, plus a scenario's `exchanges`.
-- **Cash on hand** comes from the latest count and recorded flows alone. `recorded` has each of this week's payments and movements once, and with any difference that a count found, which goes under `other`, leads from Monday's opening to `cash`. A customer's payment comes in and any other goes out, in its invoice's currency.
-- **`expected`** has exactly one flow for each open invoice whose day falls in the thirteen weeks, one for each due date of a bill up to their end that has no invoice, one for each such date of a sale that hasn't passed and whose usual day is within them, and no other. An invoice's flow is for all that's unpaid, and an estimate is for its due date's amount, each on its own day and in its own currency. A date that has its invoice has no estimate. So nothing is expected twice, and no debt is lost for being late. Those last two assume that the rows that were read have distinct keys, and that a date which an open invoice replaces was read as invoiced.
-- **Raises.** A due date's amount is that of the latest raise that has started by then, or else the plain amount.
-- **`unbilled`** has each due date of a sale that has passed with no invoice, with its customer, title, currency and amount, and nothing else. On the same assumptions, such a date is listed exactly once, and has no flow in `expected`. The list's order is only tested, and so is the last day that `GET /unbilled` asks for.
+- **Cash on hand** in the forecast comes only from the latest count and from money that has really moved. `recorded` has each of this week's payments and movements once, and any difference that a count found, under `other`. Together they lead from Monday's opening to `cash`. A customer's payment comes in and any other goes out, in its invoice's currency.
+- **`expected`** has exactly one flow for each of the following that's to be paid within the thirteen weeks, on its day and in its currency, and nothing else. What we owe stays in it, however late.
+  - An open invoice, for all that's unpaid.
+  - A bill's due date that has no invoice, for that date's amount.
+  - A sale's due date that has no invoice and hasn't passed, for that date's amount.
+- **A due date is never expected twice,** as its estimate and as the invoice that `replaces` it. But an invoice that was entered as a one-off, before its bill or for another date is counted on top of the estimate.
+- **Raises.** Given an amount and its raises, a due date gets the latest raise that has started by then, or else the plain amount. That each bill's own amount and raises are the ones used is only tested.
+- **`unbilled`** in the forecast has each due date of a sale that has passed with no invoice, once, with its customer, title, currency and amount. It has nothing else, and none of those dates is in `expected`.
 - **Overdue money.** Unpaid money is never dated in the past. A receipt that has missed its usual day is in no balance. `overdue` has each customer's invoice that's past due once, and no other, with what's unpaid, its due date and the day on which it's still expected, if any.
-- **Due dates** are just the days that are a whole number of periods from a bill's first, up to its end. The one that's chosen for a new invoice is one of its bill's: the one that it names, or if it names none, one within three days of its own.
-- **Invoices near a bill.** Given a new or changed bill and a list of invoices, the search finds a gained due date within three days of one just if there is one, however far ahead, and it's the earliest, with the lowest id. The same goes for a date in an invoice's period. Any day between two successive due dates is in the period of one of them, and no due date is in another's. Which invoices the search is given, that the bill is then refused, and the exact edges of periods other than a month, are only tested.
+- **Due dates** are just the days that are a whole number of periods from a bill's `first_due_on`, up to its end. A new invoice for a bill can take only one of those: the one that it names, or if it names none, one within three days of its own.
+- **Invoices near a bill.** When a bill is entered or changed, a search looks for a new due date that's within three days of an invoice, or in the same period as one of the bill's own. It misses none and makes none up, and it reports the earliest date, with the lowest invoice id. Which invoices it's given, and that the bill is then refused, are only tested.
+- **Periods.** Any day between two successive due dates is in the period of at least one of them, and no due date is in another's. Exactly where a period ends is proved for monthly bills, and only tested for the others.
 - **Lateness.** A receipt is shifted by exactly the median of its own customer's history, if that has three invoices or more. Otherwise it's shifted by the median over all customers' invoices, or by 0 if there are none.
-- **Scenarios.** Each one that was read is planned day by day, at its own rates, from the forecast that's sent with it. Its `exchanges` are that plan's, and each of its weeks closes with what the plan leaves on Sunday. An exchange buys just the missing dollars or sells just enough, creates no money, and loses less than a centavo.
-- **The shortfall** is the first day that can't be paid for, and there's none only if every day can be. Its `week` is that day's, and `missing_ars` is what's lacking with no dollar left. No week of a scenario closes below zero before the shortfall.
-- **`shortfall_invoiced_only`** is the shortfall, in that same sense, of a plan from the same cash and `expected` flows, less the sales' estimates. On the same assumptions as for `expected`, what's left out is just the receipts that have no invoice, so every invoice and all that we owe still count.
-- **A review's** causes, with its opening difference, add up exactly to its miss. Each cause is what really moved for one source, such as an invoice, less what was forecast for it. Every source for which those differ has exactly one cause.
+- **Scenarios.** Each is planned day by day, at its own rates, from the forecast that's sent with it. Its `exchanges` are that plan's, and each of its weeks closes with what the plan leaves on Sunday. An exchange buys just the dollars that are missing that day, or sells no more than are needed. It creates no money, and loses less than a centavo.
+- **The shortfall** is the first day that the plan can't pay for, and there's none only if it can pay for every day. Its `week` is that day's, and `missing_ars` is what's lacking with no dollar left. No week of a scenario closes below zero before the shortfall. The plan needn't be the best one: if the rate rises, buying dollars sooner might avoid its shortfall.
+- **`shortfall_invoiced_only`** is the shortfall of a plan that leaves out just the receipts that have no invoice. It starts from the same cash, and keeps everything else in `expected`.
+- **A review's** causes, with its opening difference, add up exactly to its miss. Each cause is what really moved for one source, such as an invoice, less what was forecast for it. Every source for which those differ has exactly one cause. That it's given the right saved forecast, and the right week's cash and payments, is only tested.
 
 ### Only tested
 
 - src/books.stet and the other SQL that feeds those rules: which invoices are open and for how much, which are in a year's history, which dates are replaced, and which counts and payments are read. So is the saving of entries and corrections, and of the date chosen for an invoice.
-- That an invoice within three days of a free date is accepted, that one in the other currency has to say so, and that a refused invoice, bill or name changes nothing.
+- What the proofs assume of those books: that each invoice and bill is read once, and that a due date which has an invoice has just one, and is read as invoiced.
+- `GET /cash`, `GET /habits` and `GET /unbilled`. They use the forecast's proved calculations, but no proof covers the day or the books that they use them on. The order of `unbilled` is only tested too.
+- That an invoice for a free due date is accepted, that one in the other currency has to say so, and that a refused invoice, bill or name changes nothing.
 - That a move changes no other bill and no field that wasn't sent, that its date has the limits above, and that a refused one saves nothing.
 - That raises are saved, sorted and limited, and that books from before sales and raises give the same answers.
 - That two spellings of a name or an invoice's number are taken as one.
-- That a week's forecast is saved and is the one that's reviewed, and which reason and rates a cause is given.
+- That a week's forecast is saved, and which reason and rates a review gives each cause.
 - That a summary has its scenario's totals, and that an investor's replies don't depend on anything else in the books. src/secrecy.tests compares the routes' replies under two sets of books, but not how long they take.
 - That answers are given at all. Sums too large to hold get 422.
 - Roles, revoking one token or all, retries, simultaneous requests, today's date in Buenos Aires, and the JSON.
