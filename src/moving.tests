@@ -225,6 +225,29 @@ test "a review after a move still adds up, against the dates that were forecast"
   })
 }
 
+// ## Dates that have no invoice
+
+// Checks that nothing was saved, and returns the due date that the refusal names.
+fn dropped(id: Int, take body: json.Writer) -> Text {
+  reply = refused(id, body, 409)
+  expect reply.text_at("code") == "due_date_dropped"
+  "{reply.text_at("error").trim_prefix("the due date ")[..10]}"
+}
+
+test "rent that's late isn't erased by a move" {
+  in_january(1_300_000, () => {
+    rent = add_rent(400_000, "2026-12-10")
+    expect shortfall() == `{"day":"2027-03-10","week":10,"missing_ars":300000.00}`
+    before = admin().get("/forecast").body
+    expect dropped(rent, to("2027-01-20")) == "2026-12-10"
+    expect dropped(rent, to("2027-01-20").put("is_additional", true)) == "2026-12-10"
+    expect admin().get("/forecast").body == before
+
+    expect move(rent, to("2026-12-20")).status() == 200
+    expect shortfall() == `{"day":"2027-03-20","week":11,"missing_ars":300000.00}`
+  })
+}
+
 // ## At the same time
 
 test "of a move and an invoice for the old date that are sent at once, one is refused" {
