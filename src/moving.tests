@@ -2,9 +2,13 @@
 import json
 import keys
 import tasks
+import time { Date }
 import server/scenarios { Reply, move_clock }
+import ./core/calendar { days_after }
 import ./core/flows { PartyKind }
 import ./core/money { Money }
+import ./core/samples { date }
+import ./core/schedules { Period, Schedule }
 import ./scene {
   add, add_acme, add_party, admin, expected_flows, in_january, invoice, join, monthly, shortfall,
   with_raises,
@@ -245,6 +249,100 @@ test "rent that's late isn't erased by a move" {
 
     expect move(rent, to("2026-12-20")).status() == 200
     expect shortfall() == `{"day":"2027-03-20","week":11,"missing_ars":300000.00}`
+  })
+}
+
+// README.md's rule, written apart from the code's.
+fn is_same_period(repeats: Period, a: Date, b: Date) -> Bool {
+  (half, months) = match repeats {
+    :weekly => (3, 0)
+    :every_two_weeks => (7, 0)
+    :monthly => (15, 1)
+    :quarterly => (46, 3)
+    :twice_a_year => (92, 6)
+    :yearly => (183, 12)
+  }
+
+  if time.days_between(a, b).abs() <= half { return true }
+  if months == 0 { return a.monday() == b.monday() }
+  a.year == b.year and Int(a.month).ceil_div(months) == Int(b.month).ceil_div(months)
+}
+
+// A draw counts in sevenths of the bill's period, so that it's as likely to matter for each.
+type Sevenths = Int where -7 <= it <= 24
+type Length = Int where 0 <= it <= 30
+type Index = Int where 0 <= it <= 2
+type End = kept | cleared | sent(Length)
+data Move { by: Sevenths, end: End }
+type Moves = List<Move> where 1 <= it.size <= 4
+type Indexes = List<Index> where it.size <= 2
+
+fn Schedule.later(self, day: Date, sevenths: Int) -> Date {
+  days_after(day, time.days_between(@first_due_on, @due_date(1)) * sevenths / 7)
+}
+
+// Tries the move, and returns the schedule that the bill then has.
+fn expect_no_period_emptied(before: Schedule, invoiced: [Date], drawn: Move) -> Schedule {
+  first_due_on = max(before.later(before.first_due_on, drawn.by), date("2026-01-08"))
+  ends_on = match drawn.end {
+    :kept => before.ends_on
+    :cleared => none
+    :sent(length) => before.later(first_due_on, length)
+  }
+
+  if ends_on is some(end) and end < first_due_on { return before }
+  moved = Schedule { ..before, first_due_on, ends_on }
+  new_dates = moved.due_dates_through(moved.due_date(8))
+  emptied = before.due_dates_through(ends_on else moved.due_date(6)).first_where(due => {
+    not invoiced.has(due) and not new_dates.any(new => is_same_period(moved.repeats, due, new))
+  })
+
+  body = to("{first_due_on}")
+  reply = move(1, if drawn.end == :kept { body } else { body.put("ends_on", ends_on) })
+  if reply.status() == 200 {
+    expect emptied is none
+    return moved
+  }
+
+  is_doubled = invoiced.any(day => {
+    new_dates.any(new => new != day and is_same_period(moved.repeats, day, new))
+  })
+
+  if not is_doubled {
+    expect reply.text_at("code") == "due_date_dropped"
+    expect emptied is some(due) and reply.text_at("error").contains("{due}")
+  }
+
+  before
+}
+
+test "no move leaves the period of a due date that has no invoice empty" (
+  kind: PartyKind,
+  repeats: Period,
+  starts_in: Sevenths,
+  length: Length?,
+  invoiced: Indexes,
+  moves: Moves,
+) {
+  set_time_limit(120s)
+  in_january(0, () => {
+    first_due_on = days_after(date("2027-01-08"), starts_in)
+    var schedule = Schedule { repeats, first_due_on }
+    schedule.ends_on = length.map(sevenths => schedule.later(first_due_on, sevenths))
+    end = schedule.ends_on.map(day => "{day}")
+    body = monthly(add_party("Them", kind), :ars, 100, "{first_due_on}", end)
+    bill = add(admin(), "/recurring", body.replace("monthly", repeats.name))
+
+    var replaced = List<Date>()
+    for index, due in schedule.due_dates_through(schedule.due_date(2)) {
+      if not invoiced.any(chosen => chosen == index) { continue }
+      _ = add(admin(), "/invoices", invoice_for(bill, "{due}"))
+      replaced.push(due)
+    }
+
+    for drawn in moves {
+      schedule = expect_no_period_emptied(schedule, replaced, drawn)
+    }
   })
 }
 
