@@ -1,8 +1,5 @@
 # Notes
 
-## Open questions
-- Should a bill's invoices follow it when it's moved? The ticket doesn't say. If January's rent is invoiced for the 10th, a move to January 20 would count it twice (rules 2 and 14), and giving that invoice the 20th would break rule 8. So that move gets 409 `period_invoiced`, and a move to February 20 works. Where a date could be either period's, as January 28 could, it's refused.
-
 ## Rules that must always hold
 1. Each week opens with exactly what the last one closed with, in pesos and in dollars.
 2. A recurring bill is counted once: as an estimate until its real invoice is entered, and then as that invoice. Nothing that we owe drops out because it's late.
@@ -21,6 +18,7 @@
 15. A sale's due date that has passed with no invoice is in no balance, and is in `unbilled` exactly once.
 16. `shortfall_invoiced_only` never depends on a sale's estimate.
 17. Moving a bill changes no other bill, and none of its own fields that weren't sent. A move that's refused saves nothing.
+18. A move never leaves an uninvoiced due date's period empty, unless we said so, with `is_correction` or an `ends_on` before that date.
 
 ## Other rules
 - A sale is a recurring entry for a customer. What's said below of entering, changing and deleting a bill and its invoices holds for a sale too, and the refusals call it a bill.
@@ -40,7 +38,7 @@
 - A new `amount` applies to the due dates that have no invoice and come before the first raise. A bill with invoices can be ended, but not deleted.
 - A raise may start on any day, even in the past, before `first_due_on` or after `ends_on`. It also reprices the dates that are late or unbilled. Its amount is over 0.
 - Ending a sale takes its later dates out of `unbilled`, and deleting it takes them all. A `through` that's in the past lists only the dates up to that day.
-- A change to a bill that's wrong in several ways is refused for `ends_on`, then `first_due_on`, `raises`, `period_invoiced` and `invoice_nearby`.
+- A change to a bill that's wrong in several ways is refused for `ends_on`, then `first_due_on`, `raises`, `period_invoiced`, `invoice_nearby` and `due_date_dropped`.
 - A bill that has ended can be restarted, by clearing `ends_on` or moving it later. Every date in between is then owed, even over 365 days back.
 - Only a bill gets `invoice_nearby`, so a one-off can still be entered on a bill's date, or moved there. A one-off or an invoice for 0 stops a new bill like any other.
 - A bill for the 31st falls on the last day of a shorter month.

@@ -38,7 +38,11 @@ Send a bill, a payroll or a sale its new `first_due_on`. This moves the hosting 
 
     api PATCH /recurring/1 '{"first_due_on": "'$(date -d "$today + 10 days" +%F)'"}'
 
-If it has invoices, send the new day in the first period that has none. When the rent moves from the 10th to the 20th and January is already invoiced, that's February 20. If January's is to be paid on the 20th too, correct that invoice's `due_on`.
+If it has invoices, send the new day in the first period that has none. When the rent moves from the 10th to the 20th and January is already invoiced, that's February 20. If January's is to be paid on the 20th too, correct that invoice's `due_on`, since invoices don't follow a move.
+
+A move that would lose a due date with no invoice gets 409 `due_date_dropped`. Enter that date's invoice first, or send a later `ends_on` if it's the last instalment. If it isn't owed at all, send `"is_correction": true`.
+
+**To reach the month's end,** the new `first_due_on` has to be a 31st, since a bill from February 28 stays on the 28th. So enter the invoices up to a month that has one. For a payroll on the 25th whose January is invoiced, enter February's invoice as due on February 28, and then move it to March 31.
 
 ### When a founder leaves
 
@@ -59,7 +63,7 @@ A field with `?` is optional. Amounts have up to two decimals and are under a tr
 | `GET, PATCH, DELETE /invoices/:id` | `number?`, `amount?`, `due_on?` |
 | `GET, POST /invoices/:id/payments`, `DELETE /payments/:id` | `amount`, `paid_on` |
 | `GET, POST /recurring` | A bill, a payroll, or for a customer a sale: `party_id`, `title`, `currency`, `amount`, `raises?`, `first_due_on`, `ends_on?`, `is_additional?` and `repeats` (`weekly`, `every_two_weeks`, `monthly`, `quarterly`, `twice_a_year` or `yearly`) |
-| `PATCH, DELETE /recurring/:id` | `title?`, `amount?`, `raises?`, `first_due_on?`, `ends_on?`, `is_additional?` |
+| `PATCH, DELETE /recurring/:id` | `title?`, `amount?`, `raises?`, `first_due_on?`, `ends_on?`, `is_additional?`, `is_correction?` |
 | `GET /unbilled` | The forecast's whole `unbilled` list, as `items`, even if cash was never counted. With `through?`, which is at most 365 days ahead, it has the dates with no invoice up to and including that day instead |
 | `GET /cash/counts`, `PUT, DELETE /cash/counts/:day` | The `ars` and `usd` held at the **start** of that day |
 | `GET, POST /cash/movements`, `DELETE /cash/movements/:id` | Money that moved with no invoice: `day`, `note`, `ars?`, `usd?`. What goes out is negative, so buying dollars is negative `ars` with positive `usd` |
@@ -100,7 +104,9 @@ Everyone who's signed in can `GET /summaries` and `GET /summaries/:id`, and inve
   - A new date that's over 365 days ago, or null, gets 400 on `first_due_on`, and one after the end gets 400 on `ends_on`. The date that it already has is fine, however old.
   - Its invoices don't move, and still count. So a change gets 409 `period_invoiced` if the bill would gain a due date in the same period as another date that one of them replaces, even with `is_additional`. The message has the due date and the invoice's id.
   - Two dates are in the same period if they're at most half a period apart (15 days for a monthly bill), or in the same calendar week, month, quarter, half-year or year, as the bill repeats. If such a date really is the next period's, end the bill and enter a new one.
-  - **A move drops all the old dates that have no invoice, even late or unbilled ones.** If one before the new first date's period is still owed, enter its invoice first.
+  - A move gets 409 `due_date_dropped` if an old due date that has no invoice, even a late or unbilled one, would have no new due date in its period. The message has the earliest. Old dates after an `ends_on` that's sent don't count. `"is_correction": true` skips just this check, for that request alone, and `is_additional` doesn't.
+  - **That check can miss a lost payment, since one new date can be in the period of two old ones.** Three instalments from January 25 to March 25 become two if they're moved to February 5, which is near January's and in February. Several small moves can also push a debt back a whole period. So look at the forecast after a move.
+  - **It takes an invoiced date as settled.** If that invoice is deleted after the move, the bill no longer has its date, and no estimate comes back. Enter it again with `is_one_off`.
 - **A sale** is entered, changed, moved, deleted and invoiced just as a bill is, with the same refusals.
   - Each due date from today on that has no invoice is an estimate under `receipts`, on that date plus its customer's usual lateness. An estimate never counts toward lateness, and is never in `overdue`.
   - Its invoice takes its place, and is then like any customer's invoice, by its own `due_on`.
@@ -131,6 +137,7 @@ These hold for all inputs, whenever an answer is given. They're about the calcul
 - **Overdue money.** Unpaid money is never dated in the past. A receipt that has missed its usual day is in no balance. `overdue` has each customer's invoice that's past due once, and no other, with what's unpaid, its due date and the day on which it's still expected, if any.
 - **Due dates** are just the days that are a whole number of periods from a bill's `first_due_on`, up to its end. A new invoice for a bill can take only one of those: the one that it names, or if it names none, one within three days of its own.
 - **Invoices near a bill.** When a bill is entered or changed, a search looks for a new due date that's within three days of an invoice, or in the same period as one of the bill's own. It misses none and makes none up, and it reports the earliest date, with the lowest invoice id. Which invoices it's given, and that the bill is then refused, are only tested.
+- **Dates that a move drops.** A search looks for an old due date with no invoice that has no new one in its period, and isn't after the bill's end. It misses none up to 2099 and makes none up, and it reports the earliest. Which invoices it's given, and that the move is then refused, are only tested.
 - **Periods.** Any day between two successive due dates is in the period of at least one of them, and no due date is in another's. Exactly where a period ends is proved for monthly bills, and only tested for the others.
 - **Lateness.** A receipt is shifted by exactly the median of its own customer's history, if that has three invoices or more. Otherwise it's shifted by the median over all customers' invoices, or by 0 if there are none.
 - **Scenarios.** Each is planned day by day, at its own rates, from the forecast that's sent with it. Its `exchanges` are that plan's, and each of its weeks closes with what the plan leaves on Sunday. An exchange buys just the dollars that are missing that day, or sells no more than are needed. It creates no money, and loses less than a centavo.

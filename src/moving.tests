@@ -19,6 +19,9 @@ with Keys, keys.KeyChecks = scene.test_keys()
 
 fn to(first_due_on: Str?) -> json.Writer { json.object().put("first_due_on", first_due_on) }
 
+// The due dates that this move drops aren't owed.
+fn corrected_to(first_due_on: Str) -> json.Writer { to(first_due_on).put("is_correction", true) }
+
 fn move(id: Int, take body: json.Writer) -> Reply {
   admin().patch("/recurring/{id}", body.finish())
 }
@@ -73,7 +76,7 @@ test "a payroll and a weekly bill are each moved alone" {
 
     expect move(wages, to("2027-01-31")).status() == 200
     expect days_of(-900) == "01-31 02-28 03-31" and days_of(-5) == "03-15 03-22 03-29"
-    expect move(cleaning, to("2027-03-24")).status() == 200
+    expect move(cleaning, corrected_to("2027-03-24")).status() == 200
     expect days_of(-900) == "01-31 02-28 03-31" and days_of(-5) == "03-24 03-31"
   })
 }
@@ -111,7 +114,7 @@ test "a move is checked against the end that's sent, or else the one that's save
     expect refused(rent, to("2027-03-26"), 400).text_at("field") == "ends_on"
     expect refused(rent, to("2027-02-02").put("ends_on", "2027-02-01"), 400).text_at("field")
       == "ends_on"
-    expect move(rent, to("2027-03-25")).text_at("ends_on") == "2027-03-25"
+    expect move(rent, corrected_to("2027-03-25")).text_at("ends_on") == "2027-03-25"
     no_end: Str? = none
     expect move(rent, to("2027-03-26").put("ends_on", no_end)).status() == 200
     expect expected_flows() == ["2027-03-26 -100.00 estimate"]
@@ -205,7 +208,7 @@ test "a bill is moved next to another invoice of its party only if it's addition
     _ = add(admin(), "/invoices", repairs.finish())
     expect refused(rent, to("2027-01-20"), 409).text_at("code") == "invoice_nearby"
     expect move(rent, to("2027-01-20").put("is_additional", true)).status() == 200
-    expect move(rent, to("2027-02-20")).status() == 200  // It gains no date.
+    expect move(rent, corrected_to("2027-02-20")).status() == 200  // It gains no date.
   })
 }
 
@@ -249,6 +252,89 @@ test "rent that's late isn't erased by a move" {
 
     expect move(rent, to("2026-12-20")).status() == 200
     expect shortfall() == `{"day":"2027-03-20","week":11,"missing_ars":300000.00}`
+
+    expect move(rent, corrected_to("2027-01-20")).status() == 200 and shortfall() == "null"
+    expect refused(rent, to("2027-02-20"), 409).text_at("error")
+      == "the due date 2027-01-20 would be dropped, so enter its invoice, move ends_on, "
+        + `or send "is_correction": true if it isn't owed`
+  })
+}
+
+test "a move past an invoiced month waits for the invoice of the month before" {
+  kind = each(PartyKind.all)
+  in_january(0, () => {
+    bill = add(admin(), "/recurring", monthly(add_party("Them", kind), :ars, 100, "2027-01-10"))
+    _ = add(admin(), "/invoices", invoice_for(bill, "2027-02-10"))
+    for body in [to("2027-01-20"), corrected_to("2027-01-20")] {
+      expect refused(bill, body, 409).text_at("code") == "period_invoiced"
+    }
+
+    expect dropped(bill, to("2027-03-20")) == "2027-01-10"
+    _ = add(admin(), "/invoices", invoice_for(bill, "2027-01-10").replace("110.00", "105"))
+    expect move(bill, to("2027-03-20")).status() == 200
+    sign = if kind == :customer { "" } else { "-" }
+    expect expected_flows() == [
+      "2027-01-10 {sign}105.00 invoice",
+      "2027-02-10 {sign}110.00 invoice",
+      "2027-03-20 {sign}100.00 estimate",
+    ]
+  })
+}
+
+test "a last instalment isn't moved past the end, unless an end is sent that leaves it out" {
+  (end, days) = each(("2027-03-20", "01-20 02-20 03-20"), ("2027-02-25", "01-20 02-20"))
+  in_january(0, () => {
+    loan = add_rent(100, "2027-01-10", ends_on: "2027-03-10")
+    expect dropped(loan, to("2027-01-20")) == "2027-03-10"
+    expect dropped(loan, to("2027-01-20").put("ends_on", "2027-03-10")) == "2027-03-10"
+    expect move(loan, to("2027-01-20").put("ends_on", end)).status() == 200
+    expect days_of(-100) == days
+  })
+}
+
+test "a payroll reaches the month's end once February has its invoice" {
+  in_january(0, () => {
+    wages = add(admin(), "/recurring", monthly(add_party("Us", :payroll), :ars, 100, "2027-01-25"))
+    _ = add(admin(), "/invoices", invoice_for(wages, "2027-01-25"))
+    expect dropped(wages, to("2027-03-31")) == "2027-02-25"
+    _ = add(admin(), "/invoices", invoice_for(wages, "2027-02-28"))
+    expect move(wages, to("2027-03-31")).status() == 200
+    expect days_of(-110) == "01-25 02-28" and days_of(-100) == "03-31"
+  })
+}
+
+test "a weekly bill may move within its week" {
+  in_january(0, () => {
+    weekly = monthly(add_party("Cleaner", :supplier), :ars, 5, "2027-03-15")
+    cleaning = add(admin(), "/recurring", weekly.replace("monthly", "weekly"))
+    expect dropped(cleaning, to("2027-03-24")) == "2027-03-15"
+    expect move(cleaning, to("2027-03-17")).status() == 200
+  })
+}
+
+test "a dropped date is the last refusal, and a correction skips no other" {
+  in_january(0, () => {
+    rent = add_rent(100, "2027-01-10", ends_on: "2027-06-30")
+    repairs = invoice(1, "Repairs", :ars, 7, "2027-03-23").put("is_one_off", true)
+    _ = add(admin(), "/invoices", repairs.finish())
+    for is_correction in [false, true] {
+      (late, near) = (to("2027-07-01"), to("2027-02-20"))
+      expect refused(rent, late.put("is_correction", is_correction), 400).text_at("field")
+        == "ends_on"
+      expect refused(rent, near.put("is_correction", is_correction), 409).text_at("code")
+        == "invoice_nearby"
+    }
+
+    expect dropped(rent, to("2027-02-20").put("is_additional", true)) == "2027-01-10"
+    expect move(rent, corrected_to("2027-02-20").put("is_additional", true)).status() == 200
+  })
+}
+
+// README.md warns of this.
+test "two instalments can share one new date" {
+  in_january(0, () => {
+    loan = add_rent(100, "2027-01-25", ends_on: "2027-03-25")
+    expect move(loan, to("2027-02-05")).status() == 200 and days_of(-100) == "02-05 03-05"
   })
 }
 

@@ -115,13 +115,16 @@ fn add_bill(keeper: Bookkeeper, edit tx: Tx, new: NewBill) -> Created<Bill> {
   Created(bill)
 }
 
-// An invoice keeps the date that it replaces when its bill is moved. So another due date in that
-// period would be counted on top of it, whether the move adds that date or a later end does.
-fn check_no_period_invoiced(keeper: Bookkeeper, edit tx: Tx, bill: Bill, before: Schedule) {
-  own = tx.all<DatedInvoice>("""
+fn own_invoices(keeper: Bookkeeper, edit tx: Tx, bill: Bill) -> List<DatedInvoice> {
+  tx.all<DatedInvoice>("""
     select id, replaces as day from {access.invoices(keeper)}
     where recurring_id = {bill.id} and replaces is not null
     """)
+}
+
+// An invoice keeps the date that it replaces when its bill is moved. So another due date in that
+// period would be counted on top of it, whether the move adds that date or a later end does.
+fn check_no_period_invoiced(bill: Bill, before: Schedule, own: [DatedInvoice]) {
   clash = bill.schedule().first_clash(before, own, :same_period(bill.repeats)) else return
   due = inputs.date_in_message(clash.due_on)
   advice: error.Sentence = "send a first_due_on in a period after the last that's invoiced"
@@ -131,16 +134,34 @@ fn check_no_period_invoiced(keeper: Bookkeeper, edit tx: Tx, bill: Bill, before:
   )
 }
 
+// A due date that has no invoice is only in the forecast while its bill has a date in that period.
+fn check_no_date_dropped(bill: Bill, before: Schedule, own: [DatedInvoice]) {
+  invoiced = Set.of(own.map(invoice => invoice.day))
+  due = inputs.date_in_message(bill.schedule().first_dropped(before, invoiced) else return)
+  otherwise: error.Sentence = "send \"is_correction\": true if it isn't owed"
+  fail error.conflict(
+    "the due date {due} would be dropped, so enter its invoice, move ends_on, or {otherwise}",
+    code: "due_date_dropped",
+  )
+}
+
 data Changes is Json {
   title: Name,
   amount: PositiveAmount,
   raises: json.AsText<Raises>,
   first_due_on: Day,
   ends_on: Day?,
-  is_additional: Bool = false,  // It's for this request alone.
+
+  // These are for this request alone.
+  is_additional: Bool = false,
+  is_correction: Bool = false,  // The due dates that it drops aren't owed.
 }
 
-Changes is Row { skip is_additional }
+Changes is Row {
+  skip is_additional
+  skip is_correction
+}
+
 data Changeable is Row { id: Int, repeats: Period, fields: Changes }
 
 fn Changeable.schedule(self) -> Schedule {
@@ -157,10 +178,13 @@ fn change_bill(keeper: Bookkeeper, edit tx: Tx, id: Int, patch: http.Patch<Chang
   tx.save(bills, before, Changeable { ..before, fields })
   bill = row.required(tx.find<Bill>(bills, id))
   if bill.schedule() != before.schedule() {
-    check_no_period_invoiced(keeper, edit tx, bill, before.schedule())
+    own = own_invoices(keeper, edit tx, bill)
+    check_no_period_invoiced(bill, before.schedule(), own)
     if not fields.is_additional {
       check_no_invoice_nearby(keeper, edit tx, bill, before.schedule())
     }
+
+    if not fields.is_correction { check_no_date_dropped(bill, before.schedule(), own) }
   }
 
   bill

@@ -246,6 +246,10 @@ class Bookkeeper:
                 refusal = call("PATCH", path, fields, status=409)
                 assert refusal["code"] == code and re.search(f"{clash[0]} is .* invoice {clash[1]},", refusal["error"]), (refusal, clash)
                 return code
+        if not fields["is_correction"] and (dropped := self.books.first_dropped(bill, fields)):
+            refusal = call("PATCH", path, fields, status=409)
+            assert refusal["code"] == "due_date_dropped" and str(dropped) in refusal["error"], (refusal, dropped)
+            return "due_date_dropped"
         call("PATCH", path, fields)
         bill.update(fields)
         return "moved"
@@ -256,9 +260,10 @@ class Bookkeeper:
         for bill in rng.choices(some_of(self.books.bills.values(), 0.3), k=600 * SCALE):
             first = rng.choice([self.day(-60, 130), *model.due_dates(bill, self.day(60, 60))[1:2]])
             move, end = {"first_due_on": first}, {"ends_on": rng.choice([None, first + timedelta(rng.randint(0, 40))])}
-            outcomes[self.move_bill(bill, {**rng.choice([move, move, move | end, end]), "is_additional": rng.random() < 0.3})] += 1
+            flags = {flag: rng.random() < 0.3 for flag in ["is_additional", "is_correction"]}
+            outcomes[self.move_bill(bill, rng.choice([move, move, move | end, end]) | flags)] += 1
         print(f"moves: {dict(outcomes)}")
-        assert len(outcomes) == 4, "some moves should be accepted, and some refused in each way"
+        assert len(outcomes) == 5, "some moves should be accepted, and some refused in each way"
 
     def move_to_edges(self):
         """Has invoices fall on the first and last days of the forecast, and just outside those."""

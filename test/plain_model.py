@@ -105,6 +105,18 @@ class Books:
             if due != day and is_same_period(bill["repeats"], due, day)
         ), default=None)
 
+    def first_dropped(self, bill, fields):
+        """Returns the first old due date with no invoice that a changed bill would have no due date
+        in the period of, or None. A bill with no end is followed for a few years."""
+        changed = {**bill, **fields}
+        invoiced = {invoice["replaces"] for invoice in self.invoices.values() if invoice.get("recurring_id") == bill["id"]}
+        last = fields.get("ends_on") or bill.get("ends_on") or changed["first_due_on"] + timedelta(800)
+        new_dates = due_dates(changed, last + timedelta(400))
+        return next((
+            due for due in due_dates(bill, last)
+            if due not in invoiced and not any(is_same_period(bill["repeats"], due, new) for new in new_dates)
+        ), None)
+
     def first_clash(self, bill, fields):
         """Returns the first due date that a change adds near an invoice of the bill's party, with
         that invoice's id, or None."""

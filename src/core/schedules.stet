@@ -2,7 +2,7 @@
 import json { Json }
 import sql { Row }
 import time { Date }
-import ./calendar { days_after, is_in_week }
+import ./calendar { Day, days_after, is_in_week }
 
 pub type Period = weekly | every_two_weeks | monthly | quarterly | twice_a_year | yearly
 pub Period is Json
@@ -220,22 +220,30 @@ fn DatedInvoice.clash_with(self, due_dates: Set<Date>, nearness: Nearness) -> Cl
     clash.invoice_id == @id and due_dates.has(clash.due_on) and nearness.holds(clash.due_on, @day)
   }
 
-  reach = nearness.most_days()
+  Clash { due_on: try nearness.first_near(@day, due_dates), invoice_id: @id }
+}
+
+fn Nearness.first_near(self, day: Date, due_dates: Set<Date>) -> Date? {
+  claim every due: Date {
+    if due_dates.has(due) and @holds(due, day) { result is some(first) and first <= due }
+  }
+
+  claim if result is some(first) { due_dates.has(first) and @holds(first, day) }
+
+  reach = @most_days()
   for days_off in -reach..reach + 1 {
     invariant every due: Date {
-      if due_dates.has(due) and nearness.holds(due, @day) {
-        due.day_number() - @day.day_number() >= days_off
-      }
+      if due_dates.has(due) and @holds(due, day) { due.day_number() - day.day_number() >= days_off }
     }
 
-    due_on = days_after(@day, days_off)
+    due_on = days_after(day, days_off)
     if not due_dates.has(due_on) { continue }
-    is_near = match nearness {
+    is_near = match self {
       :few_days => true
-      :same_period(period) => due_on != @day and period.could_be_one(due_on, @day)
+      :same_period(period) => due_on != day and period.could_be_one(due_on, day)
     }
 
-    if is_near { return Clash { due_on, invoice_id: @id } }
+    if is_near { return due_on }
   }
 
   none
@@ -257,6 +265,71 @@ pub proof fn no_invoice_fits_between(schedule: Schedule, due: Date, invoiced: Da
     or Nearness.same_period(schedule.repeats).holds(next, invoiced)
 }
 
+// ## Due dates that a move drops
+
+spec fn Schedule.is_due_in_period_of(self, day: Date) -> Bool {
+  any due: Date { @is_due_on(due) and @repeats.could_be_one(due, day) }
+}
+
+// Whether it was a due date `before`, isn't after the end, and has no due date left in its period.
+spec fn Schedule.drops(self, before: Schedule, day: Date) -> Bool {
+  has_ended = @ends_on is some(end) and end < day
+  before.is_due_on(day) and not has_ended and not @is_due_in_period_of(day)
+}
+
+fn Period.has_date_in(self, day: Date, due_dates: Set<Date>) -> Bool {
+  claim every due: Date {
+    if due_dates.has(due) and @could_be_one(due, day) { result }
+  }
+
+  claim if result {
+    any due: Date { due_dates.has(due) and @could_be_one(due, day) }
+  }
+
+  due_dates.has(day) or Nearness.same_period(self).first_near(day, due_dates) is not none
+}
+
+// Returns the earliest due date up to `last` that has no invoice, and whose period is now empty.
+fn Schedule.first_emptied(self, before: Schedule, invoiced: Set<Date>, last: Date) -> Date? {
+  claim every due: Date {
+    if before.is_due_on(due) and due <= last and not invoiced.has(due) {
+      @is_due_in_period_of(due) or result is some(first) and first <= due
+    }
+  }
+
+  claim if result is some(first) {
+    before.is_due_on(first)
+      and first <= last
+      and not invoiced.has(first)
+      and not @is_due_in_period_of(first)
+  }
+
+  due_dates = @dates_gained(none, days_after(last, most_days_in(@repeats)))
+  emptied = before.due_dates_through(last)
+    .filter(due => not invoiced.has(due) and not @repeats.has_date_in(due, due_dates))
+  emptied.min()
+}
+
+// Returns the earliest due date that has no invoice, and whose period a change has left empty.
+pub fn Schedule.first_dropped(self, before: Schedule, invoiced: Set<Date>) -> Date? {
+  // None is missed.
+  claim every due: Day {
+    if @drops(before, due) and not invoiced.has(due) { result is some(first) and first <= due }
+  }
+
+  // None is made up.
+  claim if result is some(first) { @drops(before, first) and not invoiced.has(first) }
+
+  // A bill that has no end leaves no period empty once it has begun, so the search can stop there.
+  prove every due: Day {
+    if @ends_on is none and @first_due_on < due { @is_due_in_period_of(due) }
+  } by {
+    no_period_is_empty(self, due)
+  }
+
+  @first_emptied(before, invoiced, @ends_on else @first_due_on)
+}
+
 // ## Lemmas
 
 proof fn in_order(schedule: Schedule, a: Date, b: Date) {
@@ -269,6 +342,28 @@ proof fn at_most_a_year_apart(schedule: Schedule, due: Date, next: Date) {
   claim if schedule.periods_until(due) is some(i) and schedule.periods_until(next) == i + 1 {
     next.day_number() - due.day_number() <= 366
   } by {
+    cases schedule.repeats
+  }
+}
+
+proof fn no_period_is_empty(schedule: Schedule, day: Day) {
+  require schedule.ends_on is none, schedule.first_due_on < day
+  claim schedule.is_due_in_period_of(day)
+
+  first = schedule.first_due_on
+  days = day.day_number() - first.day_number()
+  (from, to) = (12 * first.year + first.month - 1, 12 * day.year + day.month - 1)
+  index = match schedule.repeats {
+    :weekly => (days + 3) / 7
+    :every_two_weeks => (days + 7) / 14
+    :monthly => to - from
+    :quarterly => to / 3 - from / 3
+    :twice_a_year => to / 6 - from / 6
+    :yearly => to / 12 - from / 12
+  }
+
+  due = schedule.due_date(index)
+  prove schedule.is_due_on(due) and schedule.repeats.could_be_one(due, day) by {
     cases schedule.repeats
   }
 }
