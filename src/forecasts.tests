@@ -1,7 +1,10 @@
 import keys
 import tasks
 import server/scenarios { Reply }
-import ./scene { add, add_party, admin, count_cash, invoice, monthly, pay, skip_days, with_server }
+import ./scene {
+  add, add_party, admin, count_cash, in_january, invoice, monthly, pay, shortfall, skip_days,
+  with_server,
+}
 
 with scenarios
 with Keys, keys.KeyChecks = scene.test_keys()
@@ -100,6 +103,31 @@ test "a bill is counted once in forecasts that are made while it's being invoice
     }))
 
     expect shown().json_at("cash.usd") == "820.00" and shown().int_at("expected.size") == 1
+  })
+}
+
+// ## Too little history
+
+fn add_paid(customer: Int, number: Str, due_on: Str, paid_on: Str) {
+  body = invoice(customer, number, :ars, 10, due_on).put("paid_on", paid_on)
+  _ = add(admin(), "/invoices", body.finish())
+}
+
+test "one or two late payments don't bring back a bad debt, and a third does" {
+  in_january(0, () => {
+    (acme, beta) = (add_party("Acme", :customer), add_party("Beta", :customer))
+    team = add_party("Team", :payroll)
+    _ = add(admin(), "/invoices", invoice(acme, "A", :ars, 1_000_000, "2026-09-30").finish())
+    _ = add(admin(), "/invoices", invoice(team, "Jan", :ars, 800_000, "2027-02-07").finish())
+    for missing in ["799990.00", "799980.00"] {
+      add_paid(beta, missing, "2026-09-10", "2027-01-08")
+      expect shortfall() == `{"day":"2027-02-07","week":5,"missing_ars":` + missing + "}"
+      expect shown().json_at("scenarios.0.shortfall_invoiced_only") == shortfall()
+      expect shown().json_at("overdue.0.expected_on") == "null"
+    }
+
+    add_paid(beta, "third", "2026-09-10", "2027-01-08")
+    expect shown().text_at("overdue.0.expected_on") == "2027-01-28" and shortfall() == "null"
   })
 }
 
