@@ -4,7 +4,7 @@ import time { Date }
 import ./calendar { days_after }
 import ./expected { OpenInvoice, Overdue, RecurringBill }
 import ./flows { Flow, Occurrence, Source, are_between, have_same_totals, leads_to, merged_by_day }
-import ./habits { Habits }
+import ./habits { Habits, Settlement }
 import ./ledger { Ledger }
 import ./money { Cash }
 import ./unbilled { Unbilled, are_all_unbilled, times_unbilled }
@@ -299,6 +299,20 @@ pub proof fn no_debt_is_lost(books: Books, today: Date, debt: OpenInvoice) {
   source = debt.invoice.source()
   if books.forecast(today) returns seen {
     prove any flow in seen.expected { flow.source == source }
+  }
+}
+
+// However late one or two invoices were paid, they bring no past-due receipt into a balance.
+pub proof fn little_history_revives_no_debt(
+  books: Books,
+  today: Date,
+  history: List<Settlement>,
+  late: OpenInvoice,
+) {
+  require books.are_consistent(), identical(books.habits, Habits(history)), history.size < 3
+  require books.open_invoices.has(late), late.invoice.kind == :customer, late.due_on < today
+  claim if books.forecast(today) returns seen {
+    every flow in seen.expected { flow.source != late.invoice.source() }
   }
 }
 
