@@ -3,7 +3,7 @@
 ## Rules that must always hold
 1. Each week opens with exactly what the last one closed with, in pesos and in dollars.
 2. A recurring bill is counted once: as an estimate until its real invoice is entered, and then as that invoice. Nothing that we owe drops out because it's late.
-3. Money that a customer hasn't paid is never counted as cash that we have. A past-due invoice is still expected until its customer's usual day has passed, and is in no balance while that day is in the past.
+3. Money that a customer hasn't paid is never counted as cash that we have. A past-due invoice is still expected until its customer's usual day has passed, and is in no balance while that day is in the past. With under three invoices of history, over all customers together, no past-due receipt is in any balance.
 4. A receipt is expected as late as its customer usually pays, or as late as our customers typically do if we know too little about this one. Usual lateness is the median of the last 365 days, from at least three invoices paid in full.
 5. The shortfall that we're told of is the first day on which we can't pay, even if that week ends well. Dollars are sold to cover pesos before a shortfall is called.
 6. The reasons given for a missed forecast add up to the miss, to the cent.
@@ -24,7 +24,7 @@
 - A sale is a recurring entry for a customer. What's said below of entering, changing and deleting a bill and its invoices holds for a sale too, and the refusals call it a bill.
 - An early payment counts as 0 days late, and of two middle values the median is the later. With no history at all, the delay is 0.
 - An invoice whose rest is written off counts as paid in full, so it counts toward its customer's lateness.
-- An invoice that has missed its usual day comes back into the balances if its customer's usual lateness grows enough.
+- A past-due invoice that's in no balance comes back if its customer's usual lateness grows enough, or the history reaches three invoices. Their amounts don't matter.
 - Weekends and holidays don't move a date. Money that arrives on a day can pay that same day's bills.
 - A payment, a movement or a count can't be dated after today. Dates are in the years 2000 to 2099.
 - A payment is in its invoice's currency. A dollar invoice that's paid in pesos is an exchange and a payment.

@@ -89,6 +89,8 @@ Everyone who's signed in can `GET /summaries` and `GET /summaries/:id`, and inve
 - **Weeks** run from Monday to Sunday in Buenos Aires, and the first is the current one.
 - **Cash on hand** is the latest count, plus the payments and movements recorded for that day or later.
 - **A receipt** is expected on its due date plus its customer's usual lateness. That's the median over the invoices that they finished paying in the last 365 days. With fewer than three, it's the median over all customers' invoices. Once that day has passed, the invoice is in no balance until it's paid, or until that lateness grows enough to put the day ahead again.
+  - While those 365 days have fewer than three invoices, over all customers together, every past-due invoice is in no balance, and its `expected_on` is null. Those due today or later, and sales' estimates, are still shifted.
+  - **Three are enough, however small.** Three 10-peso invoices that were paid 120 days late bring back another customer's million that's 100 days overdue.
 - **What we owe** is expected on its due date, or today if that has passed.
 - **A recurring bill** is an estimate for each due date, until an invoice `replaces` that date. A payroll run is entered as an invoice in the same way.
   - An invoice with a `recurring_id` and no `replaces` takes the bill's nearest due date only if that's at most three days before or after its own `due_on`, however often the bill repeats.
@@ -128,13 +130,13 @@ These hold for all inputs, whenever an answer is given. They're about the calcul
 - **Weeks.** There are thirteen, and each opens with exactly the last one's closing in each currency, with or without a scenario. A row adds up, and each column is the total of just that week's `recorded` and `expected` flows of its kind, plus a scenario's `exchanges`.
 - **Cash on hand** in the forecast comes only from the latest count and from money that has really moved. `recorded` has each of this week's payments and movements once, and any difference that a count found, under `other`. Together they lead from Monday's opening to `cash`. A customer's payment comes in and any other goes out, in its invoice's currency.
 - **`expected`** has exactly one flow for each of the following that's to be paid within the thirteen weeks, on its day and in its currency, and nothing else. What we owe stays in it, however late.
-  - An open invoice, for all that's unpaid.
+  - An open invoice, for all that's unpaid, unless it's overdue money that's in no balance.
   - A bill's due date that has no invoice, for that date's amount.
   - A sale's due date that has no invoice and hasn't passed, for that date's amount.
 - **A due date is never expected twice,** as its estimate and as the invoice that `replaces` it. But an invoice that was entered as a one-off, before its bill or for another date is counted on top of the estimate.
 - **Raises.** Given an amount and its raises, a due date gets the latest raise that has started by then, or else the plain amount. That each bill's own amount and raises are the ones used is only tested.
 - **`unbilled`** in the forecast has each due date of a sale that has passed with no invoice, once, with its customer, title, currency and amount. It has nothing else, and none of those dates is in `expected`.
-- **Overdue money.** Unpaid money is never dated in the past. A receipt that has missed its usual day is in no balance. `overdue` has each customer's invoice that's past due once, and no other, with what's unpaid, its due date and the day on which it's still expected, if any.
+- **Overdue money.** Unpaid money is never dated in the past. A receipt that has missed its usual day is in no balance, and with under three invoices of history, nor is any that's past due. `overdue` has each customer's invoice that's past due once, and no other, with what's unpaid, its due date and the day on which it's still expected, if any.
 - **Due dates** are just the days that are a whole number of periods from a bill's `first_due_on`, up to its end. A new invoice for a bill can take only one of those: the one that it names, or if it names none, one within three days of its own.
 - **Invoices near a bill.** When a bill is entered or changed, a search looks for a new due date that's within three days of an invoice, or in the same period as one of the bill's own. It misses none and makes none up, and it reports the earliest date, with the lowest invoice id. Which invoices it's given, and that the bill is then refused, are only tested.
 - **Dates that a move drops.** A search looks for an old due date with no invoice that has no new one in its period, and isn't after the bill's end. It misses none up to 2099 and makes none up, and it reports the earliest. Which invoices it's given, and that the move is then refused, are only tested.

@@ -131,6 +131,34 @@ test "one or two late payments don't bring back a bad debt, and a third does" {
   })
 }
 
+test "with little history, just the receipts that aren't past due are shifted" {
+  in_january(0, () => {
+    acme = add_party("Acme", :customer)
+    add_paid(acme, "old", "2026-11-01", "2026-11-11")
+    _ = add(admin(), "/invoices", invoice(acme, "today", :ars, 1, "2027-01-08").finish())
+    _ = add(admin(), "/invoices", invoice(acme, "yesterday", :ars, 2, "2027-01-07").finish())
+    _ = add(admin(), "/recurring", monthly(add_party("Beta", :customer), :ars, 4, "2027-03-10"))
+    expect scene.expected_flows() == ["2027-01-18 1.00 invoice", "2027-03-20 4.00 estimate"]
+    expect shown().json_at("overdue.0.expected_on") == "null"
+    expect admin().get("/habits").int_at("typical_days_late") == 10
+  })
+}
+
+test "the history that counts is all customers' in the last 365 days" {
+  in_january(0, () => {
+    for name in ["A", "B", "C"] {
+      paid_on = if name == "A" { "2026-01-08" } else { "2026-01-09" }
+      add_paid(add_party(name, :customer), "old", "2025-12-30", paid_on)
+    }
+
+    add_paid(add_party("Cloud", :supplier), "ours", "2026-12-01", "2026-12-11")
+    _ = add(admin(), "/invoices", invoice(1, "late", :ars, 5, "2027-01-07").finish())
+    expect shown().text_at("overdue.0.expected_on") == "2027-01-17"
+    scenarios.move_clock(24h)
+    expect shown().json_at("overdue.0.expected_on") == "null"
+  })
+}
+
 // ## A forecast that's made as midnight passes
 
 // Makes entries just after Monday ends, and returns to just before. A forecast sees that if its own

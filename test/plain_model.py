@@ -194,18 +194,21 @@ class Books:
     def forecast(self, today, is_invoiced_only=False):
         monday, habits = monday_of(today), self.habits(today)
         last, expected, overdue = monday + timedelta(90), [], []
+        history = sum(habit["invoices_paid"] for habit in habits.values())
         for invoice in self.open_invoices():
             if self.is_sale(invoice):
                 day = invoice["due_on"] + timedelta(habits[invoice["party_id"]]["days_late"])
+                if day < today or (invoice["due_on"] < today and history < 3):
+                    day = None
             else:
                 day = max(invoice["due_on"], today)
-            if today <= day <= last:
+            if day and day <= last:
                 expected.append(self.flow(invoice, source_of(invoice), day, self.unpaid(invoice)))
             if self.is_sale(invoice) and invoice["due_on"] < today:
                 overdue.append({
                     **{field: invoice[field] for field in ["number", "currency", "due_on"]},
                     "invoice_id": invoice["id"], "customer": self.parties[invoice["party_id"]]["name"],
-                    "unpaid": self.unpaid(invoice), "expected_on": day if day >= today else None,
+                    "unpaid": self.unpaid(invoice), "expected_on": day,
                 })
 
         for bill, due in self.uninvoiced(last):

@@ -23,17 +23,25 @@ pub spec fn OpenInvoice.usual_day(self, habits: Habits, today: Date) -> Int {
   }
 }
 
-// Returns none for a receipt that has missed even its customer's usual day, since nothing then says
-// when it will come. What we owe is never left out, and if it's late it's to be paid today.
+// Whether nothing says when a past-due receipt will come. It has missed even its customer's usual
+// day, or that day rests on too few invoices.
+pub spec fn OpenInvoice.is_doubtful(self, habits: Habits, today: Date) -> Bool {
+  @is_overdue(today)
+    and (@usual_day(habits, today) < today.day_number() or habits.has_little_history)
+}
+
+// Returns none for a doubtful receipt. What we owe is never left out, and if it's late it's to be
+// paid today.
 fn OpenInvoice.expected_on(self, habits: Habits, today: Date) -> Date? {
   claim if result is some(day) { day.day_number() >= today.day_number() }
-  claim if @usual_day(habits, today) < today.day_number() {
+  claim if @is_doubtful(habits, today) {
     result is none
   } else {
     result is some(day) and day.day_number() == @usual_day(habits, today)
   }
 
   if @invoice.kind != :customer { return calendar.later_of(@due_on, today) }
+  if habits.has_little_history and @due_on < today { return none }
   usual = days_after(@due_on, habits.of_customer(@party_id).days_late)
   if usual.day_number() < today.day_number() { none } else { usual }
 }
@@ -52,7 +60,7 @@ pub fn OpenInvoice.flow(self, habits: Habits, today: Date) -> Flow? {
   }
 
   claim result?.day == @expected_on(habits, today)
-  claim (result is none) == (@usual_day(habits, today) < today.day_number())
+  claim (result is none) == @is_doubtful(habits, today)
   claim if result is some(flow) { @is_expected_as(flow, habits, today) }
 
   @invoice.flow(try @expected_on(habits, today), @unpaid)
@@ -84,15 +92,14 @@ pub spec fn OpenInvoice.is_overdue(self, today: Date) -> Bool {
 }
 
 pub spec fn OpenInvoice.is_listed_as(self, late: Overdue, habits: Habits, today: Date) -> Bool {
-  usual = @usual_day(habits, today)
   late.invoice_id == @invoice.invoice_id
     and late.source() == @invoice.source()
     and late.currency == @invoice.currency
     and late.unpaid == @unpaid
     and late.due_on == @due_on
     and match late.expected_on {
-      some(day) => day.day_number() == usual and usual >= today.day_number()
-      none => usual < today.day_number()
+      some(day) => day.day_number() == @usual_day(habits, today) and not @is_doubtful(habits, today)
+      none => @is_doubtful(habits, today)
     }
 }
 
@@ -101,9 +108,7 @@ pub fn OpenInvoice.overdue(self, habits: Habits, today: Date) -> Overdue? {
   claim if result is some(late) { @is_listed_as(late, habits, today) }
 
   // A receipt that leaves the balances is never lost from sight.
-  claim if @usual_day(habits, today) < today.day_number() {
-    result is some(late) and late.expected_on is none
-  }
+  claim if @is_doubtful(habits, today) { result is some(late) and late.expected_on is none }
 
   if @invoice.kind != :customer or @due_on >= today { return none }
   Overdue {

@@ -2,7 +2,8 @@ import ./habits { Settlement }
 import ./samples { date }
 
 fn ten_days_late() -> Habits {
-  Habits([Settlement { party_id: 1, due_on: date("2027-01-01"), paid_on: date("2027-01-11") }])
+  paid = Settlement { party_id: 1, due_on: date("2027-01-01"), paid_on: date("2027-01-11") }
+  Habits([paid, paid, paid])
 }
 
 fn due(kind: PartyKind, due_on: Str) -> OpenInvoice {

@@ -49,7 +49,8 @@ spec fn horizon(today: Date) -> Int { today.monday().day_number() + 90 }
 spec fn times_invoiced(invoices: [OpenInvoice], source: Source, known: Habits, today: Date) -> Int {
   invoices.count(open => {
     open.invoice.source() == source
-      and today.day_number() <= open.usual_day(known, today) <= horizon(today)
+      and not open.is_doubtful(known, today)
+      and open.usual_day(known, today) <= horizon(today)
   })
 }
 
@@ -139,7 +140,7 @@ fn Books.expected_flows(self, today: Date) -> List<Flow> {
 fn Books.overdue(self, today: Date) -> List<Overdue> {
   claim @have_overdue(result, today)
   claim every open in @open_invoices {
-    if open.usual_day(@habits, today) < today.day_number() {
+    if open.is_doubtful(@habits, today) {
       any late in result {
         late.invoice_id == open.invoice.invoice_id and late.unpaid == open.unpaid
       }
@@ -181,9 +182,9 @@ pub fn Books.forecast(self, today: Date) -> Forecast {
     are_all_unbilled(result.unbilled, @recurring_bills, @invoiced, today.day_number() - 1)
   }
 
-  // A receipt that's too late for the balances is still shown.
+  // A receipt that's too doubtful for the balances is still shown.
   claim every open in @open_invoices {
-    if succeeds and open.usual_day(@habits, today) < today.day_number() {
+    if succeeds and open.is_doubtful(@habits, today) {
       any late in result.overdue {
         late.invoice_id == open.invoice.invoice_id and late.unpaid == open.unpaid
       }
@@ -314,6 +315,15 @@ pub proof fn little_history_revives_no_debt(
   claim if books.forecast(today) returns seen {
     every flow in seen.expected { flow.source != late.invoice.source() }
   }
+
+  source = late.invoice.source()
+  prove late.is_doubtful(books.habits, today)
+  prove every open in books.open_invoices {
+    if open.invoice.source() == source { open == late }
+  }
+
+  prove times_invoiced(books.open_invoices, source, books.habits, today) == 0
+  prove times_estimated(books.recurring_bills, source, books.invoiced, books.habits, today) == 0
 }
 
 // Once a due date has its invoice, all that can be expected for it is what's unpaid of that.

@@ -17,7 +17,11 @@ pub type Basis = own_history | company_typical
 pub data Habit { days_late: DaysLate, basis: Basis, invoices_paid: Int }
 pub Habit is Json
 
-pub type Habits { pub readonly typical: DaysLate, by_customer: Map<Int, Habit> }
+pub type Habits {
+  pub readonly typical: DaysLate,
+  pub readonly has_little_history: Bool,  // It's of all customers together.
+  by_customer: Map<Int, Habit>,
+}
 
 // An early payment counts as on time, so that no receipt is ever expected before it's due.
 fn Settlement.days_late(self) -> DaysLate {
@@ -72,6 +76,8 @@ pub fn Habits.new(settlements: [Settlement]) -> Habits {
     is_median(result.typical, lateness_of(settlements))
   }
 
+  claim result.has_little_history == (settlements.size < 3)
+
   // Each customer is judged by all of their own invoices and nobody else's, even if they have none.
   claim every customer: Int {
     history = lateness_of(settlements.filter(paid => paid.party_id == customer))
@@ -85,7 +91,7 @@ pub fn Habits.new(settlements: [Settlement]) -> Habits {
     by_customer[party_id] = habit_from(own.map(paid => paid.days_late()), typical)
   }
 
-  Habits { typical, by_customer }
+  Habits { typical, has_little_history: settlements.size < least_history, by_customer }
 }
 
 pub fn Habits.of_customer(self, party_id: Int) -> Habit {
