@@ -42,7 +42,7 @@
 - A bill that has ended can be restarted, by clearing `ends_on` or moving it later. Every date in between is then owed, even over 365 days back.
 - Only a bill gets `invoice_nearby`, so a one-off can still be entered on a bill's date, or moved there. A one-off or an invoice for 0 stops a new bill like any other.
 - A bill for the 31st falls on the last day of a shorter month.
-- A rate is from 1 to 1,000,000, and holds until the next. A path's first rate can't start in the future. There are at most 50 scenarios, of 400 rates each.
+- A rate is from 100 to 1,000,000, and holds until the next. A scenario that was saved with a lower one still works, but can't be sent again with it. A path's first rate can't start in the future. There are at most 50 scenarios, of 400 rates each.
 - A scenario buys and sells dollars at one rate, with no spread, tax or exchange control.
 - After a shortfall, a scenario goes on buying the dollars that it needs, so the gap is always in pesos.
 - A week's forecast is saved at the first full hour of that week at which the server is up and cash has been counted. A week with none saved has no review. A review uses the books as they are now.

@@ -54,7 +54,9 @@ Revoking their token isn't enough, since they may have issued others.
 
 ## Routes
 
-A field with `?` is optional. Amounts have up to two decimals and are under a trillion. Lists other than scenarios and `/unbilled` take `limit` and `after`. A write that's repeated within a day with the same `Idempotency-Key` header is done once, except that each request for a token issues a new one, and each `DELETE /tokens` ends all that there are by then.
+A field with `?` is optional. Lists other than scenarios and `/unbilled` take `limit` and `after`. A write that's repeated within a day with the same `Idempotency-Key` header is done once, except that each request for a token issues a new one, and each `DELETE /tokens` ends all that there are by then.
+
+**Write no point between thousands.** Amounts are under a trillion, and may be numbers or text. One that's written with over two digits after the point gets 400, even if they're zeros, so `400.000` is refused. One with an exponent, such as `1.2345678E7`, only has to come to whole cents. Rates have up to four decimals, and one under 100 gets 400, so `1.500` is refused too. A client that rewrites `400.000` as `400` before it sends it can't be caught.
 
 | Bookkeepers and founders | |
 |-|-|
@@ -154,6 +156,7 @@ These hold for all inputs, whenever an answer is given. They're about the calcul
 - `GET /cash`, `GET /habits` and `GET /unbilled`. They use the forecast's proved calculations, but no proof covers the day or the books that they use them on. The order of `unbilled` is only tested too.
 - That an invoice for a free due date is accepted, that one in the other currency has to say so, and that a refused invoice, bill or name changes nothing.
 - That a move changes no other bill and no field that wasn't sent, that its date has the limits above, and that a refused one saves nothing.
+- That an amount with over two decimals, or a new rate under 100, is refused.
 - That raises are saved, sorted and limited, and that books from before sales and raises give the same answers.
 - That two spellings of a name or an invoice's number are taken as one.
 - That a week's forecast is saved, and which reason and rates a review gives each cause.

@@ -1,5 +1,6 @@
 // In Argentina, 400.000 is how 400,000 is written.
 import keys
+import sql
 import server/scenarios { Reply }
 import ./core/money { Money }
 import ./scene { add, add_party, admin, in_january, invoice, monthly, scenario, with_raises }
@@ -144,5 +145,31 @@ test "a rate of under 100,000 that's written with a point between its thousands 
   in_january(0, () => {
     expect_refused(send_rate("{thousands}.{units.zero_pad(3)}", is_new), "rates[0].rate")
     expect send_rate("{thousands}{units.zero_pad(3)}", is_new).int_at("rates.size") == 1
+  })
+}
+
+test "a scenario that was saved with a rate under 100 is still listed and forecast" {
+  old: Sql = """
+    insert into scenario (name) values ('old');
+    insert into scenario_rate values (1, '2027-01-01', 1.5)
+    """
+  scene.with_saved([old], () => {
+    scene.count_cash("2027-03-01", 100, -10)
+    expect admin().get("/scenarios").json_at("items.0.rates.0.rate") == "1.5000"
+    expect admin().get("/forecast").json_at("scenarios.0.exchanges.0.amount.ars") == "-15.00"
+  })
+}
+
+test "a raise that was saved earlier outlasts a change to its bill" {
+  old: Sql = """
+    insert into party (name, kind) values ('Team', 'payroll');
+    insert into recurring (party_id, title, currency, amount, repeats, first_due_on, raises)
+      values (1, 'wages', 'ars', 600, 'monthly', '2027-03-30',
+        '[\{"starts_on": "2027-04-01", "amount": 700.50}]')
+    """
+  scene.with_saved([old], () => {
+    changed = admin().patch("/recurring/1", `{"amount":1.2345678E7}`)
+    expect changed.json_at("amount") == "12345678.00"
+    expect changed.json_at("raises") == `[{"starts_on":"2027-04-01","amount":700.50}]`
   })
 }

@@ -13,7 +13,7 @@ import ./books
 import ./core/calendar { Day, days_after }
 import ./core/ledger { Count }
 import ./core/money { Cash, Money, SignedAmount }
-import ./inputs { Name, Paging }
+import ./inputs { Name, Paging, Sent }
 
 pub fn add_routes(edit router: http.Router<access.User>) {
   router.query("GET /cash", show_cash)
@@ -38,7 +38,7 @@ fn show_cash(keeper: Bookkeeper, edit tx: Tx) -> Cash {
 // ## Counts
 
 // Both are required, so that leaving one out can't erase it. An overdraft is negative.
-data NewCount is Json { ars: SignedAmount, usd: SignedAmount }
+data NewCount is Json { ars: Sent<SignedAmount>, usd: Sent<SignedAmount> }
 
 fn list_counts(keeper: Bookkeeper, paging: Paging) -> Page<Count> {
   db.page<Count>(access.cash_counts(keeper), "day desc", paging.page())
@@ -58,7 +58,13 @@ fn delete_count(keeper: Bookkeeper, edit tx: Tx, day: Day) {
 
 // ## Movements
 
-data NewMovement is Json, Row { day: Day, note: Name, ars: SignedAmount = 0, usd: SignedAmount = 0 }
+data NewMovement is Json, Row {
+  day: Day,
+  note: Name,
+  ars: Sent<SignedAmount> = Sent(0),
+  usd: Sent<SignedAmount> = Sent(0),
+}
+
 data SavedMovement is Json, Row { id: Id<Movements>, day: Date, note: Text, ars: Money, usd: Money }
 
 fn list_movements(keeper: Bookkeeper, paging: Paging) -> Page<SavedMovement> {
@@ -67,7 +73,10 @@ fn list_movements(keeper: Bookkeeper, paging: Paging) -> Page<SavedMovement> {
 
 fn add_movement(keeper: Bookkeeper, edit tx: Tx, new: NewMovement) -> Created<SavedMovement> {
   inputs.check_has_come("day", new.day)
-  error.check(new.ars != 0 or new.usd != 0, "a movement needs an amount in ars, usd or both")
+  error.check(
+    new.ars.value != 0 or new.usd.value != 0,
+    "a movement needs an amount in ars, usd or both",
+  )
   Created(row.required(tx.execute_one<SavedMovement>("""
     insert into {access.movements(keeper)} (day, note, ars, usd)
     values ({new.day}, {new.note}, {new.ars}, {new.usd}) returning *

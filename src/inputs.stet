@@ -1,5 +1,7 @@
 // The inputs that several routes take.
 import error
+import format { Levels, Reader }
+import json { Json }
 import time { Date }
 import unicode
 import server/owned
@@ -17,6 +19,39 @@ pub fn is_among(name: Str, others: [Text]) -> Bool {
 
 // This is what a unique key answers to a correction that makes an exact copy.
 pub fn already_exists() -> error.Error { error.conflict("it already exists") }
+
+// An amount in a request. A Decimal's own reader takes 400.000 for 400, but here that's how 400,000
+// is written. So this one also looks at the digits, and is otherwise the same as T's.
+pub type Sent<T> = distinct T
+
+pub Sent<T> is format.AsWritten
+
+pub Sent<T: Json + Owned> is Json {
+  fn put_to(self, edit out: json.Out, depth: Levels) { @value.put_to(edit out, depth) }
+
+  fn get_from<I: Reader of json.In>(edit input: I, depth: Levels) -> Sent<T>? {
+    written = try input.own(here => {
+      var ahead = copy here
+      json.get<json.RawJson>(edit ahead)
+    })
+
+    amount = try T.get_from(edit input, depth)
+    if has_over_two_decimals(written.text()) {
+      input.is_unlike("must have at most 2 digits after the point")
+      return none
+    }
+
+    Sent(amount)
+  }
+}
+
+// It takes a number's JSON, which may be in quotes. Clients write 12,345,678 as 1.2345678E7, so the
+// digits before an exponent don't count.
+fn has_over_two_decimals(written: Str) -> Bool {
+  number = json.unquote(written) else written
+  (_, after_point) = number.cut('.')
+  after_point is some(rest) and rest.size > 2 and rest.bytes.all(byte => byte.is_digit())
+}
 
 // A list's `after` and `limit`, from the query string.
 pub type Paging = owned.Wanted<200>

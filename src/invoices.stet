@@ -11,7 +11,7 @@ import ./access { Bookkeeper, Invoices }
 import ./core/calendar { Day }
 import ./core/money { Amount, Currency, Money, PositiveAmount }
 import ./core/schedules { max_days_off }
-import ./inputs { Name, Paging, invalid }
+import ./inputs { Name, Paging, Sent, invalid }
 import ./parties
 import ./payments { NewPayment }
 import ./recurring
@@ -62,7 +62,7 @@ data NewInvoice is Json {
   party_id: Int,
   number: Name,
   currency: Currency,
-  amount: Amount,
+  amount: Sent<Amount>,
   due_on: Day,
   paid_on: Day? = none,  // It was paid in full on this day.
   recurring_id: Int? = none,  // It's the real invoice for this recurring bill.
@@ -163,7 +163,8 @@ fn add_invoice(keeper: Bookkeeper, edit tx: Tx, new: NewInvoice) -> Created<Invo
     """)
     else fail number_taken()
   if new.paid_on is some(paid_on) {
-    amount = error.check_field("amount", PositiveAmount.of(new.amount), "can't be 0 if it's paid")
+    whole = PositiveAmount.of(new.amount.value)
+    amount = Sent(error.check_field("amount", whole, "can't be 0 if it's paid"))
     _ = payments.add_payment(keeper, edit tx, id, NewPayment { amount, paid_on })
   }
 
@@ -178,7 +179,7 @@ fn add_invoice(keeper: Bookkeeper, edit tx: Tx, new: NewInvoice) -> Created<Invo
   Created(invoice)
 }
 
-data Correction is Json, Row { number: Name, amount: Amount, due_on: Day }
+data Correction is Json, Row { number: Name, amount: Sent<Amount>, due_on: Day }
 data Correctable is Row { id: Int, fields: Correction }
 
 fn correct_invoice(

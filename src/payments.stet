@@ -10,7 +10,7 @@ import server/verbs { Verbs }
 import ./access { Bookkeeper }
 import ./core/calendar { Day }
 import ./core/money { Money, PositiveAmount }
-import ./inputs { Paging }
+import ./inputs { Paging, Sent }
 
 pub fn add_routes(edit router: http.Router<access.User>) {
   router.query("GET /invoices/:id/payments", list_payments)
@@ -18,7 +18,7 @@ pub fn add_routes(edit router: http.Router<access.User>) {
   router.change("DELETE /payments/:id", delete_payment)
 }
 
-pub data NewPayment is Json { amount: PositiveAmount, paid_on: Day }
+pub data NewPayment is Json { amount: Sent<PositiveAmount>, paid_on: Day }
 pub data Payment is Json, Row { id: Int, invoice_id: Int, amount: Money, paid_on: Date }
 
 fn check_invoice_exists(keeper: Bookkeeper, edit tx: Tx, id: Int) {

@@ -8,7 +8,8 @@ import server/row
 import server/row_ids { Id }
 import server/verbs { Verbs }
 import ./access { Founder, Scenarios }
-import ./core/rates { RatePoint }
+import ./core/calendar { Day }
+import ./core/rates { NewRate, RatePoint }
 import ./inputs { Name, invalid }
 
 pub fn add_routes(edit router: http.Router<access.User>) {
@@ -21,7 +22,8 @@ pub fn add_routes(edit router: http.Router<access.User>) {
 // Every forecast works through all of them.
 const max_scenarios = 50
 
-type RatePath = List<RatePoint> where it.size <= 400
+data NewPoint { starts_on: Day, rate: NewRate }
+type RatePath = List<NewPoint> where it.size <= 400
 
 data NewScenario is Json { name: Name, rates: RatePath }
 pub data Scenario is Json { id: Id<Scenarios>, name: Text, rates: List<RatePoint> }
@@ -52,10 +54,11 @@ fn save_rates(founder: Founder, edit tx: Tx, id: Id<Scenarios>, new: NewScenario
     fail invalid("rates", "has two that start on the same day")
   }
 
+  points = new.rates.map(point => RatePoint { starts_on: point.starts_on, rate: point.rate })
   saved = access.scenario_rates(founder)
   tx.execute("delete from {saved} where scenario_id = {id}")
-  _ = tx.insert_all(saved, new.rates.map(point => RateRow { scenario_id: id, point }))
-  Scenario { id, name: new.name, rates: new.rates.sorted_by(point => point.starts_on) }
+  _ = tx.insert_all(saved, points.map(point => RateRow { scenario_id: id, point }))
+  Scenario { id, name: new.name, rates: points.sorted_by(point => point.starts_on) }
 }
 
 fn add_scenario(founder: Founder, edit tx: Tx, new: NewScenario) -> Created<Scenario> {

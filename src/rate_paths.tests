@@ -27,7 +27,8 @@ test "each scenario has its own purchases and its own shortfall" {
     expect admin().delete("/scenarios/{steady}").status() == 204
     expect admin().get("/forecast").text_at("scenarios.0.shortfall.day") == "2027-04-05"
     expect admin().get("/scenarios").int_at("items.0.rates.size") == 1
-    expect admin().put("/scenarios/{steady}", scenario("gone", [("2027-03-01", 1)])).status() == 404
+    expect admin().put("/scenarios/{steady}", scenario("gone", [("2027-03-01", 100)])).status()
+      == 404
   })
 }
 

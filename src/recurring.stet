@@ -14,7 +14,7 @@ import ./core/calendar { Day, days_after }
 import ./core/money { Currency, Money, PositiveAmount }
 import ./core/raises { Raise }
 import ./core/schedules { DatedInvoice, Period, Schedule }
-import ./inputs { Name, Paging, invalid }
+import ./inputs { Name, Paging, Sent, invalid }
 import ./parties
 
 pub fn add_routes(edit router: http.Router<access.User>) {
@@ -44,13 +44,15 @@ fn list_bills(keeper: Bookkeeper, paging: Paging) -> Page<Bill> {
   db.page<Bill>(access.recurring_bills(keeper), "id", paging.page())
 }
 
-type Raises = List<Raise> where it.size <= 100
+// It's saved as the JSON of a Raise.
+data SentRaise is Json { starts_on: Day, amount: Sent<PositiveAmount> }
+type Raises = List<SentRaise> where it.size <= 100
 
 data NewBill is Json {
   party_id: Int,
   title: Name,
   currency: Currency,
-  amount: PositiveAmount,
+  amount: Sent<PositiveAmount>,
   raises: Raises = [],
   repeats: Period,
   first_due_on: Day,
@@ -147,7 +149,7 @@ fn check_no_date_dropped(bill: Bill, before: Schedule, own: [DatedInvoice]) {
 
 data Changes is Json {
   title: Name,
-  amount: PositiveAmount,
+  amount: Sent<PositiveAmount>,
   raises: json.AsText<Raises>,
   first_due_on: Day,
   ends_on: Day?,

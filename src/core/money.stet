@@ -9,7 +9,8 @@ pub Currency is Row
 
 pub type Money = Decimal(2)
 
-// What may be entered. It has at most 15 digits, which any client's JSON keeps exactly.
+// What may be entered. It has at most 15 digits, which any client's JSON keeps exactly. A request
+// reads one as an `inputs.Sent`.
 pub type SignedAmount = Money where -1_000_000_000_000 < it < 1_000_000_000_000
 pub type Amount = Money where 0 <= it < 1_000_000_000_000
 pub type PositiveAmount = Amount where it > 0

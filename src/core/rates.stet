@@ -7,8 +7,11 @@ import ./money { Cash, too_large }
 
 pub type PesosPerDollar = Decimal(4)
 
-// A rate under 1 would be one that's been entered upside down.
+// A saved rate may be lower than a new one can be.
 pub type Rate = PesosPerDollar where 1 <= it <= 1_000_000
+
+// One under 100 has lost its thousands, as 1.500 has, or is upside down.
+pub type NewRate = PesosPerDollar where 100 <= it <= 1_000_000
 
 // A rate holds from its day until the next point's. The first also holds before its day, since a
 // forecast that's made at midnight can see a path that was saved just after.
