@@ -176,3 +176,46 @@ test "an invoice is called unpaid just if some of it is, however long ago it was
     expect reasons(admin().get("/forecast/review")) == wanted
   })
 }
+
+// ## Part payments
+
+// It's Friday 2027-01-08, and cash was counted on the Monday of the week before.
+fn in_a_counted_week(steps: fn()) {
+  with_server(() => {
+    scenarios.move_clock(24h * -52)
+    count_cash("2026-12-28", 0, 0)
+    steps()
+  })
+}
+
+// Returns the only cause for an invoice of 1,000, of which 100 is paid before the forecast is
+// saved, and `more` on the next day.
+fn cause_after_part(kind: PartyKind, due_on: Str, paid_on: Str, more: Money) -> Text {
+  var told = ""
+  in_a_counted_week(() => {
+    id = add(admin(), "/invoices", invoice(add_party("A", kind), "1", :ars, 1000, due_on).finish())
+    expect pay(id, 100, paid_on).status() == 201
+    expect admin().post("/forecast/snapshot", "").status() == 204
+    scenarios.move_clock(24h * 3)
+    if more > 0 { expect pay(id, more, "2027-01-09").status() == 201 }
+
+    found = admin().get("/forecast/review")
+    expect found.int_at("causes.size") == 1
+    amounts = ["forecast", "actual", "difference"].map(side => found.json_at("causes.0.{side}.ars"))
+    told = "{found.text_at("causes.0.reason")} {amounts.join(" ")}"
+  })
+
+  told
+}
+
+test "a part that was paid before the forecast was saved doesn't spoil the reason for the rest" {
+  cases: List<(PartyKind, Text, Money, Text)> = [
+    (:customer, "2026-12-09", 900, "overdue_collected 100.00 1000.00 900.00"),
+    (:customer, "2027-01-18", 900, "earlier_than_forecast 100.00 1000.00 900.00"),
+    (:customer, "2027-01-10", 0, "not_received 1000.00 100.00 -900.00"),
+    (:supplier, "2027-01-10", 0, "not_paid -1000.00 -100.00 900.00"),
+    (:customer, "2027-01-10", 400, "different_amount 1000.00 500.00 -500.00"),
+  ]
+  (kind, due_on, more, wanted) = each(cases)
+  expect cause_after_part(kind, due_on, each("2027-01-04", "2027-01-08"), more) == wanted
+}
