@@ -3,7 +3,7 @@ import keys
 import server/scenarios { Reply, wait }
 import ./core/calendar { days_after }
 import ./core/flows { PartyKind }
-import ./core/money { Money }
+import ./core/money { Currency, Money }
 import ./core/samples { date }
 import ./scene { add, add_party, admin, count_cash, invoice, monthly, pay, skip_days, with_server }
 
@@ -218,4 +218,83 @@ test "a part that was paid before the forecast was saved doesn't spoil the reaso
   ]
   (kind, due_on, more, wanted) = each(cases)
   expect cause_after_part(kind, due_on, each("2027-01-04", "2027-01-08"), more) == wanted
+}
+
+type Workday = Int where 0 <= it <= 4
+type Parts = List<Workday> where 1 <= it.size <= 2
+
+table Due            | days_ahead: Int {
+  long_ago           | -30
+  this_week          | 1
+  later              | 10
+  after_the_forecast | 120
+}
+
+// What's entered after the forecast is saved, with the day that a payment is dated.
+table Dated   | day: Str {
+  week_before | "2027-01-03"
+  saved_on    | "2027-01-08"
+  sunday      | "2027-01-10"
+  week_after  | "2027-01-11"
+}
+
+type Sequel = pay_some(Dated) | pay_rest(Dated) | write_off | add_charge
+type Sequels = List<Sequel> where it.size <= 3
+data Story { kind: PartyKind, currency: Currency, due: Due, is_for_bill: Bool, parts: Parts }
+
+// Enters an invoice for 1,000 with a party of its own, and pays 100 for each part.
+fn Story.begin(self, name: Str, monday: Str) -> Int {
+  (party, due_on) = (add_party(name, @kind), "{days_after(date("2027-01-08"), @due.days_ahead)}")
+  var body = invoice(party, "1", @currency, 1000, due_on)
+  if @is_for_bill {
+    bill = add(admin(), "/recurring", monthly(party, @currency, 900, due_on, ends_on: due_on))
+    body = body.put("recurring_id", bill)
+  }
+
+  id = add(admin(), "/invoices", body.finish())
+  for day in @parts {
+    expect pay(id, 100, "{days_after(date(monday), day)}").status() == 201
+  }
+
+  id
+}
+
+// A payment is refused if nothing is left to pay.
+fn Sequel.enter(self, id: Int) {
+  before = admin().get("/invoices/{id}")
+  (amount, paid) =
+    (json.decode<Money>(before.json_at("amount")), json.decode<Money>(before.json_at("paid")))
+  _ = match self {
+    :pay_some(dated) => pay(id, 100, dated.day)
+    :pay_rest(dated) => pay(id, amount - paid, dated.day)
+    :write_off => admin().patch("/invoices/{id}", json.object().put("amount", paid).finish())
+    :add_charge =>
+      admin().patch("/invoices/{id}", json.object().put("amount", amount + 50).finish())
+  }
+}
+
+fn reasons_for(party: Str, review: Reply) -> List<Text> {
+  own = json.parse(review.body)
+    .at("causes")
+    .items()
+    .filter(cause => cause.at("label").text().starts_with(party))
+  own.map(cause => "{cause.at("reason").text()} {cause.at("difference").json()}")
+}
+
+test "an invoice gets the same reason whether its first parts came that week or the week before" (
+  story: Story,
+  sequels: Sequels,
+) {
+  set_time_limit(120s)
+  in_a_counted_week(() => {
+    twins = [story.begin("This", "2027-01-04"), story.begin("Last", "2026-12-28")]
+    expect admin().post("/forecast/snapshot", "").status() == 204
+    scenarios.move_clock(24h * 3)
+    for sequel in sequels {
+      for id in twins { sequel.enter(id) }
+    }
+
+    found = admin().get("/forecast/review")
+    expect reasons_for("This", found) == reasons_for("Last", found)
+  })
 }
