@@ -1,5 +1,8 @@
 # Notes
 
+## Open questions
+- Does a part payment count as paid before a forecast was saved if it's dated earlier, but entered afterward? We take it that it doesn't, since the forecast still expected that money. So if 1,000 was expected and only that 100 comes, the reason is `different_amount`.
+
 ## Rules that must always hold
 1. Each week opens with exactly what the last one closed with, in pesos and in dollars.
 2. A recurring bill is counted once: as an estimate until its real invoice is entered, and then as that invoice. Nothing that we owe drops out because it's late.
@@ -50,6 +53,7 @@
 - In a review, a bill or an invoice that was waived or deleted after the forecast is `not_paid` or `not_received`, like one that's still to come.
 - In a review, a due date that was moved after the forecast is two sources. The old date is `not_paid` or `not_received`, and money for the new one is `not_in_forecast`.
 - In a review, "unbilled or overdue" means when the forecast was saved. An overdue invoice that was expected in a later week, and came sooner, is `earlier_than_forecast`.
+- In a review, an invoice that was partly paid that week before the forecast was saved gets the reason that it would if that part had been paid the week before. So if the rest is written off, it's `settled_before_the_week`. The cause's amounts still include that part. This doesn't hold for a payment that was later deleted, or for a forecast that was saved before this rule.
 - A review's rates are the mean price of the dollars bought and sold in that week. Only `exchange_differed` has them.
 - A forecast that's made as midnight passes treats the next day's payments as not yet made, and a path that starts then as already at its first rate.
 - The books have no limit, so no entry is refused for making them too large to forecast.

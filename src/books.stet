@@ -13,19 +13,23 @@ import ./core/money { Money }
 
 data PaymentRow is Row { invoice: InvoiceRef, paid_on: Date, amount: Money }
 
-fn recorded_since(keeper: Bookkeeper, edit tx: Tx, since: Date) -> List<Flow> {
+fn payments_where(keeper: Bookkeeper, edit tx: Tx, condition: sql.Fragment<PaymentRow>) -> List<Flow> {
   payments = tx.all<PaymentRow>("""
     select payment.invoice_id, party.name, party.kind, invoice.number, invoice.currency,
       invoice.recurring_id, invoice.replaces, payment.paid_on, payment.amount
     from {access.payments(keeper)}
     join {access.invoices(keeper)} on invoice.id = payment.invoice_id
     join {access.parties(keeper)} on party.id = invoice.party_id
-    where payment.paid_on >= {since} order by payment.id
+    where {condition} order by payment.id
     """)
+  payments.map(payment => payment.invoice.flow(payment.paid_on, payment.amount))
+}
+
+fn recorded_since(keeper: Bookkeeper, edit tx: Tx, since: Date) -> List<Flow> {
+  payments = payments_where(keeper, edit tx, "payment.paid_on >= {since}")
   movements =
     tx.all<Movement>("select * from {access.movements(keeper)} where day >= {since} order by id")
-  payments.map(payment => payment.invoice.flow(payment.paid_on, payment.amount))
-    + movements.map(movement => movement.flow())
+  payments + movements.map(movement => movement.flow())
 }
 
 // Returns enough of the ledger to know the cash on `first` and any later day, or none if the cash
@@ -92,6 +96,25 @@ pub fn read(keeper: Bookkeeper, edit tx: Tx, today: Date) -> Books? {
     recurring_bills: recurring_bills(keeper, edit tx),
     invoiced: invoiced(keeper, edit tx),
   }
+}
+
+// ## For reviews
+
+// Returns the ids of this week's payments of the invoices that are still open.
+pub fn part_payment_ids(keeper: Bookkeeper, edit tx: Tx, today: Date) -> List<Int> {
+  tx.all<Int>("""
+    select payment.id from {access.payments(keeper)}
+    join {access.invoices(keeper)} on invoice.id = payment.invoice_id
+    where payment.paid_on between {today.monday()} and {today} and invoice.amount > (
+      select sum(payment.amount) from {access.payments(keeper)}
+      where payment.invoice_id = invoice.id and payment.paid_on <= {today})
+    order by payment.id
+    """)
+}
+
+// It leaves out any that have been deleted.
+pub fn payments_with(keeper: Bookkeeper, edit tx: Tx, ids: [Int]) -> List<Flow> {
+  payments_where(keeper, edit tx, "payment.id = any({ids})")
 }
 
 // Returns the invoices that were paid in full before `day`.

@@ -34,6 +34,7 @@ data Snapshot {
   flows: List<Flow>,
   overdue: List<Source>,  // It has the unbilled dates of sales too.
   scenarios: List<SavedScenario>,
+  part_payment_ids: List<Int> = [],  // These are among `flows`, and left their invoices open.
 }
 
 Snapshot is Json { is_saved = true }
@@ -50,6 +51,7 @@ fn save_snapshot(founder: Founder, edit tx: Tx) {
     scenarios: report.scenarios.map(seen => {
       SavedScenario { id: seen.id, name: seen.name, exchanges: seen.outlook.value.exchanges }
     }),
+    part_payment_ids: books.part_payment_ids(founder.as_bookkeeper(), edit tx, base.today),
   }
 
   tx.execute("""
@@ -105,7 +107,8 @@ fn show_review(founder: Founder, edit tx: Tx, wanted: Wanted) -> WeekReview {
   found = review.compare(
     saved.value.prediction(wanted.scenario_id),
     records.actuals(monday, sunday),
-    books.settled_before(keeper, edit tx, monday),
+    books.payments_with(keeper, edit tx, saved.value.part_payment_ids),
+    books.settled_before(keeper, edit tx, days_after(sunday, 1)),
   )
   WeekReview {
     saved_on: saved.value.saved_on,

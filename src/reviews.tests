@@ -220,6 +220,31 @@ test "a part that was paid before the forecast was saved doesn't spoil the reaso
   expect cause_after_part(kind, due_on, each("2027-01-04", "2027-01-08"), more) == wanted
 }
 
+test "only a part that the forecast knew of, and that's still in the books, is set aside" {
+  in_a_counted_week(() => {
+    var ids = List<Int>()
+    for name in ["Whole", "Deleted", "Afterward"] {
+      body = invoice(add_party(name, :customer), "1", :ars, 1000, "2027-01-10")
+      ids.push(add(admin(), "/invoices", body.finish()))
+    }
+
+    expect pay(ids[0], 1000, "2027-01-04").status() == 201
+    mistake = pay(ids[1], 100, "2027-01-04").int_at("id")
+    expect admin().post("/forecast/snapshot", "").status() == 204
+    expect admin().patch("/invoices/{ids[0]}", `{"amount":1200}`).status() == 200
+    expect pay(ids[0], 200, "2027-01-08").status() == 201
+    expect admin().delete("/payments/{mistake}").status() == 204
+    expect pay(ids[2], 100, "2027-01-04").status() == 201
+
+    scenarios.move_clock(24h * 3)
+    expect causes(admin().get("/forecast/review")) == [
+      "Whole different_amount 200.00",
+      "Deleted not_received -1000.00",
+      "Afterward different_amount -900.00",
+    ]
+  })
+}
+
 type Workday = Int where 0 <= it <= 4
 type Parts = List<Workday> where 1 <= it.size <= 2
 

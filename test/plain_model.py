@@ -228,6 +228,10 @@ class Books:
         return {
             "today": today, "cash": on_hand, "weeks": weeks, "recorded": recorded, "expected": expected,
             "overdue": overdue, "unbilled": self.unbilled(today - timedelta(1)),
+            "part_payments": [
+                (invoice["id"], payment) for invoice in self.open_invoices() for payment in self.payments[invoice["id"]]
+                if monday <= payment["paid_on"] <= today
+            ],
         }
 
 
@@ -281,11 +285,24 @@ def review(books, saved, exchanges):
     later = {key_of(flow["source"]) for flow in predicted if flow["day"] >= end}
     overdue = {key_of(source_of(books.invoices[late["invoice_id"]])) for late in saved["overdue"]}
     overdue |= {("recurring", item["recurring_id"], item["due_on"]) for item in saved["unbilled"]}
-    settled = {key_of(source_of(invoice)) for invoice, paid_on in books.settlements() if paid_on < monday}
+
+    # For the reasons, a part that was paid before the forecast was saved counts as the week before's.
+    parts = [(books.invoices[id], payment) for id, payment in saved["part_payments"]]
+    settled = {
+        key_of(source_of(invoice)) for invoice, _ in books.settlements()
+        if all(payment["paid_on"] < monday or any(payment is part for _, part in parts) for payment in books.payments[invoice["id"]])
+    }
+    part_flows = defaultdict(list)
+    for invoice, part in parts:
+        part_flows[key_of(source_of(invoice))].append(books.flow(invoice, source_of(invoice), part["paid_on"], part["amount"]))
 
     def reason_for(key, planned, moved):
         if key[0] in ["exchange", "cash_count"]:
             return f"{key[0]}_differed"
+        planned, moved = list(planned), list(moved)
+        for flow in part_flows[key]:
+            planned.remove(flow)
+            moved.remove(flow)
         if planned and moved:
             return "different_amount"
         if moved:

@@ -136,7 +136,8 @@ fn add_side(edit tallies: Map<Source, Tally>, side: Side, flows: [Flow], monday:
 data Hints {
   expected_later: Set<Source>,
   overdue: Set<Source>,
-  settled_before: Set<Source>,
+  paid_in_part: Map<Source, Cash>,
+  settled: Set<Source>,
   forecast_rate: PesosPerDollar?,
   actual_rate: PesosPerDollar?,
 }
@@ -144,14 +145,27 @@ data Hints {
 fn reason_for(source: Source, tally: Tally, hints: Hints) -> Reason {
   if source == :exchange { return :exchange_differed }
   if source == :cash_count { return :cash_count_differed }
-  if tally.forecast == Cash {} {
+
+  // A part that was paid before the forecast was saved is on both sides, so the rest decides.
+  part = hints.paid_in_part.get(source) else Cash {}
+  if tally.forecast == part {
     if hints.expected_later.has(source) { return :earlier_than_forecast }
     return if hints.overdue.has(source) { :overdue_collected } else { :not_in_forecast }
   }
 
-  if tally.actual != Cash {} { return :different_amount }
-  if hints.settled_before.has(source) { return :settled_before_the_week }
+  if tally.actual != part { return :different_amount }
+  if hints.settled.has(source) { return :settled_before_the_week }
   if tally.category == :receipts { :not_received } else { :not_paid }
+}
+
+fn totals_by_source(flows: [Flow]) -> Map<Source, Cash> {
+  var totals = Map<Source, Cash>()
+  for flow in flows {
+    edit total = totals.get_or_insert(flow.source, Cash {})
+    total = total.plus(flow.amount)
+  }
+
+  totals
 }
 
 // The mean price of the dollars that were bought or sold in a week, if any were.
@@ -226,8 +240,14 @@ spec fn Prediction.missed(self, source: Source, happened: [Flow]) -> Bool {
     or net_for(source, @flows, @monday, :usd) != net_for(source, happened, @monday, :usd)
 }
 
-// `settled_before` has the invoices that turn out to have been paid before the week began.
-pub fn compare(predicted: Prediction, happened: Actuals, settled_before: Set<Source>) -> Review {
+// `part_payments` are the week's payments of invoices that were still open when the forecast was
+// saved, and were entered by then. `settled` has the invoices that were paid by the week's end.
+pub fn compare(
+  predicted: Prediction,
+  happened: Actuals,
+  part_payments: [Flow],
+  settled: Set<Source>,
+) -> Review {
   claim if succeeds { result.adds_up(:ars) and result.adds_up(:usd) }
 
   // The miss is between the week that was forecast and the one that happened.
@@ -269,7 +289,8 @@ pub fn compare(predicted: Prediction, happened: Actuals, settled_before: Set<Sou
   hints = Hints {
     expected_later: Set.of(later),
     overdue: predicted.overdue,
-    settled_before,
+    paid_in_part: totals_by_source(part_payments),
+    settled,
     forecast_rate: mean_rate(predicted.flows, monday),
     actual_rate: mean_rate(happened.flows, monday),
   }

@@ -16,9 +16,8 @@ fn reviewed(forecast: [Flow], actual: [Flow]) -> Review {
     overdue: Set.of([invoice(5)]),
   }
 
-  compare(predicted, Actuals { opening: Cash {}, flows: actual, closing: Cash {} }, Set.of([
-    invoice(7),
-  ]))
+  happened = Actuals { opening: Cash {}, flows: actual, closing: Cash {} }
+  compare(predicted, happened, part_payments: [], settled: Set.of([invoice(7)]))
 }
 
 test "each difference has its reason, and what only moved within the week has none" {
