@@ -1,6 +1,6 @@
 #!/usr/bin/env python3
-"""Loads books of the size that README.md gives, with the longest names, and has the built server
-forecast, save, publish and review them. FLOWS sets another size."""
+"""Loads books of the size that README.md gives, with the longest names and the most scenarios, and
+has the built server forecast, save, publish and review them. FLOWS sets another size."""
 import http.client
 import json
 import os
@@ -11,9 +11,9 @@ import time
 from datetime import date, timedelta
 
 TOKEN = "a token that is only for this test"
-FLOWS = int(os.environ.get("FLOWS", "50050"))
+FLOWS = int(os.environ.get("FLOWS", "52000"))
 BILLS = FLOWS // 65  # A weekly bill that was first due 364 days ago has 65 dates in a forecast.
-LETTER = "ñ"
+LETTER = "\U0001d400"  # No letter takes more than these four bytes.
 
 
 def call(method, path, body=None):
@@ -41,7 +41,7 @@ def name(number):
 
 def start_books(kind):
     run_sql(f"""
-        delete from snapshot; delete from recurring; delete from party;
+        delete from snapshot; delete from payment; delete from invoice; delete from recurring; delete from party;
         insert into party (name, kind) select {name("n")}, '{kind}' from generate_series(1, {BILLS}) n;
     """)
 
@@ -49,35 +49,53 @@ def start_books(kind):
 def add_weekly_bills(today):
     run_sql(f"""
         insert into recurring (party_id, title, currency, amount, repeats, first_due_on)
-        select id, name, 'ars', 1, 'weekly', date '{today}' - 364 from party;
+        select id, name, 'usd', 1, 'weekly', date '{today}' - 364 from party;
+    """)
+
+
+def add_invoices(each, due_on):
+    """Each party gets so many."""
+    run_sql(f"""
+        insert into invoice (party_id, number, currency, amount, due_on)
+        select id, {name("n")}, 'usd', 2, '{due_on}' from party, generate_series(1, {each}) n;
         analyze;
     """)
 
 
+def pay(amount, paid_on, limit="all"):
+    run_sql(f"insert into payment (invoice_id, amount, paid_on) select id, {amount}, '{paid_on}' from invoice limit {limit};")
+
+
 def review_a_week_on(today):
-    """The built server's clock can't be moved on, so this moves today's part of the snapshot back."""
+    """The built server's clock can't be moved on, so this moves today's flows back."""
     earlier = today - timedelta(7)
     run_sql(f"""
         update snapshot set monday = monday - 7, forecast = replace(replace(forecast::text,
           '"day": "{today}"', '"day": "{earlier}"'), '"saved_on": "{today}"', '"saved_on": "{earlier}"')::jsonb;
+        update payment set paid_on = paid_on - 7;
     """)
     return call("GET", f"/forecast/review?week={earlier}&scenario_id=1")
 
 
 def check_routes(today, flows, causes):
+    run_sql("analyze;")
     shown = call("GET", "/forecast")
     assert sum(len(shown[rows]) for rows in ["recorded", "expected", "unbilled"]) == flows
     assert call("GET", "/unbilled")["items"] == shown["unbilled"]
     summary = call("POST", "/summaries", {"scenario_id": 1})
     assert summary["figures"]["shortfall"] == shown["scenarios"][0]["shortfall"]
     call("POST", "/forecast/snapshot")
-    assert len(review_a_week_on(today)["causes"]) == causes
+    found = review_a_week_on(today)["causes"]
+    assert sum(cause["reason"] != "exchange_differed" for cause in found) == causes
 
 
 def main():
     call("PUT", "/cash/counts/2000-01-01", {"ars": 0, "usd": 0})
     today = date.fromisoformat(call("GET", "/forecast")["today"])
-    call("POST", "/scenarios", {"name": "steady", "rates": [{"starts_on": str(today), "rate": 1500}]})
+    run_sql(f"""
+        insert into scenario (name) select {name("n")} from generate_series(1, 50) n;
+        insert into scenario_rate select id, date '{today}' + n, 1500 + n from scenario, generate_series(0, 399) n;
+    """)
 
     print("bills that are a year behind")
     start_books("supplier")
@@ -88,6 +106,19 @@ def main():
     start_books("customer")
     add_weekly_bills(today)
     check_routes(today, flows=BILLS * 65, causes=BILLS)
+    assert len(call("GET", f"/unbilled?through={today + timedelta(365)}")["items"]) == BILLS * 105
+
+    print("invoices that are both overdue and expected")
+    start_books("customer")
+    add_invoices(65, due_on=today - timedelta(100))
+    pay(2, paid_on=today, limit=3)
+    check_routes(today, flows=BILLS * 65, causes=BILLS * 65 - 3)
+
+    print("invoices that were partly paid this week")
+    start_books("supplier")
+    add_invoices(33, due_on=today)
+    pay(1, paid_on=today)
+    check_routes(today, flows=BILLS * 66, causes=BILLS * 33)
 
 
 if not shutil.which("psql"):
