@@ -172,9 +172,9 @@ The database checks at each write that an invoice isn't overpaid, that a due dat
 
 ### Size
 
-Books with 54,000 invoices, 6,400 recurring bills and 50 scenarios are forecast or reviewed in about a second, in about 100 MB. The limit is the number of flows, and each due date with no invoice is one. 416,000 work, which is 6,400 weekly bills that are each a year behind. At 650,000, the forecast runs past a request's memory limit and gets 507.
+**Books of 52,000 flows work** on the forecast, saving it, a summary, the review and `GET /unbilled`, with names and titles of 200 letters and all 50 scenarios. Each due date with no invoice, up to the forecast's end, is a flow. So is each open invoice, and each payment or movement since the last count before the week. 800 weekly bills or sales that are each a year behind make 52,000, and 54,000 paid invoices on top of those are fine.
 
-Sales count toward that limit as bills do. With 100 raises on each of 6,400 bills and sales, a forecast still takes under a second. `GET /unbilled` lists 330,000 dates in about a quarter of a second.
+At that size a request takes up to five seconds, and the server about 600 MB for one at a time. Larger books often work, but those routes stop at 5 s of CPU time or 1 GiB, with 500 or 507. test/stated_size.py runs that size with bills and with sales, and slow/stated_size.sh with invoices and payments.
 
 A new bill is checked against 54,000 invoices of its party, or a new name against 54,000 of its kind, in under 50 ms. A bill with 3,800 invoices of its own is moved among those 54,000 in under 0.2 s. Names of 200 accented letters take longer, and over about 20,000 of those run past the CPU limit.
 

@@ -7,10 +7,11 @@ import ./access { Bookkeeper }
 import ./books
 import ./core/calendar { Day, days_after }
 import ./core/unbilled { Unbilled }
+import ./forecasts
 import ./inputs { invalid }
 
 pub fn add_routes(edit router: http.Router<access.User>) {
-  router.query("GET /unbilled", list_unbilled)
+  router.with(forecasts.limits, group => group.query("GET /unbilled", list_unbilled))
 }
 
 // `through` is the last day to list, which by default is yesterday.

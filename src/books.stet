@@ -13,7 +13,11 @@ import ./core/money { Money }
 
 data PaymentRow is Row { invoice: InvoiceRef, paid_on: Date, amount: Money }
 
-fn payments_where(keeper: Bookkeeper, edit tx: Tx, condition: sql.Fragment<PaymentRow>) -> List<Flow> {
+fn payments_where(
+  keeper: Bookkeeper,
+  edit tx: Tx,
+  condition: sql.Fragment<PaymentRow>,
+) -> List<Flow> {
   payments = tx.all<PaymentRow>("""
     select payment.invoice_id, party.name, party.kind, invoice.number, invoice.currency,
       invoice.recurring_id, invoice.replaces, payment.paid_on, payment.amount

@@ -12,9 +12,9 @@ import ./core/outlook { Outlook, Shortfall }
 import ./inputs
 import ./rate_paths { Scenario }
 
-// For each route that makes a forecast. Planning the most scenarios and rates that are allowed
-// takes about 250 ms, which is all that a request gets by default.
-pub const limits = http.Options { cpu: 1s }
+// For each route that holds all the flows at once. At the size that README.md gives, with the
+// longest names, these leave room for half as many flows again.
+pub const limits = http.Options { cpu: 5s, memory: 1 << 30 }
 
 pub fn add_routes(edit router: http.Router<access.User>) {
   router.with(limits, group => group.query("GET /forecast", current))

@@ -19,8 +19,11 @@ import ./forecasts
 import ./inputs { invalid }
 
 pub fn add_routes(edit router: http.Router<access.User>) {
-  router.with(forecasts.limits, group => group.change("POST /forecast/snapshot", save_snapshot))
-  router.query("GET /forecast/review", show_review)
+  router.with(forecasts.limits, group => {
+    group.change("POST /forecast/snapshot", save_snapshot)
+    group.query("GET /forecast/review", show_review)
+  })
+
   router.background(() => jobs_sql.every("save the week's forecast", 1h, save_if_missing))
 }
 

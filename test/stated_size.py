@@ -1,6 +1,7 @@
 #!/usr/bin/env python3
 """Loads books of the size that README.md gives, with the longest names and the most scenarios, and
-has the built server forecast, save, publish and review them. FLOWS sets another size."""
+has the built server forecast, save, publish and review them. FLOWS sets another size.
+Books of invoices take over a minute, so they're left to slow/stated_size.sh."""
 import http.client
 import json
 import os
@@ -58,7 +59,6 @@ def add_invoices(each, due_on):
     run_sql(f"""
         insert into invoice (party_id, number, currency, amount, due_on)
         select id, {name("n")}, 'usd', 2, '{due_on}' from party, generate_series(1, {each}) n;
-        analyze;
     """)
 
 
@@ -78,7 +78,7 @@ def review_a_week_on(today):
 
 
 def check_routes(today, flows, causes):
-    run_sql("analyze;")
+    run_sql("analyze party, recurring, invoice, payment;")
     shown = call("GET", "/forecast")
     assert sum(len(shown[rows]) for rows in ["recorded", "expected", "unbilled"]) == flows
     assert call("GET", "/unbilled")["items"] == shown["unbilled"]
@@ -89,14 +89,7 @@ def check_routes(today, flows, causes):
     assert sum(cause["reason"] != "exchange_differed" for cause in found) == causes
 
 
-def main():
-    call("PUT", "/cash/counts/2000-01-01", {"ars": 0, "usd": 0})
-    today = date.fromisoformat(call("GET", "/forecast")["today"])
-    run_sql(f"""
-        insert into scenario (name) select {name("n")} from generate_series(1, 50) n;
-        insert into scenario_rate select id, date '{today}' + n, 1500 + n from scenario, generate_series(0, 399) n;
-    """)
-
+def check_bills(today):
     print("bills that are a year behind")
     start_books("supplier")
     add_weekly_bills(today)
@@ -108,6 +101,8 @@ def main():
     check_routes(today, flows=BILLS * 65, causes=BILLS)
     assert len(call("GET", f"/unbilled?through={today + timedelta(365)}")["items"]) == BILLS * 105
 
+
+def check_invoices(today):
     print("invoices that are both overdue and expected")
     start_books("customer")
     add_invoices(65, due_on=today - timedelta(100))
@@ -119,6 +114,21 @@ def main():
     add_invoices(33, due_on=today)
     pay(1, paid_on=today)
     check_routes(today, flows=BILLS * 66, causes=BILLS * 33)
+
+
+def main():
+    assert not call("GET", "/parties")["items"], "this replaces the books, so it needs an empty database"
+    call("PUT", "/cash/counts/2000-01-01", {"ars": 0, "usd": 0})
+    today = date.fromisoformat(call("GET", "/forecast")["today"])
+    run_sql(f"""
+        insert into scenario (name) select {name("n")} from generate_series(1, 50) n;
+        insert into scenario_rate select id, date '{today}' + n, 1500 + n from scenario, generate_series(0, 399) n;
+    """)
+
+    if sys.argv[1:] == ["invoices"]:
+        check_invoices(today)
+    else:
+        check_bills(today)
 
 
 if not shutil.which("psql"):
