@@ -317,11 +317,6 @@ pub proof fn little_history_revives_no_debt(
   }
 
   source = late.invoice.source()
-  prove late.is_doubtful(books.habits, today)
-  prove every open in books.open_invoices {
-    if open.invoice.source() == source { open == late }
-  }
-
   prove times_invoiced(books.open_invoices, source, books.habits, today) == 0
   prove times_estimated(books.recurring_bills, source, books.invoiced, books.habits, today) == 0
 }

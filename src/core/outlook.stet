@@ -171,7 +171,6 @@ pub fn under(base: Forecast, path: [RatePoint]) -> Outlook {
     weeks: tabulate(base.today.monday(), base.weeks[0].opening, all_flows),
   }
 
-  prove seen.reports(days, base, path)
   seen
 }
 

@@ -100,13 +100,9 @@ pub fn Schedule.due_date_nearest(self, day: Date) -> Date {
     else panic("a schedule doesn't end before its first due date")
 
   prove every due in candidates { days_apart(day, nearest) <= days_apart(day, due) }
-  prove every due: Date {
-    if @is_due_on(due) and due <= horizon { candidates.has(due) }
-  }
 
   // If the dates go on past the horizon, the last candidate is between `day` and all of those.
   spec latest = candidates[candidates.size - 1]
-  prove days_apart(day, nearest) <= days_apart(day, latest)
   prove every due: Date {
     if @is_due_on(due) and due > horizon {
       day.day_number() <= latest.day_number() <= due.day_number()
@@ -363,7 +359,5 @@ proof fn no_period_is_empty(schedule: Schedule, day: Day) {
   }
 
   due = schedule.due_date(index)
-  prove schedule.is_due_on(due) and schedule.repeats.could_be_one(due, day) by {
-    cases schedule.repeats
-  }
+  prove schedule.is_due_on(due) and schedule.repeats.could_be_one(due, day)
 }
