@@ -1,27 +1,22 @@
 # Notes
 
 ## Open questions
-- Does a part payment count as paid before a forecast was saved if it's dated earlier, but entered afterward? We take it that it doesn't, since the forecast still expected that money. So if 1,000 was expected and only that 100 comes, the reason is `different_amount`.
+There are none.
 
 ## Rules that must always hold
 1. Each week opens with exactly what the last one closed with, in pesos and in dollars.
-2. A recurring bill is counted once: as an estimate until its real invoice is entered, and then as that invoice. Nothing that we owe drops out because it's late.
-3. Money that a customer hasn't paid is never counted as cash that we have. A past-due invoice is still expected until its customer's usual day has passed, and is in no balance while that day is in the past. With under three invoices of history, over all customers together, no past-due receipt is in any balance.
-4. A receipt is expected as late as its customer usually pays, or as late as our customers typically do if we know too little about this one. Usual lateness is the median of the last 365 days, from at least three invoices paid in full.
-5. The shortfall that we're told of is the first day on which we can't pay, even if that week ends well. Dollars are sold to cover pesos before a shortfall is called.
-6. The reasons given for a missed forecast add up to the miss, to the cent.
-7. Investors see only what a founder has published, and it doesn't change afterward.
-8. A bill's or a sale's estimate gives way only to an invoice that named its due date, or was due within three days of it when entered.
-9. A refused request changes nothing.
-10. A token that's revoked or replaced can't start any more work, even for a request that had already signed in.
-11. No bill or sale gains a due date within three days of an invoice already entered for its party, other than its own, unless we said that it's additional.
-12. A bill's or a sale's estimate gives way to an invoice in the other currency only if we said that it's meant to be.
-13. After `DELETE /tokens` has answered, no earlier token works, nor any obtained through one.
-14. A sale's due date is never counted twice, as its estimate and as its invoice.
-15. A sale's due date that has passed with no invoice is in no balance, and is in `unbilled` exactly once.
-16. `shortfall_invoiced_only` never depends on a sale's estimate.
-17. Moving a bill changes no other bill, and none of its own fields that weren't sent. A move that's refused saves nothing.
-18. A move never leaves an uninvoiced due date's period empty, unless we said so, with `is_correction` or an `ends_on` before that date.
+2. No due date of a bill or a sale is counted twice: its estimate goes once its real invoice is entered. Nothing that we owe drops out because it's late.
+3. An estimate gives way only to an invoice that named its due date, or was due within three days of it when entered. It gives way to one in the other currency only if we said that it's meant to be.
+4. No bill or sale gains a due date within three days of an invoice already entered for its party, other than its own, unless we said that it's additional.
+5. A move never leaves an uninvoiced due date's period empty, unless we said so, with `is_correction` or an `ends_on` before that date.
+6. Money that a customer hasn't paid is never counted as cash that we have. A past-due invoice is still expected until its customer's usual day has passed, and is in no balance while that day is in the past. With under three invoices of history, over all customers together, no past-due receipt is in any balance.
+7. A receipt is expected as late as its customer usually pays, or as late as our customers typically do if we know too little about this one. Usual lateness is the median of the last 365 days, from at least three invoices paid in full.
+8. A sale's due date that has passed with no invoice is in no balance, and is in `unbilled` exactly once. `shortfall_invoiced_only` never depends on a sale's estimate.
+9. The shortfall that we're told of is the first day on which we can't pay, even if that week ends well. Dollars are sold to cover pesos before a shortfall is called.
+10. The reasons given for a missed forecast add up to the miss, to the cent.
+11. Investors see only what a founder has published, and it doesn't change afterward.
+12. A request that's refused changes nothing, and a change to a bill touches no other bill and no field that wasn't sent.
+13. A token that's revoked or replaced can't start any more work, even for a request that had already signed in. After `DELETE /tokens` has answered, that holds for every token issued before, and any obtained through one.
 
 ## Other rules
 - A sale is a recurring entry for a customer. What's said below of entering, changing and deleting a bill and its invoices holds for a sale too, and the refusals call it a bill.
@@ -53,7 +48,7 @@
 - In a review, a bill or an invoice that was waived or deleted after the forecast is `not_paid` or `not_received`, like one that's still to come.
 - In a review, a due date that was moved after the forecast is two sources. The old date is `not_paid` or `not_received`, and money for the new one is `not_in_forecast`.
 - In a review, "unbilled or overdue" means when the forecast was saved. An overdue invoice that was expected in a later week, and came sooner, is `earlier_than_forecast`.
-- In a review, an invoice that was partly paid that week before the forecast was saved gets the reason that it would if that part had been paid the week before. So if the rest is written off, it's `settled_before_the_week`. The cause's amounts still include that part. This doesn't hold for a payment that was later deleted, or for a forecast that was saved before this rule.
+- In a review, an invoice that was partly paid that week before the forecast was saved gets the reason that it would if that part had been paid the week before. So if the rest is written off, it's `settled_before_the_week`. The cause's amounts still include that part. A part payment isn't set aside like this if it was entered after the forecast was saved, whatever its date, or if it has been deleted, or if an older build saved the forecast.
 - A review's rates are the mean price of the dollars bought and sold in that week. Only `exchange_differed` has them.
 - A forecast that's made as midnight passes treats the next day's payments as not yet made, and a path that starts then as already at its first rate.
 - The books have no limit, so no entry is refused for making them too large to forecast.
