@@ -3,16 +3,15 @@ import keys
 import sql
 import server/scenarios { Reply }
 import ./core/money { Money }
-import ./scene { add, add_party, admin, in_january, invoice, monthly, scenario, with_raises }
+import ./scene {
+  add, add_invoice, add_party, admin, expect_refused, in_january, invoice, monthly, scenario, shown,
+  with_raises,
+}
 
 with scenarios
 with Keys, keys.KeyChecks = scene.test_keys()
 
-fn expect_refused(reply: Reply, field: Str) {
-  expect reply.status() == 400 and reply.text_at("field") == field
-}
-
-fn enter_invoice(amount: Str) -> Reply {
+fn enter_amount(amount: Str) -> Reply {
   body = invoice(1, amount, :ars, 7, "2027-01-20").finish()
   admin().post("/invoices", body.replace("7.00", amount))
 }
@@ -21,7 +20,7 @@ test "an amount with a point between its thousands isn't saved as a thousandth o
   in_january(0, () => {
     _ = add_party("Acme", :customer)
     for amount in ["400.000", `"400.000"`, "400.500"] {
-      expect_refused(enter_invoice(amount), "amount")
+      expect_refused(enter_amount(amount), "amount")
     }
 
     expect admin().get("/invoices").int_at("items.size") == 0
@@ -32,7 +31,7 @@ test "an amount with a point between its thousands isn't saved as a thousandth o
       ("400000", "400000.00"),
       ("1.2345678E7", "12345678.00"),
     ] {
-      expect enter_invoice(amount).json_at("amount") == saved
+      expect enter_amount(amount).json_at("amount") == saved
     }
   })
 }
@@ -99,7 +98,7 @@ test "wherever an amount is sent, it's saved as it's written, or refused for ove
 
   in_january(0, () => {
     acme = add_party("Acme", :customer)
-    _ = add(admin(), "/invoices", invoice(acme, "old", :ars, 5000, "2027-01-20").finish())
+    _ = add_invoice(invoice(acme, "old", :ars, 5000, "2027-01-20"))
     _ = add(admin(), "/recurring", monthly(acme, :ars, 5000, "2027-06-01"))
     saved = ":{whole}.{(decimals + "00")[..2]}"
     for place in every_place() {
@@ -156,7 +155,7 @@ test "a scenario that was saved with a rate under 100 is still listed and foreca
   scene.with_saved([old], () => {
     scene.count_cash("2027-03-01", 100, -10)
     expect admin().get("/scenarios").json_at("items.0.rates.0.rate") == "1.5000"
-    expect admin().get("/forecast").json_at("scenarios.0.exchanges.0.amount.ars") == "-15.00"
+    expect shown().json_at("scenarios.0.exchanges.0.amount.ars") == "-15.00"
   })
 }
 

@@ -2,14 +2,12 @@ import json
 import keys
 import server/scenarios { Reply }
 import ./scene {
-  add, add_acme, add_party, admin, expected_flows, in_january, invoice, join, monthly, with_raises,
-  with_server,
+  add, add_acme, add_invoice, add_party, admin, expect_refused, expected_flows, in_january, invoice,
+  join, monthly, shown, with_raises, with_server,
 }
 
 with scenarios
 with Keys, keys.KeyChecks = scene.test_keys()
-
-fn shown() -> Reply { admin().get("/forecast") }
 
 fn due_dates(reply: Reply, list: Str) -> List<Text> {
   json.parse(reply.body).at(list).items().map(item => "{item.at("due_on").text()}")
@@ -30,12 +28,12 @@ test "a sale's date that has passed is in no balance until it's invoiced" {
     expect expected_flows()[0] == "2027-01-18 100.00 estimate"
 
     sent = invoice(acme, "Jan 1", :ars, 100, "2027-01-01").put("recurring_id", sale)
-    _ = add(admin(), "/invoices", sent.finish())
+    _ = add_invoice(sent)
     expect due_dates(shown(), "overdue") == ["2027-01-01"] and unbilled_dates() == ["2026-12-25"]
     expect expected_flows()[0] == "2027-01-11 100.00 invoice"
 
     waiver = invoice(acme, "Dec 25", :ars, 0, "2026-12-25").put("recurring_id", sale)
-    id = add(admin(), "/invoices", waiver.finish())
+    id = add_invoice(waiver)
     expect unbilled_dates().is_empty()
     expect admin().delete("/invoices/{id}").status() == 204
     expect unbilled_dates() == ["2026-12-25"]
@@ -45,7 +43,7 @@ test "a sale's date that has passed is in no balance until it's invoiced" {
       == ["2026-12-25", "2027-01-08", "2027-01-15"]
     expect keeper.get("/unbilled?through=2028-01-08").int_at("items.size") == 54
     too_far = keeper.get("/unbilled?through=2028-01-09")
-    expect too_far.status() == 400 and too_far.text_at("field") == "through"
+    expect_refused(too_far, "through")
     expect investor.get("/unbilled").status() == 403
 
     expect admin().patch("/recurring/{sale}", `{"ends_on":"2027-01-07"}`).status() == 200

@@ -3,7 +3,7 @@ import keys
 import server/scenarios
 import ./core/calendar { days_after }
 import ./core/samples { date }
-import ./scene { add, add_party, admin, count_cash, invoice, pay, with_server }
+import ./scene { add, add_invoice, add_party, admin, count_cash, invoice, pay, shown, with_server }
 
 with scenarios
 with Keys, keys.KeyChecks = scene.test_keys()
@@ -13,8 +13,8 @@ test "cash on hand is the last count, and what has really moved since" {
     expect admin().get("/cash").text_at("code") == "no_cash_count"
     count_cash("2027-02-20", 1000, 50)
     (acme, cloud) = (add_party("Acme", :customer), add_party("Cloud", :supplier))
-    sale = add(admin(), "/invoices", invoice(acme, "A-1", :ars, 900, "2027-02-01").finish())
-    bill = add(admin(), "/invoices", invoice(cloud, "C-1", :usd, 20, "2027-02-01").finish())
+    sale = add_invoice(invoice(acme, "A-1", :ars, 900, "2027-02-01"))
+    bill = add_invoice(invoice(cloud, "C-1", :usd, 20, "2027-02-01"))
     expect admin().get("/cash").body == `{"ars":1000.00,"usd":50.00}`
 
     _ = pay(sale, 100, "2027-02-19")  // The count already has this one.
@@ -78,7 +78,7 @@ fn Model.pesos_at_start_of(self, day: Int) -> Text {
 }
 
 fn Model.expect_agrees(self, today: Int) {
-  (on_hand, forecast) = (admin().get("/cash"), admin().get("/forecast"))
+  (on_hand, forecast) = (admin().get("/cash"), shown())
   if @counts.is_empty() {
     expect on_hand.text_at("code") == "no_cash_count"
       and forecast.text_at("code") == "no_cash_count"
@@ -99,7 +99,7 @@ test "on any day of the week, cash comes from the right count and what has reall
   set_time_limit(120s)
   with_server(() => {
     acme = add_party("Acme", :customer)
-    sale = add(admin(), "/invoices", invoice(acme, "A-1", :ars, 99_999, "2027-01-01").finish())
+    sale = add_invoice(invoice(acme, "A-1", :ars, 99_999, "2027-01-01"))
     var model = Model {}, today: Int = weekday
     scenarios.move_clock(24h * weekday)
     for index, step in steps {

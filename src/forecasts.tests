@@ -1,15 +1,13 @@
 import keys
 import tasks
-import server/scenarios { Reply }
+import server/scenarios
 import ./scene {
-  add, add_party, admin, count_cash, in_january, invoice, monthly, pay, shortfall, skip_days,
-  with_server,
+  add, add_invoice, add_party, admin, count_cash, in_january, invoice, monthly, pay, shortfall,
+  shown, skip_days, with_server,
 }
 
 with scenarios
 with Keys, keys.KeyChecks = scene.test_keys()
-
-fn shown() -> Reply { admin().get("/forecast") }
 
 test "a recurring bill is counted once, as an estimate, then an invoice, then a payment" {
   with_server(() => {
@@ -20,8 +18,8 @@ test "a recurring bill is counted once, as an estimate, then an invoice, then a 
     expect shown().json_at("weeks.0.bills.usd") == "-90.00"
     expect shown().json_at("weeks.12.closing.usd") == "730.00"
 
-    real = invoice(cloud, "C-1", :usd, 97, "2027-03-08").put("recurring_id", bill).finish()
-    id = add(admin(), "/invoices", real)
+    real = invoice(cloud, "C-1", :usd, 97, "2027-03-08").put("recurring_id", bill)
+    id = add_invoice(real)
     expect shown().json_at("weeks.0.bills.usd") == "0.00"
     expect shown().json_at("weeks.1.bills.usd") == "-97.00"
     expect shown().json_at("weeks.12.closing.usd") == "723.00"
@@ -29,7 +27,7 @@ test "a recurring bill is counted once, as an estimate, then an invoice, then a 
     _ = admin().delete("/invoices/{id}")
     expect shown().json_at("weeks.12.closing.usd") == "730.00"
 
-    _ = pay(add(admin(), "/invoices", real), 97, "2027-03-01")
+    _ = pay(add_invoice(real), 97, "2027-03-01")
     expect shown().json_at("cash.usd") == "903.00" and shown().int_at("expected.size") == 2
     expect shown().json_at("weeks.12.closing.usd") == "723.00"
   })
@@ -41,19 +39,11 @@ test "a receipt is shifted by its customer's habit, and leaves the balances once
     (slow, prompt) = (add_party("Slow", :customer), add_party("Prompt", :customer))
     for i in 0..7 {
       (party, paid_on) = if i < 3 { (slow, "2027-01-21") } else { (prompt, "2027-01-03") }
-      _ = pay(
-        add(admin(), "/invoices", invoice(party, "{i}", :ars, 1, "2027-01-01").finish()),
-        1,
-        paid_on,
-      )
+      _ = pay(add_invoice(invoice(party, "{i}", :ars, 1, "2027-01-01")), 1, paid_on)
     }
 
-    sale = add(admin(), "/invoices", invoice(slow, "S", :ars, 500, "2027-03-02").finish())
-    _ = add(
-      admin(),
-      "/invoices",
-      invoice(add_party("New", :customer), "N", :ars, 70, "2027-03-02").finish(),
-    )
+    sale = add_invoice(invoice(slow, "S", :ars, 500, "2027-03-02"))
+    _ = add_invoice(invoice(add_party("New", :customer), "N", :ars, 70, "2027-03-02"))
     _ = pay(sale, 200, "2027-03-01")
     expect shown().text_at("expected.0.day") == "2027-03-04"
     expect shown().text_at("expected.1.day") == "2027-03-22"
@@ -76,11 +66,7 @@ test "payroll that nobody has marked as paid is still owed, until an invoice for
     wages = add(admin(), "/recurring", monthly(team, :ars, 400, "2027-02-25"))
     expect shown().json_at("weeks.0.payroll.ars") == "-400.00"
 
-    _ = add(
-      admin(),
-      "/invoices",
-      invoice(team, "Feb", :ars, 0, "2027-02-25").put("recurring_id", wages).finish(),
-    )
+    _ = add_invoice(invoice(team, "Feb", :ars, 0, "2027-02-25").put("recurring_id", wages))
     expect shown().json_at("weeks.0.payroll.ars") == "0.00"
   })
 }
@@ -96,7 +82,7 @@ test "a bill is counted once in forecasts that are made while it's being invoice
     _ = simulate(only: [], () => tasks.map_index(4, caller => {
       if due_dates.get(caller) is some(due_on) {
         real = invoice(cloud, due_on, :usd, 90, due_on).put("recurring_id", bill)
-        expect pay(add(admin(), "/invoices", real.finish()), 90, "2027-03-01").status() == 201
+        expect pay(add_invoice(real), 90, "2027-03-01").status() == 201
       } else {
         for _ in 0..3 { expect shown().json_at("weeks.12.closing.usd") == "730.00" }
       }
@@ -110,15 +96,15 @@ test "a bill is counted once in forecasts that are made while it's being invoice
 
 fn add_paid(customer: Int, number: Str, due_on: Str, paid_on: Str) {
   body = invoice(customer, number, :ars, 10, due_on).put("paid_on", paid_on)
-  _ = add(admin(), "/invoices", body.finish())
+  _ = add_invoice(body)
 }
 
 test "one or two late payments don't bring back a bad debt, and a third does" {
   in_january(0, () => {
     (acme, beta) = (add_party("Acme", :customer), add_party("Beta", :customer))
     team = add_party("Team", :payroll)
-    _ = add(admin(), "/invoices", invoice(acme, "A", :ars, 1_000_000, "2026-09-30").finish())
-    _ = add(admin(), "/invoices", invoice(team, "Jan", :ars, 800_000, "2027-02-07").finish())
+    _ = add_invoice(invoice(acme, "A", :ars, 1_000_000, "2026-09-30"))
+    _ = add_invoice(invoice(team, "Jan", :ars, 800_000, "2027-02-07"))
     for missing in ["799990.00", "799980.00"] {
       add_paid(beta, missing, "2026-09-10", "2027-01-08")
       expect shortfall() == `{"day":"2027-02-07","week":5,"missing_ars":` + missing + "}"
@@ -135,8 +121,8 @@ test "with little history, just the receipts that aren't past due are shifted" {
   in_january(0, () => {
     acme = add_party("Acme", :customer)
     add_paid(acme, "old", "2026-11-01", "2026-11-11")
-    _ = add(admin(), "/invoices", invoice(acme, "today", :ars, 1, "2027-01-08").finish())
-    _ = add(admin(), "/invoices", invoice(acme, "yesterday", :ars, 2, "2027-01-07").finish())
+    _ = add_invoice(invoice(acme, "today", :ars, 1, "2027-01-08"))
+    _ = add_invoice(invoice(acme, "yesterday", :ars, 2, "2027-01-07"))
     _ = add(admin(), "/recurring", monthly(add_party("Beta", :customer), :ars, 4, "2027-03-10"))
     expect scene.expected_flows() == ["2027-01-18 1.00 invoice", "2027-03-20 4.00 estimate"]
     expect shown().json_at("overdue.0.expected_on") == "null"
@@ -152,7 +138,7 @@ test "the history that counts is all customers' in the last 365 days" {
     }
 
     add_paid(add_party("Cloud", :supplier), "ours", "2026-12-01", "2026-12-11")
-    _ = add(admin(), "/invoices", invoice(1, "late", :ars, 5, "2027-01-07").finish())
+    _ = add_invoice(invoice(1, "late", :ars, 5, "2027-01-07"))
     expect shown().text_at("overdue.0.expected_on") == "2027-01-17"
     scenarios.move_clock(24h)
     expect shown().json_at("overdue.0.expected_on") == "null"
@@ -163,9 +149,9 @@ test "the history that counts is all customers' in the last 365 days" {
 
 // Makes entries just after Monday ends, and returns to just before. A forecast sees that if its own
 // server's clock is behind, or if it read the clock and then waited for the database.
-fn just_after_midnight(enter: fn()) {
+fn just_after_midnight(steps: fn()) {
   scenarios.move_clock(18h + 1m)
-  enter()
+  steps()
   scenarios.move_clock(-2m)
 }
 
@@ -173,7 +159,7 @@ test "a debt isn't lost for being paid on a day that the forecast hasn't reached
   with_server(() => {
     count_cash("2027-03-01", 1000, 0)
     wages = invoice(add_party("Team", :payroll), "Feb", :ars, 400, "2027-03-01")
-    id = add(admin(), "/invoices", wages.finish())
+    id = add_invoice(wages)
     just_after_midnight(() => { expect pay(id, 400, "2027-03-02").status() == 201 })
     expect shown().json_at("weeks.0.closing.ars") == "600.00"
   })
@@ -204,8 +190,8 @@ test "no money that moves tomorrow changes today's cash, habits or forecast" (en
   with_server(() => {
     count_cash("2027-03-01", 1000, 0)
     (acme, cloud) = (add_party("Acme", :customer), add_party("Cloud", :supplier))
-    sale = add(admin(), "/invoices", invoice(acme, "A", :ars, 100, "2027-03-01").finish())
-    debt = add(admin(), "/invoices", invoice(cloud, "C", :usd, 100, "2027-03-01").finish())
+    sale = add_invoice(invoice(acme, "A", :ars, 100, "2027-03-01"))
+    debt = add_invoice(invoice(cloud, "C", :usd, 100, "2027-03-01"))
     paths = ["/cash", "/habits", "/forecast"]
     before = paths.map(path => admin().get(path).body)
     just_after_midnight(() => {

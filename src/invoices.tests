@@ -1,7 +1,7 @@
 import keys
 import tasks
 import server/scenarios
-import ./scene { add, add_party, admin, invoice, join, monthly, with_server }
+import ./scene { add, add_party, admin, enter, expect_refused, invoice, join, monthly, with_server }
 
 with scenarios
 with Keys, keys.KeyChecks = scene.test_keys()
@@ -35,7 +35,7 @@ test "an invoice that makes no sense is refused" {
       ("due_on", invoice(acme, "A-1", :ars, 5, "9999-12-31").finish()),
     ] {
       reply = bea.post("/invoices", body)
-      expect reply.status() == 400 and reply.text_at("field") == field
+      expect_refused(reply, field)
     }
   })
 }
@@ -56,15 +56,15 @@ test "a real invoice replaces one due date of its own party's recurring bill" {
     (cloud, other) = (add_party("Cloud", :supplier), add_party("Other", :supplier))
     bill = add(admin(), "/recurring", monthly(cloud, :usd, 90, "2027-03-05"))
     first = invoice(cloud, "C-1", :usd, 97, "2027-04-08").put("recurring_id", bill)
-    expect admin().post("/invoices", first.finish()).text_at("replaces") == "2027-04-05"
+    expect enter(first).text_at("replaces") == "2027-04-05"
 
     second = invoice(cloud, "C-2", :usd, 97, "2027-04-02").put("recurring_id", bill)
-    expect admin().post("/invoices", second.finish()).text_at("code") == "already_replaced"
-    expect admin().post("/invoices", second.put("replaces", "2027-03-06").finish()).status() == 400
-    expect admin().post("/invoices", second.put("replaces", "2027-03-05").finish()).status() == 201
+    expect enter(second).text_at("code") == "already_replaced"
+    expect enter(second.put("replaces", "2027-03-06")).status() == 400
+    expect enter(second.put("replaces", "2027-03-05")).status() == 201
 
     stranger = invoice(other, "O-1", :usd, 97, "2027-05-05").put("recurring_id", bill)
-    expect admin().post("/invoices", stranger.finish()).text_at("field") == "recurring_id"
+    expect enter(stranger).text_at("field") == "recurring_id"
     expect admin().delete("/recurring/{bill}").status() == 409
   })
 }
@@ -74,12 +74,12 @@ test "an invoice from a party with recurring bills has to say whether it's one o
     cloud = add_party("Cloud", :supplier)
     bill = add(admin(), "/recurring", monthly(cloud, :usd, 90, "2027-03-05"))
     body = invoice(cloud, "C-1", :usd, 97, "2027-03-05")
-    expect admin().post("/invoices", body.finish()).text_at("field") == "recurring_id"
+    expect enter(body).text_at("field") == "recurring_id"
 
     extra = body.put("is_one_off", true)
-    expect admin().post("/invoices", extra.put("recurring_id", bill).finish()).status() == 400
-    expect admin().post("/invoices", extra.put("replaces", "2027-03-05").finish()).status() == 400
-    expect admin().post("/invoices", extra.finish()).status() == 201
+    expect enter(extra.put("recurring_id", bill)).status() == 400
+    expect enter(extra.put("replaces", "2027-03-05")).status() == 400
+    expect enter(extra).status() == 201
   })
 }
 
@@ -89,7 +89,7 @@ test "of two invoices entered at once for one due date, one replaces it" {
     bill = add(admin(), "/recurring", monthly(cloud, :usd, 90, "2027-03-05"))
     statuses = tasks.map_index(2, i => {
       body = invoice(cloud, "C-{i}", :usd, 97, "2027-03-05").put("recurring_id", bill)
-      admin().post("/invoices", body.finish()).status()
+      enter(body).status()
     })
 
     expect statuses.sorted() == [201, 409]

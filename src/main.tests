@@ -2,8 +2,7 @@ import json
 import server/access_test { Customer }
 import server/scenarios
 import ./scene {
-  add, add_party, admin, count_cash, invoice, join, monthly, pay, scenario, with_raises,
-  with_server,
+  add, add_party, count_cash, invoice, join, monthly, pay, scenario, with_raises, with_server,
 }
 
 with scenarios

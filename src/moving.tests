@@ -10,8 +10,8 @@ import ./core/money { Money }
 import ./core/samples { date }
 import ./core/schedules { Period, Schedule }
 import ./scene {
-  add, add_acme, add_party, admin, expected_flows, in_january, invoice, join, monthly, shortfall,
-  with_raises,
+  add, add_acme, add_invoice, add_party, admin, enter, expect_refused, expected_flows, in_january,
+  invoice, join, monthly, shortfall, shown, with_raises,
 }
 
 with scenarios
@@ -40,8 +40,8 @@ fn add_rent(amount: Money, first_due_on: Str, ends_on: Str? = none) -> Int {
   add(admin(), "/recurring", monthly(landlord, :ars, amount, first_due_on, ends_on))
 }
 
-fn invoice_for(bill: Int, due_on: Str) -> Text {
-  invoice(1, due_on, :ars, 110, due_on).put("recurring_id", bill).finish()
+fn invoice_for(bill: Int, due_on: Str, amount: Money = 110) -> json.Writer {
+  invoice(1, due_on, :ars, amount, due_on).put("recurring_id", bill)
 }
 
 // The days on which this amount is expected, without their year.
@@ -99,8 +99,8 @@ test "a sale that's moved into the past is unbilled" {
     keeper = join("kim", :bookkeeper)
     expect keeper.patch("/recurring/{sale}", to("2027-01-05").finish()).status() == 200
 
-    shown = admin().get("/forecast")
-    expect shown.int_at("unbilled.size") == 1 and shown.text_at("unbilled.0.due_on") == "2027-01-05"
+    expect shown().int_at("unbilled.size") == 1
+      and shown().text_at("unbilled.0.due_on") == "2027-01-05"
     expect expected_flows() == ["2027-02-15 100.00 estimate", "2027-03-15 100.00 estimate"]
     listed = json.parse(keeper.get("/unbilled?through=2027-02-28").body)
     expect listed.at("items").items().map(item => "{item.at("due_on").text()}")
@@ -158,10 +158,9 @@ test "an invoice that comes after a move replaces one of the new dates" {
   in_january(0, () => {
     rent = add_rent(100, "2027-01-10")
     expect move(rent, to("2027-01-20")).status() == 200
-    for_old_date = admin().post("/invoices", invoice_for(rent, "2027-01-10"))
-    expect for_old_date.status() == 400 and for_old_date.text_at("field") == "replaces"
-    expect admin().post("/invoices", invoice_for(rent, "2027-01-21")).text_at("replaces")
-      == "2027-01-20"
+    for_old_date = enter(invoice_for(rent, "2027-01-10"))
+    expect_refused(for_old_date, "replaces")
+    expect enter(invoice_for(rent, "2027-01-21")).text_at("replaces") == "2027-01-20"
     expect days_of(-110) == "01-21" and days_of(-100) == "02-20 03-20"
   })
 }
@@ -170,7 +169,7 @@ test "a month that has its invoice isn't counted again, so the move starts with 
   kind = each(PartyKind.all)
   in_january(0, () => {
     bill = add(admin(), "/recurring", monthly(add_party("Them", kind), :ars, 100, "2027-01-10"))
-    january = admin().post("/invoices", invoice_for(bill, "2027-01-10"))
+    january = enter(invoice_for(bill, "2027-01-10"))
     for is_additional in [false, true] {
       reply = refused(bill, to("2027-01-20").put("is_additional", is_additional), 409)
       expect reply.text_at("code") == "period_invoiced"
@@ -193,7 +192,7 @@ test "a month that has its invoice isn't counted again, so the move starts with 
 test "a later end can't take a bill that was moved into a month that has its invoice" {
   in_january(0, () => {
     rent = add_rent(100, "2027-01-10")
-    march = add(admin(), "/invoices", invoice_for(rent, "2027-03-10"))
+    march = add_invoice(invoice_for(rent, "2027-03-10"))
     expect scene.pay(march, 110, "2027-01-08").status() == 201
     expect move(rent, to("2027-01-20").put("ends_on", "2027-03-19")).status() == 200
     longer = json.object().put("ends_on", "2027-03-20")
@@ -205,7 +204,7 @@ test "a bill is moved next to another invoice of its party only if it's addition
   in_january(0, () => {
     rent = add_rent(100, "2027-01-10")
     repairs = invoice(1, "Repairs", :ars, 7, "2027-03-23").put("is_one_off", true)
-    _ = add(admin(), "/invoices", repairs.finish())
+    _ = add_invoice(repairs)
     expect refused(rent, to("2027-01-20"), 409).text_at("code") == "invoice_nearby"
     expect move(rent, to("2027-01-20").put("is_additional", true)).status() == 200
     expect move(rent, corrected_to("2027-02-20")).status() == 200  // It gains no date.
@@ -217,7 +216,7 @@ test "a review after a move still adds up, against the dates that were forecast"
     rent = add_rent(100, "2027-01-10")
     expect admin().post("/forecast/snapshot", "").status() == 204
     expect move(rent, to("2027-01-08")).status() == 200
-    january = add(admin(), "/invoices", invoice_for(rent, "2027-01-08"))
+    january = add_invoice(invoice_for(rent, "2027-01-08"))
     expect scene.pay(january, 110, "2027-01-08").status() == 201
 
     move_clock(24h * 3)
@@ -245,10 +244,10 @@ test "rent that's late isn't erased by a move" {
   in_january(1_300_000, () => {
     rent = add_rent(400_000, "2026-12-10")
     expect shortfall() == `{"day":"2027-03-10","week":10,"missing_ars":300000.00}`
-    before = admin().get("/forecast").body
+    before = shown().body
     expect dropped(rent, to("2027-01-20")) == "2026-12-10"
     expect dropped(rent, to("2027-01-20").put("is_additional", true)) == "2026-12-10"
-    expect admin().get("/forecast").body == before
+    expect shown().body == before
 
     expect move(rent, to("2026-12-20")).status() == 200
     expect shortfall() == `{"day":"2027-03-20","week":11,"missing_ars":300000.00}`
@@ -264,13 +263,13 @@ test "a move past an invoiced month waits for the invoice of the month before" {
   kind = each(PartyKind.all)
   in_january(0, () => {
     bill = add(admin(), "/recurring", monthly(add_party("Them", kind), :ars, 100, "2027-01-10"))
-    _ = add(admin(), "/invoices", invoice_for(bill, "2027-02-10"))
+    _ = add_invoice(invoice_for(bill, "2027-02-10"))
     for body in [to("2027-01-20"), corrected_to("2027-01-20")] {
       expect refused(bill, body, 409).text_at("code") == "period_invoiced"
     }
 
     expect dropped(bill, to("2027-03-20")) == "2027-01-10"
-    _ = add(admin(), "/invoices", invoice_for(bill, "2027-01-10").replace("110.00", "105"))
+    _ = add_invoice(invoice_for(bill, "2027-01-10", amount: 105))
     expect move(bill, to("2027-03-20")).status() == 200
     sign = if kind == :customer { "" } else { "-" }
     expect expected_flows() == [
@@ -295,9 +294,9 @@ test "a last instalment isn't moved past the end, unless an end is sent that lea
 test "a payroll reaches the month's end once February has its invoice" {
   in_january(0, () => {
     wages = add(admin(), "/recurring", monthly(add_party("Us", :payroll), :ars, 100, "2027-01-25"))
-    _ = add(admin(), "/invoices", invoice_for(wages, "2027-01-25"))
+    _ = add_invoice(invoice_for(wages, "2027-01-25"))
     expect dropped(wages, to("2027-03-31")) == "2027-02-25"
-    _ = add(admin(), "/invoices", invoice_for(wages, "2027-02-28"))
+    _ = add_invoice(invoice_for(wages, "2027-02-28"))
     expect move(wages, to("2027-03-31")).status() == 200
     expect days_of(-110) == "01-25 02-28" and days_of(-100) == "03-31"
   })
@@ -316,7 +315,7 @@ test "a dropped date is the last refusal, and a correction skips no other" {
   in_january(0, () => {
     rent = add_rent(100, "2027-01-10", ends_on: "2027-06-30")
     repairs = invoice(1, "Repairs", :ars, 7, "2027-03-23").put("is_one_off", true)
-    _ = add(admin(), "/invoices", repairs.finish())
+    _ = add_invoice(repairs)
     for is_correction in [false, true] {
       (late, near) = (to("2027-07-01"), to("2027-02-20"))
       expect refused(rent, late.put("is_correction", is_correction), 400).text_at("field")
@@ -422,7 +421,7 @@ test "no move leaves the period of a due date that has no invoice empty" (
     var replaced = List<Date>()
     for index, due in schedule.due_dates_through(schedule.due_date(2)) {
       if not invoiced.any(chosen => chosen == index) { continue }
-      _ = add(admin(), "/invoices", invoice_for(bill, "{due}"))
+      _ = add_invoice(invoice_for(bill, "{due}"))
       replaced.push(due)
     }
 
@@ -439,10 +438,7 @@ test "of a move and an invoice for the old date that are sent at once, one is re
   in_january(0, () => {
     rent = add_rent(100, "2027-01-10")
     (moved, january) = simulate(only: [], () => {
-      tasks.all(
-        () => move(rent, to("2027-01-20")),
-        () => admin().post("/invoices", invoice_for(rent, "2027-01-10")),
-      )
+      tasks.all(() => move(rent, to("2027-01-20")), () => enter(invoice_for(rent, "2027-01-10")))
     })
 
     expect (moved.status(), january.status()) is (200, 400) | (409, 201)

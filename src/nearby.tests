@@ -9,7 +9,8 @@ import ./core/money { Currency }
 import ./core/samples { date }
 import ./core/schedules { Period, Schedule }
 import ./scene {
-  add, add_party, admin, expected_flows, in_january, invoice, monthly, shortfall, with_server,
+  add, add_invoice, add_party, admin, enter, expected_flows, in_january, invoice, monthly,
+  shortfall, with_server,
 }
 
 with scenarios
@@ -29,7 +30,7 @@ fn expect_nearby(reply: Reply, due: Str, invoice_id: Int) {
 fn with_rent_invoice(steps: fn()) {
   in_january(1_000_000, () => {
     landlord = add_party("Landlord", :supplier)
-    _ = add(admin(), "/invoices", invoice(landlord, "Jan", :ars, 400_000, "2027-01-15").finish())
+    _ = add_invoice(invoice(landlord, "Jan", :ars, 400_000, "2027-01-15"))
     steps()
   })
 }
@@ -70,7 +71,7 @@ test "a paid invoice in dollars stops a later due date, whether a bill is new or
   in_january(0, () => {
     (cloud, other) = (add_party("Cloud", :supplier), add_party("Other", :supplier))
     paid = invoice(cloud, "C-1", :usd, 50, "2027-03-18").put("paid_on", "2027-01-08")
-    id = add(admin(), "/invoices", paid.finish())
+    id = add_invoice(paid)
     endless = admin().post("/recurring", monthly(cloud, :ars, 5, "2027-01-15"))
     expect_nearby(endless, "2027-03-15", id)
 
@@ -82,7 +83,7 @@ test "a paid invoice in dollars stops a later due date, whether a bill is new or
     expect admin().patch(path, as_additional(`{"ends_on":null}`)).status() == 200
     expect not admin().get("/recurring").contains("2027-02-15")
 
-    _ = add(admin(), "/invoices", invoice(other, "O-1", :usd, 50, "2027-03-19").finish())
+    _ = add_invoice(invoice(other, "O-1", :usd, 50, "2027-03-19"))
     _ = add(admin(), "/recurring", monthly(other, :ars, 5, "2027-01-15"))
   })
 }
@@ -92,7 +93,7 @@ test "a raise doesn't count a payroll run that's already invoiced twice" {
     team = add_party("Team", :payroll)
     wages = add(admin(), "/recurring", monthly(team, :ars, 3_000_000, "2027-01-25"))
     february = invoice(team, "Feb", :ars, 3_300_000, "2027-03-04").put("recurring_id", wages)
-    id = add(admin(), "/invoices", february.put("replaces", "2027-02-25").finish())
+    id = add_invoice(february.put("replaces", "2027-02-25"))
     for ends_on in [`"2027-01-31"`, "null", `"2027-01-31"`] {
       expect admin().patch("/recurring/{wages}", `{"ends_on":` + ends_on + "}").status() == 200
     }
@@ -115,7 +116,7 @@ test "of a bill and an unmarked invoice for its date that are entered at once, o
     (bill, march) = simulate(only: [], () => {
       tasks.all(
         () => admin().post("/recurring", monthly(landlord, :ars, 5, "2027-03-15")),
-        () => admin().post("/invoices", invoice(landlord, "Mar", :ars, 5, "2027-03-15").finish()),
+        () => enter(invoice(landlord, "Mar", :ars, 5, "2027-03-15")),
       )
     })
 
@@ -215,7 +216,7 @@ fn Model.add_one_off(edit self, party_id: Int, due_on: Date, currency: Currency,
   number = "{admin().get("/invoices").int_at("items.size")}"
   var body = invoice(party_id, number, currency, 5, "{due_on}").put("is_one_off", true)
   if is_paid { body = body.put("paid_on", "2027-03-01") }
-  id = add(admin(), "/invoices", body.finish())
+  id = add_invoice(body)
   if party_id == @party_id { @invoices.push(Entered { id, day: due_on }) }
 }
 
@@ -224,7 +225,7 @@ fn Model.add_own_invoice(edit self, index: Index, due_on: Date) {
   day = due_dates(bill.schedule).get(index) else return
   if @invoices.any(entered => entered.bill_id == bill.id and entered.day == day) { return }
   body = invoice(@party_id, "{bill.id} for {day}", :ars, 5, "{due_on}").put("recurring_id", bill.id)
-  id = add(admin(), "/invoices", body.put("replaces", day).finish())
+  id = add_invoice(body.put("replaces", day))
   @invoices.push(Entered { id, day, bill_id: bill.id })
 }
 

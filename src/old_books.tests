@@ -6,7 +6,7 @@ import server/scenarios
 import server/test_db
 import ./database
 import ./main
-import ./scene { admin, expected_flows, shortfall, with_raises }
+import ./scene { admin, expected_flows, shortfall, shown, with_raises }
 
 with scenarios
 with Keys, keys.KeyChecks = scene.test_keys()
@@ -72,13 +72,12 @@ test "old books give the same forecast, apart from the new fields" {
     ]
     expect shortfall() == `{"day":"2027-02-28","week":8,"missing_ars":550.00}`
 
-    shown = admin().get("/forecast")
-    expect shown.json_at("weeks.12.closing") == `{"ars":-1150.00,"usd":0.00}`
-    expect shown.json_at("overdue")
+    expect shown().json_at("weeks.12.closing") == `{"ars":-1150.00,"usd":0.00}`
+    expect shown().json_at("overdue")
       == `[{"invoice_id":2,"customer":"Acme","number":"A-2","currency":"ars","unpaid":50.00,`
         + `"due_on":"2027-01-05","expected_on":null}]`
-    expect shown.json_at("unbilled") == "[]"
-    expect shown.json_at("scenarios.0.shortfall_invoiced_only") == shortfall()
+    expect shown().json_at("unbilled") == "[]"
+    expect shown().json_at("scenarios.0.shortfall_invoiced_only") == shortfall()
   })
 }
 

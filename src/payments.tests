@@ -1,17 +1,13 @@
 import keys
 import tasks
 import server/scenarios { wait }
-import ./scene { add, add_party, admin, invoice, pay, with_server }
+import ./scene { add_invoice, add_party, admin, enter, invoice, pay, with_server }
 
 with scenarios
 with Keys, keys.KeyChecks = scene.test_keys()
 
 fn invoice_for_100() -> Int {
-  add(
-    admin(),
-    "/invoices",
-    invoice(add_party("Acme", :customer), "A-1", :ars, 100, "2027-03-10").finish(),
-  )
+  add_invoice(invoice(add_party("Acme", :customer), "A-1", :ars, 100, "2027-03-10"))
 }
 
 test "an invoice is paid in parts, and never by more than its amount" {
@@ -36,9 +32,8 @@ test "an invoice is paid in parts, and never by more than its amount" {
 test "an old invoice can be entered as already paid" {
   with_server(() => {
     body = invoice(add_party("Acme", :customer), "A-1", :ars, 100, "2027-01-10")
-    expect admin().post("/invoices", body.put("paid_on", "2027-03-02").finish()).status() == 400
-    expect admin().post("/invoices", body.put("paid_on", "2027-02-01").finish()).json_at("paid")
-      == "100.00"
+    expect enter(body.put("paid_on", "2027-03-02")).status() == 400
+    expect enter(body.put("paid_on", "2027-02-01")).json_at("paid") == "100.00"
   })
 }
 

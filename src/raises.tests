@@ -4,7 +4,8 @@ import server/scenarios { Reply }
 import ./core/calendar { days_after }
 import ./core/samples { date }
 import ./scene {
-  add, add_acme, add_party, admin, expected_flows, in_january, invoice, monthly, with_raises,
+  add, add_acme, add_invoice, add_party, admin, expect_refused, expected_flows, in_january, invoice,
+  monthly, with_raises,
 }
 
 with scenarios
@@ -28,11 +29,7 @@ test "a payroll's raise goes by each due date, and leaves its invoices alone" {
     team = add_party("Team", :payroll)
     wages = with_raises(monthly(team, :ars, 1000, "2026-12-25"), [("2027-01-01", 1200)])
     february = invoice(team, "Feb", :ars, 1150, "2027-02-25")
-    _ = add(
-      admin(),
-      "/invoices",
-      february.put("recurring_id", add(admin(), "/recurring", wages)).finish(),
-    )
+    _ = add_invoice(february.put("recurring_id", add(admin(), "/recurring", wages)))
     raised: List<Text> = [
       "2027-01-25 -1200.00 estimate",
       "2027-02-25 -1150.00 invoice",
@@ -46,7 +43,7 @@ test "a payroll's raise goes by each due date, and leaves its invoices alone" {
 
     before = admin().get("/recurring").body
     refused = change(with_raises(`{"title":"new"}`, [("2027-02-01", 1300), ("2027-02-01", 1400)]))
-    expect refused.status() == 400 and refused.text_at("field") == "raises"
+    expect_refused(refused, "raises")
     expect admin().get("/recurring").body == before
 
     expect change(`{"raises":[]}`).json_at("raises") == "[]"
@@ -107,7 +104,7 @@ test "raises have the same limits on entry and on change" {
         admin().post("/recurring", rent + `,"raises":` + raises + "}"),
         change(`{"raises":` + raises + "}"),
       ] {
-        expect refused.status() == 400 and refused.text_at("field") == field
+        expect_refused(refused, field)
       }
     }
 

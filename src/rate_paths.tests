@@ -1,6 +1,6 @@
 import keys
 import server/scenarios
-import ./scene { add, add_party, admin, count_cash, monthly, scenario, with_server }
+import ./scene { add, add_party, admin, count_cash, monthly, scenario, shown, with_server }
 
 with scenarios
 with Keys, keys.KeyChecks = scene.test_keys()
@@ -13,7 +13,7 @@ test "each scenario has its own purchases and its own shortfall" {
     jump =
       add(admin(), "/scenarios", scenario("jump", [("2027-05-05", 1600), ("2027-01-01", 1000)]))
 
-    seen = admin().get("/forecast")
+    seen = shown()
     expect seen.json_at("weeks.12.closing") == `{"ars":200000.00,"usd":-150.00}`
     expect seen.json_at("scenarios.0.shortfall") == "null"
     expect seen.json_at("scenarios.0.exchanges.0")
@@ -25,7 +25,7 @@ test "each scenario has its own purchases and its own shortfall" {
     expect admin().put("/scenarios/{jump}", scenario("crash", [("2027-03-01", 5000)])).status()
       == 200
     expect admin().delete("/scenarios/{steady}").status() == 204
-    expect admin().get("/forecast").text_at("scenarios.0.shortfall.day") == "2027-04-05"
+    expect shown().text_at("scenarios.0.shortfall.day") == "2027-04-05"
     expect admin().get("/scenarios").int_at("items.0.rates.size") == 1
     expect admin().put("/scenarios/{steady}", scenario("gone", [("2027-03-01", 100)])).status()
       == 404

@@ -8,8 +8,8 @@ import ./core/money { Currency, Money }
 import ./core/samples { date }
 import ./core/schedules { Period, Schedule }
 import ./scene {
-  add, add_party, admin, count_cash, expected_flows, in_january, invoice, is_estimate, monthly,
-  shortfall, with_server,
+  add, add_party, admin, count_cash, enter, expect_refused, expected_flows, in_january, invoice,
+  is_estimate, monthly, shortfall, shown, with_server,
 }
 
 with scenarios
@@ -34,18 +34,15 @@ fn Bill.invoice(self, number: Str, amount: Money, due_on: Str) -> json.Writer {
   invoice(@party_id, number, :ars, amount, due_on).put("recurring_id", @id)
 }
 
-fn enter(take body: json.Writer) -> Reply { admin().post("/invoices", body.finish()) }
-
 fn expect_asks_for_replaces(reply: Reply, nearest: Str) {
-  expect reply.status() == 400
-  expect reply.text_at("field") == "replaces"
+  expect_refused(reply, "replaces")
   for word in [nearest, "send replaces", "is_one_off instead of recurring_id"] {
     expect reply.text_at("error").contains(word)
   }
 }
 
 fn estimated_due_dates() -> List<Date> {
-  json.parse(admin().get("/forecast").body)
+  json.parse(shown().body)
     .at("expected")
     .items()
     .filter(flow => is_estimate(flow))
@@ -69,7 +66,7 @@ test "December's invoice doesn't take the place of January's rent" {
     expect_asks_for_replaces(enter(december), "2027-01-15")
     expect_asks_for_replaces(enter(december.put("paid_on", "2027-01-08")), "2027-01-15")
     expect admin().get("/invoices").int_at("items.size") == 0
-    expect admin().get("/forecast").json_at("cash.ars") == "1000000.00"
+    expect shown().json_at("cash.ars") == "1000000.00"
     expect expected_flows() == estimates
 
     one_off = invoice(rent.party_id, "Dec", :ars, 380_000, "2026-12-15")
@@ -128,7 +125,7 @@ test "a weekly bill takes no invoice from the week before it starts or after it 
 test "a refused invoice changes nothing, whatever it's refused for" {
   with_rent(rent => {
     expect enter(rent.invoice("Jan", 410_000, "2027-01-15")).status() == 201
-    (invoices, forecast) = (admin().get("/invoices").body, admin().get("/forecast").body)
+    (invoices, forecast) = (admin().get("/invoices").body, shown().body)
     for (status, body) in [
       (400, rent.invoice("Too far", 5, "2027-02-19").put("paid_on", "2027-01-08")),
       (409, rent.invoice("Replaced", 5, "2027-01-15").put("paid_on", "2027-01-08")),
@@ -138,7 +135,7 @@ test "a refused invoice changes nothing, whatever it's refused for" {
     ] {
       expect enter(body).status() == status
       expect admin().get("/invoices").body == invoices
-      expect admin().get("/forecast").body == forecast
+      expect shown().body == forecast
     }
   })
 }
@@ -146,8 +143,7 @@ test "a refused invoice changes nothing, whatever it's refused for" {
 // ## An invoice in the other currency
 
 fn expect_asks_about_currency(reply: Reply) {
-  expect reply.status() == 400
-  expect reply.text_at("field") == "currency"
+  expect_refused(reply, "currency")
   expect reply.text_at("error").contains("is_other_currency")
 }
 
@@ -214,7 +210,7 @@ test "an estimate gives way to the other currency just if the invoice says so" {
           :one_off => body.put("is_one_off", true)
         }
 
-        (invoices, forecast) = (admin().get("/invoices").body, admin().get("/forecast").body)
+        (invoices, forecast) = (admin().get("/invoices").body, shown().body)
         estimates = estimated_due_dates().size
         reply = enter(body)
         if link == :one_off or invoiced_in == billed_in or is_other_currency == true {
@@ -223,7 +219,7 @@ test "an estimate gives way to the other currency just if the invoice says so" {
         } else {
           expect_asks_about_currency(reply)
           expect admin().get("/invoices").body == invoices
-          expect admin().get("/forecast").body == forecast
+          expect shown().body == forecast
         }
       }
     }
@@ -294,7 +290,7 @@ test "an estimate gives way just to an invoice that named its date or was due wi
           if model.due_dates.has(named) {
             model.expect_taken_for(reply, named)
           } else {
-            expect reply.status() == 400 and reply.text_at("field") == "replaces"
+            expect_refused(reply, "replaces")
           }
         }
         :move_oldest(to) => if model.entered.first() is some(oldest) {

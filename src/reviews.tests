@@ -5,7 +5,10 @@ import ./core/calendar { days_after }
 import ./core/flows { PartyKind }
 import ./core/money { Currency, Money }
 import ./core/samples { date }
-import ./scene { add, add_party, admin, count_cash, invoice, monthly, pay, skip_days, with_server }
+import ./scene {
+  add, add_invoice, add_party, admin, count_cash, invoice, monthly, pay, shown, skip_days,
+  with_server,
+}
 
 with scenarios
 with Keys, keys.KeyChecks = scene.test_keys()
@@ -18,7 +21,7 @@ test "last week's forecast is saved unasked, and its miss is explained" {
   with_server(() => {
     count_cash("2027-03-01", 500_000, 0)
     (acme, cloud) = (add_party("Acme", :customer), add_party("Cloud", :supplier))
-    _ = add(admin(), "/invoices", invoice(acme, "A-1", :ars, 80_000, "2027-03-03").finish())
+    _ = add_invoice(invoice(acme, "A-1", :ars, 80_000, "2027-03-03"))
     bill = add(admin(), "/recurring", monthly(cloud, :usd, 100, "2027-03-05"))
     steady = add(admin(), "/scenarios", scene.scenario("steady", [("2027-03-01", 1000)]))
     wait(61m)
@@ -26,7 +29,7 @@ test "last week's forecast is saved unasked, and its miss is explained" {
     // Acme doesn't pay, the bill and the dollar are both dearer, and a fee goes unrecorded.
     skip_days(5)
     real = invoice(cloud, "C-1", :usd, 110, "2027-03-05").put("recurring_id", bill)
-    _ = add(admin(), "/invoices", real.put("paid_on", "2027-03-05").finish())
+    _ = add_invoice(real.put("paid_on", "2027-03-05"))
     _ = add(
       admin(),
       "/cash/movements",
@@ -44,7 +47,7 @@ test "last week's forecast is saved unasked, and its miss is explained" {
       == ["not_received", "different_amount", "exchange_differed", "cash_count_differed"]
     expect found.json_at("causes.2.difference") == `{"ars":-32000.00,"usd":10.00}`
     expect found.json_at("causes.2.actual_rate") == "1200.0000"
-    expect found.json_at("actual.closing") == admin().get("/forecast").json_at("weeks.0.opening")
+    expect found.json_at("actual.closing") == shown().json_at("weeks.0.opening")
 
     expect admin().get("/forecast/review").json_at("miss") == `{"ars":-212500.00,"usd":100.00}`
     expect admin().get("/forecast/review?scenario_id=99").status() == 400
@@ -55,11 +58,7 @@ test "a payment that's entered late corrects the opening, and isn't called missi
   with_server(() => {
     count_cash("2027-02-22", 1000, 0)
     expect admin().post("/forecast/snapshot", "").status() == 204
-    sale = add(
-      admin(),
-      "/invoices",
-      invoice(add_party("Acme", :customer), "A-1", :ars, 70, "2027-03-03").finish(),
-    )
+    sale = add_invoice(invoice(add_party("Acme", :customer), "A-1", :ars, 70, "2027-03-03"))
     expect admin().post("/forecast/snapshot", "").status() == 204
     _ = pay(sale, 70, "2027-02-26")
 
@@ -79,7 +78,7 @@ test "a debt that turns out to have been paid over a year ago isn't called unpai
   with_server(() => {
     count_cash("2027-03-01", 1000, 0)
     forgotten = invoice(add_party("Cloud", :supplier), "C-1", :ars, 70, "2026-01-05")
-    id = add(admin(), "/invoices", forgotten.finish())
+    id = add_invoice(forgotten)
     expect admin().post("/forecast/snapshot", "").status() == 204
     expect pay(id, 70, "2026-01-05").status() == 201
     scenarios.move_clock(24h * 7)
@@ -94,7 +93,7 @@ fn add_sale(customer: Str, amount: Money, first_due_on: Str) -> Int {
 
 fn invoice_sale(sale: Int, amount: Money, due_on: Str) -> Int {
   body = invoice(sale, "1", :ars, amount, due_on).put("recurring_id", sale)
-  add(admin(), "/invoices", body.finish())
+  add_invoice(body)
 }
 
 fn causes(reply: Reply) -> List<Text> {
@@ -160,7 +159,7 @@ test "an invoice is called unpaid just if some of it is, however long ago it was
     var ids = List<Int>()
     for i, paid in payments {
       body = invoice(add_party("{i}", paid.kind), "1", :ars, 70, "2027-03-03")
-      ids.push(add(admin(), "/invoices", body.finish()))
+      ids.push(add_invoice(body))
     }
 
     expect admin().post("/forecast/snapshot", "").status() == 204
@@ -193,7 +192,7 @@ fn in_a_counted_week(steps: fn()) {
 fn cause_after_part(kind: PartyKind, due_on: Str, paid_on: Str, more: Money) -> Text {
   var told = ""
   in_a_counted_week(() => {
-    id = add(admin(), "/invoices", invoice(add_party("A", kind), "1", :ars, 1000, due_on).finish())
+    id = add_invoice(invoice(add_party("A", kind), "1", :ars, 1000, due_on))
     expect pay(id, 100, paid_on).status() == 201
     expect admin().post("/forecast/snapshot", "").status() == 204
     scenarios.move_clock(24h * 3)
@@ -225,7 +224,7 @@ test "only a part that the forecast knew of, and that's still in the books, is s
     var ids = List<Int>()
     for name in ["Whole", "Deleted", "Afterward"] {
       body = invoice(add_party(name, :customer), "1", :ars, 1000, "2027-01-10")
-      ids.push(add(admin(), "/invoices", body.finish()))
+      ids.push(add_invoice(body))
     }
 
     expect pay(ids[0], 1000, "2027-01-04").status() == 201
@@ -276,7 +275,7 @@ fn Story.begin(self, name: Str, monday: Str) -> Int {
     body = body.put("recurring_id", bill)
   }
 
-  id = add(admin(), "/invoices", body.finish())
+  id = add_invoice(body)
   for day in @parts {
     expect pay(id, 100, "{days_after(date(monday), day)}").status() == 201
   }

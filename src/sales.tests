@@ -1,5 +1,4 @@
 // Sales that repeat, and the invoices that take their estimates' place.
-import json
 import keys
 import tasks
 import server/scenarios { Reply }
@@ -7,19 +6,12 @@ import ./core/calendar { days_after }
 import ./core/money { Currency, Money }
 import ./core/samples { date }
 import ./scene {
-  add, add_acme, add_party, admin, expected_flows, in_january, invoice, monthly, pay, shortfall,
+  add, add_acme, add_invoice, add_party, admin, enter, expect_refused, expected_flows, in_january,
+  invoice, monthly, pay, shortfall, shown,
 }
 
 with scenarios
 with Keys, keys.KeyChecks = scene.test_keys()
-
-fn shown() -> Reply { admin().get("/forecast") }
-
-fn enter(take body: json.Writer) -> Reply { admin().post("/invoices", body.finish()) }
-
-fn expect_wrong(reply: Reply, field: Str) {
-  expect reply.status() == 400 and reply.text_at("field") == field
-}
 
 fn invoiced_only() -> Text { shown().json_at("scenarios.0.shortfall_invoiced_only") }
 
@@ -79,11 +71,7 @@ test "with any sales, the shortfall that's certain is the one that we had withou
   in_january(Money(pesos), () => {
     _ = add(admin(), "/recurring", monthly(add_party("Cloud", :supplier), :usd, 10, "2027-01-01"))
     beta = add_party("Beta", :customer)
-    _ = add(
-      admin(),
-      "/invoices",
-      invoice(add_acme(), "(estimate)", :ars, 900, "2027-01-20").finish(),
-    )
+    _ = add_invoice(invoice(add_acme(), "(estimate)", :ars, 900, "2027-01-20"))
     before = shortfall()
     for sale in sales {
       first_due_on = days_after(date("2027-01-08"), sale.starts_in)
@@ -139,10 +127,10 @@ test "a sale and its invoices are refused for the same things as a bill and its 
     sale = add(admin(), "/recurring", monthly(acme, :ars, 100, "2027-02-15"))
 
     february = invoice(acme, "Feb", :ars, 110, "2027-02-19")
-    expect_wrong(enter(february), "recurring_id")
-    expect_wrong(enter(february.put("recurring_id", sale)), "replaces")
+    expect_refused(enter(february), "recurring_id")
+    expect_refused(enter(february.put("recurring_id", sale)), "replaces")
     in_dollars = invoice(acme, "Feb", :usd, 110, "2027-02-15")
-    expect_wrong(enter(in_dollars.put("recurring_id", sale)), "currency")
+    expect_refused(enter(in_dollars.put("recurring_id", sale)), "currency")
     expect enter(february.put("recurring_id", sale).put("replaces", "2027-02-15")).status() == 201
     expect expected_flows()
       == ["2027-01-27 50.00 invoice", "2027-03-01 110.00 invoice", "2027-03-25 100.00 estimate"]

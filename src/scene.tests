@@ -47,6 +47,10 @@ pub fn add(client: TestClient, path: Str, body: Str) -> Int {
   reply.int_at("id")
 }
 
+pub fn expect_refused(reply: Reply, field: Str) {
+  expect reply.status() == 400 and reply.text_at("field") == field
+}
+
 pub fn join(name: Str, role: Role) -> TestClient {
   id = add(admin(), "/accounts", json.object().put("name", name).put("role", role).finish())
   with_token(name, admin().post("/accounts/{id}/token", "").text_at("token"))
@@ -70,6 +74,11 @@ pub fn invoice(
     .put("amount", amount)
     .put("due_on", due_on)
 }
+
+pub fn enter(take body: json.Writer) -> Reply { admin().post("/invoices", body.finish()) }
+
+// Enters an invoice, which has to be accepted, and returns its id.
+pub fn add_invoice(take body: json.Writer) -> Int { add(admin(), "/invoices", body.finish()) }
 
 pub fn pay(invoice_id: Int, amount: Money, paid_on: Str) -> Reply {
   body = json.object().put("amount", amount).put("paid_on", paid_on).finish()
@@ -129,20 +138,22 @@ pub fn add_acme() -> Int {
   acme = add_party("Acme", :customer)
   for day in 1..=3 {
     paid = invoice(acme, "Nov {day}", :ars, 10, "2026-11-0{day}").put("paid_on", "2026-11-1{day}")
-    _ = add(admin(), "/invoices", paid.finish())
+    _ = add_invoice(paid)
   }
 
   acme
 }
 
+pub fn shown() -> Reply { admin().get("/forecast") }
+
 pub fn is_estimate(flow: json.Node) -> Bool { flow.at("label").text().ends_with("(estimate)") }
 
 // Returns a line for each flow that the forecast expects.
 pub fn expected_flows() -> List<Text> {
-  json.parse(admin().get("/forecast").body).at("expected").items().map(flow => {
+  json.parse(shown().body).at("expected").items().map(flow => {
     kind = if is_estimate(flow) { "estimate" } else { "invoice" }
     "{flow.at("day").text()} {flow.at("amount").at("ars").json()} {kind}"
   })
 }
 
-pub fn shortfall() -> Text { admin().get("/forecast").json_at("scenarios.0.shortfall") }
+pub fn shortfall() -> Text { shown().json_at("scenarios.0.shortfall") }

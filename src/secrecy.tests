@@ -5,7 +5,8 @@ import keys
 import server/scenarios { Reply, anonymous }
 import server/two_worlds
 import ./scene {
-  add, add_party, admin, count_cash, invoice, join, monthly, pay, scenario, with_server,
+  add, add_invoice, add_party, admin, count_cash, enter, invoice, join, monthly, pay, scenario,
+  with_server,
 }
 
 with scenarios
@@ -19,7 +20,7 @@ fn open_books() -> Company {
   Company {
     customer,
     team,
-    sale: add(admin(), "/invoices", invoice(customer, "A-1", :ars, 100, "2027-03-10").finish()),
+    sale: add_invoice(invoice(customer, "A-1", :ars, 100, "2027-03-10")),
     steady: add(admin(), "/scenarios", scenario("steady", [("2027-03-01", 1000)])),
   }
 }
@@ -38,10 +39,7 @@ fn Company.have_a_bad_day(self) -> Reply {
   expect admin().put("/scenarios/{@steady}", scenario("hopeless", [("2027-03-01", 5000)])).status()
     == 200
   expect admin().post("/forecast/snapshot", "").status() == 204
-  admin().post(
-    "/invoices",
-    invoice(add_party("Lawyer", :supplier), "L-1", :usd, 900, "2027-03-02").finish(),
-  )
+  enter(invoice(add_party("Lawyer", :supplier), "L-1", :usd, 900, "2027-03-02"))
 }
 
 test "an investor can't tell what has happened in the books, before or since a summary" {
@@ -70,9 +68,8 @@ test "a summary doesn't tell whom its totals are paid to, or on which day of the
     _ = worlds.secretly_either(
       owner: admin(),
       outsiders: [ivo, anonymous()],
-      () => admin()
-        .post("/invoices", invoice(company.team, "Bonus", :ars, 300, "2027-03-09").finish()),
-      () => admin().post("/invoices", invoice(lawyer, "Lawsuit", :ars, 300, "2027-03-12").finish()),
+      () => enter(invoice(company.team, "Bonus", :ars, 300, "2027-03-09")),
+      () => enter(invoice(lawyer, "Lawsuit", :ars, 300, "2027-03-12")),
     )
     expect ivo.get("/summaries/{company.publish()}").json_at("figures.weeks.1.closing.ars")
       == "800.00"

@@ -7,14 +7,14 @@ import unicode
 import server/scenarios { Reply }
 import ./core/flows { PartyKind }
 import ./scene {
-  add_party, admin, count_cash, expected_flows, invoice, pay, with_saved, with_server,
+  add, add_party, admin, count_cash, enter, expected_flows, invoice, pay, with_saved, with_server,
 }
 
 with scenarios
 with Keys, keys.KeyChecks = scene.test_keys()
 
-fn enter(party_id: Int, number: Str) -> Reply {
-  admin().post("/invoices", invoice(party_id, number, :ars, 500_000, "2027-03-10").finish())
+fn enter_number(party_id: Int, number: Str) -> Reply {
+  enter(invoice(party_id, number, :ars, 500_000, "2027-03-10"))
 }
 
 fn renumber(id: Int, number: Str) -> Reply {
@@ -38,15 +38,15 @@ test "an invoice that's pasted with a space or in another case isn't expected tw
   with_server(() => {
     count_cash("2027-03-01", 0, 0)
     pena = add_party("Peña", :customer)
-    first = enter(pena, "A-1").int_at("id")
-    expect enter(pena, "A-1").text_at("code") == "number_taken"
+    first = enter_number(pena, "A-1").int_at("id")
+    expect enter_number(pena, "A-1").text_at("code") == "number_taken"
     for number in ["A-1 ", " A-1", "a-1"] {
-      expect_conflict(enter(pena, number), enter(pena, "A-1"))
+      expect_conflict(enter_number(pena, number), enter_number(pena, "A-1"))
     }
 
     expect expected_flows() == ["2027-03-10 500000.00 invoice"]
 
-    second = enter(pena, "A-01").int_at("id")
+    second = enter_number(pena, "A-01").int_at("id")
     expect_conflict(renumber(second, "a-1"), renumber(second, "A-1"))
     expect renumber(first, "a-1").text_at("number") == "a-1"
   })
@@ -66,11 +66,11 @@ test "a party isn't entered twice under two spellings of its name" {
 test "an invoice that's wrong in another way is refused for that before its spelling" {
   with_server(() => {
     acme = add_party("Acme", :customer)
-    _ = enter(acme, "A-1")
+    _ = enter_number(acme, "A-1")
     paid_tomorrow = invoice(acme, "a-1", :ars, 5, "2027-03-10").put("paid_on", "2027-03-02")
-    expect admin().post("/invoices", paid_tomorrow.finish()).text_at("field") == "paid_on"
+    expect enter(paid_tomorrow).text_at("field") == "paid_on"
 
-    second = enter(acme, "A-2").int_at("id")
+    second = enter_number(acme, "A-2").int_at("id")
     expect pay(second, 10, "2027-03-01").status() == 201
     overpaid = admin().patch("/invoices/{second}", `{"number":"a-1","amount":9}`)
     expect overpaid.contains("more than its amount")
@@ -95,7 +95,7 @@ test "pairs that were saved before can still be paid, corrected and renamed apar
     // A form may send back a field that it hasn't changed.
     expect renumber(2, "A-1 ").status() == 200 and rename(2, "acme").status() == 200
 
-    expect enter(1, "a-1").status() == 409
+    expect enter_number(1, "a-1").status() == 409
     expect renumber(2, "a-1").status() == 409 and rename(2, "ACME").status() == 409
     expect renumber(2, "A-2").status() == 200 and rename(2, "Acme Sur").status() == 200
   })
@@ -107,7 +107,7 @@ test "of two spellings that are entered at once, one is saved" {
     is_invoice = each(true, false)
     statuses = simulate(only: [], () => {
       tasks.map(["Ñ-1", "ñ-1 "], text => {
-        (if is_invoice { enter(acme, text) } else { enter_party(text, :customer) }).status()
+        (if is_invoice { enter_number(acme, text) } else { enter_party(text, :customer) }).status()
       })
     })
 
@@ -201,7 +201,7 @@ test "a number is refused just if its party has it in any spelling, and is saved
   set_time_limit(120s)
   with_server(() => {
     _ = (add_party("One", :customer), add_party("Two", :supplier))
-    rows = play(steps, enter, renumber)
+    rows = play(steps, enter_number, renumber)
     expect listed("/invoices", "number") == rows.map(row => row.text)
   })
 }
