@@ -1,11 +1,12 @@
 // In Argentina, 400.000 is how 400,000 is written.
+import json
 import keys
 import sql
 import server/scenarios { Reply }
 import ./core/money { Money }
 import ./scene {
-  add, add_invoice, add_party, admin, expect_refused, in_january, invoice, monthly, scenario, shown,
-  with_raises,
+  add_bill, add_invoice, add_party, admin, expect_refused, in_january, invoice, monthly, scenario,
+  shown, with_raises,
 }
 
 with scenarios
@@ -40,8 +41,10 @@ test "an amount with a point between its thousands isn't saved as a thousandth o
 data Place { method: Text, path: Text, body: Text, field: Text, list: Text }
 
 fn every_place() -> List<Place> {
-  (bill, other) = (monthly(1, :ars, 7, "2027-06-01"), monthly(1, :ars, 1, "2027-06-01"))
+  bill = monthly(1, :ars, 7, "2027-06-01").finish()
   raises: List<(Str, Money)> = [("2027-07-01", 1), ("2027-08-01", 7)]
+  raised = with_raises(monthly(1, :ars, 1, "2027-06-01"), raises).finish()
+  new_raises = with_raises(json.object().put("title", "x"), raises).finish()
   one_off = invoice(1, "new", :ars, 7, "2027-01-20").put("is_one_off", true).finish()
   (paid, moved) = (`{"paid_on":"2027-01-08",`, `{"day":"2027-01-08","note":"x",`)
   places: List<(Text, Text, Text, Text, Text)> = [
@@ -49,15 +52,9 @@ fn every_place() -> List<Place> {
     ("POST", "/invoices/1/payments", paid + `"amount":7.00}`, "amount", "/invoices/1/payments"),
     ("PATCH", "/invoices/1", `{"amount":7.00}`, "amount", "/invoices"),
     ("POST", "/recurring", bill, "amount", "/recurring"),
-    ("POST", "/recurring", with_raises(other, raises), "raises[1].amount", "/recurring"),
+    ("POST", "/recurring", raised, "raises[1].amount", "/recurring"),
     ("PATCH", "/recurring/1", `{"amount":7.00}`, "amount", "/recurring"),
-    (
-      "PATCH",
-      "/recurring/1",
-      with_raises(`{"title":"x"}`, raises),
-      "raises[1].amount",
-      "/recurring",
-    ),
+    ("PATCH", "/recurring/1", new_raises, "raises[1].amount", "/recurring"),
     ("PUT", "/cash/counts/2027-01-06", `{"ars":7.00,"usd":1}`, "ars", "/cash/counts"),
     ("PUT", "/cash/counts/2027-01-07", `{"ars":1,"usd":7.00}`, "usd", "/cash/counts"),
     ("POST", "/cash/movements", moved + `"ars":7.00}`, "ars", "/cash/movements"),
@@ -99,7 +96,7 @@ test "wherever an amount is sent, it's saved as it's written, or refused for ove
   in_january(0, () => {
     acme = add_party("Acme", :customer)
     _ = add_invoice(invoice(acme, "old", :ars, 5000, "2027-01-20"))
-    _ = add(admin(), "/recurring", monthly(acme, :ars, 5000, "2027-06-01"))
+    _ = add_bill(monthly(acme, :ars, 5000, "2027-06-01"))
     saved = ":{whole}.{(decimals + "00")[..2]}"
     for place in every_place() {
       before = admin().get(place.list).body

@@ -2,8 +2,8 @@ import json
 import keys
 import server/scenarios { Reply }
 import ./scene {
-  add, add_acme, add_invoice, add_party, admin, expect_refused, expected_flows, in_january, invoice,
-  join, monthly, shown, with_raises, with_server,
+  add_acme, add_bill, add_invoice, add_party, admin, expect_refused, expected_flows, in_january,
+  invoice, join, monthly, repeating, shown, with_raises, with_server,
 }
 
 with scenarios
@@ -22,8 +22,7 @@ fn unbilled_dates() -> List<Text> {
 test "a sale's date that has passed is in no balance until it's invoiced" {
   in_january(0, () => {
     acme = add_acme()
-    weekly = monthly(acme, :ars, 100, "2026-12-25").replace("monthly", "weekly")
-    sale = add(admin(), "/recurring", weekly)
+    sale = add_bill(repeating(:weekly, acme, :ars, 100, "2026-12-25"))
     expect unbilled_dates() == ["2026-12-25", "2027-01-01"] and shown().int_at("overdue.size") == 0
     expect expected_flows()[0] == "2027-01-18 100.00 estimate"
 
@@ -56,9 +55,9 @@ test "only sales are unbilled, by date and then id, even if cash was never count
   with_server(() => {
     (acme, beta) = (add_party("Acme", :customer), add_party("Beta", :customer))
     raised = with_raises(monthly(beta, :usd, 5, "2027-02-28"), [("2027-02-28", 6)])
-    _ = add(admin(), "/recurring", raised)
-    _ = add(admin(), "/recurring", monthly(acme, :ars, 100, "2027-01-28"))
-    _ = add(admin(), "/recurring", monthly(add_party("Team", :payroll), :ars, 9, "2027-01-28"))
+    _ = add_bill(raised)
+    _ = add_bill(monthly(acme, :ars, 100, "2027-01-28"))
+    _ = add_bill(monthly(add_party("Team", :payroll), :ars, 9, "2027-01-28"))
 
     listed = admin().get("/unbilled")
     expect due_dates(listed, "items") == ["2027-01-28", "2027-02-28", "2027-02-28"]

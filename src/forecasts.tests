@@ -2,8 +2,8 @@ import keys
 import tasks
 import server/scenarios
 import ./scene {
-  add, add_invoice, add_party, admin, count_cash, in_january, invoice, monthly, pay, shortfall,
-  shown, skip_days, with_server,
+  add, add_bill, add_invoice, add_party, admin, count_cash, in_january, invoice, monthly, pay,
+  shortfall, shown, skip_days, with_server,
 }
 
 with scenarios
@@ -14,7 +14,7 @@ test "a recurring bill is counted once, as an estimate, then an invoice, then a 
     expect shown().text_at("code") == "no_cash_count"
     count_cash("2027-03-01", 0, 1000)
     cloud = add_party("Cloud", :supplier)
-    bill = add(admin(), "/recurring", monthly(cloud, :usd, 90, "2027-03-05"))
+    bill = add_bill(monthly(cloud, :usd, 90, "2027-03-05"))
     expect shown().json_at("weeks.0.bills.usd") == "-90.00"
     expect shown().json_at("weeks.12.closing.usd") == "730.00"
 
@@ -63,7 +63,7 @@ test "payroll that nobody has marked as paid is still owed, until an invoice for
   with_server(() => {
     count_cash("2027-03-01", 1000, 0)
     team = add_party("Team", :payroll)
-    wages = add(admin(), "/recurring", monthly(team, :ars, 400, "2027-02-25"))
+    wages = add_bill(monthly(team, :ars, 400, "2027-02-25"))
     expect shown().json_at("weeks.0.payroll.ars") == "-400.00"
 
     _ = add_invoice(invoice(team, "Feb", :ars, 0, "2027-02-25").put("recurring_id", wages))
@@ -77,7 +77,7 @@ test "a bill is counted once in forecasts that are made while it's being invoice
   with_server(() => {
     count_cash("2027-03-01", 0, 1000)
     cloud = add_party("Cloud", :supplier)
-    bill = add(admin(), "/recurring", monthly(cloud, :usd, 90, "2027-03-05"))
+    bill = add_bill(monthly(cloud, :usd, 90, "2027-03-05"))
     due_dates = ["2027-03-05", "2027-04-05"]
     _ = simulate(only: [], () => tasks.map_index(4, caller => {
       if due_dates.get(caller) is some(due_on) {
@@ -123,7 +123,7 @@ test "with little history, just the receipts that aren't past due are shifted" {
     add_paid(acme, "old", "2026-11-01", "2026-11-11")
     _ = add_invoice(invoice(acme, "today", :ars, 1, "2027-01-08"))
     _ = add_invoice(invoice(acme, "yesterday", :ars, 2, "2027-01-07"))
-    _ = add(admin(), "/recurring", monthly(add_party("Beta", :customer), :ars, 4, "2027-03-10"))
+    _ = add_bill(monthly(add_party("Beta", :customer), :ars, 4, "2027-03-10"))
     expect scene.expected_flows() == ["2027-01-18 1.00 invoice", "2027-03-20 4.00 estimate"]
     expect shown().json_at("overdue.0.expected_on") == "null"
     expect admin().get("/habits").int_at("typical_days_late") == 10

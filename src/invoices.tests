@@ -1,7 +1,9 @@
 import keys
 import tasks
 import server/scenarios
-import ./scene { add, add_party, admin, enter, expect_refused, invoice, join, monthly, with_server }
+import ./scene {
+  add, add_bill, add_party, admin, enter, expect_refused, invoice, join, monthly, with_server,
+}
 
 with scenarios
 with Keys, keys.KeyChecks = scene.test_keys()
@@ -54,7 +56,7 @@ test "two customers can't share a name" {
 test "a real invoice replaces one due date of its own party's recurring bill" {
   with_server(() => {
     (cloud, other) = (add_party("Cloud", :supplier), add_party("Other", :supplier))
-    bill = add(admin(), "/recurring", monthly(cloud, :usd, 90, "2027-03-05"))
+    bill = add_bill(monthly(cloud, :usd, 90, "2027-03-05"))
     first = invoice(cloud, "C-1", :usd, 97, "2027-04-08").put("recurring_id", bill)
     expect enter(first).text_at("replaces") == "2027-04-05"
 
@@ -72,7 +74,7 @@ test "a real invoice replaces one due date of its own party's recurring bill" {
 test "an invoice from a party with recurring bills has to say whether it's one of them" {
   with_server(() => {
     cloud = add_party("Cloud", :supplier)
-    bill = add(admin(), "/recurring", monthly(cloud, :usd, 90, "2027-03-05"))
+    bill = add_bill(monthly(cloud, :usd, 90, "2027-03-05"))
     body = invoice(cloud, "C-1", :usd, 97, "2027-03-05")
     expect enter(body).text_at("field") == "recurring_id"
 
@@ -86,7 +88,7 @@ test "an invoice from a party with recurring bills has to say whether it's one o
 test "of two invoices entered at once for one due date, one replaces it" {
   with_server(() => {
     cloud = add_party("Cloud", :supplier)
-    bill = add(admin(), "/recurring", monthly(cloud, :usd, 90, "2027-03-05"))
+    bill = add_bill(monthly(cloud, :usd, 90, "2027-03-05"))
     statuses = tasks.map_index(2, i => {
       body = invoice(cloud, "C-{i}", :usd, 97, "2027-03-05").put("recurring_id", bill)
       enter(body).status()

@@ -20,11 +20,17 @@ fn set_up(name: Str) -> Customer {
   )
   _ = pay(sale, 1, "2027-03-01")
   team = add_party(name, :payroll)
-  wages = add(keeper, "/recurring", monthly(team, :ars, 600, "2027-03-31", ends_on: "2027-12-31"))
-  changes = with_raises(`{"ends_on":"2027-11-30"}`, [("2027-04-01", 700), ("2027-05-01", 800)])
-  expect keeper.patch("/recurring/{wages}", changes).status() == 200
+  until_december = monthly(team, :ars, 600, "2027-03-31", ends_on: "2027-12-31")
+  wages = add(keeper, "/recurring", until_december.finish())
+  shorter = json.object().put("ends_on", "2027-11-30")
+  changes = with_raises(shorter, [("2027-04-01", 700), ("2027-05-01", 800)])
+  expect keeper.patch("/recurring/{wages}", changes.finish()).status() == 200
   bonus = monthly(team, :ars, 60, "2027-03-31")
-  _ = add(keeper, "/recurring", with_raises(bonus, [("2027-04-01", 70), ("2027-05-01", 80)]))
+  _ = add(
+    keeper,
+    "/recurring",
+    with_raises(bonus, [("2027-04-01", 70), ("2027-05-01", 80)]).finish(),
+  )
   march = invoice(team, "March", :ars, 600, "2027-04-05").put("recurring_id", wages)
   _ = add(keeper, "/invoices", march.put("replaces", "2027-03-31").finish())
   count_cash("2027-02-28", 1000, 10)

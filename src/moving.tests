@@ -10,8 +10,9 @@ import ./core/money { Money }
 import ./core/samples { date }
 import ./core/schedules { Period, Schedule }
 import ./scene {
-  add, add_acme, add_invoice, add_party, admin, enter, expect_refused, expected_flows, in_january,
-  invoice, join, monthly, shortfall, shown, with_raises,
+  add, add_acme, add_bill, add_invoice, add_party, admin, change_bill, enter, enter_bill,
+  expect_refused, expected_flows, in_january, invoice, join, monthly, repeating, scheduled,
+  shortfall, shown, with_raises,
 }
 
 with scenarios
@@ -22,14 +23,10 @@ fn to(first_due_on: Str?) -> json.Writer { json.object().put("first_due_on", fir
 // The due dates that this move drops aren't owed.
 fn corrected_to(first_due_on: Str) -> json.Writer { to(first_due_on).put("is_correction", true) }
 
-fn move(id: Int, take body: json.Writer) -> Reply {
-  admin().patch("/recurring/{id}", body.finish())
-}
-
 // Returns the reply, after checking that nothing was saved.
 fn refused(id: Int, take body: json.Writer, status: Int) -> Reply {
   before = admin().get("/recurring").body
-  reply = move(id, body.put("title", "new"))
+  reply = change_bill(id, body.put("title", "new"))
   expect reply.status() == status and admin().get("/recurring").body == before
   reply
 }
@@ -37,7 +34,7 @@ fn refused(id: Int, take body: json.Writer, status: Int) -> Reply {
 // Returns its id. The landlord is party 1.
 fn add_rent(amount: Money, first_due_on: Str, ends_on: Str? = none) -> Int {
   landlord = add_party("Landlord", :supplier)
-  add(admin(), "/recurring", monthly(landlord, :ars, amount, first_due_on, ends_on))
+  add_bill(monthly(landlord, :ars, amount, first_due_on, ends_on))
 }
 
 fn invoice_for(bill: Int, due_on: Str, amount: Money = 110) -> json.Writer {
@@ -58,7 +55,7 @@ test "moving the rent moves the shortfall, but not a summary's" {
     expect shortfall() == `{"day":"2027-03-10","week":10,"missing_ars":200000.00}`
     summary = add(admin(), "/summaries", `{"scenario_id":1}`)
 
-    moved = move(rent, to("2027-01-20"))
+    moved = change_bill(rent, to("2027-01-20"))
     expect moved.int_at("id") == rent and moved.text_at("first_due_on") == "2027-01-20"
     expect admin().get("/recurring").json_at("items.0") == moved.body
     expect days_of(-400_000) == "01-20 02-20 03-20"
@@ -70,13 +67,12 @@ test "moving the rent moves the shortfall, but not a summary's" {
 test "a payroll and a weekly bill are each moved alone" {
   in_january(0, () => {
     (team, cleaner) = (add_party("Team", :payroll), add_party("Cleaner", :supplier))
-    wages = add(admin(), "/recurring", monthly(team, :ars, 900, "2027-01-25"))
-    weekly = monthly(cleaner, :ars, 5, "2027-03-15").replace("monthly", "weekly")
-    cleaning = add(admin(), "/recurring", weekly)
+    wages = add_bill(monthly(team, :ars, 900, "2027-01-25"))
+    cleaning = add_bill(repeating(:weekly, cleaner, :ars, 5, "2027-03-15"))
 
-    expect move(wages, to("2027-01-31")).status() == 200
+    expect change_bill(wages, to("2027-01-31")).status() == 200
     expect days_of(-900) == "01-31 02-28 03-31" and days_of(-5) == "03-15 03-22 03-29"
-    expect move(cleaning, corrected_to("2027-03-24")).status() == 200
+    expect change_bill(cleaning, corrected_to("2027-03-24")).status() == 200
     expect days_of(-900) == "01-31 02-28 03-31" and days_of(-5) == "03-24 03-31"
   })
 }
@@ -84,10 +80,10 @@ test "a payroll and a weekly bill are each moved alone" {
 test "a raise stays on its own day, and applies to the new dates" {
   in_january(0, () => {
     plain = monthly(add_party("Landlord", :supplier), :ars, 100, "2027-01-10")
-    added = admin().post("/recurring", with_raises(plain, [("2027-02-15", 120)]))
+    added = enter_bill(with_raises(plain, [("2027-02-15", 120)]))
     expect days_of(-100) == "01-10 02-10" and days_of(-120) == "03-10"
     for _ in 0..2 {
-      expect move(1, to("2027-01-20")).body == added.body.replace("2027-01-10", "2027-01-20")
+      expect change_bill(1, to("2027-01-20")).body == added.body.replace("2027-01-10", "2027-01-20")
       expect days_of(-100) == "01-20" and days_of(-120) == "02-20 03-20"
     }
   })
@@ -95,7 +91,7 @@ test "a raise stays on its own day, and applies to the new dates" {
 
 test "a sale that's moved into the past is unbilled" {
   in_january(0, () => {
-    sale = add(admin(), "/recurring", monthly(add_acme(), :ars, 100, "2027-01-15"))
+    sale = add_bill(monthly(add_acme(), :ars, 100, "2027-01-15"))
     keeper = join("kim", :bookkeeper)
     expect keeper.patch("/recurring/{sale}", to("2027-01-05").finish()).status() == 200
 
@@ -114,11 +110,11 @@ test "a move is checked against the end that's sent, or else the one that's save
     expect refused(rent, to("2027-03-26"), 400).text_at("field") == "ends_on"
     expect refused(rent, to("2027-02-02").put("ends_on", "2027-02-01"), 400).text_at("field")
       == "ends_on"
-    expect move(rent, corrected_to("2027-03-25")).text_at("ends_on") == "2027-03-25"
+    expect change_bill(rent, corrected_to("2027-03-25")).text_at("ends_on") == "2027-03-25"
     no_end: Str? = none
-    expect move(rent, to("2027-03-26").put("ends_on", no_end)).status() == 200
+    expect change_bill(rent, to("2027-03-26").put("ends_on", no_end)).status() == 200
     expect expected_flows() == ["2027-03-26 -100.00 estimate"]
-    expect move(rent, to("2027-02-01").put("ends_on", "2027-02-01")).status() == 200
+    expect change_bill(rent, to("2027-02-01").put("ends_on", "2027-02-01")).status() == 200
     expect expected_flows() == ["2027-02-01 -100.00 estimate"]
   })
 }
@@ -132,12 +128,12 @@ test "a new date has the same limits as on entry, and the one that it has is alw
 
     investor = join("ivo", :investor)
     expect investor.patch("/recurring/{rent}", to("2027-01-20").finish()).status() == 403
-    expect move(rent, to("2026-01-08")).status() == 200
+    expect change_bill(rent, to("2026-01-08")).status() == 200
     expect days_of(-100) == "01-08 ".repeat(13) + "02-08 03-08"
 
     move_clock(24h * 30)
-    expect move(rent, to("2026-01-08").put("title", "rent")).text_at("title") == "rent"
-    expect move(rent, json.object().put("amount", 5)).text_at("first_due_on") == "2026-01-08"
+    expect change_bill(rent, to("2026-01-08").put("title", "rent")).text_at("title") == "rent"
+    expect change_bill(rent, json.object().put("amount", 5)).text_at("first_due_on") == "2026-01-08"
     expect refused(rent, to("2026-01-09"), 400).text_at("field") == "first_due_on"
   })
 }
@@ -157,7 +153,7 @@ test "a move can't change the party, the currency or how often it repeats" {
 test "an invoice that comes after a move replaces one of the new dates" {
   in_january(0, () => {
     rent = add_rent(100, "2027-01-10")
-    expect move(rent, to("2027-01-20")).status() == 200
+    expect change_bill(rent, to("2027-01-20")).status() == 200
     for_old_date = enter(invoice_for(rent, "2027-01-10"))
     expect_refused(for_old_date, "replaces")
     expect enter(invoice_for(rent, "2027-01-21")).text_at("replaces") == "2027-01-20"
@@ -168,7 +164,7 @@ test "an invoice that comes after a move replaces one of the new dates" {
 test "a month that has its invoice isn't counted again, so the move starts with the next" {
   kind = each(PartyKind.all)
   in_january(0, () => {
-    bill = add(admin(), "/recurring", monthly(add_party("Them", kind), :ars, 100, "2027-01-10"))
+    bill = add_bill(monthly(add_party("Them", kind), :ars, 100, "2027-01-10"))
     january = enter(invoice_for(bill, "2027-01-10"))
     for is_additional in [false, true] {
       reply = refused(bill, to("2027-01-20").put("is_additional", is_additional), 409)
@@ -176,15 +172,15 @@ test "a month that has its invoice isn't counted again, so the move starts with 
       expect reply.text_at("error").contains("2027-01-20 is in the same period as invoice 1,")
     }
 
-    expect move(bill, to("2027-02-20")).status() == 200
+    expect change_bill(bill, to("2027-02-20")).status() == 200
     sign = if kind == :customer { 1 } else { -1 }
     expect days_of(Money(110 * sign)) == "01-10" and days_of(Money(100 * sign)) == "02-20 03-20"
     expect admin().get("/invoices/1").body == january.body
 
     // The invoice still counts, though the bill no longer has its date.
     expect refused(bill, to("2027-01-20"), 409).text_at("code") == "period_invoiced"
-    expect move(bill, to("2027-02-05")).status() == 200
-    expect move(bill, to("2027-01-10")).status() == 200
+    expect change_bill(bill, to("2027-02-05")).status() == 200
+    expect change_bill(bill, to("2027-01-10")).status() == 200
     expect days_of(Money(100 * sign)) == "02-10 03-10"
   })
 }
@@ -194,7 +190,7 @@ test "a later end can't take a bill that was moved into a month that has its inv
     rent = add_rent(100, "2027-01-10")
     march = add_invoice(invoice_for(rent, "2027-03-10"))
     expect scene.pay(march, 110, "2027-01-08").status() == 201
-    expect move(rent, to("2027-01-20").put("ends_on", "2027-03-19")).status() == 200
+    expect change_bill(rent, to("2027-01-20").put("ends_on", "2027-03-19")).status() == 200
     longer = json.object().put("ends_on", "2027-03-20")
     expect refused(rent, longer, 409).text_at("code") == "period_invoiced"
   })
@@ -206,8 +202,8 @@ test "a bill is moved next to another invoice of its party only if it's addition
     repairs = invoice(1, "Repairs", :ars, 7, "2027-03-23").put("is_one_off", true)
     _ = add_invoice(repairs)
     expect refused(rent, to("2027-01-20"), 409).text_at("code") == "invoice_nearby"
-    expect move(rent, to("2027-01-20").put("is_additional", true)).status() == 200
-    expect move(rent, corrected_to("2027-02-20")).status() == 200  // It gains no date.
+    expect change_bill(rent, to("2027-01-20").put("is_additional", true)).status() == 200
+    expect change_bill(rent, corrected_to("2027-02-20")).status() == 200  // It gains no date.
   })
 }
 
@@ -215,7 +211,7 @@ test "a review after a move still adds up, against the dates that were forecast"
   in_january(1000, () => {
     rent = add_rent(100, "2027-01-10")
     expect admin().post("/forecast/snapshot", "").status() == 204
-    expect move(rent, to("2027-01-08")).status() == 200
+    expect change_bill(rent, to("2027-01-08")).status() == 200
     january = add_invoice(invoice_for(rent, "2027-01-08"))
     expect scene.pay(january, 110, "2027-01-08").status() == 201
 
@@ -249,10 +245,10 @@ test "rent that's late isn't erased by a move" {
     expect dropped(rent, to("2027-01-20").put("is_additional", true)) == "2026-12-10"
     expect shown().body == before
 
-    expect move(rent, to("2026-12-20")).status() == 200
+    expect change_bill(rent, to("2026-12-20")).status() == 200
     expect shortfall() == `{"day":"2027-03-20","week":11,"missing_ars":300000.00}`
 
-    expect move(rent, corrected_to("2027-01-20")).status() == 200 and shortfall() == "null"
+    expect change_bill(rent, corrected_to("2027-01-20")).status() == 200 and shortfall() == "null"
     expect refused(rent, to("2027-02-20"), 409).text_at("error")
       == "the due date 2027-01-20 would be dropped, so enter its invoice, move ends_on, "
         + `or send "is_correction": true if it isn't owed`
@@ -262,7 +258,7 @@ test "rent that's late isn't erased by a move" {
 test "a move past an invoiced month waits for the invoice of the month before" {
   kind = each(PartyKind.all)
   in_january(0, () => {
-    bill = add(admin(), "/recurring", monthly(add_party("Them", kind), :ars, 100, "2027-01-10"))
+    bill = add_bill(monthly(add_party("Them", kind), :ars, 100, "2027-01-10"))
     _ = add_invoice(invoice_for(bill, "2027-02-10"))
     for body in [to("2027-01-20"), corrected_to("2027-01-20")] {
       expect refused(bill, body, 409).text_at("code") == "period_invoiced"
@@ -270,7 +266,7 @@ test "a move past an invoiced month waits for the invoice of the month before" {
 
     expect dropped(bill, to("2027-03-20")) == "2027-01-10"
     _ = add_invoice(invoice_for(bill, "2027-01-10", amount: 105))
-    expect move(bill, to("2027-03-20")).status() == 200
+    expect change_bill(bill, to("2027-03-20")).status() == 200
     sign = if kind == :customer { "" } else { "-" }
     expect expected_flows() == [
       "2027-01-10 {sign}105.00 invoice",
@@ -286,28 +282,27 @@ test "a last instalment isn't moved past the end, unless an end is sent that lea
     loan = add_rent(100, "2027-01-10", ends_on: "2027-03-10")
     expect dropped(loan, to("2027-01-20")) == "2027-03-10"
     expect dropped(loan, to("2027-01-20").put("ends_on", "2027-03-10")) == "2027-03-10"
-    expect move(loan, to("2027-01-20").put("ends_on", end)).status() == 200
+    expect change_bill(loan, to("2027-01-20").put("ends_on", end)).status() == 200
     expect days_of(-100) == days
   })
 }
 
 test "a payroll reaches the month's end once February has its invoice" {
   in_january(0, () => {
-    wages = add(admin(), "/recurring", monthly(add_party("Us", :payroll), :ars, 100, "2027-01-25"))
+    wages = add_bill(monthly(add_party("Us", :payroll), :ars, 100, "2027-01-25"))
     _ = add_invoice(invoice_for(wages, "2027-01-25"))
     expect dropped(wages, to("2027-03-31")) == "2027-02-25"
     _ = add_invoice(invoice_for(wages, "2027-02-28"))
-    expect move(wages, to("2027-03-31")).status() == 200
+    expect change_bill(wages, to("2027-03-31")).status() == 200
     expect days_of(-110) == "01-25 02-28" and days_of(-100) == "03-31"
   })
 }
 
 test "a weekly bill may move within its week" {
   in_january(0, () => {
-    weekly = monthly(add_party("Cleaner", :supplier), :ars, 5, "2027-03-15")
-    cleaning = add(admin(), "/recurring", weekly.replace("monthly", "weekly"))
+    cleaning = add_bill(repeating(:weekly, add_party("Cleaner", :supplier), :ars, 5, "2027-03-15"))
     expect dropped(cleaning, to("2027-03-24")) == "2027-03-15"
-    expect move(cleaning, to("2027-03-17")).status() == 200
+    expect change_bill(cleaning, to("2027-03-17")).status() == 200
   })
 }
 
@@ -325,7 +320,7 @@ test "a dropped date is the last refusal, and a correction skips no other" {
     }
 
     expect dropped(rent, to("2027-02-20").put("is_additional", true)) == "2027-01-10"
-    expect move(rent, corrected_to("2027-02-20").put("is_additional", true)).status() == 200
+    expect change_bill(rent, corrected_to("2027-02-20").put("is_additional", true)).status() == 200
   })
 }
 
@@ -333,7 +328,7 @@ test "a dropped date is the last refusal, and a correction skips no other" {
 test "two instalments can share one new date" {
   in_january(0, () => {
     loan = add_rent(100, "2027-01-25", ends_on: "2027-03-25")
-    expect move(loan, to("2027-02-05")).status() == 200 and days_of(-100) == "02-05 03-05"
+    expect change_bill(loan, to("2027-02-05")).status() == 200 and days_of(-100) == "02-05 03-05"
   })
 }
 
@@ -383,7 +378,7 @@ fn expect_no_period_emptied(before: Schedule, invoiced: [Date], drawn: Move) -> 
   })
 
   body = to("{first_due_on}")
-  reply = move(1, if drawn.end == :kept { body } else { body.put("ends_on", ends_on) })
+  reply = change_bill(1, if drawn.end == :kept { body } else { body.put("ends_on", ends_on) })
   if reply.status() == 200 {
     expect emptied is none
     return moved
@@ -414,9 +409,7 @@ test "no move leaves the period of a due date that has no invoice empty" (
     first_due_on = days_after(date("2027-01-08"), starts_in)
     var schedule = Schedule { repeats, first_due_on }
     schedule.ends_on = length.map(sevenths => schedule.later(first_due_on, sevenths))
-    end = schedule.ends_on.map(day => "{day}")
-    body = monthly(add_party("Them", kind), :ars, 100, "{first_due_on}", end)
-    bill = add(admin(), "/recurring", body.replace("monthly", repeats.name))
+    bill = add_bill(scheduled(schedule, add_party("Them", kind), 100))
 
     var replaced = List<Date>()
     for index, due in schedule.due_dates_through(schedule.due_date(2)) {
@@ -438,7 +431,10 @@ test "of a move and an invoice for the old date that are sent at once, one is re
   in_january(0, () => {
     rent = add_rent(100, "2027-01-10")
     (moved, january) = simulate(only: [], () => {
-      tasks.all(() => move(rent, to("2027-01-20")), () => enter(invoice_for(rent, "2027-01-10")))
+      tasks.all(
+        () => change_bill(rent, to("2027-01-20")),
+        () => enter(invoice_for(rent, "2027-01-10")),
+      )
     })
 
     expect (moved.status(), january.status()) is (200, 400) | (409, 201)
@@ -452,8 +448,8 @@ test "a move and a new amount that are sent at once are both kept" {
     rent = add_rent(100, "2027-01-10")
     _ = simulate(only: [], () => {
       tasks.all(
-        () => move(rent, to("2027-01-20")),
-        () => move(rent, json.object().put("amount", 120)),
+        () => change_bill(rent, to("2027-01-20")),
+        () => change_bill(rent, json.object().put("amount", 120)),
       )
     })
 

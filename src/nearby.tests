@@ -9,14 +9,14 @@ import ./core/money { Currency }
 import ./core/samples { date }
 import ./core/schedules { Period, Schedule }
 import ./scene {
-  add, add_invoice, add_party, admin, enter, expected_flows, in_january, invoice, monthly,
-  shortfall, with_server,
+  add_bill, add_invoice, add_party, admin, change_bill, enter, enter_bill, expected_flows,
+  in_january, invoice, monthly, scheduled, shortfall, with_server,
 }
 
 with scenarios
 with Keys, keys.KeyChecks = scene.test_keys()
 
-fn as_additional(body: Str) -> Text { body.trim_suffix("}") + `,"is_additional":true}` }
+fn ending(ends_on: Str?) -> json.Writer { json.object().put("ends_on", ends_on) }
 
 fn expect_nearby(reply: Reply, due: Str, invoice_id: Int) {
   expect reply.status() == 409
@@ -37,11 +37,11 @@ fn with_rent_invoice(steps: fn()) {
 
 test "rent that's entered after its first invoice doesn't count January twice" {
   with_rent_invoice(() => {
-    refused = admin().post("/recurring", monthly(1, :ars, 400_000, "2027-01-15"))
+    refused = enter_bill(monthly(1, :ars, 400_000, "2027-01-15"))
     expect_nearby(refused, "2027-01-15", 1)
     expect admin().get("/recurring").int_at("items.size") == 0
 
-    _ = add(admin(), "/recurring", monthly(1, :ars, 400_000, "2027-02-15"))
+    _ = add_bill(monthly(1, :ars, 400_000, "2027-02-15"))
     expect expected_flows() == [
       "2027-01-15 -400000.00 invoice",
       "2027-02-15 -400000.00 estimate",
@@ -53,17 +53,16 @@ test "rent that's entered after its first invoice doesn't count January twice" {
 
 test "a bill that's said to be additional is counted on top of the invoice" {
   with_rent_invoice(() => {
-    _ = add(admin(), "/recurring", as_additional(monthly(1, :ars, 400_000, "2027-01-15")))
+    _ = add_bill(monthly(1, :ars, 400_000, "2027-01-15").put("is_additional", true))
     expect shortfall() == `{"day":"2027-02-15","week":7,"missing_ars":200000.00}`
   })
 }
 
 test "a bill that's wrong in another way is refused for that first" {
   with_rent_invoice(() => {
-    expect admin().post("/recurring", monthly(1, :ars, 5, "2025-01-15")).text_at("field")
-      == "first_due_on"
+    expect enter_bill(monthly(1, :ars, 5, "2025-01-15")).text_at("field") == "first_due_on"
     backward = monthly(1, :ars, 5, "2027-01-15", ends_on: "2027-01-14")
-    expect admin().post("/recurring", backward).text_at("field") == "ends_on"
+    expect enter_bill(backward).text_at("field") == "ends_on"
   })
 }
 
@@ -72,35 +71,34 @@ test "a paid invoice in dollars stops a later due date, whether a bill is new or
     (cloud, other) = (add_party("Cloud", :supplier), add_party("Other", :supplier))
     paid = invoice(cloud, "C-1", :usd, 50, "2027-03-18").put("paid_on", "2027-01-08")
     id = add_invoice(paid)
-    endless = admin().post("/recurring", monthly(cloud, :ars, 5, "2027-01-15"))
+    endless = enter_bill(monthly(cloud, :ars, 5, "2027-01-15"))
     expect_nearby(endless, "2027-03-15", id)
 
-    bill = add(admin(), "/recurring", monthly(cloud, :ars, 5, "2027-01-15", ends_on: "2027-02-15"))
-    path = "/recurring/{bill}"
-    expect admin().patch(path, `{"title":"hosting"}`).status() == 200
-    expect_nearby(admin().patch(path, `{"ends_on":null}`), "2027-03-15", id)
+    bill = add_bill(monthly(cloud, :ars, 5, "2027-01-15", ends_on: "2027-02-15"))
+    expect change_bill(bill, json.object().put("title", "hosting")).status() == 200
+    expect_nearby(change_bill(bill, ending(none)), "2027-03-15", id)
     expect admin().get("/recurring").text_at("items.0.ends_on") == "2027-02-15"
-    expect admin().patch(path, as_additional(`{"ends_on":null}`)).status() == 200
+    expect change_bill(bill, ending(none).put("is_additional", true)).status() == 200
     expect not admin().get("/recurring").contains("2027-02-15")
 
     _ = add_invoice(invoice(other, "O-1", :usd, 50, "2027-03-19"))
-    _ = add(admin(), "/recurring", monthly(other, :ars, 5, "2027-01-15"))
+    _ = add_bill(monthly(other, :ars, 5, "2027-01-15"))
   })
 }
 
 test "a raise doesn't count a payroll run that's already invoiced twice" {
   in_january(10_000_000, () => {
     team = add_party("Team", :payroll)
-    wages = add(admin(), "/recurring", monthly(team, :ars, 3_000_000, "2027-01-25"))
+    wages = add_bill(monthly(team, :ars, 3_000_000, "2027-01-25"))
     february = invoice(team, "Feb", :ars, 3_300_000, "2027-03-04").put("recurring_id", wages)
     id = add_invoice(february.put("replaces", "2027-02-25"))
-    for ends_on in [`"2027-01-31"`, "null", `"2027-01-31"`] {
-      expect admin().patch("/recurring/{wages}", `{"ends_on":` + ends_on + "}").status() == 200
+    for body in [ending("2027-01-31"), ending(none), ending("2027-01-31")] {
+      expect change_bill(wages, body).status() == 200
     }
 
-    too_soon = admin().post("/recurring", monthly(team, :ars, 3_300_000, "2027-02-25"))
+    too_soon = enter_bill(monthly(team, :ars, 3_300_000, "2027-02-25"))
     expect_nearby(too_soon, "2027-02-25", id)
-    _ = add(admin(), "/recurring", monthly(team, :ars, 3_300_000, "2027-03-25"))
+    _ = add_bill(monthly(team, :ars, 3_300_000, "2027-03-25"))
     expect expected_flows() == [
       "2027-01-25 -3000000.00 estimate",
       "2027-03-04 -3300000.00 invoice",
@@ -115,7 +113,7 @@ test "of a bill and an unmarked invoice for its date that are entered at once, o
     landlord = add_party("Landlord", :supplier)
     (bill, march) = simulate(only: [], () => {
       tasks.all(
-        () => admin().post("/recurring", monthly(landlord, :ars, 5, "2027-03-15")),
+        () => enter_bill(monthly(landlord, :ars, 5, "2027-03-15")),
         () => enter(invoice(landlord, "Mar", :ars, 5, "2027-03-15")),
       )
     })
@@ -157,18 +155,13 @@ fn due_dates(schedule: Schedule) -> List<Date> { schedule.due_dates_through(day_
 fn Model.expect_checked(
   self,
   bill_id: Int?,
-  body: Str,
+  take body: json.Writer,
   is_additional: Bool,
   gained: [Date],
 ) -> Int? {
   before = admin().get("/recurring").body
-  sent: Text = if is_additional { as_additional(body) } else { body }
-  reply = if bill_id is some(id) {
-    admin().patch("/recurring/{id}", sent)
-  } else {
-    admin().post("/recurring", sent)
-  }
-
+  sent = if is_additional { body.put("is_additional", true) } else { body }
+  reply = if bill_id is some(id) { change_bill(id, sent) } else { enter_bill(sent) }
   for due in gained {
     for entered in @invoices {
       is_own = bill_id is not none and entered.bill_id == bill_id
@@ -188,15 +181,7 @@ fn Model.add_bill(edit self, new: NewBill) {
   first_due_on = day_after(new.starts_in)
   ends_on = new.lasts.map(days => days_after(first_due_on, days))
   schedule = Schedule { repeats: new.repeats, first_due_on, ends_on }
-  body = json.object()
-    .put("party_id", @party_id)
-    .put("title", "fee")
-    .put("currency", "ars")
-    .put("amount", 5)
-    .put("repeats", new.repeats)
-    .put("first_due_on", first_due_on)
-    .put("ends_on", ends_on)
-    .finish()
+  body = scheduled(schedule, @party_id, 5)
   id = @expect_checked(none, body, new.is_additional, due_dates(schedule)) else return
   @latest = Bill { id, schedule }
 }
@@ -207,7 +192,7 @@ fn Model.end_bill(edit self, lasts: Days?, is_additional: Bool) {
   schedule = Schedule { ..bill.schedule, ends_on }
   had = due_dates(bill.schedule)
   gained = due_dates(schedule).filter(due => not had.has(due))
-  body = json.object().put("ends_on", ends_on).finish()
+  body = json.object().put("ends_on", ends_on)
   id = @expect_checked(bill.id, body, is_additional, gained) else return
   @latest = Bill { id, schedule }
 }

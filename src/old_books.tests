@@ -1,12 +1,13 @@
 // Books from before there were sales and raises. The rows and the answers are that build's, though
 // the summary is cut to its first week, and with so little history A-2 is now in no balance.
+import json
 import keys
 import sql
 import server/scenarios
 import server/test_db
 import ./database
 import ./main
-import ./scene { admin, expected_flows, shortfall, shown, with_raises }
+import ./scene { admin, change_bill, expected_flows, shortfall, shown, with_raises }
 
 with scenarios
 with Keys, keys.KeyChecks = scene.test_keys()
@@ -98,8 +99,8 @@ test "an old snapshot gives the same review, and an old summary is as it was" {
 test "an old bill has no raises, and can be given one" {
   with_old_books(() => {
     expect admin().get("/recurring").json_at("items.0.raises") == "[]"
-    raise = with_raises(`{"title":"wages"}`, [("2027-03-01", 700)])
-    expect admin().patch("/recurring/1", raise).status() == 200
+    raise = with_raises(json.object().put("title", "wages"), [("2027-03-01", 700)])
+    expect change_bill(1, raise).status() == 200
     expect expected_flows()[1..] == ["2027-02-28 -600.00 estimate", "2027-03-30 -700.00 estimate"]
   })
 }

@@ -1,6 +1,8 @@
 import keys
 import server/scenarios
-import ./scene { add, add_party, admin, count_cash, monthly, scenario, shown, with_server }
+import ./scene {
+  add, add_bill, add_party, admin, count_cash, monthly, scenario, shown, with_server,
+}
 
 with scenarios
 with Keys, keys.KeyChecks = scene.test_keys()
@@ -8,7 +10,7 @@ with Keys, keys.KeyChecks = scene.test_keys()
 test "each scenario has its own purchases and its own shortfall" {
   with_server(() => {
     count_cash("2027-03-01", 200_000, 150)
-    _ = add(admin(), "/recurring", monthly(add_party("Cloud", :supplier), :usd, 100, "2027-03-05"))
+    _ = add_bill(monthly(add_party("Cloud", :supplier), :usd, 100, "2027-03-05"))
     steady = add(admin(), "/scenarios", scenario("steady", [("2027-03-01", 1000)]))
     jump =
       add(admin(), "/scenarios", scenario("jump", [("2027-05-05", 1600), ("2027-01-01", 1000)]))

@@ -1,13 +1,13 @@
 import keys
 import server/scenarios
-import ./scene { add, add_party, admin, monthly, with_server }
+import ./scene { add_party, admin, enter_bill, monthly, with_server }
 
 with scenarios
 with Keys, keys.KeyChecks = scene.test_keys()
 
 test "a recurring bill can be raised, ended and deleted" {
   with_server(() => {
-    id = add(admin(), "/recurring", monthly(add_party("Team", :payroll), :ars, 900, "2027-03-31"))
+    id = scene.add_bill(monthly(add_party("Team", :payroll), :ars, 900, "2027-03-31"))
     expect admin().patch("/recurring/{id}", `{"ends_on":"2027-03-30"}`).text_at("field")
       == "ends_on"
     expect admin().patch("/recurring/{id}", `{"amount":990,"ends_on":"2027-06-30"}`).status() == 200
@@ -21,8 +21,8 @@ test "a recurring bill can be raised, ended and deleted" {
 test "neither a recurring bill nor a sale starts years back" {
   with_server(() => {
     for party in [add_party("Acme", :customer), add_party("Cloud", :supplier)] {
-      expect admin().post("/recurring", monthly(party, :usd, 9, "2026-02-28")).status() == 400
-      expect admin().post("/recurring", monthly(party, :usd, 9, "2026-03-01")).status() == 201
+      expect enter_bill(monthly(party, :usd, 9, "2026-02-28")).status() == 400
+      expect enter_bill(monthly(party, :usd, 9, "2026-03-01")).status() == 201
     }
   })
 }

@@ -8,8 +8,8 @@ import ./core/money { Currency, Money }
 import ./core/samples { date }
 import ./core/schedules { Period, Schedule }
 import ./scene {
-  add, add_party, admin, count_cash, enter, expect_refused, expected_flows, in_january, invoice,
-  is_estimate, monthly, shortfall, shown, with_server,
+  add_bill, add_party, admin, count_cash, enter, expect_refused, expected_flows, in_january,
+  invoice, is_estimate, monthly, scheduled, shortfall, shown, with_server,
 }
 
 with scenarios
@@ -17,17 +17,9 @@ with Keys, keys.KeyChecks = scene.test_keys()
 
 data Bill { party_id: Int, id: Int }
 
-fn add_bill(supplier: Str, repeats: Period, first_due_on: Date, ends_on: Date? = none) -> Bill {
-  party_id = add_party(supplier, :supplier)
-  body = json.object()
-    .put("party_id", party_id)
-    .put("title", "fee")
-    .put("currency", "ars")
-    .put("amount", 400_000)
-    .put("repeats", repeats)
-    .put("first_due_on", first_due_on)
-    .put("ends_on", ends_on)
-  Bill { party_id, id: add(admin(), "/recurring", body.finish()) }
+fn add_supplier(name: Str, schedule: Schedule) -> Bill {
+  party_id = add_party(name, :supplier)
+  Bill { party_id, id: add_bill(scheduled(schedule, party_id, 400_000)) }
 }
 
 fn Bill.invoice(self, number: Str, amount: Money, due_on: Str) -> json.Writer {
@@ -51,7 +43,8 @@ fn estimated_due_dates() -> List<Date> {
 
 // It's 2027-01-08, we have a million pesos, and rent of 400,000 is due each month from the 15th.
 fn with_rent(steps: fn(Bill)) {
-  in_january(1_000_000, () => steps(add_bill("Landlord", :monthly, date("2027-01-15"))))
+  schedule = Schedule { repeats: :monthly, first_due_on: date("2027-01-15") }
+  in_january(1_000_000, () => steps(add_supplier("Landlord", schedule)))
 }
 
 test "December's invoice doesn't take the place of January's rent" {
@@ -114,7 +107,12 @@ test "an invoice that's due nearer to the next period's date has to name its own
 
 test "a weekly bill takes no invoice from the week before it starts or after it ends" {
   with_rent(_ => {
-    bill = add_bill("Cleaner", :weekly, date("2027-01-15"), date("2027-01-22"))
+    bill = add_supplier("Cleaner", Schedule {
+      repeats: :weekly,
+      first_due_on: date("2027-01-15"),
+      ends_on: date("2027-01-22"),
+    })
+
     expect_asks_for_replaces(enter(bill.invoice("0", 5, "2027-01-08")), "2027-01-15")
     expect_asks_for_replaces(enter(bill.invoice("3", 5, "2027-01-29")), "2027-01-22")
     expect enter(bill.invoice("1", 5, "2027-01-18")).text_at("replaces") == "2027-01-15"
@@ -151,10 +149,7 @@ fn expect_asks_about_currency(reply: Reply) {
 fn with_dollar_fee(steps: fn(Bill)) {
   in_january(3_500_000, () => {
     party_id = add_party("Cloud", :supplier)
-    steps(Bill {
-      party_id,
-      id: add(admin(), "/recurring", monthly(party_id, :usd, 1000, "2027-01-15")),
-    })
+    steps(Bill { party_id, id: add_bill(monthly(party_id, :usd, 1000, "2027-01-15")) })
   })
 }
 
@@ -201,7 +196,7 @@ test "an estimate gives way to the other currency just if the invoice says so" {
     for link in Link.all {
       for paid_on in [none, some(date("2027-01-08"))] {
         party_id = add_party("{link} {paid_on is none}", :supplier)
-        bill_id = add(admin(), "/recurring", monthly(party_id, billed_in, 1000, "2027-01-15"))
+        bill_id = add_bill(monthly(party_id, billed_in, 1000, "2027-01-15"))
         var body = invoice(party_id, "Jan", invoiced_in, 1000, "2027-01-15").put("paid_on", paid_on)
         if is_other_currency is some(said) { body = body.put("is_other_currency", said) }
         body = match link {
@@ -267,7 +262,7 @@ test "an estimate gives way just to an invoice that named its date or was due wi
     // Only the calendar is shared with the server.
     calendar = Schedule { repeats, first_due_on: days_after(date("2027-03-01"), starts_in) }
     ends_on = times.map(count => calendar.due_date(count - 1))
-    bill = add_bill("Supplier", repeats, calendar.first_due_on, ends_on)
+    bill = add_supplier("Supplier", Schedule { ..calendar, ends_on })
     count: Int = times else 30  // Thirty reach past the forecast and every invoice.
     var model = Model { due_dates: List.filled_by(count, index => calendar.due_date(index)) }
     for number, step in steps {

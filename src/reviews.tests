@@ -6,7 +6,7 @@ import ./core/flows { PartyKind }
 import ./core/money { Currency, Money }
 import ./core/samples { date }
 import ./scene {
-  add, add_invoice, add_party, admin, count_cash, invoice, monthly, pay, shown, skip_days,
+  add, add_bill, add_invoice, add_party, admin, count_cash, invoice, monthly, pay, shown, skip_days,
   with_server,
 }
 
@@ -22,7 +22,7 @@ test "last week's forecast is saved unasked, and its miss is explained" {
     count_cash("2027-03-01", 500_000, 0)
     (acme, cloud) = (add_party("Acme", :customer), add_party("Cloud", :supplier))
     _ = add_invoice(invoice(acme, "A-1", :ars, 80_000, "2027-03-03"))
-    bill = add(admin(), "/recurring", monthly(cloud, :usd, 100, "2027-03-05"))
+    bill = add_bill(monthly(cloud, :usd, 100, "2027-03-05"))
     steady = add(admin(), "/scenarios", scene.scenario("steady", [("2027-03-01", 1000)]))
     wait(61m)
 
@@ -88,7 +88,7 @@ test "a debt that turns out to have been paid over a year ago isn't called unpai
 
 // Returns its id. The customer has the same, since each has one sale.
 fn add_sale(customer: Str, amount: Money, first_due_on: Str) -> Int {
-  add(admin(), "/recurring", monthly(add_party(customer, :customer), :ars, amount, first_due_on))
+  add_bill(monthly(add_party(customer, :customer), :ars, amount, first_due_on))
 }
 
 fn invoice_sale(sale: Int, amount: Money, due_on: Str) -> Int {
@@ -271,7 +271,7 @@ fn Story.begin(self, name: Str, monday: Str) -> Int {
   (party, due_on) = (add_party(name, @kind), "{days_after(date("2027-01-08"), @due.days_ahead)}")
   var body = invoice(party, "1", @currency, 1000, due_on)
   if @is_for_bill {
-    bill = add(admin(), "/recurring", monthly(party, @currency, 900, due_on, ends_on: due_on))
+    bill = add_bill(monthly(party, @currency, 900, due_on, ends_on: due_on))
     body = body.put("recurring_id", bill)
   }
 

@@ -6,8 +6,8 @@ import ./core/calendar { days_after }
 import ./core/money { Currency, Money }
 import ./core/samples { date }
 import ./scene {
-  add, add_acme, add_invoice, add_party, admin, enter, expect_refused, expected_flows, in_january,
-  invoice, monthly, pay, shortfall, shown,
+  add_acme, add_bill, add_invoice, add_party, admin, enter, enter_bill, expect_refused,
+  expected_flows, in_january, invoice, monthly, pay, shortfall, shown,
 }
 
 with scenarios
@@ -20,12 +20,8 @@ fn receipts() -> List<Text> { expected_flows().filter(line => not line.contains(
 test "a sale nearly covers the payroll, and its invoice takes its estimate's place" {
   in_january(1_000_000, () => {
     acme = add_acme()
-    sale = add(admin(), "/recurring", monthly(acme, :ars, 900_000, "2027-01-10"))
-    _ = add(
-      admin(),
-      "/recurring",
-      monthly(add_party("Team", :payroll), :ars, 1_000_000, "2027-01-25"),
-    )
+    sale = add_bill(monthly(acme, :ars, 900_000, "2027-01-10"))
+    _ = add_bill(monthly(add_party("Team", :payroll), :ars, 1_000_000, "2027-01-25"))
     later: List<Text> = ["2027-02-20 900000.00 estimate", "2027-03-20 900000.00 estimate"]
     expect receipts() == ["2027-01-20 900000.00 estimate"] + later
     expect shown().text_at("expected.0.category") == "receipts"
@@ -46,8 +42,8 @@ test "a sale nearly covers the payroll, and its invoice takes its estimate's pla
 test "without a sale in dollars, they have to be bought, though a summary counts on the sale" {
   in_january(1_500_000, () => {
     expect invoiced_only() == "null"
-    _ = add(admin(), "/recurring", monthly(add_party("Cloud", :supplier), :usd, 1000, "2027-01-15"))
-    _ = add(admin(), "/recurring", monthly(add_party("Beta", :customer), :usd, 1000, "2027-01-20"))
+    _ = add_bill(monthly(add_party("Cloud", :supplier), :usd, 1000, "2027-01-15"))
+    _ = add_bill(monthly(add_party("Beta", :customer), :usd, 1000, "2027-01-20"))
     expect shown().json_at("scenarios.0.exchanges")
       == `[{"day":"2027-01-15","rate":1500.0000,"amount":{"ars":-1500000.00,"usd":1000.00}}]`
     expect shortfall() == "null"
@@ -69,17 +65,13 @@ test "with any sales, the shortfall that's certain is the one that we had withou
 ) {
   set_time_limit(120s)
   in_january(Money(pesos), () => {
-    _ = add(admin(), "/recurring", monthly(add_party("Cloud", :supplier), :usd, 10, "2027-01-01"))
+    _ = add_bill(monthly(add_party("Cloud", :supplier), :usd, 10, "2027-01-01"))
     beta = add_party("Beta", :customer)
     _ = add_invoice(invoice(add_acme(), "(estimate)", :ars, 900, "2027-01-20"))
     before = shortfall()
     for sale in sales {
       first_due_on = days_after(date("2027-01-08"), sale.starts_in)
-      _ = add(
-        admin(),
-        "/recurring",
-        monthly(beta, sale.currency, Money(sale.amount) + 1, "{first_due_on}"),
-      )
+      _ = add_bill(monthly(beta, sale.currency, Money(sale.amount) + 1, "{first_due_on}"))
       expect invoiced_only() == before
     }
   })
@@ -90,8 +82,8 @@ test "a new customer's sale is as late as is typical, up to the last day of the 
     _ = add_acme()
     beta = add_party("Beta", :customer)
     habits = admin().get("/habits").body
-    _ = add(admin(), "/recurring", monthly(beta, :ars, 100, "2027-01-25"))
-    _ = add(admin(), "/recurring", monthly(beta, :ars, 7, "2027-01-26"))
+    _ = add_bill(monthly(beta, :ars, 100, "2027-01-25"))
+    _ = add_bill(monthly(beta, :ars, 7, "2027-01-26"))
     expect expected_flows() == [
       "2027-02-04 100.00 estimate",
       "2027-02-05 7.00 estimate",
@@ -107,7 +99,7 @@ test "a sale's invoices count toward its customer's lateness by their own due da
   in_january(0, () => {
     _ = add_acme()
     beta = add_party("Beta", :customer)
-    sale = add(admin(), "/recurring", monthly(beta, :ars, 100, "2026-10-15"))
+    sale = add_bill(monthly(beta, :ars, 100, "2026-10-15"))
     for month in 10..=12 {
       paid =
         invoice(beta, "{month}", :ars, 100, "2026-{month}-18").put("paid_on", "2026-{month}-20")
@@ -122,9 +114,9 @@ test "a sale and its invoices are refused for the same things as a bill and its 
   in_january(0, () => {
     acme = add_acme()
     expect enter(invoice(acme, "Jan", :ars, 50, "2027-01-17")).status() == 201
-    nearby = admin().post("/recurring", monthly(acme, :ars, 100, "2027-01-15"))
+    nearby = enter_bill(monthly(acme, :ars, 100, "2027-01-15"))
     expect nearby.status() == 409 and nearby.text_at("code") == "invoice_nearby"
-    sale = add(admin(), "/recurring", monthly(acme, :ars, 100, "2027-02-15"))
+    sale = add_bill(monthly(acme, :ars, 100, "2027-02-15"))
 
     february = invoice(acme, "Feb", :ars, 110, "2027-02-19")
     expect_refused(enter(february), "recurring_id")
@@ -145,7 +137,7 @@ test "a sale is counted once in forecasts that are made while two people invoice
   set_time_limit(120s)
   in_january(0, () => {
     acme = add_party("Acme", :customer)
-    sale = add(admin(), "/recurring", monthly(acme, :ars, 100, "2027-01-10"))
+    sale = add_bill(monthly(acme, :ars, 100, "2027-01-10"))
     _ = simulate(only: [], () => tasks.map_index(3, caller => {
       if caller < 2 {
         reply = enter(invoice(acme, "{caller}", :ars, 100, "2027-01-10").put("recurring_id", sale))

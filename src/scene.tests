@@ -10,6 +10,7 @@ import ./access { Role }
 import ./core/flows { PartyKind }
 import ./core/money { Currency, Money }
 import ./core/rates { PesosPerDollar }
+import ./core/schedules { Period, Schedule }
 import ./database
 import ./main
 
@@ -90,30 +91,54 @@ pub fn count_cash(day: Str, ars: Money, usd: Money) {
   expect admin().put("/cash/counts/{day}", body).status() == 204
 }
 
+// Returns the body of a bill or a sale, whose title says how often it repeats.
+pub fn repeating(
+  repeats: Period,
+  party_id: Int,
+  currency: Currency,
+  amount: Money,
+  first_due_on: Str,
+  ends_on: Str? = none,
+) -> json.Writer {
+  json.object()
+    .put("party_id", party_id)
+    .put("title", repeats)
+    .put("repeats", repeats)
+    .put("currency", currency)
+    .put("amount", amount)
+    .put("first_due_on", first_due_on)
+    .put("ends_on", ends_on)
+}
+
 pub fn monthly(
   party_id: Int,
   currency: Currency,
   amount: Money,
   first_due_on: Str,
   ends_on: Str? = none,
-) -> Text {
-  json.object()
-    .put("party_id", party_id)
-    .put("title", "monthly")
-    .put("repeats", "monthly")
-    .put("currency", currency)
-    .put("amount", amount)
-    .put("first_due_on", first_due_on)
-    .put("ends_on", ends_on)
-    .finish()
+) -> json.Writer {
+  repeating(:monthly, party_id, currency, amount, first_due_on, ends_on)
+}
+
+// Returns the body of a bill in pesos that has these due dates.
+pub fn scheduled(schedule: Schedule, party_id: Int, pesos: Money) -> json.Writer {
+  ends_on = schedule.ends_on.map(day => "{day}")
+  repeating(schedule.repeats, party_id, :ars, pesos, "{schedule.first_due_on}", ends_on)
 }
 
 data SentRaise is json.Json { starts_on: Text, amount: Money }
 
-// Adds `raises` to a body that has other fields.
-pub fn with_raises(body: Str, raises: [(Str, Money)]) -> Text {
-  sent = raises.map(((starts_on, amount)) => SentRaise { starts_on, amount })
-  body.trim_suffix("}") + `,"raises":` + json.encode(sent) + "}"
+pub fn with_raises(take body: json.Writer, raises: [(Str, Money)]) -> json.Writer {
+  body.put("raises", raises.map(((starts_on, amount)) => SentRaise { starts_on, amount }))
+}
+
+pub fn enter_bill(take body: json.Writer) -> Reply { admin().post("/recurring", body.finish()) }
+
+// Enters a bill or a sale, which has to be accepted, and returns its id.
+pub fn add_bill(take body: json.Writer) -> Int { add(admin(), "/recurring", body.finish()) }
+
+pub fn change_bill(id: Int, take body: json.Writer) -> Reply {
+  admin().patch("/recurring/{id}", body.finish())
 }
 
 data SentRate is json.Json { starts_on: Text, rate: PesosPerDollar }

@@ -5,8 +5,8 @@ import keys
 import server/scenarios { Reply, anonymous }
 import server/two_worlds
 import ./scene {
-  add, add_invoice, add_party, admin, count_cash, enter, invoice, join, monthly, pay, scenario,
-  with_server,
+  add, add_bill, add_invoice, add_party, admin, count_cash, enter, invoice, join, monthly, pay,
+  scenario, with_server,
 }
 
 with scenarios
@@ -33,7 +33,7 @@ fn Company.publish(self) -> Int {
 fn Company.have_a_bad_day(self) -> Reply {
   count_cash("2027-03-01", 7, 0)
   expect pay(@sale, 40, "2027-03-01").status() == 201
-  _ = add(admin(), "/recurring", monthly(@team, :ars, 600, "2027-03-31"))
+  _ = add_bill(monthly(@team, :ars, 600, "2027-03-31"))
   _ = add(admin(), "/cash/movements", `{"day":"2027-03-01","note":"Fine","ars":-5}`)
   _ = add(admin(), "/scenarios", scenario("crash", [("2027-03-01", 9000)]))
   expect admin().put("/scenarios/{@steady}", scenario("hopeless", [("2027-03-01", 5000)])).status()

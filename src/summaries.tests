@@ -1,7 +1,7 @@
 import keys
 import server/scenarios { anonymous }
 import server/test_db
-import ./scene { add, add_party, admin, count_cash, join, monthly, scenario, with_server }
+import ./scene { add, add_bill, add_party, admin, count_cash, join, monthly, scenario, with_server }
 
 with scenarios
 with Keys, keys.KeyChecks = scene.test_keys()
@@ -10,7 +10,7 @@ test "an investor sees a summary as it was published, with no names, until it's 
   with_server(() => {
     ivo = join("ivo", :investor)
     count_cash("2027-03-01", 1000, 0)
-    _ = add(admin(), "/recurring", monthly(add_party("Marta", :payroll), :ars, 600, "2027-03-31"))
+    _ = add_bill(monthly(add_party("Marta", :payroll), :ars, 600, "2027-03-31"))
     steady = add(admin(), "/scenarios", scenario("steady", [("2027-03-01", 1000)]))
     expect admin().post("/summaries", `{"scenario_id":99}`).status() == 400
     expect ivo.get("/summaries").int_at("items.size") == 0
