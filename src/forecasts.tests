@@ -3,7 +3,7 @@ import tasks
 import server/scenarios
 import ./scene {
   add, add_bill, add_invoice, add_party, admin, count_cash, in_january, invoice, monthly, pay,
-  shortfall, shown, skip_days, with_server,
+  set_today, shortfall, shown, skip_days, with_server,
 }
 
 with scenarios
@@ -140,7 +140,7 @@ test "the history that counts is all customers' in the last 365 days" {
     add_paid(add_party("Cloud", :supplier), "ours", "2026-12-01", "2026-12-11")
     _ = add_invoice(invoice(1, "late", :ars, 5, "2027-01-07"))
     expect shown().text_at("overdue.0.expected_on") == "2027-01-17"
-    scenarios.move_clock(24h)
+    set_today("2027-01-09")
     expect shown().json_at("overdue.0.expected_on") == "null"
   })
 }

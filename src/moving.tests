@@ -3,7 +3,7 @@ import json
 import keys
 import tasks
 import time { Date }
-import server/scenarios { Reply, move_clock }
+import server/scenarios { Reply }
 import ./core/calendar { days_after }
 import ./core/flows { PartyKind }
 import ./core/money { Money }
@@ -12,7 +12,7 @@ import ./core/schedules { Period, Schedule }
 import ./scene {
   add, add_acme, add_bill, add_invoice, add_party, admin, change_bill, enter, enter_bill,
   expect_refused, expected_flows, in_january, invoice, join, monthly, repeating, scheduled,
-  shortfall, shown, with_raises,
+  set_today, shortfall, shown, with_raises,
 }
 
 with scenarios
@@ -131,7 +131,7 @@ test "a new date has the same limits as on entry, and the one that it has is alw
     expect change_bill(rent, to("2026-01-08")).status() == 200
     expect days_of(-100) == "01-08 ".repeat(13) + "02-08 03-08"
 
-    move_clock(24h * 30)
+    set_today("2027-02-07")
     expect change_bill(rent, to("2026-01-08").put("title", "rent")).text_at("title") == "rent"
     expect change_bill(rent, json.object().put("amount", 5)).text_at("first_due_on") == "2026-01-08"
     expect refused(rent, to("2026-01-09"), 400).text_at("field") == "first_due_on"
@@ -215,7 +215,7 @@ test "a review after a move still adds up, against the dates that were forecast"
     january = add_invoice(invoice_for(rent, "2027-01-08"))
     expect scene.pay(january, 110, "2027-01-08").status() == 201
 
-    move_clock(24h * 3)
+    set_today("2027-01-11")
     found = admin().get("/forecast/review")
     expect found.json_at("miss.ars") == "-10.00"
     causes = json.parse(found.body).at("causes").items().map(cause => {

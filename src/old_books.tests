@@ -7,7 +7,7 @@ import server/scenarios
 import server/test_db
 import ./database
 import ./main
-import ./scene { admin, change_bill, expected_flows, shortfall, shown, with_raises }
+import ./scene { admin, change_bill, expected_flows, set_today, shortfall, shown, with_raises }
 
 with scenarios
 with Keys, keys.KeyChecks = scene.test_keys()
@@ -59,7 +59,7 @@ const summary: Sql = """
 fn with_old_books(steps: fn()) {
   migrated = database.Migrations.steps[..steps_before_raises]
   test_db.run(main.main, migrated, inserts: [books, snapshot, summary], () => {
-    scenarios.move_clock(24h * -52)
+    set_today("2027-01-08")
     steps()
   })
 }

@@ -6,8 +6,8 @@ import ./core/flows { PartyKind }
 import ./core/money { Currency, Money }
 import ./core/samples { date }
 import ./scene {
-  add, add_bill, add_invoice, add_party, admin, count_cash, invoice, monthly, pay, shown, skip_days,
-  with_server,
+  add, add_bill, add_invoice, add_party, admin, count_cash, invoice, monthly, pay, set_today, shown,
+  skip_days, with_server,
 }
 
 with scenarios
@@ -81,7 +81,7 @@ test "a debt that turns out to have been paid over a year ago isn't called unpai
     id = add_invoice(forgotten)
     expect admin().post("/forecast/snapshot", "").status() == 204
     expect pay(id, 70, "2026-01-05").status() == 201
-    scenarios.move_clock(24h * 7)
+    set_today("2027-03-08")
     expect reasons(admin().get("/forecast/review")) == ["settled_before_the_week"]
   })
 }
@@ -105,7 +105,7 @@ fn causes(reply: Reply) -> List<Text> {
 
 test "a sale's due date, its invoice and its payments are one source" {
   with_server(() => {
-    scenarios.move_clock(24h * -56)
+    set_today("2027-01-04")
     count_cash("2027-01-04", 0, 0)
     (a, b) = (add_sale("A", 100, "2027-01-05"), add_sale("B", 200, "2027-01-06"))
     (c, d) = (add_sale("C", 300, "2027-01-01"), add_sale("D", 400, "2026-12-28"))
@@ -113,13 +113,13 @@ test "a sale's due date, its invoice and its payments are one source" {
     overdue = invoice_sale(d, 400, "2026-12-28")
     expect admin().post("/forecast/snapshot", "").status() == 204
 
-    scenarios.move_clock(24h * 4)
+    set_today("2027-01-08")
     expect pay(invoice_sale(a, 100, "2027-01-05"), 100, "2027-01-08").status() == 201
     expect pay(invoice_sale(b, 220, "2027-01-06"), 220, "2027-01-08").status() == 201
     expect pay(invoice_sale(c, 300, "2027-01-01"), 300, "2027-01-08").status() == 201
     expect pay(overdue, 400, "2027-01-08").status() == 201
 
-    scenarios.move_clock(24h * 3)
+    set_today("2027-01-11")
     found = admin().get("/forecast/review")
     expect found.json_at("miss.ars") == "220.00"
     expect causes(found) == [
@@ -140,7 +140,7 @@ test "a sale that was expected in a later week comes early, even if its invoice 
     expect admin().post("/forecast/snapshot", "").status() == 204
     expect pay(overdue, 100, "2027-03-01").status() == 201
     expect pay(invoice_sale(b, 200, "2027-03-02"), 200, "2027-03-01").status() == 201
-    scenarios.move_clock(24h * 7)
+    set_today("2027-03-08")
     expect causes(admin().get("/forecast/review"))
       == ["A earlier_than_forecast 100.00", "B earlier_than_forecast 200.00"]
   })
@@ -171,7 +171,7 @@ test "an invoice is called unpaid just if some of it is, however long ago it was
       wanted.push(if paid.is_in_full { "settled_before_the_week" } else { unpaid })
     }
 
-    scenarios.move_clock(24h * 7)
+    set_today("2027-03-08")
     expect reasons(admin().get("/forecast/review")) == wanted
   })
 }
@@ -181,7 +181,7 @@ test "an invoice is called unpaid just if some of it is, however long ago it was
 // It's Friday 2027-01-08, and cash was counted on the Monday of the week before.
 fn in_a_counted_week(steps: fn()) {
   with_server(() => {
-    scenarios.move_clock(24h * -52)
+    set_today("2027-01-08")
     count_cash("2026-12-28", 0, 0)
     steps()
   })
@@ -195,7 +195,7 @@ fn cause_after_part(kind: PartyKind, due_on: Str, paid_on: Str, more: Money) -> 
     id = add_invoice(invoice(add_party("A", kind), "1", :ars, 1000, due_on))
     expect pay(id, 100, paid_on).status() == 201
     expect admin().post("/forecast/snapshot", "").status() == 204
-    scenarios.move_clock(24h * 3)
+    set_today("2027-01-11")
     if more > 0 { expect pay(id, more, "2027-01-09").status() == 201 }
 
     found = admin().get("/forecast/review")
@@ -235,7 +235,7 @@ test "only a part that the forecast knew of, and that's still in the books, is s
     expect admin().delete("/payments/{mistake}").status() == 204
     expect pay(ids[2], 100, "2027-01-04").status() == 201
 
-    scenarios.move_clock(24h * 3)
+    set_today("2027-01-11")
     expect causes(admin().get("/forecast/review")) == [
       "Whole different_amount 200.00",
       "Deleted not_received -1000.00",
@@ -313,7 +313,7 @@ test "an invoice gets the same reason whether its first parts came that week or 
   in_a_counted_week(() => {
     twins = [story.begin("This", "2027-01-04"), story.begin("Last", "2026-12-28")]
     expect admin().post("/forecast/snapshot", "").status() == 204
-    scenarios.move_clock(24h * 3)
+    set_today("2027-01-11")
     for sequel in sequels {
       for id in twins { sequel.enter(id) }
     }

@@ -3,13 +3,15 @@
 import json
 import keys { FakeKeys }
 import sql
+import time
 import server/db { Schema }
-import server/scenarios { Reply, TestClient, as_user, kill, move_clock, start, wait }
+import server/scenarios { Reply, TestClient, as_user, checkpoint, kill, move_clock, start, wait }
 import server/test_db
 import ./access { Role }
 import ./core/flows { PartyKind }
 import ./core/money { Currency, Money }
 import ./core/rates { PesosPerDollar }
+import ./core/samples { date }
 import ./core/schedules { Period, Schedule }
 import ./database
 import ./main
@@ -26,6 +28,13 @@ pub fn with_server(scene: fn()) { test_db.run(main.main, database.Migrations.ste
 // The server starts on books that already have these rows.
 pub fn with_saved(inserts: [Sql], scene: fn()) {
   test_db.run(main.main, database.Migrations.steps, inserts: inserts, scene)
+}
+
+// Changes the server's date, and keeps its time of day.
+pub fn set_today(day: Str) {
+  in_buenos_aires = Moment.from_ms(checkpoint().at) - 3h
+  today = date(time.format(in_buenos_aires)[..10])
+  move_clock(24h * time.days_between(today, date(day)))
 }
 
 // Time passes quickest while the server is off.
@@ -151,7 +160,7 @@ pub fn scenario(name: Str, points: [(Str, PesosPerDollar)]) -> Text {
 // It's 2027-01-08, we have just these pesos, and dollars cost 1,500 in the only scenario.
 pub fn in_january(pesos: Money, steps: fn()) {
   with_server(() => {
-    move_clock(24h * -52)
+    set_today("2027-01-08")
     count_cash("2027-01-08", pesos, 0)
     _ = add(admin(), "/scenarios", scenario("steady", [("2027-01-08", 1500)]))
     steps()
