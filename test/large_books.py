@@ -1,15 +1,12 @@
 #!/usr/bin/env python3
 """Enters large, random books into the built server from several clients at once, and compares its
 answers with those of plain_model.py. SCALE multiplies the size of the books, and SEED draws others."""
-import http.client
 import json
 import os
 import random
 import re
 import shutil
-import subprocess
 import sys
-import time
 from collections import Counter
 from concurrent.futures import ThreadPoolExecutor
 from datetime import date, timedelta
@@ -17,43 +14,14 @@ from fractions import Fraction
 
 sys.dont_write_bytecode = True
 import plain_model as model
+from built_server import call, report_skipped, run_sql, running, timed
 from plain_model import CENT, cash, monday_of
 
-TOKEN = "a token that is only for this test"
 SCALE = int(os.environ.get("SCALE", "1"))
 rng = random.Random(int(os.environ.get("SEED", "13")))
 
 
 # ## Calling the server
-
-def to_json(value):
-    return float(value) if isinstance(value, Fraction) else str(value)
-
-
-def with_dates(fields):
-    def is_date(name):
-        return name in ["day", "today", "as_of", "replaces"] or name.endswith("_on")
-
-    return {name: date.fromisoformat(value) if value and is_date(name) else value for name, value in fields.items()}
-
-
-def call(method, path, body=None, status=None):
-    connection = http.client.HTTPConnection("127.0.0.1", int(os.environ["PORT"]), timeout=60)
-    headers = {"Content-Type": "application/json", "Authorization": f"Bearer {TOKEN}"}
-    connection.request(method, path, body and json.dumps(body, default=to_json), headers)
-    reply = connection.getresponse()
-    text = reply.read()
-    connection.close()
-    assert reply.status == status if status else reply.status < 300, (method, path, reply.status, text[:300])
-    return json.loads(text, parse_float=Fraction, object_hook=with_dates) if text else None
-
-
-def timed(method, path, body=None, status=None):
-    began = time.monotonic()
-    reply = call(method, path, body, status)
-    print(f"{method} {path}: {time.monotonic() - began:.2f} s")
-    return reply
-
 
 def call_all(requests):
     with ThreadPoolExecutor(4) as pool:
@@ -312,11 +280,6 @@ def add_scenarios(today):
 
 # ## Letting a week pass
 
-def run_sql(statements):
-    command = ["psql", "-XAtq1", "-v", "ON_ERROR_STOP=1", "-f", "-", os.environ["DATABASE_URL"]]
-    return subprocess.run(command, input=statements, stdout=subprocess.PIPE, text=True, check=True).stdout
-
-
 def age_by_a_week(books, scenario):
     """The built server's clock can't be moved on, so this moves the snapshot and the cash records
     back. It returns the model's version of that snapshot: a forecast, and a scenario's exchanges."""
@@ -464,13 +427,8 @@ def main():
     if shutil.which("psql"):
         check_review(keeper, scenarios[-1])
     else:
-        with open(os.environ["SKIP_FILE"], "w") as skipped:
-            skipped.write("the forecasts were right, but the review needs psql")
+        report_skipped("the forecasts were right, but the review needs psql")
 
 
-server = subprocess.Popen([os.environ["PROGRAM"]], env={**os.environ, "ADMIN_TOKEN": TOKEN}, stdout=subprocess.PIPE, text=True)
-try:
-    assert server.stdout.readline().startswith("ready"), "the server didn't start"
+with running():
     main()
-finally:
-    server.kill()

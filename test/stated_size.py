@@ -2,37 +2,17 @@
 """Loads books of the size that README.md gives, with the longest names and the most scenarios, and
 has the built server forecast, save, publish and review them. FLOWS sets another size.
 Books of invoices take over a minute, so they're left to slow/stated_size.sh."""
-import http.client
-import json
 import os
 import shutil
-import subprocess
 import sys
-import time
-from datetime import date, timedelta
+from datetime import timedelta
 
-TOKEN = "a token that is only for this test"
+sys.dont_write_bytecode = True
+from built_server import report_skipped, run_sql, running, timed
+
 FLOWS = int(os.environ.get("FLOWS", "52000"))
 BILLS = FLOWS // 65  # A weekly bill that was first due 364 days ago has 65 dates in a forecast.
 LETTER = "\U0001d400"  # No letter takes more than these four bytes.
-
-
-def call(method, path, body=None):
-    connection = http.client.HTTPConnection("127.0.0.1", int(os.environ["PORT"]), timeout=60)
-    headers = {"Content-Type": "application/json", "Authorization": f"Bearer {TOKEN}"}
-    began = time.monotonic()
-    connection.request(method, path, body and json.dumps(body), headers)
-    reply = connection.getresponse()
-    text = reply.read()
-    connection.close()
-    print(f"  {method} {path}: {time.monotonic() - began:.2f} s")
-    assert reply.status < 300, (method, path, reply.status, text[:300])
-    return json.loads(text) if text else None
-
-
-def run_sql(statements):
-    command = ["psql", "-XAtq1", "-v", "ON_ERROR_STOP=1", "-f", "-", os.environ["DATABASE_URL"]]
-    subprocess.run(command, input=f"set client_encoding = 'UTF8'; {statements}".encode(), check=True)
 
 
 def name(number):
@@ -74,17 +54,17 @@ def review_a_week_on(today):
           '"day": "{today}"', '"day": "{earlier}"'), '"saved_on": "{today}"', '"saved_on": "{earlier}"')::jsonb;
         update payment set paid_on = paid_on - 7;
     """)
-    return call("GET", f"/forecast/review?week={earlier}&scenario_id=1")
+    return timed("GET", f"/forecast/review?week={earlier}&scenario_id=1")
 
 
 def check_routes(today, flows, causes):
     run_sql("analyze party, recurring, invoice, payment;")
-    shown = call("GET", "/forecast")
+    shown = timed("GET", "/forecast")
     assert sum(len(shown[rows]) for rows in ["recorded", "expected", "unbilled"]) == flows
-    assert call("GET", "/unbilled")["items"] == shown["unbilled"]
-    summary = call("POST", "/summaries", {"scenario_id": 1})
+    assert timed("GET", "/unbilled")["items"] == shown["unbilled"]
+    summary = timed("POST", "/summaries", {"scenario_id": 1})
     assert summary["figures"]["shortfall"] == shown["scenarios"][0]["shortfall"]
-    call("POST", "/forecast/snapshot")
+    timed("POST", "/forecast/snapshot")
     found = review_a_week_on(today)["causes"]
     assert sum(cause["reason"] != "exchange_differed" for cause in found) == causes
 
@@ -99,7 +79,7 @@ def check_bills(today):
     start_books("customer")
     add_weekly_bills(today)
     check_routes(today, flows=BILLS * 65, causes=BILLS)
-    assert len(call("GET", f"/unbilled?through={today + timedelta(365)}")["items"]) == BILLS * 105
+    assert len(timed("GET", f"/unbilled?through={today + timedelta(365)}")["items"]) == BILLS * 105
 
 
 def check_invoices(today):
@@ -117,9 +97,9 @@ def check_invoices(today):
 
 
 def main():
-    assert not call("GET", "/parties")["items"], "this replaces the books, so it needs an empty database"
-    call("PUT", "/cash/counts/2000-01-01", {"ars": 0, "usd": 0})
-    today = date.fromisoformat(call("GET", "/forecast")["today"])
+    assert not timed("GET", "/parties")["items"], "this replaces the books, so it needs an empty database"
+    timed("PUT", "/cash/counts/2000-01-01", {"ars": 0, "usd": 0})
+    today = timed("GET", "/forecast")["today"]
     run_sql(f"""
         insert into scenario (name) select {name("n")} from generate_series(1, 50) n;
         insert into scenario_rate select id, date '{today}' + n, 1500 + n from scenario, generate_series(0, 399) n;
@@ -131,14 +111,8 @@ def main():
         check_bills(today)
 
 
-if not shutil.which("psql"):
-    with open(os.environ["SKIP_FILE"], "w") as skipped:
-        skipped.write("these books are loaded with psql")
-    sys.exit()
-
-server = subprocess.Popen([os.environ["PROGRAM"]], env={**os.environ, "ADMIN_TOKEN": TOKEN}, stdout=subprocess.PIPE, text=True)
-try:
-    assert server.stdout.readline().startswith("ready"), "the server didn't start"
-    main()
-finally:
-    server.kill()
+if shutil.which("psql"):
+    with running():
+        main()
+else:
+    report_skipped("these books are loaded with psql")
