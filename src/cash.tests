@@ -3,7 +3,9 @@ import keys
 import server/scenarios
 import ./core/calendar { days_after }
 import ./core/samples { date }
-import ./scene { add, add_invoice, add_party, admin, count_cash, invoice, pay, shown, with_server }
+import ./scene {
+  add, add_invoice, add_party, admin, count_cash, invoice, pay, set_today, shown, with_server,
+}
 
 with scenarios
 with Keys, keys.KeyChecks = scene.test_keys()
@@ -51,6 +53,27 @@ test "cash can't be recorded for the future, or by halves" {
     expect admin().post("/cash/movements", `{"day":"2027-03-02","note":"x","ars":1}`).status()
       == 400
     expect admin().post("/cash/movements", `{"day":"2027-03-01","note":"x"}`).status() == 400
+  })
+}
+
+// README.md warns of these.
+test "what counts find is one flow that's dated today, and today's count is for its start" {
+  with_server(() => {
+    set_today("2027-01-08")
+    count_cash("2027-01-04", 1000, 0)
+    count_cash("2027-01-05", 400, 0)
+    expect shown().json_at("cash.ars") == "400.00" and shown().int_at("recorded.size") == 1
+    expect shown().json_at("recorded.0.amount.ars") == "-600.00"
+    expect shown().text_at("recorded.0.category") == "other"
+    expect shown().text_at("recorded.0.day") == "2027-01-08"
+
+    count_cash("2027-01-07", 1000, 0)
+    expect shown().json_at("cash.ars") == "1000.00" and shown().int_at("recorded.size") == 0
+
+    paid_today = invoice(add_party("Acme", :customer), "A-1", :ars, 500, "2027-01-08")
+    _ = add_invoice(paid_today.put("paid_on", "2027-01-08"))
+    count_cash("2027-01-08", 1500, 0)
+    expect shown().json_at("cash.ars") == "2000.00"
   })
 }
 

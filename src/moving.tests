@@ -185,6 +185,35 @@ test "a month that has its invoice isn't counted again, so the move starts with 
   })
 }
 
+test "a change that's wrong in several ways is refused for its end, start, raises and period" {
+  in_january(0, () => {
+    rent = add_rent(100, "2027-01-10")
+    _ = add_invoice(invoice_for(rent, "2027-01-10"))
+    twice: List<(Str, Money)> = [("2027-02-01", 110), ("2027-02-01", 120)]
+    too_old = with_raises(to("2025-06-01"), twice)
+    expect refused(rent, too_old.put("ends_on", "2025-05-01"), 400).text_at("field") == "ends_on"
+    expect refused(rent, too_old, 400).text_at("field") == "first_due_on"
+    expect refused(rent, with_raises(to("2027-01-20"), twice), 400).text_at("field") == "raises"
+    expect refused(rent, to("2027-01-20"), 409).text_at("code") == "period_invoiced"
+  })
+}
+
+// README.md warns of this.
+test "an invoice that's deleted after a move leaves no estimate, and comes back as a one-off" {
+  in_january(0, () => {
+    rent = add_rent(100, "2027-01-10")
+    january = add_invoice(invoice_for(rent, "2027-01-10"))
+    expect change_bill(rent, to("2027-02-20")).status() == 200
+    expect admin().delete("/invoices/{january}").status() == 204
+    later: List<Text> = ["2027-02-20 -100.00 estimate", "2027-03-20 -100.00 estimate"]
+    expect expected_flows() == later
+
+    expect_refused(enter(invoice_for(rent, "2027-01-10").put("replaces", "2027-01-10")), "replaces")
+    _ = add_invoice(invoice(1, "Jan", :ars, 110, "2027-01-10").put("is_one_off", true))
+    expect expected_flows() == ["2027-01-10 -110.00 invoice"] + later
+  })
+}
+
 test "a later end can't take a bill that was moved into a month that has its invoice" {
   in_january(0, () => {
     rent = add_rent(100, "2027-01-10")

@@ -1,6 +1,6 @@
 import keys
 import server/scenarios
-import ./scene { add_invoice, admin, invoice, pay, with_server }
+import ./scene { add_invoice, admin, expected_flows, in_january, invoice, pay, with_server }
 
 with scenarios
 with Keys, keys.KeyChecks = scene.test_keys()
@@ -29,5 +29,28 @@ test "habits come from customers' invoices that were paid in full in the last ye
       == `{"days_late":20,"basis":"own_history","invoices_paid":3}`
     expect report.int_at("customers.size") == 2
       and report.int_at("customers.1.habit.days_late") == 20
+  })
+}
+
+// README.md warns of this.
+test "an invoice joins its customer's history once its rest is written off" {
+  in_january(0, () => {
+    acme = scene.add_party("Acme", :customer)
+    for month in 10..=12 {
+      id = add_invoice(invoice(acme, "{month}", :ars, 1000, "2026-{month}-01"))
+      expect pay(id, 1, "2026-{month}-06").status() == 201
+    }
+
+    _ = add_invoice(invoice(acme, "Jan", :ars, 500, "2027-01-06"))
+    expect admin().get("/habits").int_at("customers.0.habit.invoices_paid") == 0
+    expect expected_flows().is_empty()
+
+    for id in 1..=3 {
+      expect admin().patch("/invoices/{id}", `{"amount":1}`).status() == 200
+    }
+
+    expect admin().get("/habits").json_at("customers.0.habit")
+      == `{"days_late":5,"basis":"own_history","invoices_paid":3}`
+    expect expected_flows() == ["2027-01-11 500.00 invoice"]
   })
 }

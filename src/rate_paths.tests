@@ -1,7 +1,8 @@
 import keys
 import server/scenarios
 import ./scene {
-  add, add_bill, add_party, admin, count_cash, monthly, scenario, shown, with_server,
+  add, add_bill, add_invoice, add_party, admin, count_cash, in_january, invoice, monthly, scenario,
+  shortfall, shown, with_server,
 }
 
 with scenarios
@@ -31,6 +32,17 @@ test "each scenario has its own purchases and its own shortfall" {
     expect admin().get("/scenarios").int_at("items.0.rates.size") == 1
     expect admin().put("/scenarios/{steady}", scenario("gone", [("2027-03-01", 100)])).status()
       == 404
+  })
+}
+
+// README.md warns of this.
+test "a shortfall has just what's missing on its first day" {
+  in_january(0, () => {
+    cloud = add_party("Cloud", :supplier)
+    _ = add_invoice(invoice(cloud, "C-1", :ars, 10, "2027-01-09"))
+    _ = add_invoice(invoice(cloud, "C-2", :ars, 900_000, "2027-01-10"))
+    expect shortfall() == `{"day":"2027-01-09","week":1,"missing_ars":10.00}`
+    expect shown().json_at("scenarios.0.weeks.0.closing.ars") == "-900010.00"
   })
 }
 

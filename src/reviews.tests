@@ -187,6 +187,14 @@ fn in_a_counted_week(steps: fn()) {
   })
 }
 
+// Returns the reason, forecast, actual and difference of last week's cause, which has to be alone.
+fn only_cause() -> Text {
+  found = admin().get("/forecast/review")
+  expect found.int_at("causes.size") == 1
+  amounts = ["forecast", "actual", "difference"].map(side => found.json_at("causes.0.{side}.ars"))
+  "{found.text_at("causes.0.reason")} {amounts.join(" ")}"
+}
+
 // Returns the only cause for an invoice of 1,000, of which 100 is paid before the forecast is
 // saved, and `more` on the next day.
 fn cause_after_part(kind: PartyKind, due_on: Str, paid_on: Str, more: Money) -> Text {
@@ -197,11 +205,7 @@ fn cause_after_part(kind: PartyKind, due_on: Str, paid_on: Str, more: Money) -> 
     expect admin().post("/forecast/snapshot", "").status() == 204
     set_today("2027-01-11")
     if more > 0 { expect pay(id, more, "2027-01-09").status() == 201 }
-
-    found = admin().get("/forecast/review")
-    expect found.int_at("causes.size") == 1
-    amounts = ["forecast", "actual", "difference"].map(side => found.json_at("causes.0.{side}.ars"))
-    told = "{found.text_at("causes.0.reason")} {amounts.join(" ")}"
+    told = only_cause()
   })
 
   told
@@ -217,6 +221,17 @@ test "a part that was paid before the forecast was saved doesn't spoil the reaso
   ]
   (kind, due_on, more, wanted) = each(cases)
   expect cause_after_part(kind, due_on, each("2027-01-04", "2027-01-08"), more) == wanted
+}
+
+test "a partly paid invoice whose rest is written off is called settled" {
+  in_a_counted_week(() => {
+    id = add_invoice(invoice(add_party("A", :customer), "1", :ars, 1000, "2027-01-10"))
+    expect pay(id, 100, "2027-01-04").status() == 201
+    expect admin().post("/forecast/snapshot", "").status() == 204
+    expect admin().patch("/invoices/{id}", `{"amount":100}`).status() == 200
+    set_today("2027-01-11")
+    expect only_cause() == "settled_before_the_week 1000.00 100.00 -900.00"
+  })
 }
 
 test "only a part that the forecast knew of, and that's still in the books, is set aside" {

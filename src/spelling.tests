@@ -52,6 +52,19 @@ test "an invoice that's pasted with a space or in another case isn't expected tw
   })
 }
 
+// README.md warns of this.
+test "a number with another dash or fewer zeros is another number" {
+  with_server(() => {
+    cloud = add_party("Cloud", :supplier)
+    for number in ["0001-00000123", "0001\u{2013}00000123", "1-123"] {
+      expect enter_number(cloud, number).status() == 201
+    }
+
+    spaced = enter_number(cloud, "0001-00000123 ")
+    expect spaced.status() == 409 and spaced.text_at("code") == "number_taken"
+  })
+}
+
 test "a party isn't entered twice under two spellings of its name" {
   with_server(() => {
     _ = add_party("Peña", :customer)
@@ -74,6 +87,7 @@ test "an invoice that's wrong in another way is refused for that before its spel
     expect pay(second, 10, "2027-03-01").status() == 201
     overpaid = admin().patch("/invoices/{second}", `{"number":"a-1","amount":9}`)
     expect overpaid.contains("more than its amount")
+    expect_conflict(overpaid, admin().patch("/invoices/{second}", `{"amount":9}`))
   })
 }
 
