@@ -9,8 +9,8 @@ import server/row_ids { Id }
 import server/verbs { Verbs }
 import ./access { Bookkeeper, Invoices }
 import ./core/calendar { Day }
+import ./core/clashes { max_days_off }
 import ./core/money { Amount, Currency, Money, PositiveAmount }
-import ./core/schedules { max_days_off }
 import ./inputs { Name, Paging, Sent, invalid }
 import ./parties
 import ./payments { NewPayment }

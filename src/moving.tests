@@ -7,8 +7,9 @@ import server/scenarios { Reply }
 import ./core/calendar { days_after }
 import ./core/flows { PartyKind }
 import ./core/money { Money }
+import ./core/periods { Period }
 import ./core/samples { date }
-import ./core/schedules { Period, Schedule }
+import ./core/schedules { Schedule }
 import ./scene {
   add, add_acme, add_bill, add_invoice, add_party, admin, change_bill, enter, enter_bill,
   expect_refused, expected_flows, in_january, invoice, join, monthly, repeating, scheduled,

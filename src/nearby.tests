@@ -6,8 +6,9 @@ import time { Date }
 import server/scenarios { Reply }
 import ./core/calendar { days_after }
 import ./core/money { Currency }
+import ./core/periods { Period }
 import ./core/samples { date }
-import ./core/schedules { Period, Schedule }
+import ./core/schedules { Schedule }
 import ./scene {
   add_bill, add_invoice, add_party, admin, change_bill, enter, enter_bill, expected_flows,
   in_january, invoice, monthly, scheduled, shortfall, with_server,

@@ -11,9 +11,12 @@ import server/row_ids { Id }
 import server/verbs { Verbs }
 import ./access { Bookkeeper, RecurringBills }
 import ./core/calendar { Day, days_after }
+import ./core/clashes { DatedInvoice, first_clash }
 import ./core/money { Currency, Money, PositiveAmount }
+import ./core/moves { first_dropped }
+import ./core/periods { Period }
 import ./core/raises { Raise }
-import ./core/schedules { DatedInvoice, Period, Schedule }
+import ./core/schedules { Schedule }
 import ./inputs { Name, Paging, Sent, invalid }
 import ./parties
 
@@ -90,7 +93,7 @@ fn check_no_invoice_nearby(keeper: Bookkeeper, edit tx: Tx, bill: Bill, before: 
     select id, coalesce(replaces, due_on) as day from {access.invoices(keeper)}
     where party_id = {bill.party_id} and recurring_id is distinct from {bill.id}
     """)
-  clash = bill.schedule().first_clash(before, invoices, :few_days) else return
+  clash = first_clash(bill.schedule(), before, invoices, :few_days) else return
   due = inputs.date_in_message(clash.due_on)
   otherwise: error.Sentence = "send \"is_additional\": true if the invoice is for something else"
   advice: error.Sentence = "start a bill after that date, or {otherwise}"
@@ -127,7 +130,7 @@ fn own_invoices(keeper: Bookkeeper, edit tx: Tx, bill: Bill) -> List<DatedInvoic
 // An invoice keeps the date that it replaces when its bill is moved. So another due date in that
 // period would be counted on top of it, whether the move adds that date or a later end does.
 fn check_no_period_invoiced(bill: Bill, before: Schedule, own: [DatedInvoice]) {
-  clash = bill.schedule().first_clash(before, own, :same_period(bill.repeats)) else return
+  clash = first_clash(bill.schedule(), before, own, :other_date_in(bill.repeats)) else return
   due = inputs.date_in_message(clash.due_on)
   advice: error.Sentence = "send a first_due_on in a period after the last that's invoiced"
   fail error.conflict(
@@ -139,7 +142,7 @@ fn check_no_period_invoiced(bill: Bill, before: Schedule, own: [DatedInvoice]) {
 // A due date that has no invoice is only in the forecast while its bill has a date in that period.
 fn check_no_date_dropped(bill: Bill, before: Schedule, own: [DatedInvoice]) {
   invoiced = Set.of(own.map(invoice => invoice.day))
-  due = inputs.date_in_message(bill.schedule().first_dropped(before, invoiced) else return)
+  due = inputs.date_in_message(first_dropped(bill.schedule(), before, invoiced) else return)
   otherwise: error.Sentence = "send \"is_correction\": true if it isn't owed"
   fail error.conflict(
     "the due date {due} would be dropped, so enter its invoice, move ends_on, or {otherwise}",

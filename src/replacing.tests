@@ -5,8 +5,9 @@ import time { Date }
 import server/scenarios { Reply }
 import ./core/calendar { days_after }
 import ./core/money { Currency, Money }
+import ./core/periods { Period }
 import ./core/samples { date }
-import ./core/schedules { Period, Schedule }
+import ./core/schedules { Schedule }
 import ./scene {
   add_bill, add_party, admin, count_cash, enter, expect_refused, expected_flows, in_january,
   invoice, is_estimate, monthly, scheduled, shortfall, shown, with_server,

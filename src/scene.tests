@@ -10,9 +10,10 @@ import server/test_db
 import ./access { Role }
 import ./core/flows { PartyKind }
 import ./core/money { Currency, Money }
+import ./core/periods { Period }
 import ./core/rates { PesosPerDollar }
 import ./core/samples { date }
-import ./core/schedules { Period, Schedule }
+import ./core/schedules { Schedule }
 import ./database
 import ./main
 

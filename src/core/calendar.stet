@@ -23,3 +23,32 @@ pub fn is_in_week(day: Date, monday: Date) -> Bool {
 pub fn later_of(a: Date, b: Date) -> Date {
   if a.day_number() < b.day_number() { b } else { a }
 }
+
+pub spec fn days_apart(a: Date, b: Date) -> Int { (a.day_number() - b.day_number()).abs() }
+
+// Returns the earliest of `dates` that's at most `reach` days from `day`, and is wanted. It takes
+// no longer for thousands of dates than for a few.
+pub fn first_near(day: Date, reach: Int, dates: Set<Date>, is_wanted: fn(Date) -> Bool) -> Date? {
+  claim every date: Date {
+    if dates.has(date) and days_apart(date, day) <= reach and is_wanted(date) {
+      result is some(first) and first <= date
+    }
+  }
+
+  claim if result is some(first) {
+    dates.has(first) and days_apart(first, day) <= reach and is_wanted(first)
+  }
+
+  for days_off in -reach..reach + 1 {
+    invariant every date: Date {
+      if dates.has(date) and days_apart(date, day) <= reach and is_wanted(date) {
+        date.day_number() - day.day_number() >= days_off
+      }
+    }
+
+    near = days_after(day, days_off)
+    if dates.has(near) and is_wanted(near) { return near }
+  }
+
+  none
+}
