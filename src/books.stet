@@ -11,6 +11,14 @@ import ./core/habits { Habits, Settlement }
 import ./core/ledger { Count, Ledger }
 import ./core/money { Money }
 
+// For a statement that joins `invoice` to its `party`.
+fn invoice_ref_columns() -> sql.Fragment<InvoiceRef> {
+  """
+    invoice.id as invoice_id, party.name, party.kind, invoice.number, invoice.currency,
+    invoice.recurring_id, invoice.replaces
+    """
+}
+
 data PaymentRow is Row { invoice: InvoiceRef, paid_on: Date, amount: Money }
 
 fn payments_where(
@@ -19,8 +27,7 @@ fn payments_where(
   condition: sql.Fragment<PaymentRow>,
 ) -> List<Flow> {
   payments = tx.all<PaymentRow>("""
-    select payment.invoice_id, party.name, party.kind, invoice.number, invoice.currency,
-      invoice.recurring_id, invoice.replaces, payment.paid_on, payment.amount
+    select {invoice_ref_columns()}, payment.paid_on, payment.amount
     from {access.payments(keeper)}
     join {access.invoices(keeper)} on invoice.id = payment.invoice_id
     join {access.parties(keeper)} on party.id = invoice.party_id
@@ -64,8 +71,7 @@ pub fn habits_on(keeper: Bookkeeper, edit tx: Tx, today: Date) -> Habits {
 // At midnight, a payment can be later than `today`. It isn't in the cash yet, so it's still owed.
 fn open_invoices(keeper: Bookkeeper, edit tx: Tx, today: Date) -> List<OpenInvoice> {
   tx.all<OpenInvoice>("""
-    select invoice.id as invoice_id, party.name, party.kind, invoice.number, invoice.currency,
-      invoice.recurring_id, invoice.replaces, invoice.party_id, invoice.due_on,
+    select {invoice_ref_columns()}, invoice.party_id, invoice.due_on,
       invoice.amount - coalesce(paid.amount, 0) as unpaid
     from {access.invoices(keeper)}
     join {access.parties(keeper)} on party.id = invoice.party_id
@@ -121,18 +127,17 @@ pub fn payments_with(keeper: Bookkeeper, edit tx: Tx, ids: [Int]) -> List<Flow> 
   payments_where(keeper, edit tx, "payment.id = any({ids})")
 }
 
-// Returns the invoices that were paid in full before `day`.
-pub fn settled_before(keeper: Bookkeeper, edit tx: Tx, day: Date) -> Set<Source> {
+// Returns the invoices that were paid in full on `day` or earlier.
+pub fn settled_by(keeper: Bookkeeper, edit tx: Tx, day: Date) -> Set<Source> {
   settled = tx.all<InvoiceRef>("""
-    select invoice.id as invoice_id, party.name, party.kind, invoice.number, invoice.currency,
-      invoice.recurring_id, invoice.replaces
+    select {invoice_ref_columns()}
     from {access.invoices(keeper)}
     join {access.parties(keeper)} on party.id = invoice.party_id
     join (
       select invoice_id, sum(amount) as amount, max(paid_on) as last_day
       from {access.payments(keeper)} group by invoice_id
     ) paid on paid.invoice_id = invoice.id
-    where paid.amount = invoice.amount and paid.last_day < {day}
+    where paid.amount = invoice.amount and paid.last_day <= {day}
     """)
   Set.of(settled.map(invoice => invoice.source()))
 }

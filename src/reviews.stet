@@ -7,7 +7,7 @@ import server/db { Tx }
 import server/http
 import server/jobs_sql
 import server/verbs { Verbs }
-import ./access { Founder }
+import ./access { Bookkeeper, Founder }
 import ./books
 import ./cash
 import ./core/calendar { Day, days_after }
@@ -35,7 +35,7 @@ data Snapshot {
   saved_on: Date,
   opening: Cash,
   flows: List<Flow>,
-  overdue: List<Source>,  // It has the unbilled dates of sales too.
+  overdue: List<Source>,  // It has the unbilled dates too, under the name that's been saved.
   scenarios: List<SavedScenario>,
   part_payment_ids: List<Int> = [],  // These are among `flows`, and left their invoices open.
 }
@@ -75,7 +75,7 @@ fn save_if_missing(edit tx: Tx) {
 // ## Reviewing
 
 // With a scenario, the exchanges that it planned are part of the prediction.
-fn Snapshot.prediction(self, scenario_id: Int?) -> Prediction {
+fn Snapshot.prediction(self, keeper: Bookkeeper, edit tx: Tx, scenario_id: Int?) -> Prediction {
   var predicted = copy @flows
   if scenario_id is some(id) {
     scenario = @scenarios.first_where(saved => saved.id == id)
@@ -87,7 +87,8 @@ fn Snapshot.prediction(self, scenario_id: Int?) -> Prediction {
     monday: @saved_on.monday(),
     opening: @opening,
     flows: predicted,
-    overdue: Set.of(@overdue),
+    part_payments: books.payments_with(keeper, edit tx, @part_payment_ids),
+    overdue_or_unbilled: Set.of(@overdue),
   }
 }
 
@@ -108,10 +109,9 @@ fn show_review(founder: Founder, edit tx: Tx, wanted: Wanted) -> WeekReview {
   ) else fail error.not_found("no forecast was saved in that week")
   records = books.ledger_from(keeper, edit tx, monday) else fail cash.never_counted()
   found = review.compare(
-    saved.value.prediction(wanted.scenario_id),
+    saved.value.prediction(keeper, edit tx, wanted.scenario_id),
     records.actuals(monday, sunday),
-    books.payments_with(keeper, edit tx, saved.value.part_payment_ids),
-    books.settled_before(keeper, edit tx, days_after(sunday, 1)),
+    books.settled_by(keeper, edit tx, sunday),
   )
   WeekReview {
     saved_on: saved.value.saved_on,

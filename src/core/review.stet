@@ -8,8 +8,14 @@ import ./money { Cash, Currency }
 import ./rates { PesosPerDollar }
 import ./weeks { Week, one_week }
 
-// What was believed about a week. `flows` goes on into the weeks after it.
-pub data Prediction { monday: Date, opening: Cash, flows: List<Flow>, overdue: Set<Source> }
+// What was believed about a week, when its forecast was saved.
+pub data Prediction {
+  monday: Date,
+  opening: Cash,
+  flows: List<Flow>,          // These go on into the weeks after it.
+  part_payments: List<Flow>,  // Those of `flows` that had been paid, and left their invoices open.
+  overdue_or_unbilled: Set<Source>,
+}
 
 pub type Reason =
   | not_received
@@ -135,9 +141,9 @@ fn add_side(edit tallies: Map<Source, Tally>, side: Side, flows: [Flow], monday:
 // What a source's totals can't tell.
 data Hints {
   expected_later: Set<Source>,
-  overdue: Set<Source>,
+  overdue_or_unbilled: Set<Source>,
   paid_in_part: Map<Source, Cash>,
-  settled: Set<Source>,
+  settled_by_sunday: Set<Source>,
   forecast_rate: PesosPerDollar?,
   actual_rate: PesosPerDollar?,
 }
@@ -150,11 +156,16 @@ fn reason_for(source: Source, tally: Tally, hints: Hints) -> Reason {
   part = hints.paid_in_part.get(source) else Cash {}
   if tally.forecast == part {
     if hints.expected_later.has(source) { return :earlier_than_forecast }
-    return if hints.overdue.has(source) { :overdue_collected } else { :not_in_forecast }
+    if hints.overdue_or_unbilled.has(source) { return :overdue_collected }
+    return :not_in_forecast
   }
 
   if tally.actual != part { return :different_amount }
-  if hints.settled.has(source) { return :settled_before_the_week }
+
+  // Nothing but that part was paid this week. So if nothing was left to pay on Sunday, the rest was
+  // paid before the week, or written off. Asking about Monday would miss the write-off, since the
+  // part is then the invoice's last payment.
+  if hints.settled_by_sunday.has(source) { return :settled_before_the_week }
   if tally.category == :receipts { :not_received } else { :not_paid }
 }
 
@@ -240,14 +251,8 @@ spec fn Prediction.missed(self, source: Source, happened: [Flow]) -> Bool {
     or net_for(source, @flows, @monday, :usd) != net_for(source, happened, @monday, :usd)
 }
 
-// `part_payments` are the week's payments of invoices that were still open when the forecast was
-// saved, and were entered by then. `settled` has the invoices that were paid by the week's end.
-pub fn compare(
-  predicted: Prediction,
-  happened: Actuals,
-  part_payments: [Flow],
-  settled: Set<Source>,
-) -> Review {
+// `settled_by_sunday` has the invoices that were paid in full by the week's end.
+pub fn compare(predicted: Prediction, happened: Actuals, settled_by_sunday: Set<Source>) -> Review {
   claim if succeeds { result.adds_up(:ars) and result.adds_up(:usd) }
 
   // The miss is between the week that was forecast and the one that happened.
@@ -288,9 +293,9 @@ pub fn compare(
   later = predicted.flows.filter(flow => not is_in_week(flow.day, monday)).map(flow => flow.source)
   hints = Hints {
     expected_later: Set.of(later),
-    overdue: predicted.overdue,
-    paid_in_part: totals_by_source(part_payments),
-    settled,
+    overdue_or_unbilled: predicted.overdue_or_unbilled,
+    paid_in_part: totals_by_source(predicted.part_payments),
+    settled_by_sunday,
     forecast_rate: mean_rate(predicted.flows, monday),
     actual_rate: mean_rate(happened.flows, monday),
   }

@@ -13,11 +13,12 @@ fn reviewed(forecast: [Flow], actual: [Flow]) -> Review {
     monday: date("2027-03-01"),
     opening: Cash {},
     flows: forecast,
-    overdue: Set.of([invoice(5)]),
+    part_payments: [],
+    overdue_or_unbilled: Set.of([invoice(5)]),
   }
 
   happened = Actuals { opening: Cash {}, flows: actual, closing: Cash {} }
-  compare(predicted, happened, part_payments: [], settled: Set.of([invoice(7)]))
+  compare(predicted, happened, settled_by_sunday: Set.of([invoice(7)]))
 }
 
 test "each difference has its reason, and what only moved within the week has none" {
