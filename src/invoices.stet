@@ -14,7 +14,7 @@ import ./core/money { Amount, Currency, Money, PositiveAmount }
 import ./inputs { Name, Paging, Sent, invalid }
 import ./parties
 import ./payments { NewPayment }
-import ./recurring
+import ./recurring { Bill }
 
 pub fn add_routes(edit router: http.Router<access.User>) {
   router.read("GET /invoices", list_invoices)
@@ -78,25 +78,28 @@ fn needs_replaces(nearest: Date) -> error.Error {
   invalid("replaces", "the nearest due date, {due}, is over {max_days_off} days away, so {advice}")
 }
 
+// The estimate that an invoice takes the place of.
+data Replaced { bill: Bill, due_on: Date }
+
 // Returns the due date of the recurring bill that a new invoice replaces, if it replaces one.
-fn replaced_date(keeper: Bookkeeper, edit tx: Tx, new: NewInvoice) -> Date? {
+fn replaced_date(keeper: Bookkeeper, edit tx: Tx, new: NewInvoice) -> Replaced? {
   // An estimate gives way only to an invoice that names its date, or is due within 3 days of it.
   claim if succeeds and result is some(replaced) {
     if new.replaces is some(named) {
-      replaced == named
+      replaced.due_on == named
     } else {
-      -3 <= replaced.day_number() - new.due_on.day_number() <= 3
+      -3 <= replaced.due_on.day_number() - new.due_on.day_number() <= 3
     }
   }
 
   // A bill's own invoice is never counted on top of all its estimates.
   claim if succeeds { (result is none) == (new.recurring_id is none) }
   claim if succeeds and result is some(replaced) {
-    any recurring.schedule_of(party_id: party, id: bill) returned found {
+    any recurring.find_bill(party_id: party, id: bill_id) returned found {
       party == new.party_id
-        and bill == new.recurring_id
-        and found is some(dates)
-        and dates.is_due_on(replaced)
+        and bill_id == new.recurring_id
+        and found is some(saved)
+        and saved.schedule().is_due_on(replaced.due_on)
     }
   }
 
@@ -115,9 +118,9 @@ fn replaced_date(keeper: Bookkeeper, edit tx: Tx, new: NewInvoice) -> Date? {
   }
 
   if new.is_one_off { fail invalid("is_one_off", "can't go with a recurring_id") }
-  schedule = recurring.schedule_of(keeper, edit tx, new.party_id, recurring_id)
+  bill = recurring.find_bill(keeper, edit tx, new.party_id, recurring_id)
     else fail invalid("recurring_id", "isn't one of this party's recurring bills")
-  nearest = schedule.due_date_nearest(new.replaces else new.due_on)
+  nearest = bill.schedule().due_date_nearest(new.replaces else new.due_on)
   if new.replaces is some(named) and named != nearest {
     fail invalid("replaces", "isn't one of that bill's due dates")
   }
@@ -134,7 +137,7 @@ fn replaced_date(keeper: Bookkeeper, edit tx: Tx, new: NewInvoice) -> Date? {
     fail error.conflict("invoice {id} already replaces that due date", code: "already_replaced")
   }
 
-  nearest
+  Replaced { bill, due_on: nearest }
 }
 
 fn number_taken() -> error.Error {
@@ -153,12 +156,12 @@ fn Invoice.shares_number(self, keeper: Bookkeeper, edit tx: Tx) -> Bool {
 
 fn add_invoice(keeper: Bookkeeper, edit tx: Tx, new: NewInvoice) -> Created<Invoice> {
   party = parties.named(keeper, edit tx, new.party_id)
-  replaces = replaced_date(keeper, edit tx, new)
+  replaced = replaced_date(keeper, edit tx, new)
   id = tx.execute_one<Int>("""
     insert into {access.invoices(keeper)}
       (party_id, number, currency, amount, due_on, recurring_id, replaces)
     values ({party.id}, {new.number}, {new.currency}, {new.amount}, {new.due_on},
-      {new.recurring_id}, {replaces})
+      {new.recurring_id}, {replaced?.due_on})
     on conflict (party_id, number) do nothing returning id
     """)
     else fail number_taken()
@@ -170,9 +173,7 @@ fn add_invoice(keeper: Bookkeeper, edit tx: Tx, new: NewInvoice) -> Created<Invo
 
   invoice = find_invoice(keeper, edit tx, id)
   if invoice.shares_number(keeper, edit tx) { fail number_taken() }
-  if new.recurring_id is some(bill_id)
-      and not new.is_other_currency
-      and new.currency != recurring.currency_of(keeper, edit tx, bill_id) {
+  if replaced?.bill is some(bill) and not new.is_other_currency and new.currency != bill.currency {
     fail invalid("currency", "isn't its bill's, so correct it, or send \"is_other_currency\": true")
   }
 

@@ -199,6 +199,19 @@ test "a change that's wrong in several ways is refused for its end, start, raise
   })
 }
 
+test "a value that can't be read or saved is refused before a flag, an unknown name or a 409" {
+  in_january(0, () => {
+    rent = add_rent(100, "2027-01-10")
+    _ = add_invoice(invoice_for(rent, "2027-01-10"))
+    for extra in ["is_correction", "unknown"] {
+      expect_refused(change_bill(rent, to("soon").put(extra, "yes")), "first_due_on")
+    }
+
+    with_nul = to("2027-01-20").put("title", "a\u{0}")
+    expect refused(rent, with_nul, 400).text_at("error") == "a value is invalid"
+  })
+}
+
 // README.md warns of this.
 test "an invoice that's deleted after a move leaves no estimate, and comes back as a one-off" {
   in_january(0, () => {

@@ -27,7 +27,7 @@ pub fn add_routes(edit router: http.Router<access.User>) {
   router.change("DELETE /recurring/:id", delete_bill)
 }
 
-data Bill is Json, Row {
+pub data Bill is Json, Row {
   id: Id<RecurringBills>,
   party_id: Int,
   title: Text,
@@ -39,7 +39,7 @@ data Bill is Json, Row {
   ends_on: Date?,
 }
 
-fn Bill.schedule(self) -> Schedule {
+pub fn Bill.schedule(self) -> Schedule {
   Schedule { repeats: @repeats, first_due_on: @first_due_on, ends_on: @ends_on }
 }
 
@@ -47,7 +47,6 @@ fn list_bills(keeper: Bookkeeper, paging: Paging) -> Page<Bill> {
   db.page<Bill>(access.recurring_bills(keeper), "id", paging.page())
 }
 
-// It's saved as the JSON of a Raise.
 data SentRaise is Json { starts_on: Day, amount: Sent<PositiveAmount> }
 type Raises = List<SentRaise> where it.size <= 100
 
@@ -77,13 +76,13 @@ fn check_end(first_due_on: Date, ends_on: Date?) {
 }
 
 // Returns them as they're saved and shown, which is by date.
-fn checked_raises(take sent: Raises) -> json.AsText<Raises> {
+fn checked_raises(sent: Raises) -> json.AsText<List<Raise>> {
   if Set.of(sent.map(raise => raise.starts_on)).size < sent.size {
     fail invalid("raises", "has two that start on the same day")
   }
 
-  sent.sort_by(raise => raise.starts_on)
-  json.AsText(sent)
+  all = sent.map(raise => Raise { starts_on: raise.starts_on, amount: raise.amount.value })
+  json.AsText(all.sorted_by(raise => raise.starts_on))
 }
 
 // Refuses a bill if a due date that it didn't have `before` would be counted on top of an invoice
@@ -150,46 +149,63 @@ fn check_no_date_dropped(bill: Bill, before: Schedule, own: [DatedInvoice]) {
   )
 }
 
-data Changes is Json {
+// A request to change a bill. Like a NewBill, it's never saved, since only a Bill is. Keep it in
+// one record: a `Flat` part would change which of two bad fields a refusal names.
+data Change is Json {
   title: Name,
   amount: Sent<PositiveAmount>,
-  raises: json.AsText<Raises>,
+  raises: Raises,
   first_due_on: Day,
   ends_on: Day?,
-
-  // These are for this request alone.
-  is_additional: Bool = false,
+  is_additional: Bool = false,  // An invoice near one of its new dates is for something else.
   is_correction: Bool = false,  // The due dates that it drops aren't owed.
 }
 
-Changes is Row {
-  skip is_additional
-  skip is_correction
+// Returns the request that would leave it as it is, for the fields that a patch leaves out.
+fn Bill.unchanged(self) -> Change {
+  Change {
+    title: @title,
+    amount: Sent(@amount),
+    raises: @raises.value.map(raise => {
+      SentRaise { starts_on: raise.starts_on, amount: Sent(raise.amount) }
+    }),
+    first_due_on: @first_due_on,
+    ends_on: @ends_on,
+  }
 }
 
-data Changeable is Row { id: Int, repeats: Period, fields: Changes }
-
-fn Changeable.schedule(self) -> Schedule {
-  Schedule { repeats: @repeats, first_due_on: @fields.first_due_on, ends_on: @fields.ends_on }
+// Refuses with 400, for `ends_on`, then `first_due_on`, then `raises`.
+fn checked_change(before: Bill, change: Change) -> Bill {
+  check_end(change.first_due_on, change.ends_on)
+  if change.first_due_on != before.first_due_on { check_start(change.first_due_on) }
+  Bill {
+    ..before,
+    title: change.title,
+    amount: change.amount.value,
+    raises: checked_raises(change.raises),
+    first_due_on: change.first_due_on,
+    ends_on: change.ends_on,
+  }
 }
 
-fn change_bill(keeper: Bookkeeper, edit tx: Tx, id: Int, patch: http.Patch<Changes>) -> Bill {
+// Refuses with 409, for `period_invoiced`, then `invoice_nearby`, then `due_date_dropped`.
+fn check_new_dates(keeper: Bookkeeper, edit tx: Tx, bill: Bill, before: Schedule, change: Change) {
+  own = own_invoices(keeper, edit tx, bill)
+  check_no_period_invoiced(bill, before, own)
+  if not change.is_additional { check_no_invoice_nearby(keeper, edit tx, bill, before) }
+  if not change.is_correction { check_no_date_dropped(bill, before, own) }
+}
+
+// The order of refusals is a rule, which NOTES.md gives. The save comes before the 409s, since it
+// gives 400 for text that the database can't hold, and a refusal rolls it back.
+fn change_bill(keeper: Bookkeeper, edit tx: Tx, id: Int, patch: http.Patch<Change>) -> Bill {
   bills = access.recurring_bills(keeper)
-  before = error.found(tx.find<Changeable>(bills, id))
-  var fields = patch.applied_to(before.fields)
-  check_end(fields.first_due_on, fields.ends_on)
-  if fields.first_due_on != before.fields.first_due_on { check_start(fields.first_due_on) }
-  fields.raises = checked_raises(fields.raises.value)
-  tx.save(bills, before, Changeable { ..before, fields })
-  bill = row.required(tx.find<Bill>(bills, id))
+  before = error.found(tx.find<Bill>(bills, id))
+  change = patch.applied_to(before.unchanged())
+  bill = checked_change(before, change)
+  tx.save(bills, before, bill)
   if bill.schedule() != before.schedule() {
-    own = own_invoices(keeper, edit tx, bill)
-    check_no_period_invoiced(bill, before.schedule(), own)
-    if not fields.is_additional {
-      check_no_invoice_nearby(keeper, edit tx, bill, before.schedule())
-    }
-
-    if not fields.is_correction { check_no_date_dropped(bill, before.schedule(), own) }
+    check_new_dates(keeper, edit tx, bill, before.schedule(), change)
   }
 
   bill
@@ -207,11 +223,7 @@ pub fn has_bills(keeper: Bookkeeper, edit tx: Tx, party_id: Int) -> Bool {
   tx.one<Int>("select id from {bills} where party_id = {party_id} limit 1") is not none
 }
 
-pub fn schedule_of(keeper: Bookkeeper, edit tx: Tx, party_id: Int, id: Int) -> Schedule? {
+pub fn find_bill(keeper: Bookkeeper, edit tx: Tx, party_id: Int, id: Int) -> Bill? {
   bills = access.recurring_bills(keeper)
-  tx.one<Schedule>("select * from {bills} where party_id = {party_id} and id = {id}")
-}
-
-pub fn currency_of(keeper: Bookkeeper, edit tx: Tx, id: Int) -> Currency {
-  row.required(tx.find<Bill>(access.recurring_bills(keeper), id)).currency
+  tx.one<Bill>("select * from {bills} where party_id = {party_id} and id = {id}")
 }
