@@ -11,6 +11,7 @@ import ./access { Bookkeeper, Invoices }
 import ./core/calendar { Day }
 import ./core/clashes { max_days_off }
 import ./core/money { Amount, Currency, Money, PositiveAmount }
+import ./core/schedules { Schedule }
 import ./inputs { Name, Paging, Sent, invalid }
 import ./parties
 import ./payments { NewPayment }
@@ -58,6 +59,8 @@ fn find_invoice(keeper: Bookkeeper, edit tx: Tx, id: Int) -> Invoice {
   error.found(tx.find<Invoice>(all_invoices(keeper), id))
 }
 
+// ## Entering
+
 data NewInvoice is Json {
   party_id: Int,
   number: Name,
@@ -71,18 +74,27 @@ data NewInvoice is Json {
   is_other_currency: Bool = false,  // It's meant to be in another currency than its bill.
 }
 
-fn needs_replaces(nearest: Date) -> error.Error {
-  due = inputs.date_in_message(nearest)
-  advice: error.Sentence =
-    "send replaces, or is_one_off instead of recurring_id if it's for none of the bill's dates"
-  invalid("replaces", "the nearest due date, {due}, is over {max_days_off} days away, so {advice}")
+// The order of these refusals is a rule, which NOTES.md gives. It's why the last two checks come
+// after the invoice and its payment are saved: saving those can refuse too. Any refusal rolls back
+// the whole transaction.
+fn add_invoice(keeper: Bookkeeper, edit tx: Tx, new: NewInvoice) -> Created<Invoice> {
+  _ = parties.named(keeper, edit tx, new.party_id)
+  replaced = check_against_bills(keeper, edit tx, new)
+  id = insert_unless_exact_copy(keeper, edit tx, new, replaced?.due_on)
+  if new.paid_on is some(paid_on) { pay_in_full(keeper, edit tx, id, new.amount.value, paid_on) }
+
+  invoice = find_invoice(keeper, edit tx, id)
+  if invoice.shares_number(keeper, edit tx) { fail number_taken() }
+  if replaced?.bill is some(bill) { check_currency(new, bill) }
+  Created(invoice)
 }
 
 // The estimate that an invoice takes the place of.
 data Replaced { bill: Bill, due_on: Date }
 
-// Returns the due date of the recurring bill that a new invoice replaces, if it replaces one.
-fn replaced_date(keeper: Bookkeeper, edit tx: Tx, new: NewInvoice) -> Replaced? {
+// Refuses an invoice unless it's for a free due date of one of its party's bills, which it returns,
+// or is plainly for none of them.
+fn check_against_bills(keeper: Bookkeeper, edit tx: Tx, new: NewInvoice) -> Replaced? {
   // An estimate gives way only to an invoice that names its date, or is due within 3 days of it.
   claim if succeeds and result is some(replaced) {
     if new.replaces is some(named) {
@@ -104,40 +116,81 @@ fn replaced_date(keeper: Bookkeeper, edit tx: Tx, new: NewInvoice) -> Replaced? 
   }
 
   recurring_id = new.recurring_id else {
-    if new.replaces is not none { fail invalid("replaces", "needs a recurring_id") }
-
-    // A wrong guess here would either count a bill twice or hide it.
-    if not new.is_one_off and recurring.has_bills(keeper, edit tx, new.party_id) {
-      fail invalid(
-        "recurring_id",
-        "is needed for a party with recurring bills, unless is_one_off is true",
-      )
-    }
-
+    check_is_for_no_bill(keeper, edit tx, new)
     return none
   }
 
   if new.is_one_off { fail invalid("is_one_off", "can't go with a recurring_id") }
   bill = recurring.find_bill(keeper, edit tx, new.party_id, recurring_id)
     else fail invalid("recurring_id", "isn't one of this party's recurring bills")
-  nearest = bill.schedule().due_date_nearest(new.replaces else new.due_on)
-  if new.replaces is some(named) and named != nearest {
-    fail invalid("replaces", "isn't one of that bill's due dates")
-  }
+  due_on = checked_due_date(new, bill.schedule())
+  check_not_yet_replaced(keeper, edit tx, recurring_id, due_on)
+  Replaced { bill, due_on }
+}
 
-  if new.replaces is none and time.days_between(new.due_on, nearest).abs() > max_days_off {
+fn check_is_for_no_bill(keeper: Bookkeeper, edit tx: Tx, new: NewInvoice) {
+  if new.replaces is not none { fail invalid("replaces", "needs a recurring_id") }
+
+  // A wrong guess here would either count a bill twice or hide it.
+  if not new.is_one_off and recurring.has_bills(keeper, edit tx, new.party_id) {
+    fail invalid(
+      "recurring_id",
+      "is needed for a party with recurring bills, unless is_one_off is true",
+    )
+  }
+}
+
+// Returns the due date that the invoice names, or else the one that's a few days from its own.
+fn checked_due_date(new: NewInvoice, schedule: Schedule) -> Date {
+  nearest = schedule.due_date_nearest(new.replaces else new.due_on)
+  if new.replaces is some(named) {
+    if named != nearest {
+      fail invalid("replaces", "isn't one of that bill's due dates")
+    }
+  } else if time.days_between(new.due_on, nearest).abs() > max_days_off {
     fail needs_replaces(nearest)
   }
 
-  earlier = tx.one<Int>("""
-    select id from {access.invoices(keeper)}
-    where recurring_id = {recurring_id} and replaces = {nearest}
-    """)
-  if earlier is some(id) {
-    fail error.conflict("invoice {id} already replaces that due date", code: "already_replaced")
-  }
+  nearest
+}
 
-  Replaced { bill, due_on: nearest }
+fn needs_replaces(nearest: Date) -> error.Error {
+  due = inputs.date_in_message(nearest)
+  advice: error.Sentence =
+    "send replaces, or is_one_off instead of recurring_id if it's for none of the bill's dates"
+  invalid("replaces", "the nearest due date, {due}, is over {max_days_off} days away, so {advice}")
+}
+
+fn check_not_yet_replaced(keeper: Bookkeeper, edit tx: Tx, recurring_id: Int, due_on: Date) {
+  id = tx.one<Int>("""
+    select id from {access.invoices(keeper)}
+    where recurring_id = {recurring_id} and replaces = {due_on}
+    """)
+    else return
+  fail error.conflict("invoice {id} already replaces that due date", code: "already_replaced")
+}
+
+// Returns the new invoice's id.
+fn insert_unless_exact_copy(
+  keeper: Bookkeeper,
+  edit tx: Tx,
+  new: NewInvoice,
+  replaces: Date?,
+) -> Int {
+  tx.execute_one<Int>("""
+    insert into {access.invoices(keeper)}
+      (party_id, number, currency, amount, due_on, recurring_id, replaces)
+    values ({new.party_id}, {new.number}, {new.currency}, {new.amount}, {new.due_on},
+      {new.recurring_id}, {replaces})
+    on conflict (party_id, number) do nothing returning id
+    """)
+    else fail number_taken()
+}
+
+// Refuses an amount of 0, and then a day that hasn't come.
+fn pay_in_full(keeper: Bookkeeper, edit tx: Tx, id: Int, whole: Amount, paid_on: Day) {
+  amount = Sent(error.check_field("amount", PositiveAmount.of(whole), "can't be 0 if it's paid"))
+  _ = payments.add_payment(keeper, edit tx, id, NewPayment { amount, paid_on })
 }
 
 fn number_taken() -> error.Error {
@@ -154,35 +207,26 @@ fn Invoice.shares_number(self, keeper: Bookkeeper, edit tx: Tx) -> Bool {
   inputs.is_among(@number, others)
 }
 
-fn add_invoice(keeper: Bookkeeper, edit tx: Tx, new: NewInvoice) -> Created<Invoice> {
-  party = parties.named(keeper, edit tx, new.party_id)
-  replaced = replaced_date(keeper, edit tx, new)
-  id = tx.execute_one<Int>("""
-    insert into {access.invoices(keeper)}
-      (party_id, number, currency, amount, due_on, recurring_id, replaces)
-    values ({party.id}, {new.number}, {new.currency}, {new.amount}, {new.due_on},
-      {new.recurring_id}, {replaced?.due_on})
-    on conflict (party_id, number) do nothing returning id
-    """)
-    else fail number_taken()
-  if new.paid_on is some(paid_on) {
-    whole = PositiveAmount.of(new.amount.value)
-    amount = Sent(error.check_field("amount", whole, "can't be 0 if it's paid"))
-    _ = payments.add_payment(keeper, edit tx, id, NewPayment { amount, paid_on })
-  }
-
-  invoice = find_invoice(keeper, edit tx, id)
-  if invoice.shares_number(keeper, edit tx) { fail number_taken() }
-  if replaced?.bill is some(bill) and not new.is_other_currency and new.currency != bill.currency {
+fn check_currency(new: NewInvoice, bill: Bill) {
+  if new.currency != bill.currency and not new.is_other_currency {
     fail invalid("currency", "isn't its bill's, so correct it, or send \"is_other_currency\": true")
   }
-
-  Created(invoice)
 }
+
+// ## Correcting
 
 data Correction is Json, Row { number: Name, amount: Sent<Amount>, due_on: Day }
 data Correctable is Row { id: Int, fields: Correction }
 
+// The database refuses this too, in the same words, but not until the commit.
+fn check_not_overpaid(invoice: Invoice) {
+  if invoice.paid > invoice.amount {
+    fail error.conflict("the invoice's payments would add up to more than its amount")
+  }
+}
+
+// The order of refusals is a rule here too: an exact copy of a number, which the save refuses, then
+// an amount under what's been paid, then another spelling of a number.
 fn correct_invoice(
   keeper: Bookkeeper,
   edit tx: Tx,
@@ -196,11 +240,9 @@ fn correct_invoice(
   })
 
   invoice = find_invoice(keeper, edit tx, id)
-  is_overpaid = invoice.paid > invoice.amount  // The commit refuses it for that, which comes first.
+  check_not_overpaid(invoice)
   is_renumbered = invoice.number != before.fields.number
-  if is_renumbered and not is_overpaid and invoice.shares_number(keeper, edit tx) {
-    fail inputs.already_exists()
-  }
+  if is_renumbered and invoice.shares_number(keeper, edit tx) { fail inputs.already_exists() }
 
   invoice
 }

@@ -29,9 +29,9 @@ fn rename(id: Int, name: Str) -> Reply {
   admin().patch("/parties/{id}", json.object().put("name", name).finish())
 }
 
-fn expect_conflict(reply: Reply, as_for_exact_copy: Reply) {
+fn expect_conflict(reply: Reply, same_as: Reply) {
   expect reply.status() == 409
-  expect reply.body == as_for_exact_copy.body
+  expect reply.body == same_as.body
 }
 
 test "an invoice that's pasted with a space or in another case isn't expected twice" {
@@ -87,7 +87,9 @@ test "an invoice that's wrong in another way is refused for that before its spel
     expect pay(second, 10, "2027-03-01").status() == 201
     overpaid = admin().patch("/invoices/{second}", `{"number":"a-1","amount":9}`)
     expect overpaid.contains("more than its amount")
-    expect_conflict(overpaid, admin().patch("/invoices/{second}", `{"amount":9}`))
+    expect_conflict(overpaid, pay(second, 500_000, "2027-03-01"))
+    exact_copy = admin().patch("/invoices/{second}", `{"number":"A-1","amount":9}`)
+    expect_conflict(exact_copy, renumber(second, "A-1"))
   })
 }
 
