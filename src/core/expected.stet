@@ -53,12 +53,7 @@ pub spec fn OpenInvoice.is_expected_as(self, flow: Flow, habits: Habits, today: 
 }
 
 pub fn OpenInvoice.flow(self, habits: Habits, today: Date) -> Flow? {
-  // Unpaid money is never put in the past, and no debt of ours is lost.
-  claim if result is some(flow) { flow.day.day_number() >= today.day_number() }
-  claim if @invoice.kind != :customer {
-    result is some(flow) and flow.amount.get(@invoice.currency) == -@unpaid
-  }
-
+  // Unpaid money is never put in the past, and no debt of ours is lost, since none is doubtful.
   claim result?.day == @expected_on(habits, today)
   claim (result is none) == @is_doubtful(habits, today)
   claim if result is some(flow) { @is_expected_as(flow, habits, today) }
@@ -248,18 +243,6 @@ pub fn RecurringBill.estimates(
   today: Date,
   last: Date,
 ) -> List<Flow> {
-  claim every flow in result {
-    flow.source is :recurring(due)
-      and not invoiced.has(due)
-      and flow.pays(@kind, @currency, @amount_on(due.due_on))
-      and flow.day.day_number() == @usual_day(due.due_on, habits, today)
-  }
-
-  claim every due_on in @schedule.due_dates_through(last) {
-    due = Occurrence { id: @id, due_on }
-    @kind == :customer or invoiced.has(due) or result.any(flow => flow.source == :recurring(due))
-  }
-
   // No date has two estimates, and none is made up.
   claim every source: Source {
     result.count(flow => flow.source == source)

@@ -132,13 +132,21 @@ spec fn trades_in(days: [PlannedDay]) -> [Exchange] {
     .map(planned => Exchange { day: planned.day, rate: planned.rate, amount: planned.trade })
 }
 
-// Whether its shortfall and its exchanges are those of `days`, which plan all thirteen weeks.
-spec fn Outlook.reports(self, days: [PlannedDay], base: Forecast, path: [RatePoint]) -> Bool {
+// Whether `days` plan all thirteen weeks, and this is their shortfall.
+spec fn is_plan_with(
+  shortfall: Shortfall?,
+  days: [PlannedDay],
+  base: Forecast,
+  path: [RatePoint],
+) -> Bool {
   is_plan(days, base, path)
     and base.today.day_number() + days.size == base.today.monday().day_number() + 91
-    and is_first_shortfall(@shortfall, days)
-    and (if @shortfall is some(found) { found.is_measured_by(days, base.today) } else { true })
-    and @exchanges == trades_in(days)
+    and is_first_shortfall(shortfall, days)
+    and if shortfall is some(found) { found.is_measured_by(days, base.today) } else { true }
+}
+
+spec fn Outlook.reports(self, days: [PlannedDay], base: Forecast, path: [RatePoint]) -> Bool {
+  is_plan_with(@shortfall, days, base, path) and @exchanges == trades_in(days)
 }
 
 // Whether its weeks are made of the forecast's flows and its own exchanges.
@@ -176,12 +184,7 @@ pub fn under(base: Forecast, path: [RatePoint]) -> Outlook {
 
 // Whether it's the shortfall of a plan for all thirteen weeks.
 pub spec fn is_shortfall_of(shortfall: Shortfall?, base: Forecast, path: [RatePoint]) -> Bool {
-  any days: List<PlannedDay> {
-    is_plan(days, base, path)
-      and base.today.day_number() + days.size == base.today.monday().day_number() + 91
-      and is_first_shortfall(shortfall, days)
-      and if shortfall is some(found) { found.is_measured_by(days, base.today) } else { true }
-  }
+  any days: List<PlannedDay> { is_plan_with(shortfall, days, base, path) }
 }
 
 pub fn shortfall_under(base: Forecast, path: [RatePoint]) -> Shortfall? {
