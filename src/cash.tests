@@ -15,12 +15,12 @@ test "cash on hand is the last count, and what has really moved since" {
     expect admin().get("/cash").text_at("code") == "no_cash_count"
     count_cash("2027-02-20", 1000, 50)
     (acme, cloud) = (add_party("Acme", :customer), add_party("Cloud", :supplier))
-    sale = add_invoice(invoice(acme, "A-1", :ars, 900, "2027-02-01"))
+    receipt = add_invoice(invoice(acme, "A-1", :ars, 900, "2027-02-01"))
     bill = add_invoice(invoice(cloud, "C-1", :usd, 20, "2027-02-01"))
     expect admin().get("/cash").body == `{"ars":1000.00,"usd":50.00}`
 
-    _ = pay(sale, 100, "2027-02-19")  // The count already has this one.
-    _ = pay(sale, 600, "2027-02-20")
+    _ = pay(receipt, 100, "2027-02-19")  // The count already has this one.
+    _ = pay(receipt, 600, "2027-02-20")
     _ = pay(bill, 20, "2027-03-01")
     bought =
       add(admin(), "/cash/movements", `{"day":"2027-02-25","note":"Bought","ars":-1500,"usd":1}`)
@@ -112,7 +112,7 @@ fn Model.expect_agrees(self, today: Int) {
   expect on_hand.json_at("ars") == now and forecast.json_at("cash.ars") == now
   expect forecast.text_at("weeks.0.starts_on") == on(monday)
   expect forecast.json_at("weeks.0.opening.ars") == @pesos_at_start_of(monday)
-  expect forecast.json_at("weeks.12.closing.ars") == now  // The overdue sale adds nothing.
+  expect forecast.json_at("weeks.12.closing.ars") == now  // The overdue invoice adds nothing.
 }
 
 test "on any day of the week, cash comes from the right count and what has really moved" (
@@ -122,7 +122,7 @@ test "on any day of the week, cash comes from the right count and what has reall
   set_time_limit(120s)
   with_server(() => {
     acme = add_party("Acme", :customer)
-    sale = add_invoice(invoice(acme, "A-1", :ars, 99_999, "2027-01-01"))
+    receipt = add_invoice(invoice(acme, "A-1", :ars, 99_999, "2027-01-01"))
     var model = Model {}, today: Int = weekday
     scenarios.move_clock(24h * weekday)
     for index, step in steps {
@@ -135,7 +135,7 @@ test "on any day of the week, cash comes from the right count and what has reall
           model.counts.push(counted)
         }
         :receive(ago) => {
-          expect pay(sale, Money(pesos), on(today - ago)).status() == 201
+          expect pay(receipt, Money(pesos), on(today - ago)).status() == 201
           model.moved.push(Entry { day: today - ago, pesos })
         }
         :spend(ago) => {

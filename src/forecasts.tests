@@ -42,9 +42,9 @@ test "a receipt is shifted by its customer's habit, and leaves the balances once
       _ = pay(add_invoice(invoice(party, "{i}", :ars, 1, "2027-01-01")), 1, paid_on)
     }
 
-    sale = add_invoice(invoice(slow, "S", :ars, 500, "2027-03-02"))
+    receipt = add_invoice(invoice(slow, "S", :ars, 500, "2027-03-02"))
     _ = add_invoice(invoice(add_party("New", :customer), "N", :ars, 70, "2027-03-02"))
-    _ = pay(sale, 200, "2027-03-01")
+    _ = pay(receipt, 200, "2027-03-01")
     expect shown().text_at("expected.0.day") == "2027-03-04"
     expect shown().text_at("expected.1.day") == "2027-03-22"
     expect shown().json_at("weeks.3.receipts.ars") == "300.00"
@@ -190,14 +190,14 @@ test "no money that moves tomorrow changes today's cash, habits or forecast" (en
   with_server(() => {
     count_cash("2027-03-01", 1000, 0)
     (acme, cloud) = (add_party("Acme", :customer), add_party("Cloud", :supplier))
-    sale = add_invoice(invoice(acme, "A", :ars, 100, "2027-03-01"))
+    receipt = add_invoice(invoice(acme, "A", :ars, 100, "2027-03-01"))
     debt = add_invoice(invoice(cloud, "C", :usd, 100, "2027-03-01"))
     paths = ["/cash", "/habits", "/forecast"]
     before = paths.map(path => admin().get(path).body)
     just_after_midnight(() => {
       for entry in entries {
         match entry {
-          :receive(part) => pay_on_tuesday(sale, part)
+          :receive(part) => pay_on_tuesday(receipt, part)
           :spend(part) => pay_on_tuesday(debt, part)
           :move => _ = add(admin(), "/cash/movements", `{"day":"2027-03-02","note":"x","ars":7}`)
         }

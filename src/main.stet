@@ -10,7 +10,6 @@ import server/db { Db }
 import server/http
 import ./access
 import ./accounts
-import ./billing
 import ./cash
 import ./database
 import ./forecasts
@@ -21,6 +20,7 @@ import ./rate_paths
 import ./recurring
 import ./reviews
 import ./summaries
+import ./unbilled_dates
 
 fn add_routes(edit router: http.Router<access.User>) {
   accounts.add_routes(edit router)
@@ -29,7 +29,7 @@ fn add_routes(edit router: http.Router<access.User>) {
   payments.add_routes(edit router)
   cash.add_routes(edit router)
   recurring.add_routes(edit router)
-  billing.add_routes(edit router)
+  unbilled_dates.add_routes(edit router)
   forecasts.add_routes(edit router)
   rate_paths.add_routes(edit router)
   reviews.add_routes(edit router)

@@ -13,12 +13,12 @@ fn set_up(name: Str) -> Customer {
   founder = join("{name} founder", :founder)
   (keeper, investor) = (join("{name} keeper", :bookkeeper), join("{name} investor", :investor))
   count_cash("2027-03-01", 1000, 10)
-  sale = add(
+  receipt = add(
     keeper,
     "/invoices",
     invoice(add_party(name, :customer), name, :ars, 100, "2027-03-10").finish(),
   )
-  _ = pay(sale, 1, "2027-03-01")
+  _ = pay(receipt, 1, "2027-03-01")
   team = add_party(name, :payroll)
   until_december = monthly(team, :ars, 600, "2027-03-31", ends_on: "2027-12-31")
   wages = add(keeper, "/recurring", until_december.finish())

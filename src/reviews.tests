@@ -58,9 +58,9 @@ test "a payment that's entered late corrects the opening, and isn't called missi
   with_server(() => {
     count_cash("2027-02-22", 1000, 0)
     expect admin().post("/forecast/snapshot", "").status() == 204
-    sale = add_invoice(invoice(add_party("Acme", :customer), "A-1", :ars, 70, "2027-03-03"))
+    receipt = add_invoice(invoice(add_party("Acme", :customer), "A-1", :ars, 70, "2027-03-03"))
     expect admin().post("/forecast/snapshot", "").status() == 204
-    _ = pay(sale, 70, "2027-02-26")
+    _ = pay(receipt, 70, "2027-02-26")
 
     skip_days(6)
     expect admin().get("/forecast/review?week=2027-03-03").status() == 400

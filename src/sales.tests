@@ -1,7 +1,7 @@
 // Sales that repeat, and the invoices that take their estimates' place.
 import keys
 import tasks
-import server/scenarios { Reply }
+import server/scenarios
 import ./core/calendar { days_after }
 import ./core/money { Currency, Money }
 import ./core/samples { date }

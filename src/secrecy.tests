@@ -12,7 +12,7 @@ import ./scene {
 with scenarios
 with Keys, keys.KeyChecks = scene.test_keys()
 
-data Company { customer: Int, team: Int, sale: Int, steady: Int }
+data Company { customer: Int, team: Int, receipt: Int, steady: Int }
 
 fn open_books() -> Company {
   count_cash("2027-03-01", 1000, 10)
@@ -20,7 +20,7 @@ fn open_books() -> Company {
   Company {
     customer,
     team,
-    sale: add_invoice(invoice(customer, "A-1", :ars, 100, "2027-03-10")),
+    receipt: add_invoice(invoice(customer, "A-1", :ars, 100, "2027-03-10")),
     steady: add(admin(), "/scenarios", scenario("steady", [("2027-03-01", 1000)])),
   }
 }
@@ -32,7 +32,7 @@ fn Company.publish(self) -> Int {
 // Changes every table of the books and the plans, and leaves the company short of cash.
 fn Company.have_a_bad_day(self) -> Reply {
   count_cash("2027-03-01", 7, 0)
-  expect pay(@sale, 40, "2027-03-01").status() == 201
+  expect pay(@receipt, 40, "2027-03-01").status() == 201
   _ = add_bill(monthly(@team, :ars, 600, "2027-03-31"))
   _ = add(admin(), "/cash/movements", `{"day":"2027-03-01","note":"Fine","ars":-5}`)
   _ = add(admin(), "/scenarios", scenario("crash", [("2027-03-01", 9000)]))

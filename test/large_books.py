@@ -239,7 +239,7 @@ class Bookkeeper:
         edges = [self.today - timedelta(1), self.today, last, last + timedelta(1)]
         changes = []
         for invoice, edge in zip(rng.sample(self.books.open_invoices(), 200), edges * 50):
-            delay = habits[invoice["party_id"]]["days_late"] if self.books.is_sale(invoice) else 0
+            delay = habits[invoice["party_id"]]["days_late"] if self.books.is_for_customer(invoice) else 0
             changes.append((invoice, {"due_on": edge - timedelta(delay)}))
         self.change_all("/invoices", changes)
 

@@ -86,7 +86,7 @@ class Books:
         self.parties, self.bills, self.invoices, self.movements, self.counts = {}, {}, {}, {}, {}
         self.payments = defaultdict(list)  # By their invoice's id.
 
-    def is_sale(self, row):
+    def is_for_customer(self, row):
         """The row is an invoice or a recurring bill."""
         return self.parties[row["party_id"]]["kind"] == "customer"
 
@@ -143,7 +143,7 @@ class Books:
     def habits(self, today):
         lateness = {id: [] for id, party in self.parties.items() if party["kind"] == "customer"}
         for invoice, paid_on in self.settlements():
-            if self.is_sale(invoice) and (today - paid_on).days <= 365:
+            if self.is_for_customer(invoice) and (today - paid_on).days <= 365:
                 lateness[invoice["party_id"]].append(max(0, (paid_on - invoice["due_on"]).days))
         typical = median_high(days for history in lateness.values() for days in history)
         return {
@@ -188,7 +188,7 @@ class Books:
                 "recurring_id": sale["id"], "customer": self.parties[sale["party_id"]]["name"], "title": sale["title"],
                 "due_on": due, "currency": sale["currency"], "amount": amount_on(sale, due),
             }
-            for sale, due in self.uninvoiced(through) if self.is_sale(sale)
+            for sale, due in self.uninvoiced(through) if self.is_for_customer(sale)
         ), key=lambda item: (item["due_on"], item["recurring_id"]))
 
     def forecast(self, today, is_invoiced_only=False):
@@ -196,7 +196,7 @@ class Books:
         last, expected, overdue = monday + timedelta(90), [], []
         history = sum(habit["invoices_paid"] for habit in habits.values())
         for invoice in self.open_invoices():
-            if self.is_sale(invoice):
+            if self.is_for_customer(invoice):
                 day = invoice["due_on"] + timedelta(habits[invoice["party_id"]]["days_late"])
                 if day < today or (invoice["due_on"] < today and history < 3):
                     day = None
@@ -204,7 +204,7 @@ class Books:
                 day = max(invoice["due_on"], today)
             if day and day <= last:
                 expected.append(self.flow(invoice, source_of(invoice), day, self.unpaid(invoice)))
-            if self.is_sale(invoice) and invoice["due_on"] < today:
+            if self.is_for_customer(invoice) and invoice["due_on"] < today:
                 overdue.append({
                     **{field: invoice[field] for field in ["number", "currency", "due_on"]},
                     "invoice_id": invoice["id"], "customer": self.parties[invoice["party_id"]]["name"],
@@ -213,7 +213,7 @@ class Books:
 
         for bill, due in self.uninvoiced(last):
             day = max(due, today)
-            if self.is_sale(bill):
+            if self.is_for_customer(bill):
                 day = due + timedelta(habits[bill["party_id"]]["days_late"])
                 if is_invoiced_only or due < today or day > last:
                     continue

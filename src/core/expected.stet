@@ -1,4 +1,5 @@
-// The money that hasn't moved yet, and when it's expected to.
+// The money that hasn't moved yet, and when it's expected to. The spec functions here look at a
+// party's kind for themselves, so that the proofs would catch a slip in `is_receipt` or `is_sale`.
 import json { Json }
 import sql { Row }
 import time { Date }
@@ -13,6 +14,9 @@ import ./schedules { Schedule }
 
 pub data OpenInvoice { invoice: InvoiceRef, party_id: Int, due_on: Date, unpaid: Money }
 pub OpenInvoice is Row
+
+// Whether a customer owes it to us. We owe any other.
+fn OpenInvoice.is_receipt(self) -> Bool { @invoice.kind == :customer }
 
 // The number of the day on which it should be paid. For a receipt, that may have passed.
 pub spec fn OpenInvoice.usual_day(self, habits: Habits, today: Date) -> Int {
@@ -40,7 +44,7 @@ fn OpenInvoice.expected_on(self, habits: Habits, today: Date) -> Date? {
     result is some(day) and day.day_number() == @usual_day(habits, today)
   }
 
-  if @invoice.kind != :customer { return calendar.later_of(@due_on, today) }
+  if not @is_receipt() { return calendar.later_of(@due_on, today) }
   if habits.has_little_history and @due_on < today { return none }
   usual = days_after(@due_on, habits.of_customer(@party_id).days_late)
   if usual.day_number() < today.day_number() { none } else { usual }
@@ -105,7 +109,7 @@ pub fn OpenInvoice.overdue(self, habits: Habits, today: Date) -> Overdue? {
   // A receipt that leaves the balances is never lost from sight.
   claim if @is_doubtful(habits, today) { result is some(late) and late.expected_on is none }
 
-  if @invoice.kind != :customer or @due_on >= today { return none }
+  if not @is_receipt() or @due_on >= today { return none }
   Overdue {
     invoice_id: @invoice.invoice_id,
     customer: @invoice.name,
@@ -120,7 +124,6 @@ pub fn OpenInvoice.overdue(self, habits: Habits, today: Date) -> Overdue? {
 
 // ## Recurring bills
 
-// A customer's is a sale, which we're to invoice and they're to pay.
 pub data RecurringBill {
   id: Int,
   party_id: Int,
@@ -134,6 +137,9 @@ pub data RecurringBill {
 }
 
 pub RecurringBill is Row
+
+// A customer's is a sale, which we're to invoice and they're to pay.
+pub fn RecurringBill.is_sale(self) -> Bool { @kind == :customer }
 
 pub fn RecurringBill.amount_on(self, due_on: Date) -> Money {
   raises.amount_on(@amount, @raises.value, due_on)
@@ -189,7 +195,7 @@ fn RecurringBill.estimate(self, due_on: Date, habits: Habits, today: Date) -> Fl
 
   amount = @amount_on(due_on)
   Flow {
-    day: if @kind == :customer {
+    day: if @is_sale() {
       days_after(due_on, habits.of_customer(@party_id).days_late)
     } else {
       calendar.later_of(due_on, today)
@@ -197,7 +203,7 @@ fn RecurringBill.estimate(self, due_on: Date, habits: Habits, today: Date) -> Fl
     category: @kind.category,
     source: :recurring(Occurrence { id: @id, due_on }),
     label: "{@name}: {@title} (estimate)",
-    amount: Cash.of(@currency, if @kind == :customer { amount } else { -amount }),
+    amount: Cash.of(@currency, if @is_sale() { amount } else { -amount }),
   }
 }
 
@@ -230,7 +236,7 @@ fn RecurringBill.dates_to_estimate(
       == Int(@has_estimate(source, invoiced, habits, today, last.day_number()))
   }
 
-  if @kind != :customer { return @dates_awaiting_invoice(invoiced, last) }
+  if not @is_sale() { return @dates_awaiting_invoice(invoiced, last) }
   latest = days_after(last, -habits.of_customer(@party_id).days_late)
   @dates_awaiting_invoice(invoiced, latest).filter(due_on => due_on >= today)
 }

@@ -12,13 +12,13 @@ fn due(kind: PartyKind, due_on: Str) -> OpenInvoice {
 }
 
 test "a receipt is expected up to its customer's usual day, and not after" {
-  (sale, known) = (due(:customer, "2027-03-01"), ten_days_late())
-  expect sale.overdue(known, date("2027-03-01")) is none
-  expect sale.flow(known, date("2027-03-11")) is some(flow)
+  (receipt, known) = (due(:customer, "2027-03-01"), ten_days_late())
+  expect receipt.overdue(known, date("2027-03-01")) is none
+  expect receipt.flow(known, date("2027-03-11")) is some(flow)
     and flow.day == date("2027-03-11")
     and flow.amount == Cash { ars: 100 }
-  expect sale.flow(known, date("2027-03-12")) is none
-  expect sale.overdue(known, date("2027-03-12")) is some(late) and late.expected_on is none
+  expect receipt.flow(known, date("2027-03-12")) is none
+  expect receipt.overdue(known, date("2027-03-12")) is some(late) and late.expected_on is none
 }
 
 test "our own bills aren't shifted, and a late one is owed today" {

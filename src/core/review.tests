@@ -72,10 +72,10 @@ test "a week that bought at 1,500 and sold at 1,450 has a rate between those" {
 
 type Dollars = Int where 1 <= it <= 100_000
 type WholeRate = Int where 1 <= it <= 1_000_000
-data Trade { dollars: Dollars, rate: WholeRate, is_sale: Bool, is_next_week: Bool }
+data Trade { dollars: Dollars, rate: WholeRate, sells_dollars: Bool, is_next_week: Bool }
 
 fn Trade.flow(self) -> Flow {
-  bought: Int = if @is_sale { -@dollars } else { @dollars }
+  bought: Int = if @sells_dollars { -@dollars } else { @dollars }
   day = if @is_next_week { "2027-03-08" } else { "2027-03-07" }
   exchange(day, Money(-bought * @rate), Money(bought))
 }

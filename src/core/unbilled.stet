@@ -76,7 +76,7 @@ pub fn through(last: Date, bills: [RecurringBill], invoiced: Set<Occurrence>) ->
 
   var listed = List<Unbilled>()
   for bill in bills {
-    if bill.kind == :customer { listed.append(of_sale(bill, invoiced, last)) }
+    if bill.is_sale() { listed.append(of_sale(bill, invoiced, last)) }
   }
 
   listed.sort_by(item => (item.due_on, item.recurring_id))

@@ -1,4 +1,4 @@
-// The invoices that the bookkeeper still has to send.
+// GET /unbilled: the due dates of sales whose invoices the bookkeeper still has to send.
 import json { Json }
 import server/db { Tx }
 import server/http
