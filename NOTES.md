@@ -19,38 +19,44 @@ There are none.
 13. A token that's revoked or replaced can't start any more work, even for a request that had already signed in. After `DELETE /tokens` has answered, that holds for every token issued before, and any obtained through one.
 
 ## Other rules
-- A sale is a recurring entry for a customer. What's said below of entering, changing and deleting a bill and its invoices holds for a sale too, and the refusals call it a bill.
-- An early payment counts as 0 days late, and of two middle values the median is the later. With no history at all, the delay is 0.
-- An invoice whose rest is written off counts as paid in full, so it counts toward its customer's lateness.
-- A past-due invoice that's in no balance comes back if its customer's usual lateness grows enough, or the history reaches three invoices. Their amounts don't matter.
-- Weekends and holidays don't move a date. Money that arrives on a day can pay that same day's bills.
+These are the ones that neither SPEC.md nor README.md gives.
+
+### The order of refusals
+- A new invoice is refused first for its party. Then come its `recurring_id`, `is_one_off` and `replaces`, 409 `already_replaced`, an exact copy of a number, being paid with an amount of 0, a future `paid_on`, another spelling of a number, and last its currency.
+- A correction to an invoice is refused for an exact copy of a number, then for an amount under what's been paid, and then for another spelling of a number.
+- A new or changed bill is refused for `ends_on`, then `first_due_on`, `raises`, `period_invoiced`, `invoice_nearby` and `due_date_dropped`. The refusals call a sale a bill.
+
+### Entries
 - A payment, a movement or a count can't be dated after today. Dates are in the years 2000 to 2099.
+- An amount with an exponent, such as `1.2345678E7`, only has to come to whole cents.
 - A payment is in its invoice's currency. A dollar invoice that's paid in pesos is an exchange and a payment.
-- If a count disagrees with the records, the count wins, and the difference is shown as a flow. A Monday's count puts it in the week before.
-- Names and numbers that differ in an accent or an inner space are different. An accented letter is the same whether it's typed as one character or two.
-- A pair of matching names or numbers that was saved earlier stays. Either may be sent again just as it is, but can't be changed to another spelling that still matches.
 - An invoice with payments can't be deleted, so to write off the rest, lower its amount.
-- A recurring bill's `first_due_on` is its first date with no invoice yet, and is at most 365 days ago when it's entered or moved. An invoice for 0 waives a due date, and deleting an invoice brings its estimate back, if the bill still has that date.
-- An invoice for a due date that's already replaced gets 409 `already_replaced`. But one with no `replaces` that's over three days from the nearest due date gets 400, even if that date is replaced.
-- An invoice that's wrong in several ways is refused for its currency last. Just before that comes a number that matches another without being an exact copy.
-- A new `amount` applies to the due dates that have no invoice and come before the first raise. A bill with invoices can be ended, but not deleted.
-- A raise may start on any day, even in the past, before `first_due_on` or after `ends_on`. It also reprices the dates that are late or unbilled. Its amount is over 0.
-- Ending a sale takes its later dates out of `unbilled`, and deleting it takes them all. A `through` that's in the past lists only the dates up to that day.
-- A change to a bill that's wrong in several ways is refused for `ends_on`, then `first_due_on`, `raises`, `period_invoiced`, `invoice_nearby` and `due_date_dropped`.
-- A bill that has ended can be restarted, by clearing `ends_on` or moving it later. Every date in between is then owed, even over 365 days back.
-- Only a bill gets `invoice_nearby`, so a one-off can still be entered on a bill's date, or moved there. A one-off or an invoice for 0 stops a new bill like any other.
+- Text is saved as it's sent. Names and numbers that differ in an accent or an inner space are different, but an accented letter is the same whether it's typed as one character or two.
+- Older books may have a pair of matching names or numbers. Either may be sent again just as it is, but can't be changed to another spelling that still matches.
+
+### Bills and sales
 - A bill for the 31st falls on the last day of a shorter month.
-- A rate is from 100 to 1,000,000, and holds until the next. A scenario that was saved with a lower one still works, but can't be sent again with it. A path's first rate can't start in the future. There are at most 50 scenarios, of 400 rates each.
-- A scenario buys and sells dollars at one rate, with no spread, tax or exchange control.
+- An invoice for 0 waives a due date, and deleting an invoice brings its estimate back, if the bill still has that date. A bill with invoices can be ended, but not deleted.
+- The 400 for an invoice that's over three days from any due date gives the nearest one. A 409 for a bill's dates gives the earliest, with the lowest id of the invoices that it clashes with.
+- For `invoice_nearby`, every invoice counts, even if it's paid, for 0 or in the other currency. Its date is the one that it replaces, or else its `due_on`.
+- `is_additional` and `is_correction` each skip just their own check, for one request.
+- A change may repeat the `first_due_on` that the bill already has, however old that is.
+- A raise may start on any day, even in the past, before `first_due_on` or after `ends_on`. It reprices the dates that are late or unbilled too, but no invoice. Its amount is over 0, and may be lower than before. Replies list raises by date.
+
+### Forecasts
+- An early payment counts as 0 days late, and of two middle values the median is the later. With no history at all, the delay is 0.
+- Weekends and holidays don't move a date. Money that arrives on a day can pay that same day's bills.
+- The difference that a count finds is under `other`, and a Monday's count puts it in the week before.
+- A rate is at most 1,000,000, has up to four decimals, and holds until the next. A path's first rate can't start in the future. There are at most 50 scenarios, of 400 rates each. One that an older build saved with a rate under 100 works, but can't be sent again with it.
 - After a shortfall, a scenario goes on buying the dollars that it needs, so the gap is always in pesos.
-- A week's forecast is saved at the first full hour of that week at which the server is up and cash has been counted. A week with none saved has no review. A review uses the books as they are now.
-- A founder may replace the week's saved forecast on any day of that week. Only the last is kept, and the review gives its `saved_on`.
-- In a review, a bill or an invoice that was waived or deleted after the forecast is `not_paid` or `not_received`, like one that's still to come.
-- In a review, a due date that was moved after the forecast is two sources. The old date is `not_paid` or `not_received`, and money for the new one is `not_in_forecast`.
-- In a review, "unbilled or overdue" means when the forecast was saved. An overdue invoice that was expected in a later week, and came sooner, is `earlier_than_forecast`.
-- In a review, an invoice that was partly paid that week before the forecast was saved gets the reason that it would if that part had been paid the week before. So if the rest is written off, it's `settled_before_the_week`. The cause's amounts still include that part. A part payment isn't set aside like this if it was entered after the forecast was saved, whatever its date, or if it has been deleted, or if an older build saved the forecast.
-- A review's rates are the mean price of the dollars bought and sold in that week. Only `exchange_differed` has them.
 - A forecast that's made as midnight passes treats the next day's payments as not yet made, and a path that starts then as already at its first rate.
-- The books have no limit, so no entry is refused for making them too large to forecast.
+- The forecast needs a cash count, and `GET /unbilled` doesn't.
+
+### Reviews
+- A week's forecast is saved at the first full hour of that week at which the server is up and cash has been counted. A founder may replace it on any day of that week. Only the last is kept, and the review gives its `saved_on`.
+- A week with no saved forecast has no review. A review uses the books as they are now, but "overdue or unbilled" means when the forecast was saved.
+- A bill or an invoice that was waived or deleted after the forecast is `not_paid` or `not_received`. So is a due date that was moved, and money for the new date is `not_in_forecast`.
+- A part payment that the saved forecast already had is set aside when the reason is chosen, as if it had been paid the week before. The cause's amounts still include it. One that was entered afterward isn't set aside, whatever its date. Nor is one that has been deleted, or one in a forecast that an older build saved.
+
+### The server
 - `GET /healthz` answers 200 even while the database is down, when other routes get 503.
-- Bookkeepers see payroll, but not forecasts or scenarios. `ADMIN_TOKEN` is revoked only by changing that setting.
