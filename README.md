@@ -183,4 +183,4 @@ Revoking their token isn't enough, since they may have issued others.
 - Restoring a backup brings back the tokens that were revoked since it was made, so call `DELETE /tokens` afterward. With 200,000 accounts, and someone still issuing tokens, that call can get 503.
 - Books of 52,000 flows work, with names of 200 letters and 50 scenarios. Each open invoice is a flow, and so is each uninvoiced due date up to the forecast's end, and each payment or movement since the last count before the week. At that size a request takes up to five seconds and about 600 MB.
 - No entry is refused for making the books larger than that, but the forecast, snapshots, summaries, reviews and `/unbilled` stop at 5 s of CPU time or 1 GiB, with 500 or 507. Sums too large to hold get 422.
-- A new bill is checked against 54,000 invoices of its party, or a new name against 54,000 of its kind, in under 50 ms. But over about 20,000 names of 200 accented letters run past the CPU limit.
+- A new bill is checked against 54,000 invoices of its party, or a new name against 54,000 of its kind, in about 50 ms. But over about 20,000 names of 200 accented letters run past the CPU limit.
